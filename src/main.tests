@@ -1,0 +1,94 @@
+// These run the real main on a simulated machine, beside a fake of the upgraded service.
+import streams
+import tasks
+import server/scenarios { HostProcess, becomes_true, start_command }
+import ./fake_registry { FakeRegistry, Registry }
+
+with scenarios, Registry = FakeRegistry.new()
+
+fn start_daemon() -> HostProcess {
+  daemon = start_command("serve --listen old.sock --service new.sock")
+  expect becomes_true(5s, () => daemon.stdout() == "listening on old.sock\n")
+  daemon
+}
+
+fn with_daemon(scene: fn(HostProcess)) {
+  scenarios.run(main, autostart: false, beside: fake_registry.serve, () => scene(start_daemon()))
+}
+
+type Client { socket: net.Conn, lines: streams.LineReader }
+
+fn connect() -> Client {
+  socket = net.connect_at("old.sock") catch e { panic("can't connect: {e}") }
+  Client { socket, lines: streams.LineReader.new(8 << 20) }
+}
+
+fn Client.send(self, text: Str) {
+  @socket.add(text) catch e { panic("can't send: {e}") }
+}
+
+fn Client.receive(edit self) -> Text {
+  has_line = @socket.next_line(edit @lines) catch _ { false }
+  if has_line { @lines.line().utf8_lossy() } else { "closed" }
+}
+
+fn Client.ask(edit self, request: Str) -> Text {
+  @send("{request}\n")
+  @receive()
+}
+
+fn ask(request: Str) -> Text {
+  var client = connect()
+  client.ask(request)
+}
+
+const get = `{"op":"get","key":"k"}`
+const not_found = `{"ok":false,"error":"not_found"}`
+const unavailable = `{"ok":false,"error":"unavailable","message":"the service didn't answer, and nothing was changed"}`
+
+test "requests are relayed, and answered in order" {
+  with_daemon(_ => {
+    Registry.store("k", `{"nimi":"Mari Tamm"}`)
+    var client = connect()
+    client.send("{get}\n{get.replace(`"k"`, `"other"`)}\n")
+    expect client.receive() == `{"ok":true,"version":1,"revision":1,"record":{"nimi":"Mari Tamm"}}`
+    expect client.receive() == not_found
+  })
+}
+
+test "a bad line gets an error, and the connection goes on" {
+  with_daemon(_ => {
+    var client = connect()
+    line = each("", "hello", `{"op":"get"}`, `{"op":"get","key":"k","as_of":3}`, `{"op":"purge"}`)
+    expect client.ask(line).starts_with(`{"ok":false,"error":"bad_request"`)
+    expect client.ask(get) == not_found
+  })
+}
+
+test "a line that's too long or unfinished is refused" {
+  with_daemon(_ => {
+    var client = connect()
+    expect client.ask(" ".repeat(1 << 20) + get).contains("the line is over 1 MiB")
+    client.send(get)
+    _ = Net.shutdown(client.socket)
+    expect client.receive().contains("the line has no newline")
+  })
+}
+
+test "a late reply from the service isn't taken for the next one" {
+  with_daemon(_ => {
+    var client = connect()
+    Registry.set_delay(6s)
+    expect client.ask(get) == unavailable
+    Registry.set_delay(0s)
+    Registry.store("k", "\{}")
+    expect client.ask(get) == `{"ok":true,"version":1,"revision":1,"record":{}}`
+  })
+}
+
+test "a reply that's damaged, or in another version, isn't passed on" {
+  with_daemon(_ => {
+    Registry.reply_next_with(each("oops", `{"ok":true,"version":9,"revision":1,"record":{}}`))
+    expect ask(get) == unavailable
+  })
+}

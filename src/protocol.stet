@@ -1,0 +1,63 @@
+// The lines that cross the two sockets. The envelope is the same in every version, and only the
+// record inside it differs.
+import json
+import ./problem { Problem, Rejection }
+import ./record { Record }
+
+pub data Request { version: Int, key: Text, action: Action }
+
+pub type Action = get
+
+pub type Reply = done(Outcome) | rejected(Rejection)
+
+pub data Outcome { version: Int, revision: Int? = none, record: Record? = none }
+
+pub fn parse_request(line: [u8]) -> Request fails Problem {
+  read_request(json.parse(line).root()) catch e { fail Problem.bad_request(e.public_message()) }
+}
+
+// A member that isn't known here is an error, since dropping it could change what was asked.
+fn read_request(root: json.Node) -> Request fails json.Error {
+  envelope: [Str] = ["version", "op", "key"]
+  action: Action = match root.at("op").text() {
+    "get" => {
+      root.deny_unknown_names(envelope)
+      :get
+    }
+    else => fail root.at("op").error("must be get")
+  }
+
+  :text(key) = record.Value.of(root.at("key")) else fail root.at("key").error("must be a string")
+  Request { version: root.at("version").opt_int(min: 1) else 1, key, action }
+}
+
+pub fn Request.json(self) -> Text {
+  line = json.object().put("version", @version).put("key", @key)
+  match @action {
+    :get => line.text("op", "get").finish()
+  }
+}
+
+pub fn parse_reply(line: [u8]) -> Reply fails json.Error {
+  doc = json.parse(line)
+  if not doc.at("ok").bool() {
+    return :rejected(Rejection {
+      error: doc.at("error").text(),
+      field: doc.at("field").opt_text(),
+      message: doc.at("message").opt_text(),
+    })
+  }
+
+  :done(Outcome {
+    version: doc.at("version").int(),
+    revision: doc.at("revision").opt_int(),
+    record: if doc.at("record").has_value() { record.parse(doc.at("record")) } else { none },
+  })
+}
+
+pub fn Outcome.json(self) -> Text {
+  var line = json.object().put("ok", true).put("version", @version)
+  if @revision is some(revision) { line = line.put("revision", revision) }
+  if @record is some(fields) { line = line.raw("record", record.to_json(fields)) }
+  line.finish()
+}

@@ -1,0 +1,21 @@
+fn passed_on(text: Str) -> Text { to_json(parse(json.parse(text).root())) }
+
+test "values are passed on with nothing lost" {
+  value = each(
+    `null`,
+    `"Õie \"Ö\" Šmidt\n"`,
+    `123456789012345678901234567890`,
+    `1.10`,
+    `"\ud83d"`,
+    `{"b":[1e400,"\ud83d"],"a":false}`,
+  )
+  expect passed_on("\{\"x\":{value}}") == "\{\"x\":{value}}"
+}
+
+test "a string is the same however it's escaped" {
+  expect parse(json.parse(`{"x":"\u00f5"}`).root())["x"] == :text("õ")
+}
+
+test "what can't be passed on exactly isn't read" {
+  expect passed_on(each(`{"x":1,"x":2}`, `{"\ud83d":1}`, `[]`)) fails json.Error { .. }
+}

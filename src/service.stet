@@ -1,0 +1,41 @@
+// The link to the upgraded service.
+import error
+import net
+import streams
+import tasks
+import ./protocol { Reply, Request }
+
+pub const max_reply_bytes = 4 << 20
+pub const time_limit = 5s
+
+pub type Failure =
+  | not_sent    // The service didn't get the request.
+  | unanswered  // It may have carried the request out.
+
+// Each exchange has a connection of its own. So a late reply can't be taken for the next one, and
+// the service can restart without the clients noticing.
+pub fn ask(socket: Path, request: Request) -> Reply fails Failure {
+  tasks.limit_waits(time_limit, () => {
+    connection = net.connect_at(socket) catch e {
+      Log.line("can't reach the service: {e}")
+      fail Failure.not_sent
+    }
+
+    exchange(connection, request) catch e {
+      Log.line("no usable reply from the service: {e}")
+      fail Failure.unanswered
+    }
+  })
+}
+
+fn exchange(connection: net.Conn, request: Request) -> Reply {
+  connection.add("{request.json()}\n")
+  var lines = streams.LineReader.new_fail_fast(max_reply_bytes)
+  if not connection.next_line(edit lines) { fail error.other("it closed the connection") }
+  reply = protocol.parse_reply(lines.line())
+  if reply is :done(outcome) and outcome.version != request.version {
+    fail error.other("it answered in version {outcome.version}, and not {request.version}")
+  }
+
+  reply
+}

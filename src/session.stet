@@ -1,0 +1,55 @@
+// One client's connection: each line is a request, and gets one line in reply.
+import net
+import server/listener
+import ./problem { Problem }
+import ./protocol
+import ./relay
+
+const max_request_bytes = 1 << 20
+
+// A script may keep its connection for as long as it likes between requests.
+pub const options: listener.Options = listener.Options {
+  idle_timeout: forever,
+  read_timeout: 60s,
+  shutdown_timeout: 15s,
+}
+
+pub fn serve(edit connection: listener.Connection, service_socket: Path) {
+  loop {
+    connection.mark_idle()
+    line = connection.read_line(max_request_bytes) catch e {
+      if e is :too_long {
+        connection.skip_line()
+        send(edit connection, Problem.bad_request("the line is over 1 MiB").json())
+        continue
+      }
+
+      if e is :closed and connection.buffered_size() > 0 {
+        return send(edit connection, Problem.bad_request("the line has no newline").json())
+      }
+
+      fail e
+    }
+
+    send(edit connection, answer(line, service_socket))
+  }
+}
+
+fn answer(line: [u8], service_socket: Path) -> Text {
+  relay.carry_out(service_socket, protocol.parse_request(line)).json() catch e { e.json() }
+}
+
+// The reply is flushed, or it would be held back while the next request waits for the service.
+fn send(edit connection: listener.Connection, reply: Str) {
+  connection.send("{reply}\n")
+  connection.flush()
+}
+
+pub fn send_goodbye(socket: net.Conn, reason: listener.EndReason) {
+  why = match reason {
+    :full => "there are too many clients"
+    :draining | :idle | :too_long | :stopped(_) | :closed | :aborted => return
+  }
+
+  _ = Net.write(socket, "{Problem.unavailable(why).json()}\n")
+}

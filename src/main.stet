@@ -1,34 +1,61 @@
 import cli
+import io
 import net
 import server/listener
+import ./rules
 import ./session
 
 // Lets old clients keep using an upgraded registry service.
 type Command =
   | serve(Serve)  // relay requests from the old socket to the service
+  | check(Check)  // check a rules file, and list each version's fields
 
 data Serve {
   listen: cli.File,   // the old Unix socket, where clients connect
   service: cli.File,  // the upgraded service's Unix socket
+  rules: cli.File,    // the steps between versions
+}
+
+data Check {
+  rules: cli.File,  // the steps between versions
 }
 
 Command is cli.Cli
-Serve is cli.Cli { listen as "--listen SOCKET", service as "--service SOCKET" }
+Check is cli.Cli { rules as "--rules FILE" }
+
+Serve is cli.Cli {
+  listen as "--listen SOCKET", service as "--service SOCKET", rules as "--rules FILE"
+}
 
 fn main() -> u8 {
   command = cli.read<Command>("interpreter") catch e { return cli.report(e) }
+  run(command) catch e { io.report(1, "interpreter: {e}") }
+}
+
+fn run(command: Command) -> u8 {
   match command {
     :serve(options) => serve(options)
+    :check(options) => check(options.rules.path())
   }
 }
 
+fn check(file: Path) -> u8 {
+  book = rules.load(file)
+  for number in book.oldest..=book.newest {
+    Console.print("version {number}: {book.versions[number].routes.keys().join(", ")}")
+  }
+
+  0
+}
+
 fn serve(options: Serve) -> u8 {
+  book = rules.load(options.rules.path())
   has_listened = listener.serve(
     net.socket_at(options.listen.path()),
     0,
     session.options,
     _ => Console.line("listening on {options.listen}"),
-    connection => session.serve(edit connection, options.service.path()),
+    connection => session.serve(edit connection, options.service.path(), book),
     session.send_goodbye,
   )
   if has_listened { 0 } else { 1 }

@@ -1,19 +1,29 @@
 // These run the real main on a simulated machine, beside a fake of the upgraded service.
 import streams
 import tasks
-import server/scenarios { HostProcess, becomes_true, start_command }
+import server/scenarios {
+  CommandResult, HostProcess, becomes_true, run_command, start_command, write_file,
+}
 import ./fake_registry { FakeRegistry, Registry }
 
 with scenarios, Registry = FakeRegistry.new()
 
+const demo_rules: [u8] = embed "../demo/rules.json"
+
 fn start_daemon() -> HostProcess {
-  daemon = start_command("serve --listen old.sock --service new.sock")
+  daemon = start_command("serve --listen old.sock --service new.sock --rules rules.json")
   expect becomes_true(5s, () => daemon.stdout() == "listening on old.sock\n")
   daemon
 }
 
 fn with_daemon(scene: fn(HostProcess)) {
-  scenarios.run(main, autostart: false, beside: fake_registry.serve, () => scene(start_daemon()))
+  scenarios.run(
+    main,
+    autostart: false,
+    files: [("rules.json", demo_rules)],
+    beside: fake_registry.serve,
+    () => scene(start_daemon()),
+  )
 }
 
 type Client { socket: net.Conn, lines: streams.LineReader }
@@ -48,7 +58,7 @@ const unavailable = `{"ok":false,"error":"unavailable","message":"the service di
 
 test "requests are relayed, and answered in order" {
   with_daemon(_ => {
-    Registry.store("k", `{"nimi":"Mari Tamm"}`)
+    Registry.store("k", `{"name":"Mari Tamm"}`)
     var client = connect()
     client.send("{get}\n{get.replace(`"k"`, `"other"`)}\n")
     expect client.receive() == `{"ok":true,"version":1,"revision":1,"record":{"nimi":"Mari Tamm"}}`
@@ -90,5 +100,28 @@ test "a reply that's damaged, or in another version, isn't passed on" {
   with_daemon(_ => {
     Registry.reply_next_with(each("oops", `{"ok":true,"version":9,"revision":1,"record":{}}`))
     expect ask(get) == unavailable
+  })
+}
+
+test "each version sees its own fields" {
+  with_daemon(_ => {
+    Registry.store("k", `{"email":"mari@example.ee","name":"Mari Tamm"}`)
+    expect ask(get).ends_with(`"record":{"nimi":"Mari Tamm"}}`)
+    expect ask(`{"version":2,"op":"get","key":"k"}`)
+      .ends_with(`"record":{"name":"Mari Tamm","email":"mari@example.ee"}}`)
+    expect ask(`{"version":9,"op":"get","key":"k"}`)
+      == `{"ok":false,"error":"unknown_version","message":"version 9 isn't served"}`
+  })
+}
+
+test "check lists the fields, or says what's wrong" {
+  with_daemon(_ => {
+    expect run_command("check --rules rules.json").stdout
+      .starts_with("version 1: nimi, olek\nversion 2: ")
+    write_file("bad.json", `{"version":1,"fields":["a","a"],"upgrades":[]}`)
+    expect run_command("check --rules bad.json") == CommandResult {
+      exit_code: 1,
+      stderr: "interpreter: \"bad.json\": there's already a field \"a\"\n",
+    }
   })
 }

@@ -3,6 +3,7 @@ import json
 
 pub type Problem =
   | bad_request(why: Text)
+  | unknown_version(Int)
   | unavailable(why: Text)  // The service wasn't reached, and nothing was changed.
   | rejected(Rejection)
 
@@ -12,6 +13,7 @@ pub data Rejection { error: Text, field: Text? = none, message: Text? = none }
 pub fn Problem.json(self) -> Text {
   match self {
     :bad_request(why) => error_json("bad_request", none, why)
+    :unknown_version(number) => error_json("unknown_version", none, "version {number} isn't served")
     :unavailable(why) => error_json("unavailable", none, why)
     :rejected(rejection) => error_json(rejection.error, rejection.field, rejection.message)
   }

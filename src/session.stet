@@ -4,6 +4,7 @@ import server/listener
 import ./problem { Problem }
 import ./protocol
 import ./relay
+import ./rules { Rules }
 
 const max_request_bytes = 1 << 20
 
@@ -14,7 +15,7 @@ pub const options: listener.Options = listener.Options {
   shutdown_timeout: 15s,
 }
 
-pub fn serve(edit connection: listener.Connection, service_socket: Path) {
+pub fn serve(edit connection: listener.Connection, service_socket: Path, book: Rules) {
   loop {
     connection.mark_idle()
     line = connection.read_line(max_request_bytes) catch e {
@@ -31,12 +32,12 @@ pub fn serve(edit connection: listener.Connection, service_socket: Path) {
       fail e
     }
 
-    send(edit connection, answer(line, service_socket))
+    send(edit connection, answer(line, service_socket, book))
   }
 }
 
-fn answer(line: [u8], service_socket: Path) -> Text {
-  relay.carry_out(service_socket, protocol.parse_request(line)).json() catch e { e.json() }
+fn answer(line: [u8], service_socket: Path, book: Rules) -> Text {
+  relay.carry_out(service_socket, book, protocol.parse_request(line)).json() catch e { e.json() }
 }
 
 // The reply is flushed, or it would be held back while the next request waits for the service.

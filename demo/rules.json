@@ -1,0 +1,14 @@
+{
+  "version": 1,
+  "fields": ["nimi", "olek"],
+  "upgrades": [
+    {
+      "version": 2,
+      "steps": [
+        {"step": "rename", "field": "nimi", "to": "name"},
+        {"step": "rename", "field": "olek", "to": "status"},
+        {"step": "add", "field": "email"}
+      ]
+    }
+  ]
+}

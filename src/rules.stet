@@ -1,0 +1,86 @@
+// Checks a rules file, and works out how each version that it declares is translated.
+import error
+import io
+import json { Json }
+import system
+import ./route { Route }
+import ./steps { Mistake, Step }
+import ./version { Version }
+
+type Number = Int where 1 <= it < Int.max_value()
+
+// The oldest version that's still served, and the upgrades since then.
+data RulesFile is Json { version: Number, fields: List<Text>, upgrades: List<Upgrade> }
+
+data Upgrade { version: Number, steps: List<Step> }
+
+pub type Rules {
+  pub readonly oldest: Int,
+  pub readonly newest: Int,  // The service speaks this version.
+  pub readonly versions: Map<Int, Version>,
+}
+
+pub fn load(file: Path) -> Rules fails error.Error | io.Error {
+  parse(io.read(file)) catch Mistake(mistake) {
+    fail error.other("{file}: {system.unquoted_line(mistake.why)}")
+  }
+}
+
+pub fn parse(text: [u8]) -> Rules fails Mistake {
+  file = json.decode_strict<RulesFile>(text) catch e { fail Mistake { why: e.public_message() } }
+  fields = list_fields(file)
+  newest = file.upgrades.last()?.version else file.version
+
+  // The service's own fields lead to themselves, and the steps are undone from there.
+  var current = Version { routes: Map.of(fields[newest], name => (name, Route.stored(name))) }
+  var versions = Map<Int, Version>()
+  versions[newest] = current
+  for _, upgrade in reverse file.upgrades {
+    for _, step in reverse upgrade.steps { undo(step, edit current) }
+    earlier = upgrade.version - 1
+    current.routes = Map.of(fields[earlier], name => (name, current.routes[name]))
+    versions[earlier] = current
+  }
+
+  Rules { oldest: file.version, newest, versions }
+}
+
+// Follows the steps forward, checking each, and returns every version's fields in their order.
+fn list_fields(file: RulesFile) -> Map<Int, List<Text>> fails Mistake {
+  var fields = List<Text>(), number: Int = file.version, by_version = Map<Int, List<Text>>()
+  for field in file.fields { steps.insert_field(edit fields, fields.size, field) }
+  by_version[number] = fields
+  for upgrade in file.upgrades {
+    if upgrade.version != number + 1 {
+      fail Mistake { why: "version {upgrade.version} can't follow version {number}" }
+    }
+
+    number = upgrade.version
+    for index, step in upgrade.steps {
+      step.apply_to(edit fields) catch e { fail in_step(e, upgrade, index) }
+    }
+
+    by_version[number] = fields
+  }
+
+  by_version
+}
+
+fn in_step(mistake: Mistake, upgrade: Upgrade, index: Int) -> Mistake {
+  Mistake { why: "version {upgrade.version}, step {index + 1}: {mistake.why}" }
+}
+
+// Changes the version from after a step into the one from before it.
+fn undo(step: Step, edit current: Version) {
+  match step {
+    :rename(rename) => {
+      path = take_route(edit current, rename.to)
+      current.routes[rename.field] = path
+    }
+    :add(add) => _ = take_route(edit current, add.field)
+  }
+}
+
+fn take_route(edit current: Version, field: Str) -> Route {
+  current.routes.swap_remove(field) else panic("list_fields has checked each step's fields")
+}

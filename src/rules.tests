@@ -1,0 +1,44 @@
+import ./record
+
+// Returns a rules file whose version 1 has the fields a and b, and whose version 2 has these steps.
+fn with_steps(declared: Str) -> Text {
+  `{"version":1,"fields":["a","b"],"upgrades":[{"version":2,"steps":[` + declared + `]}]}`
+}
+
+fn mistake_in(text: Str) -> Text {
+  _ = parse(text) catch e { return e.why }
+  "none"
+}
+
+fn view(declared: Str, stored: Str) -> Text {
+  first = copy parse(with_steps(declared)).versions[1]
+  record.to_json(first.view(record.parse(json.parse(stored).root())))
+}
+
+test "a name can be used again once it's free" {
+  declared = `{"step":"rename","field":"a","to":"c"},{"step":"add","field":"a"}`
+  expect view(declared, `{"a":"new","b":"B","c":"old"}`) == `{"a":"old","b":"B"}`
+}
+
+test "a stored field that the rules don't declare is hidden, even under an old name" {
+  expect view(`{"step":"rename","field":"a","to":"c"}`, `{"a":1,"z":2}`) == "\{}"
+}
+
+test "a step that doesn't fit the fields is reported with its place" {
+  expect mistake_in(with_steps(`{"step":"rename","field":"x","to":"y"}`))
+    == `version 2, step 1: there's no field "x"`
+  expect mistake_in(with_steps(`{"step":"add","field":"c"},{"step":"rename","field":"a","to":"c"}`))
+    == `version 2, step 2: there's already a field "c"`
+}
+
+test "versions are consecutive, and fields are listed once" {
+  expect mistake_in(`{"version":1,"fields":[],"upgrades":[{"version":3,"steps":[]}]}`)
+    == "version 3 can't follow version 1"
+  expect mistake_in(`{"version":1,"fields":["a","a"],"upgrades":[]}`)
+    == `there's already a field "a"`
+}
+
+test "a misspelled step or setting isn't ignored" {
+  step = each(`{"step":"renam","field":"a","to":"c"}`, `{"step":"add","field":"c","value":1}`)
+  expect mistake_in(with_steps(step)).contains("upgrades[0].steps[0]")
+}

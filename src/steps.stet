@@ -1,0 +1,35 @@
+// The steps that a rules file declares, and what each does to a version's fields.
+import json { Json }
+
+pub type Step = rename(Rename) | add(Add)
+
+pub Step is Json { tag = :member("step") }
+
+pub data Rename { field: Text, to: Text }
+
+// A new field, which earlier versions can't see.
+pub data Add { field: Text }
+
+pub data Mistake { why: Text }
+
+// Changes the list of fields from before this step into the list from after it.
+pub fn Step.apply_to(self, edit fields: List<Text>) fails Mistake {
+  match self {
+    :rename(rename) => replace_field(edit fields, rename.field, [rename.to])
+    :add(add) => insert_field(edit fields, fields.size, add.field)
+  }
+}
+
+fn replace_field(edit fields: List<Text>, field: Str, successors: [Text]) fails Mistake {
+  at = fields.find(field) else fail Mistake { why: "there's no field {json.quote(field)}" }
+  fields.remove(at)
+  for offset, successor in successors { insert_field(edit fields, at + offset, successor) }
+}
+
+pub fn insert_field(edit fields: List<Text>, at: Int, field: Str) fails Mistake {
+  if fields.has(field) {
+    fail Mistake { why: "there's already a field {json.quote(field)}" }
+  }
+
+  fields.insert(at, field)
+}

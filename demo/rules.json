@@ -7,7 +7,8 @@
       "steps": [
         {"step": "rename", "field": "nimi", "to": "name"},
         {"step": "rename", "field": "olek", "to": "status"},
-        {"step": "add", "field": "email"}
+        {"step": "add", "field": "email"},
+        {"step": "default", "field": "country", "value": "EE"}
       ]
     }
   ]

@@ -14,15 +14,31 @@ pub shared type FakeRegistry {
   canned: List<Text> = [],
 }
 
-pub shared port Registry = FakeRegistry { store, respond, set_delay, get_delay, reply_next_with }
+pub shared port Registry = FakeRegistry {
+  store,
+  stored,
+  respond,
+  set_delay,
+  get_delay,
+  reply_next_with,
+}
 
 pub fn FakeRegistry.new() -> FakeRegistry { FakeRegistry {} }
 
 // Writes a record, as an up-to-date client would.
 pub fn FakeRegistry.store(edit self, key: Str, record: Str) {
   @revisions += 1
-  @rows[key] = Row { revision: @revisions, record }
+  @rows[key] = Row { revision: @revisions, record: sorted(record) }
 }
+
+// Returns a record with its fields in order of name, so that tests can compare it as text.
+fn sorted(record: Str) -> Text {
+  var text = ""
+  (json.parse(record) catch e { panic("a bad record: {e}") }).root().write_sorted_json(edit text)
+  text
+}
+
+pub fn FakeRegistry.stored(self, key: Str) -> Text? { @rows.get(key)?.record }
 
 // Sets how long each reply takes to leave, after its request has been carried out.
 pub fn FakeRegistry.set_delay(edit self, delay: Duration) { @delay = delay }
@@ -39,7 +55,21 @@ pub fn FakeRegistry.respond(edit self, line: [u8]) -> Text {
 
 fn FakeRegistry.carry_out(edit self, request: json.Doc) -> Text fails json.Error {
   if request.at("version").int() != @version { return `{"ok":false,"error":"wrong_version"}` }
-  row = @rows.get(request.at("key").text()) else return `{"ok":false,"error":"not_found"}`
+  key = request.at("key").text()
+  op = request.at("op").text()
+  if op == "create" and @rows.has(key) { return `{"ok":false,"error":"exists"}` }
+  if op != "create" and not @rows.has(key) { return `{"ok":false,"error":"not_found"}` }
+  if request.at("revision").opt_int() is some(revision) and revision != @rows[key].revision {
+    return `{"ok":false,"error":"conflict"}`
+  }
+
+  if op == "delete" {
+    @rows.swap_remove(key)
+    return "\{\"ok\":true,\"version\":{@version}}"
+  }
+
+  if op != "get" { @store(key, request.at("record").json()) }
+  row = @rows[key]
   "\{\"ok\":true,\"version\":{@version},\"revision\":{row.revision},\"record\":{row.record}}"
 }
 

@@ -125,3 +125,53 @@ test "check lists the fields, or says what's wrong" {
     }
   })
 }
+
+fn create(fields: Str, version: Int = 1) -> Text {
+  "\{\"version\":{version},\"op\":\"create\",\"key\":\"k\",\"record\":{fields}}"
+}
+
+test "a new record gets defaults only for the fields that its client can't see" {
+  with_daemon(_ => {
+    expect ask(create(`{"nimi":"Mari Tamm"}`))
+      == `{"ok":true,"version":1,"revision":1,"record":{"nimi":"Mari Tamm"}}`
+    expect Registry.stored("k") == `{"country":"EE","name":"Mari Tamm"}`
+    expect ask(create("\{}")) == `{"ok":false,"error":"exists"}`
+
+    expect ask(`{"op":"delete","key":"k","revision":7}`) == `{"ok":false,"error":"conflict"}`
+    expect ask(`{"op":"delete","key":"k"}`) == `{"ok":true,"version":1}`
+    _ = ask(create("\{}", version: 2))
+    expect Registry.stored("k") == "\{}"
+  })
+}
+
+test "a field that isn't in the client's version is refused by name" {
+  with_daemon(_ => {
+    expect ask(create(`{"nimi":"Mari Tamm","country":"FI"}`))
+      == `{"ok":false,"error":"refused","field":"country","message":"this version has no such field"}`
+    expect Registry.stored("k") is none
+  })
+}
+
+test "the service's errors name the field as the client knows it" {
+  with_daemon(_ => {
+    Registry.reply_next_with(`{"ok":false,"error":"invalid","field":"status","message":"needed"}`)
+    expect ask(create("\{}")) == `{"ok":false,"error":"invalid","field":"olek","message":"needed"}`
+    Registry.reply_next_with(`{"ok":false,"error":"invalid","field":"email"}`)
+    expect ask(create("\{}")) == `{"ok":false,"error":"invalid","newer_field":"email"}`
+  })
+}
+
+test "a write that gets no reply isn't reported as failed" {
+  with_daemon(_ => {
+    Registry.set_delay(6s)
+    expect ask(create("\{}")).starts_with(`{"ok":false,"error":"outcome_unknown"`)
+    expect Registry.stored("k") is not none
+  })
+}
+
+test "a write that can't reach the service is reported as not made" {
+  scenarios.run(main, autostart: false, files: [("rules.json", demo_rules)], () => {
+    _ = start_daemon()
+    expect ask(create("\{}")) == unavailable
+  })
+}

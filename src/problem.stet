@@ -1,27 +1,49 @@
 // Why a request wasn't carried out, as its client is told.
 import json
+import ./version { Refusal }
 
 pub type Problem =
   | bad_request(why: Text)
   | unknown_version(Int)
-  | unavailable(why: Text)  // The service wasn't reached, and nothing was changed.
+  | refused(Refusal)
+  | outcome_unknown         // The service got a write, and didn't say what came of it.
+  | unavailable(why: Text)  // Nothing was changed.
   | rejected(Rejection)
 
-// An error that the service replied with.
-pub data Rejection { error: Text, field: Text? = none, message: Text? = none }
-
-pub fn Problem.json(self) -> Text {
-  match self {
-    :bad_request(why) => error_json("bad_request", none, why)
-    :unknown_version(number) => error_json("unknown_version", none, "version {number} isn't served")
-    :unavailable(why) => error_json("unavailable", none, why)
-    :rejected(rejection) => error_json(rejection.error, rejection.field, rejection.message)
-  }
+// An error that the service replied with. `newer_field` is one that the client can't see.
+pub data Rejection {
+  error: Text,
+  field: Text? = none,
+  newer_field: Text? = none,
+  message: Text? = none,
 }
 
-fn error_json(error: Str, field: Str?, message: Str?) -> Text {
-  var reply = json.object().put("ok", false).text("error", error)
-  if field is some(name) { reply = reply.text("field", name) }
-  if message is some(text) { reply = reply.text("message", text) }
+pub fn Problem.json(self) -> Text {
+  told = @as_rejection()
+  var reply = json.object().put("ok", false).text("error", told.error)
+  if told.field is some(name) { reply = reply.text("field", name) }
+  if told.newer_field is some(name) { reply = reply.text("newer_field", name) }
+  if told.message is some(text) { reply = reply.text("message", text) }
   reply.finish()
+}
+
+fn Problem.as_rejection(self) -> Rejection {
+  match self {
+    :bad_request(why) => Rejection { error: "bad_request", message: why }
+    :unknown_version(number) => Rejection {
+      error: "unknown_version",
+      message: "version {number} isn't served",
+    }
+    :refused(refusal) => Rejection {
+      error: "refused",
+      field: refusal.field,
+      message: refusal.reason.message,
+    }
+    :outcome_unknown => Rejection {
+      error: "outcome_unknown",
+      message: "the change may or may not have been made",
+    }
+    :unavailable(why) => Rejection { error: "unavailable", message: why }
+    :rejected(rejection) => rejection
+  }
 }

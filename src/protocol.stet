@@ -6,7 +6,7 @@ import ./record { Record }
 
 pub data Request { version: Int, key: Text, action: Action }
 
-pub type Action = get
+pub type Action = get | create(Record) | delete(revision: Int?)
 
 pub type Reply = done(Outcome) | rejected(Rejection)
 
@@ -24,7 +24,15 @@ fn read_request(root: json.Node) -> Request fails json.Error {
       root.deny_unknown_names(envelope)
       :get
     }
-    else => fail root.at("op").error("must be get")
+    "create" => {
+      root.deny_unknown_names(envelope + ["record"])
+      :create(record.parse(root.at("record")))
+    }
+    "delete" => {
+      root.deny_unknown_names(envelope + ["revision"])
+      :delete(root.at("revision").opt_int())
+    }
+    else => fail root.at("op").error("must be get, create or delete")
   }
 
   :text(key) = record.Value.of(root.at("key")) else fail root.at("key").error("must be a string")
@@ -35,6 +43,8 @@ pub fn Request.json(self) -> Text {
   line = json.object().put("version", @version).put("key", @key)
   match @action {
     :get => line.text("op", "get").finish()
+    :create(fields) => line.text("op", "create").raw("record", record.to_json(fields)).finish()
+    :delete(revision) => with_revision(line.text("op", "delete"), revision).finish()
   }
 }
 
@@ -56,8 +66,11 @@ pub fn parse_reply(line: [u8]) -> Reply fails json.Error {
 }
 
 pub fn Outcome.json(self) -> Text {
-  var line = json.object().put("ok", true).put("version", @version)
-  if @revision is some(revision) { line = line.put("revision", revision) }
+  var line = with_revision(json.object().put("ok", true).put("version", @version), @revision)
   if @record is some(fields) { line = line.raw("record", record.to_json(fields)) }
   line.finish()
+}
+
+fn with_revision(take line: json.Writer, revision: Int?) -> json.Writer {
+  if revision is some(number) { line.put("revision", number) } else { line }
 }

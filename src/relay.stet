@@ -1,22 +1,49 @@
 // Carries out one client's request by asking the service in the newest version.
-import ./problem { Problem }
-import ./protocol { Outcome, Request }
+import ./problem { Problem, Rejection }
+import ./protocol { Action, Outcome, Request }
 import ./rules { Rules }
 import ./service
+import ./version { Refusal, Version }
+
+// The record that a request is about, and where to ask about it.
+data Target { socket: Path, version: Int, key: Text }
 
 pub fn carry_out(socket: Path, book: Rules, request: Request) -> Outcome fails Problem {
   spoken = book.versions.get(request.version) else fail Problem.unknown_version(request.version)
-  outcome = ask(socket, Request { ..request, version: book.newest })
+  target = Target { socket, version: book.newest, key: request.key }
+  outcome = perform(target, spoken, request.action) catch e {
+    fail match e {
+      Refusal(refusal) => Problem.refused(refusal)
+      Rejection(rejection) => Problem.rejected(in_old_terms(rejection, spoken))
+      Problem(other) => other
+    }
+  }
+
   Outcome { ..outcome, version: request.version, record: outcome.record.map(r => spoken.view(r)) }
 }
 
-fn ask(socket: Path, request: Request) -> Outcome fails Problem {
-  reply = service.ask(socket, request) catch _ {
+fn perform(target: Target, spoken: Version, action: Action) -> Outcome {
+  match action {
+    :get => target.ask(:get)
+    :create(sent) => target.ask(:create(spoken.create(sent)))
+    :delete(revision) => target.ask(:delete(revision))
+  }
+}
+
+fn Target.ask(self, action: Action) -> Outcome fails Problem | Rejection {
+  reply = service.ask(@socket, Request { version: @version, key: @key, action }) catch e {
+    if e is :unanswered and action is not :get { fail Problem.outcome_unknown }
     fail Problem.unavailable("the service didn't answer, and nothing was changed")
   }
 
   match take reply {
     :done(outcome) => outcome
-    :rejected(rejection) => fail Problem.rejected(rejection)
+    :rejected(rejection) => fail rejection
   }
+}
+
+fn in_old_terms(rejection: Rejection, spoken: Version) -> Rejection {
+  stored_name = rejection.field else return rejection
+  field = spoken.field_for(stored_name)
+  Rejection { ..rejection, field, newer_field: if field is none { stored_name } else { none } }
 }

@@ -3,6 +3,7 @@ import error
 import io
 import json { Json }
 import system
+import ./record { Value }
 import ./route { Route }
 import ./steps { Mistake, Step }
 import ./version { Version }
@@ -78,9 +79,18 @@ fn undo(step: Step, edit current: Version) {
       current.routes[rename.field] = path
     }
     :add(add) => _ = take_route(edit current, add.field)
+    :default(added) => {
+      path = take_route(edit current, added.field)
+      path.write(value_of(added.value), edit current.defaults)
+    }
   }
 }
 
 fn take_route(edit current: Version, field: Str) -> Route {
   current.routes.swap_remove(field) else panic("list_fields has checked each step's fields")
+}
+
+fn value_of(written: json.RawJson) -> Value {
+  doc = json.parse(written.text()) catch e { panic("it was read as part of the file: {e}") }
+  Value.of(doc.root())
 }

@@ -42,3 +42,10 @@ test "a misspelled step or setting isn't ignored" {
   step = each(`{"step":"renam","field":"a","to":"c"}`, `{"step":"add","field":"c","value":1}`)
   expect mistake_in(with_steps(step)).contains("upgrades[0].steps[0]")
 }
+
+test "a default follows the later steps" {
+  declared =
+    `{"step":"default","field":"c","value":[1.50, null]},{"step":"rename","field":"c","to":"d"}`
+  expect record.to_json(parse(with_steps(declared)).versions[1].create(Map()))
+    == `{"d":[1.50,null]}`
+}

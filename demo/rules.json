@@ -10,6 +10,12 @@
         {"step": "add", "field": "email"},
         {"step": "default", "field": "country", "value": "EE"}
       ]
+    },
+    {
+      "version": 3,
+      "steps": [
+        {"step": "remap", "field": "status", "values": [["A", "active"], ["L", "closed"]]}
+      ]
     }
   ]
 }

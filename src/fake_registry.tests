@@ -9,7 +9,7 @@ pub data Row { revision: Int, record: Text }
 pub shared type FakeRegistry {
   rows: Map<Text, Row> = Map(),
   revisions: Int = 0,
-  version: Int = 2,
+  version: Int = 3,
   delay: Duration = 0s,
   canned: List<Text> = [],
 }

@@ -175,3 +175,29 @@ test "a write that can't reach the service is reported as not made" {
     expect ask(create("\{}")) == unavailable
   })
 }
+
+fn refuses(reply: Str, field: Str) -> Bool {
+  reply.starts_with("\{\"ok\":false,\"error\":\"refused\",\"field\":\"{field}\",")
+}
+
+test "values are remapped both ways, and one with no partner is refused" {
+  with_daemon(_ => {
+    expect refuses(ask(create(`{"olek":"X"}`)), "olek")
+    expect Registry.stored("k") is none
+    expect ask(create(`{"olek":"A"}`)).ends_with(`"record":{"olek":"A"}}`)
+    expect Registry.stored("k") == `{"country":"EE","status":"active"}`
+
+    Registry.store("k", `{"status":"suspended"}`)
+    expect refuses(ask(get), "olek")
+    expect refuses(ask(`{"version":2,"op":"get","key":"k"}`), "status")
+    expect ask(`{"version":3,"op":"get","key":"k"}`).ends_with(`"record":{"status":"suspended"}}`)
+  })
+}
+
+test "a write that was made isn't refused for what the service then stored" {
+  with_daemon(_ => {
+    Registry.reply_next_with(`{"ok":true,"version":3,"revision":1,"record":{"status":"pending"}}`)
+    expect ask(create(`{"olek":"A"}`))
+      == `{"ok":true,"version":1,"revision":1,"unreadable_field":"olek"}`
+  })
+}

@@ -10,7 +10,12 @@ pub type Action = get | create(Record) | delete(revision: Int?)
 
 pub type Reply = done(Outcome) | rejected(Rejection)
 
-pub data Outcome { version: Int, revision: Int? = none, record: Record? = none }
+pub data Outcome {
+  version: Int,
+  revision: Int? = none,
+  record: Record? = none,
+  unreadable_field: Text? = none,  // This is why a write that was made has no record.
+}
 
 pub fn parse_request(line: [u8]) -> Request fails Problem {
   read_request(json.parse(line).root()) catch e { fail Problem.bad_request(e.public_message()) }
@@ -68,6 +73,7 @@ pub fn parse_reply(line: [u8]) -> Reply fails json.Error {
 pub fn Outcome.json(self) -> Text {
   var line = with_revision(json.object().put("ok", true).put("version", @version), @revision)
   if @record is some(fields) { line = line.raw("record", record.to_json(fields)) }
+  if @unreadable_field is some(field) { line = line.text("unreadable_field", field) }
   line.finish()
 }
 

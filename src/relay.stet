@@ -19,7 +19,14 @@ pub fn carry_out(socket: Path, book: Rules, request: Request) -> Outcome fails P
     }
   }
 
-  Outcome { ..outcome, version: request.version, record: outcome.record.map(r => spoken.view(r)) }
+  bare = Outcome { version: request.version, revision: outcome.revision }
+  stored = outcome.record else return bare
+  (Outcome { ..bare, record: spoken.view(stored) }) catch refusal {
+    if request.action is :get { fail Problem.refused(refusal) }
+
+    // A refusal would tell the client that its write wasn't made.
+    Outcome { ..bare, unreadable_field: refusal.field }
+  }
 }
 
 fn perform(target: Target, spoken: Version, action: Action) -> Outcome {

@@ -3,6 +3,7 @@ import error
 import io
 import json { Json }
 import system
+import ./pairing { Pairing }
 import ./record { Value }
 import ./route { Route }
 import ./steps { Mistake, Step }
@@ -37,7 +38,10 @@ pub fn parse(text: [u8]) -> Rules fails Mistake {
   var versions = Map<Int, Version>()
   versions[newest] = current
   for _, upgrade in reverse file.upgrades {
-    for _, step in reverse upgrade.steps { undo(step, edit current) }
+    for index, step in reverse upgrade.steps {
+      undo(step, edit current) catch e { fail in_step(e, upgrade, index) }
+    }
+
     earlier = upgrade.version - 1
     current.routes = Map.of(fields[earlier], name => (name, current.routes[name]))
     versions[earlier] = current
@@ -72,7 +76,7 @@ fn in_step(mistake: Mistake, upgrade: Upgrade, index: Int) -> Mistake {
 }
 
 // Changes the version from after a step into the one from before it.
-fn undo(step: Step, edit current: Version) {
+fn undo(step: Step, edit current: Version) fails Mistake {
   match step {
     :rename(rename) => {
       path = take_route(edit current, rename.to)
@@ -81,9 +85,28 @@ fn undo(step: Step, edit current: Version) {
     :add(add) => _ = take_route(edit current, add.field)
     :default(added) => {
       path = take_route(edit current, added.field)
-      path.write(value_of(added.value), edit current.defaults)
+      path.write(value_of(added.value), edit current.defaults) catch reason {
+        fail Mistake { why: "the default doesn't get through the later steps: {reason.message}" }
+      }
+    }
+    :remap(remap) => {
+      inner = take_route(edit current, remap.field)
+      current.routes[remap.field] = :remapped(pair_up(remap), inner)
     }
   }
+}
+
+fn pair_up(remap: steps.Remap) -> Pairing fails Mistake {
+  var values = Pairing.new()
+  for (written_old, written_new) in remap.values {
+    older = value_of(written_old)
+    newer = value_of(written_new)
+    if not values.add(older, newer) {
+      fail Mistake { why: "[{older.json()}, {newer.json()}] repeats a value of an earlier pair" }
+    }
+  }
+
+  values
 }
 
 fn take_route(edit current: Version, field: Str) -> Route {

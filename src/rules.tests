@@ -49,3 +49,25 @@ test "a default follows the later steps" {
   expect record.to_json(parse(with_steps(declared)).versions[1].create(Map()))
     == `{"d":[1.50,null]}`
 }
+
+test "a remap that would merge two values is a mistake" {
+  pairs = each(`[[1,"x"],[2,"x"]]`, `[[2,"y"],[2,"x"]]`)
+  expect mistake_in(with_steps(`{"step":"remap","field":"a","values":` + pairs + `}`))
+    == `version 2, step 1: [2, "x"] repeats a value of an earlier pair`
+}
+
+test "a default that a later step can't translate is a mistake" {
+  declared = `{"step":"default","field":"c","value":1},{"step":"remap","field":"c","values":[]}`
+  expect mistake_in(with_steps(declared)).starts_with("version 2, step 1: the default doesn't")
+}
+
+test "a value with no translation doesn't matter in a field that can't be seen" {
+  declared = `{"step":"add","field":"c"},{"step":"remap","field":"c","values":[[1,2]]}`
+  expect view(declared, `{"a":1,"c":"strange"}`) == `{"a":1}`
+}
+
+test "values can trade places" {
+  declared = `{"step":"remap","field":"a","values":[[true,false],[false,true],[0,null]]}`
+  expect view(declared, `{"a":true}`) == `{"a":false}`
+  expect view(declared, `{"a":null}`) == `{"a":0}`
+}

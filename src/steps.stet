@@ -1,7 +1,7 @@
 // The steps that a rules file declares, and what each does to a version's fields.
 import json { Json }
 
-pub type Step = rename(Rename) | add(Add) | default(Default)
+pub type Step = rename(Rename) | add(Add) | default(Default) | remap(Remap)
 
 pub Step is Json { tag = :member("step") }
 
@@ -13,6 +13,9 @@ pub data Add { field: Text }
 // The same, with the value that it gets when an earlier version creates a record.
 pub data Default { field: Text, value: json.RawJson }
 
+// Pairs each old value of a field with its new one.
+pub data Remap { field: Text, values: List<(json.RawJson, json.RawJson)> }
+
 pub data Mistake { why: Text }
 
 // Changes the list of fields from before this step into the list from after it.
@@ -21,6 +24,7 @@ pub fn Step.apply_to(self, edit fields: List<Text>) fails Mistake {
     :rename(rename) => replace_field(edit fields, rename.field, [rename.to])
     :add(add) => insert_field(edit fields, fields.size, add.field)
     :default(added) => insert_field(edit fields, fields.size, added.field)
+    :remap(remap) => replace_field(edit fields, remap.field, [remap.field])
   }
 }
 

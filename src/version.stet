@@ -11,10 +11,11 @@ pub data Version {
 pub data Refusal { field: Text, reason: Reason }
 
 // Returns a stored record as this version has it.
-pub fn Version.view(self, stored: Record) -> Record {
+pub fn Version.view(self, stored: Record) -> Record fails Refusal {
   var seen = Record()
   for field, path in @routes {
-    if path.read(stored) is some(value) { seen[field] = value }
+    found = path.read(stored) catch reason { fail Refusal { field, reason } }
+    if found is some(value) { seen[field] = value }
   }
 
   seen
@@ -27,7 +28,10 @@ pub fn Version.create(self, sent: Record) -> Record fails Refusal {
   }
 
   var created = @defaults
-  for field, path in @routes { path.write(sent.get(field), edit created) }
+  for field, path in @routes {
+    path.write(sent.get(field), edit created) catch reason { fail Refusal { field, reason } }
+  }
+
   created
 }
 

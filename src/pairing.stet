@@ -1,0 +1,18 @@
+// The old and new values of a remapped field.
+import ./record { Value }
+
+pub type Pairing {
+  pub readonly to_new: Map<Value, Value> = Map(),
+  pub readonly to_old: Map<Value, Value> = Map(),
+}
+
+pub fn Pairing.new() -> Pairing { Pairing {} }
+
+// Returns false if either value already has a partner. Two values with one translation couldn't be
+// told apart afterward.
+pub fn Pairing.add(edit self, older: Value, newer: Value) -> Bool {
+  if @to_new.has(older) or @to_old.has(newer) { return false }
+  @to_new[older] = newer
+  @to_old[newer] = older
+  true
+}

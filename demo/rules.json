@@ -14,6 +14,7 @@
     {
       "version": 3,
       "steps": [
+        {"step": "split", "field": "name", "into": ["first_name", "last_name"], "separator": " "},
         {"step": "remap", "field": "status", "values": [["A", "active"], ["L", "closed"]]}
       ]
     }

@@ -58,7 +58,7 @@ const unavailable = `{"ok":false,"error":"unavailable","message":"the service di
 
 test "requests are relayed, and answered in order" {
   with_daemon(_ => {
-    Registry.store("k", `{"name":"Mari Tamm"}`)
+    Registry.store("k", `{"first_name":"Mari","last_name":"Tamm"}`)
     var client = connect()
     client.send("{get}\n{get.replace(`"k"`, `"other"`)}\n")
     expect client.receive() == `{"ok":true,"version":1,"revision":1,"record":{"nimi":"Mari Tamm"}}`
@@ -105,7 +105,7 @@ test "a reply that's damaged, or in another version, isn't passed on" {
 
 test "each version sees its own fields" {
   with_daemon(_ => {
-    Registry.store("k", `{"email":"mari@example.ee","name":"Mari Tamm"}`)
+    Registry.store("k", `{"email":"mari@example.ee","first_name":"Mari","last_name":"Tamm"}`)
     expect ask(get).ends_with(`"record":{"nimi":"Mari Tamm"}}`)
     expect ask(`{"version":2,"op":"get","key":"k"}`)
       .ends_with(`"record":{"name":"Mari Tamm","email":"mari@example.ee"}}`)
@@ -134,7 +134,7 @@ test "a new record gets defaults only for the fields that its client can't see" 
   with_daemon(_ => {
     expect ask(create(`{"nimi":"Mari Tamm"}`))
       == `{"ok":true,"version":1,"revision":1,"record":{"nimi":"Mari Tamm"}}`
-    expect Registry.stored("k") == `{"country":"EE","name":"Mari Tamm"}`
+    expect Registry.stored("k") == `{"country":"EE","first_name":"Mari","last_name":"Tamm"}`
     expect ask(create("\{}")) == `{"ok":false,"error":"exists"}`
 
     expect ask(`{"op":"delete","key":"k","revision":7}`) == `{"ok":false,"error":"conflict"}`
@@ -199,5 +199,14 @@ test "a write that was made isn't refused for what the service then stored" {
     Registry.reply_next_with(`{"ok":true,"version":3,"revision":1,"record":{"status":"pending"}}`)
     expect ask(create(`{"olek":"A"}`))
       == `{"ok":true,"version":1,"revision":1,"unreadable_field":"olek"}`
+  })
+}
+
+test "a name that could be split in two ways is refused, though it can be read" {
+  with_daemon(_ => {
+    expect refuses(ask(create(`{"nimi":"Mari Liis Tamm"}`)), "nimi")
+    expect Registry.stored("k") is none
+    Registry.store("k", `{"first_name":"Mari Liis","last_name":"Tamm"}`)
+    expect ask(get).ends_with(`"record":{"nimi":"Mari Liis Tamm"}}`)
   })
 }

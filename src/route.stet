@@ -3,19 +3,28 @@
 import ./pairing { Pairing }
 import ./record { Record, Value }
 
-pub type Route = stored(name: Text) | remapped(values: Pairing, inner: Route)
+pub type Route =
+  | stored(name: Text)
+  | remapped(values: Pairing, inner: Route)
+  | split(cut: Cut, first: Route, rest: Route)  // With three parts or more, `rest` is a split too.
+
+// A string is cut at the first separator, and has to hold exactly `count` of them.
+pub data Cut { separator: Text, count: Int }
 
 // Why a field has no faithful translation.
 pub table Reason | message: Str {
   unknown_field  | "this version has no such field"
   no_new_value   | "the service has no equivalent of this value"
   no_old_value   | "this version has no equivalent of the stored value"
+  cannot_split   | "the value doesn't split into the new fields in exactly one way"
+  cannot_join    | "the stored parts can't be joined into one value"
 }
 
 pub fn Route.reaches(self, stored_name: Str) -> Bool {
   match self {
     :stored(name) => name == stored_name
     :remapped(_, inner) => inner.reaches(stored_name)
+    :split(_, first, rest) => first.reaches(stored_name) or rest.reaches(stored_name)
   }
 }
 
@@ -27,6 +36,7 @@ pub fn Route.read(self, stored: Record) -> Value? fails Reason {
       newer = try inner.read(stored)
       values.to_old.get(newer) else fail Reason.no_old_value
     }
+    :split(cut, first, rest) => cut.join(first.read(stored), rest.read(stored))
   }
 }
 
@@ -43,5 +53,43 @@ pub fn Route.write(self, value: Value?, edit stored: Record) fails Reason {
       newer = values.to_new.get(older) else fail Reason.no_new_value
       inner.write(newer, edit stored)
     }
+    :split(cut, first, rest) => {
+      (head, tail) = cut.split(value)
+      first.write(head, edit stored)
+      rest.write(tail, edit stored)
+    }
+  }
+}
+
+// If the whole is missing or null, so is each part.
+fn Cut.split(self, whole: Value?) -> (Value?, Value?) fails Reason {
+  match whole {
+    none => (none, none)
+    some(:null) => (Value.null, Value.null)
+    some(:text(text)) if @is_unambiguous(text) => {
+      (head, some(tail)) = text.cut_text(@separator) else fail Reason.cannot_split
+      (Value.text(head), Value.text(tail))
+    }
+    some(_) => fail Reason.cannot_split
+  }
+}
+
+// Separators that overlap count too, since "a - - b" could be cut at either " - ".
+fn Cut.is_unambiguous(self, text: [u8]) -> Bool {
+  var found = 0, from = 0
+  while found <= @count and from < text.size {
+    from += (text[from..].find_bytes(@separator) else break) + 1
+    found += 1
+  }
+
+  found == @count
+}
+
+fn Cut.join(self, head: Value?, tail: Value?) -> Value? fails Reason {
+  match (head, tail) {
+    (none, none) => none
+    (some(:null), some(:null)) => Value.null
+    (some(:text(before)), some(:text(after))) => Value.text(before + @separator + after)
+    else => fail Reason.cannot_join
   }
 }

@@ -5,7 +5,7 @@ import json { Json }
 import system
 import ./pairing { Pairing }
 import ./record { Value }
-import ./route { Route }
+import ./route { Cut, Route }
 import ./steps { Mistake, Step }
 import ./version { Version }
 
@@ -92,6 +92,16 @@ fn undo(step: Step, edit current: Version) fails Mistake {
     :remap(remap) => {
       inner = take_route(edit current, remap.field)
       current.routes[remap.field] = :remapped(pair_up(remap), inner)
+    }
+    :split(split) => {
+      last = split.into.size - 1
+      var path = take_route(edit current, split.into[last])
+      for at in reverse 0..last {
+        cut = Cut { separator: split.separator, count: last - at }
+        path = :split(cut, take_route(edit current, split.into[at]), path)
+      }
+
+      current.routes[split.field] = path
     }
   }
 }

@@ -71,3 +71,45 @@ test "values can trade places" {
   expect view(declared, `{"a":true}`) == `{"a":false}`
   expect view(declared, `{"a":null}`) == `{"a":0}`
 }
+
+const in_three = `{"step":"split","field":"a","into":["x","y","z"],"separator":" - "}`
+
+fn create(declared: Str, sent: Str) -> Text {
+  first = copy parse(with_steps(declared)).versions[1]
+  record.to_json(first.create(record.parse(json.parse(sent).root())))
+}
+
+test "a split is undone by a join" {
+  (whole, parts) = each(
+    (`{"a":"üks - kaks - kolm"}`, `{"x":"üks","y":"kaks","z":"kolm"}`),
+    (`{"a":" -  - "}`, `{"x":"","y":"","z":""}`),
+    (`{"a":null}`, `{"x":null,"y":null,"z":null}`),
+    (`{}`, `{}`),
+  )
+  expect create(in_three, whole) == parts
+  expect view(in_three, parts) == whole
+}
+
+test "a value with too few or too many parts, or that isn't a string, isn't split" {
+  value =
+    each(`""`, `"1 - 2"`, `"1 - 2 - 3 - 4"`, `"1 - - 2"`, `"1 - - 2 - 3"`, `7`, `["1","2","3"]`)
+  expect create(in_three, "\{\"a\":{value}}") fails version.Refusal {
+    field: "a",
+    reason: :cannot_split,
+  }
+}
+
+test "parts aren't joined unless all are strings" {
+  stored = each(`{"x":"1","y":"2"}`, `{"x":null,"y":"2","z":"3"}`, `{"x":"1","y":2,"z":"3"}`)
+  expect view(in_three, stored) fails version.Refusal { field: "a", reason: :cannot_join }
+}
+
+test "a split needs a separator and two different fields" {
+  step = each(
+    `{"step":"split","field":"a","into":["x"],"separator":" "}`,
+    `{"step":"split","field":"a","into":["x","x"],"separator":" "}`,
+    `{"step":"split","field":"a","into":["x","b"],"separator":" "}`,
+    `{"step":"split","field":"a","into":["x","y"],"separator":""}`,
+  )
+  expect parse(with_steps(step)) fails Mistake { .. }
+}

@@ -1,7 +1,7 @@
 // The steps that a rules file declares, and what each does to a version's fields.
 import json { Json }
 
-pub type Step = rename(Rename) | add(Add) | default(Default) | remap(Remap)
+pub type Step = rename(Rename) | add(Add) | default(Default) | remap(Remap) | split(Split)
 
 pub Step is Json { tag = :member("step") }
 
@@ -16,6 +16,10 @@ pub data Default { field: Text, value: json.RawJson }
 // Pairs each old value of a field with its new one.
 pub data Remap { field: Text, values: List<(json.RawJson, json.RawJson)> }
 
+pub data Split { field: Text, into: List<Text>, separator: Text }
+  where into.size >= 2, "needs two fields or more to split into",
+    not separator.is_empty(), "needs a separator"
+
 pub data Mistake { why: Text }
 
 // Changes the list of fields from before this step into the list from after it.
@@ -25,6 +29,7 @@ pub fn Step.apply_to(self, edit fields: List<Text>) fails Mistake {
     :add(add) => insert_field(edit fields, fields.size, add.field)
     :default(added) => insert_field(edit fields, fields.size, added.field)
     :remap(remap) => replace_field(edit fields, remap.field, [remap.field])
+    :split(split) => replace_field(edit fields, split.field, split.into)
   }
 }
 

@@ -2,7 +2,7 @@
 import streams
 import tasks
 import server/scenarios {
-  CommandResult, HostProcess, becomes_true, run_command, start_command, write_file,
+  CommandResult, HostProcess, becomes_true, run_command, start_command, wait, write_file,
 }
 import ./fake_registry { FakeRegistry, Registry }
 
@@ -98,7 +98,13 @@ test "a late reply from the service isn't taken for the next one" {
 
 test "a reply that's damaged, or in another version, isn't passed on" {
   with_daemon(_ => {
-    Registry.reply_next_with(each("oops", `{"ok":true,"version":9,"revision":1,"record":{}}`))
+    Registry.reply_next_with(
+      each(
+        "oops",
+        `{"ok":true,"version":3,"record":{}}`,
+        `{"ok":true,"version":9,"revision":1,"record":{}}`,
+      )
+    )
     expect ask(get) == unavailable
   })
 }
@@ -208,5 +214,91 @@ test "a name that could be split in two ways is refused, though it can be read" 
     expect Registry.stored("k") is none
     Registry.store("k", `{"first_name":"Mari Liis","last_name":"Tamm"}`)
     expect ask(get).ends_with(`"record":{"nimi":"Mari Liis Tamm"}}`)
+  })
+}
+
+fn update(fields: Str, version: Int = 1) -> Text {
+  create(fields, version).replace_first("create", "update")
+}
+
+test "an update keeps the fields that its client can't see, declared or not" {
+  with_daemon(_ => {
+    Registry.store("k", `{"country":"FI","email":"m@example.ee","score":1.10,"status":"active"}`)
+    expect ask(update(`{"nimi":"Mari Tamm"}`))
+      == `{"ok":true,"version":1,"revision":2,"record":{"nimi":"Mari Tamm"}}`
+    expect Registry.stored("k")
+      == `{"country":"FI","email":"m@example.ee","first_name":"Mari","last_name":"Tamm","score":1.10}`
+  })
+}
+
+test "an update keeps the parts of a name that it doesn't change, and adds no defaults" {
+  with_daemon(_ => {
+    Registry.store("k", `{"first_name":"Mari Liis","last_name":"Tamm"}`)
+    expect refuses(ask(update(`{"nimi":"Mari Liis Kask","olek":"L"}`)), "nimi")
+    expect Registry.stored("k") == `{"first_name":"Mari Liis","last_name":"Tamm"}`
+    _ = ask(update(`{"nimi":"Mari Liis Tamm","olek":"L"}`))
+    expect Registry.stored("k") == `{"first_name":"Mari Liis","last_name":"Tamm","status":"closed"}`
+  })
+}
+
+test "an update can't overwrite a value that its client couldn't read" {
+  with_daemon(_ => {
+    Registry.store("k", `{"status":"suspended"}`)
+    expect refuses(ask(update(each(`{"olek":"A"}`, `{}`))), "olek")
+    expect Registry.stored("k") == `{"status":"suspended"}`
+  })
+}
+
+test "an update needs its record to exist, at the revision that it names" {
+  with_daemon(_ => {
+    at_first = `{"op":"update","key":"k","revision":1,"record":{"olek":"A"}}`
+    expect ask(at_first) == not_found
+    Registry.store("k", `{}`)
+    expect ask(at_first).starts_with(`{"ok":true`)
+    expect ask(at_first.replace("A", "L")) == `{"ok":false,"error":"conflict"}`
+    expect Registry.stored("k") == `{"status":"active"}`
+  })
+}
+
+test "a newer field that changes between the daemon's read and its write is kept" {
+  with_daemon(_ => {
+    Registry.store("k", `{"email":"old@example.ee"}`)
+    Registry.set_delay(1s)
+    var client = connect()
+    client.send(update(`{"olek":"A"}`) + "\n")
+    wait(500ms)
+    Registry.store("k", `{"email":"new@example.ee"}`)
+    expect client.receive().starts_with(`{"ok":true`)
+    expect Registry.stored("k") == `{"email":"new@example.ee","status":"active"}`
+  })
+}
+
+test "an update that keeps losing the race gives up, and changes nothing" {
+  with_daemon(_ => {
+    Registry.store("k", `{}`)
+    Registry.set_delay(100ms)
+    (reply, _) = tasks.race(
+      () => ask(update(`{"olek":"A"}`)),
+      () => {
+        while tasks.sleep(30ms) is :woke { Registry.store("k", `{}`) }
+      },
+    )
+
+    expect reply == `{"ok":false,"error":"conflict"}`
+    expect Registry.stored("k") == `{}`
+  })
+}
+
+test "old and new clients that update at once all succeed, and the new field survives" {
+  with_daemon(_ => {
+    Registry.store("k", `{"email":"old@example.ee"}`)
+    requests = [
+      update(`{"olek":"A"}`),
+      update(`{"email":"new@example.ee"}`, version: 3),
+      update(`{"olek":"L"}`),
+    ]
+    replies = simulate(only: [], () => tasks.map(requests, request => ask(request)))
+    expect replies.all(reply => reply.starts_with(`{"ok":true`))
+    expect Registry.stored("k") is some(row) and row.starts_with(`{"email":"new@example.ee"`)
   })
 }

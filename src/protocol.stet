@@ -6,7 +6,9 @@ import ./record { Record }
 
 pub data Request { version: Int, key: Text, action: Action }
 
-pub type Action = get | create(Record) | delete(revision: Int?)
+// An update replaces the whole record. A write that has a revision is made only if that's still the
+// record's.
+pub type Action = get | create(Record) | update(Record, revision: Int?) | delete(revision: Int?)
 
 pub type Reply = done(Outcome) | rejected(Rejection)
 
@@ -33,11 +35,15 @@ fn read_request(root: json.Node) -> Request fails json.Error {
       root.deny_unknown_names(envelope + ["record"])
       :create(record.parse(root.at("record")))
     }
+    "update" => {
+      root.deny_unknown_names(envelope + ["record", "revision"])
+      :update(record.parse(root.at("record")), root.at("revision").opt_int())
+    }
     "delete" => {
       root.deny_unknown_names(envelope + ["revision"])
       :delete(root.at("revision").opt_int())
     }
-    else => fail root.at("op").error("must be get, create or delete")
+    else => fail root.at("op").error("must be get, create, update or delete")
   }
 
   :text(key) = record.Value.of(root.at("key")) else fail root.at("key").error("must be a string")
@@ -49,6 +55,11 @@ pub fn Request.json(self) -> Text {
   match @action {
     :get => line.text("op", "get").finish()
     :create(fields) => line.text("op", "create").raw("record", record.to_json(fields)).finish()
+    :update(fields, revision) => {
+      with_revision(line.text("op", "update"), revision)
+        .raw("record", record.to_json(fields))
+        .finish()
+    }
     :delete(revision) => with_revision(line.text("op", "delete"), revision).finish()
   }
 }

@@ -1,9 +1,13 @@
 // Carries out one client's request by asking the service in the newest version.
+import backoff
 import ./problem { Problem, Rejection }
 import ./protocol { Action, Outcome, Request }
+import ./record { Record }
 import ./rules { Rules }
 import ./service
 import ./version { Refusal, Version }
+
+const max_update_attempts = 20
 
 // The record that a request is about, and where to ask about it.
 data Target { socket: Path, version: Int, key: Text }
@@ -33,8 +37,29 @@ fn perform(target: Target, spoken: Version, action: Action) -> Outcome {
   match action {
     :get => target.ask(:get)
     :create(sent) => target.ask(:create(spoken.create(sent)))
+    :update(sent, revision) => update(target, spoken, sent, revision)
     :delete(revision) => target.ask(:delete(revision))
   }
+}
+
+// Starts again whenever another writer gets in between the read and the write. Only a conflict is
+// retried, since after any other failure the write may have been made.
+fn update(target: Target, spoken: Version, sent: Record, expected: Int?) -> Outcome {
+  var retries = backoff.Backoff.new(max_update_attempts, first_delay: 2ms, max_delay: 200ms)
+  loop {
+    return update_once(target, spoken, sent, expected) catch Rejection(rejection) {
+      if rejection.error == "conflict" and expected is none and retries.wait() { continue }
+      fail rejection
+    }
+  }
+}
+
+fn update_once(target: Target, spoken: Version, sent: Record, expected: Int?) -> Outcome {
+  current = target.ask(:get)
+  stored = current.record else panic("service.ask checks that a get has its record")
+  revision = current.revision else panic("service.ask checks that a get has its revision")
+  if expected is some(wanted) and wanted != revision { fail Rejection { error: "conflict" } }
+  target.ask(:update(spoken.update(stored, sent), revision))
 }
 
 fn Target.ask(self, action: Action) -> Outcome fails Problem | Rejection {

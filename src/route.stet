@@ -40,8 +40,12 @@ pub fn Route.read(self, stored: Record) -> Value? fails Reason {
   }
 }
 
-// Gives the field this value, or removes it if that's none.
+// Gives the field this value, or removes it if that's none. It fails on a stored value that it
+// can't read, since the client can't have seen what it would be overwriting.
 pub fn Route.write(self, value: Value?, edit stored: Record) fails Reason {
+  // Stored parts such as "Mari Liis" and "Tamm" stay as they are, though their join wouldn't split.
+  if @read(stored) == value { return }
+
   match self {
     :stored(name) => if value is some(given) {
       stored[name] = given

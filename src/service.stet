@@ -33,8 +33,13 @@ fn exchange(connection: net.Conn, request: Request) -> Reply {
   var lines = streams.LineReader.new_fail_fast(max_reply_bytes)
   if not connection.next_line(edit lines) { fail error.other("it closed the connection") }
   reply = protocol.parse_reply(lines.line())
-  if reply is :done(outcome) and outcome.version != request.version {
+  :done(outcome) = reply else return reply
+  if outcome.version != request.version {
     fail error.other("it answered in version {outcome.version}, and not {request.version}")
+  }
+
+  if request.action is :get and (outcome.record is none or outcome.revision is none) {
+    fail error.other("it left out the record or its revision")
   }
 
   reply

@@ -22,17 +22,20 @@ pub fn Version.view(self, stored: Record) -> Record fails Refusal {
 }
 
 // Returns what the service should store for a new record.
-pub fn Version.create(self, sent: Record) -> Record fails Refusal {
+pub fn Version.create(self, sent: Record) -> Record fails Refusal { @update(@defaults, sent) }
+
+// Returns what the service should store when a client replaces its view of `stored` with `sent`.
+pub fn Version.update(self, stored: Record, sent: Record) -> Record fails Refusal {
   for field, _ in sent {
     if not @routes.has(field) { fail Refusal { field, reason: :unknown_field } }
   }
 
-  var created = @defaults
+  var updated = stored
   for field, path in @routes {
-    path.write(sent.get(field), edit created) catch reason { fail Refusal { field, reason } }
+    path.write(sent.get(field), edit updated) catch reason { fail Refusal { field, reason } }
   }
 
-  created
+  updated
 }
 
 // Returns the field of this version that a stored one belongs to, or none if it can't be seen.

@@ -2,6 +2,7 @@ import cli
 import io
 import net
 import server/listener
+import ./live { Live }
 import ./rules
 import ./session
 
@@ -34,7 +35,7 @@ fn main() -> u8 {
 
 fn run(command: Command) -> u8 {
   match command {
-    :serve(options) => serve(options)
+    :serve(options) => serve(options.listen, options.service.path(), options.rules.path())
     :check(options) => check(options.rules.path())
   }
 }
@@ -48,15 +49,17 @@ fn check(file: Path) -> u8 {
   0
 }
 
-fn serve(options: Serve) -> u8 {
-  book = rules.load(options.rules.path())
-  has_listened = listener.serve(
-    net.socket_at(options.listen.path()),
-    0,
-    session.options,
-    _ => Console.line("listening on {options.listen}"),
-    connection => session.serve(edit connection, options.service.path(), book),
-    session.send_goodbye,
-  )
-  if has_listened { 0 } else { 1 }
+fn serve(socket: cli.File, service_socket: Path, rules_file: Path) -> u8 {
+  with Live = live.Holder.new(rules.load(rules_file)) {
+    has_listened = listener.serve(
+      net.socket_at(socket.path()),
+      0,
+      session.options,
+      _ => Console.line("listening on {socket}"),
+      connection => session.serve(edit connection, service_socket),
+      session.send_goodbye,
+      background: () => live.follow(rules_file),
+    )
+    if has_listened { 0 } else { 1 }
+  }
 }

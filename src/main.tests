@@ -302,3 +302,68 @@ test "old and new clients that update at once all succeed, and the new field sur
     expect Registry.stored("k") is some(row) and row.starts_with(`{"email":"new@example.ee"`)
   })
 }
+
+// The same rules, but with the two status codes the other way round.
+fn swapped_rules() -> Text {
+  demo_rules.utf8_lossy()
+    .replace(`["A", "active"], ["L", "closed"]`, `["L", "active"], ["A", "closed"]`)
+}
+
+test "new rules apply to a connection that's already open" {
+  with_daemon(daemon => {
+    Registry.store("k", `{"status":"active"}`)
+    var client = connect()
+    expect client.ask(get).ends_with(`{"olek":"A"}}`)
+    write_file("rules.json", swapped_rules())
+    if each(true, false) {
+      daemon.signal(:hup)
+      wait(100ms)
+    } else {
+      wait(3s)
+    }
+
+    expect client.ask(get).ends_with(`{"olek":"L"}}`)
+  })
+}
+
+test "a bad rules file is logged, and the good rules stay" {
+  with_daemon(daemon => {
+    Registry.store("k", `{"status":"active"}`)
+    var client = connect()
+    write_file("rules.json", each("\{", swapped_rules().replace(`"L"`, `"A"`)))
+    daemon.signal(:hup)
+    wait(3s)
+    expect daemon.stderr().contains("rules.json")
+    expect client.ask(get).ends_with(`{"olek":"A"}}`)
+  })
+}
+
+test "a request and its reply use the same rules, wherever a reload falls" {
+  with_daemon(daemon => {
+    Registry.store("k", `{}`)
+    Registry.set_delay(1s)
+    var client = connect()
+    client.send(update(`{"olek":"A"}`) + "\n")
+    wait(each(500ms, 1500ms))  // These are during the daemon's read, and during its write.
+    write_file("rules.json", swapped_rules())
+    daemon.signal(:hup)
+    expect client.receive().ends_with(`{"olek":"A"}}`)
+    expect Registry.stored("k") == `{"status":"active"}`
+    expect client.ask(get).ends_with(`{"olek":"L"}}`)
+  })
+}
+
+test "a shutdown finishes the requests that have begun, and doesn't wait for idle clients" {
+  with_daemon(daemon => {
+    Registry.store("k", `{}`)
+    var idle = connect(), busy = connect()
+    _ = idle.ask(get)
+    Registry.set_delay(1s)
+    busy.send(update(`{"olek":"A"}`) + "\n")
+    wait(500ms)
+    daemon.signal(:term)
+    expect busy.receive().starts_with(`{"ok":true`)
+    expect daemon.wait_for_exit(3s) == 0
+    expect idle.receive() == "closed"
+  })
+}

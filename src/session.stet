@@ -1,10 +1,10 @@
 // One client's connection: each line is a request, and gets one line in reply.
 import net
 import server/listener
+import ./live { Live }
 import ./problem { Problem }
 import ./protocol
 import ./relay
-import ./rules { Rules }
 
 const max_request_bytes = 1 << 20
 
@@ -15,7 +15,7 @@ pub const options: listener.Options = listener.Options {
   shutdown_timeout: 15s,
 }
 
-pub fn serve(edit connection: listener.Connection, service_socket: Path, book: Rules) {
+pub fn serve(edit connection: listener.Connection, service_socket: Path) {
   loop {
     connection.mark_idle()
     line = connection.read_line(max_request_bytes) catch e {
@@ -32,12 +32,15 @@ pub fn serve(edit connection: listener.Connection, service_socket: Path, book: R
       fail e
     }
 
-    send(edit connection, answer(line, service_socket, book))
+    send(edit connection, answer(line, service_socket))
   }
 }
 
-fn answer(line: [u8], service_socket: Path, book: Rules) -> Text {
-  relay.carry_out(service_socket, book, protocol.parse_request(line)).json() catch e { e.json() }
+fn answer(line: [u8], service_socket: Path) -> Text {
+  book = Live.current()
+  relay.carry_out(service_socket, book.value, protocol.parse_request(line)).json() catch e {
+    e.json()
+  }
 }
 
 // The reply is flushed, or it would be held back while the next request waits for the service.

@@ -1,0 +1,27 @@
+// The rules that are in force. A reload swaps in a whole new set, and a request that has the
+// earlier set keeps it until its reply is ready.
+import settings
+import ./rules { Rules }
+
+const check_interval = 1s
+
+pub shared port Live = Holder { current, replace }
+
+pub type Holder { book: Frozen<Rules> }
+
+pub fn Holder.new(take book: Rules) -> Holder { Holder { book: Frozen.of(book) } }
+
+pub fn Holder.current(self) -> Frozen<Rules> { @book }
+
+pub fn Holder.replace(edit self, take book: Frozen<Rules>) { @book = book }
+
+// Reloads at SIGHUP, and when the file changes. A bad file is logged, and the rules stay as they
+// are.
+pub fn follow(file: Path) {
+  settings.on_reload(
+    [file],
+    check_interval,
+    _ => rules.load(file),
+    book => Live.replace(Frozen.of(book)),
+  )
+}

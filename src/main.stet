@@ -1,10 +1,13 @@
 import cli
+import error
 import io
 import net
+import tasks
 import server/listener
 import ./live { Live }
 import ./rules
 import ./session
+import ./tally { Tally }
 
 // Lets old clients keep using an upgraded registry service.
 type Command =
@@ -15,6 +18,7 @@ data Serve {
   listen: cli.File,   // the old Unix socket, where clients connect
   service: cli.File,  // the upgraded service's Unix socket
   rules: cli.File,    // the steps between versions
+  state: cli.File,    // the folder where the counts of use are kept
 }
 
 data Check {
@@ -25,7 +29,10 @@ Command is cli.Cli
 Check is cli.Cli { rules as "--rules FILE" }
 
 Serve is cli.Cli {
-  listen as "--listen SOCKET", service as "--service SOCKET", rules as "--rules FILE"
+  listen as "--listen SOCKET",
+  service as "--service SOCKET",
+  rules as "--rules FILE",
+  state as "--state FOLDER"
 }
 
 fn main() -> u8 {
@@ -35,7 +42,8 @@ fn main() -> u8 {
 
 fn run(command: Command) -> u8 {
   match command {
-    :serve(options) => serve(options.listen, options.service.path(), options.rules.path())
+    :serve(options) =>
+      serve(options.listen, options.service.path(), options.rules.path(), options.state.path())
     :check(options) => check(options.rules.path())
   }
 }
@@ -49,8 +57,14 @@ fn check(file: Path) -> u8 {
   0
 }
 
-fn serve(socket: cli.File, service_socket: Path, rules_file: Path) -> u8 {
-  with Live = live.Holder.new(rules.load(rules_file)) {
+fn serve(socket: cli.File, service_socket: Path, rules_file: Path, state: Path) -> u8 {
+  book = rules.load(rules_file)
+  io.make_folders(state)
+  _lock = io.lock("{state}/", 0s) catch io.Error { reason: :busy, .. } {
+    fail error.other("another daemon is using {state}")
+  }
+
+  with Live = live.Holder.new(book), Tally = tally.resume(state) {
     has_listened = listener.serve(
       net.socket_at(socket.path()),
       0,
@@ -58,8 +72,11 @@ fn serve(socket: cli.File, service_socket: Path, rules_file: Path) -> u8 {
       _ => Console.line("listening on {socket}"),
       connection => session.serve(edit connection, service_socket),
       session.send_goodbye,
-      background: () => live.follow(rules_file),
+      background: () => _ =
+        tasks.all(() => live.follow(rules_file), () => tally.keep_saving(state)),
     )
-    if has_listened { 0 } else { 1 }
+    if not has_listened { return 1 }
+    tally.save(state)
+    0
   }
 }

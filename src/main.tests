@@ -11,7 +11,8 @@ with scenarios, Registry = FakeRegistry.new()
 const demo_rules: [u8] = embed "../demo/rules.json"
 
 fn start_daemon() -> HostProcess {
-  daemon = start_command("serve --listen old.sock --service new.sock --rules rules.json")
+  daemon =
+    start_command("serve --listen old.sock --service new.sock --rules rules.json --state state")
   expect becomes_true(5s, () => daemon.stdout() == "listening on old.sock\n")
   daemon
 }
@@ -365,5 +366,46 @@ test "a shutdown finishes the requests that have begun, and doesn't wait for idl
     expect busy.receive().starts_with(`{"ok":true`)
     expect daemon.wait_for_exit(3s) == 0
     expect idle.receive() == "closed"
+  })
+}
+
+fn saved_requests() -> Int { tally.load("state").versions.get(1)?.requests else 0 }
+
+test "the counts outlast a shutdown, and a kill once they've been saved" {
+  with_daemon(first => {
+    _ = ask(get)
+    first.signal(:term)
+    expect first.wait_for_exit(3s) == 0
+
+    second = start_daemon()
+    _ = ask(get)
+    wait(6s)
+    second.signal(:kill)
+
+    _ = start_daemon()
+    _ = ask(get)
+    wait(6s)
+    expect saved_requests() == 3
+  })
+}
+
+test "a full disk doesn't stop the relaying, and the counts are saved later" {
+  with_daemon(daemon => {
+    scenarios.set_disk_fault(:full)
+    expect ask(get) == not_found
+    wait(6s)
+    expect daemon.stderr().contains("can't save the counts")
+    expect ask(get) == not_found
+    scenarios.set_disk_fault(:ok)
+    wait(6s)
+    expect saved_requests() == 2
+  })
+}
+
+test "a second daemon can't take the first one's socket or its counts" {
+  with_daemon(_ => {
+    places = each("--listen other.sock --state state", "--listen old.sock --state other")
+    expect run_command("serve --service new.sock --rules rules.json {places}").exit_code == 1
+    expect ask(get) == not_found
   })
 }

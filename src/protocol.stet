@@ -10,6 +10,10 @@ pub data Request { version: Int, key: Text, action: Action }
 // record's.
 pub type Action = get | create(Record) | update(Record, revision: Int?) | delete(revision: Int?)
 
+// What a client is told.
+pub type Answer = done(Outcome) | failed(Problem)
+
+// What the service says.
 pub type Reply = done(Outcome) | rejected(Rejection)
 
 pub data Outcome {
@@ -81,7 +85,14 @@ pub fn parse_reply(line: [u8]) -> Reply fails json.Error {
   })
 }
 
-pub fn Outcome.json(self) -> Text {
+pub fn Answer.json(self) -> Text {
+  match self {
+    :done(outcome) => outcome.json()
+    :failed(why) => why.json()
+  }
+}
+
+fn Outcome.json(self) -> Text {
   var line = with_revision(json.object().put("ok", true).put("version", @version), @revision)
   if @record is some(fields) { line = line.raw("record", record.to_json(fields)) }
   if @unreadable_field is some(field) { line = line.text("unreadable_field", field) }

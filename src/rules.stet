@@ -22,6 +22,10 @@ pub type Rules {
   pub readonly versions: Map<Int, Version>,
 }
 
+pub fn Rules.declares(self, number: Int, field: Str) -> Bool {
+  @versions.get(number) is some(known) and known.routes.has(field)
+}
+
 pub fn load(file: Path) -> Rules fails error.Error | io.Error {
   parse(io.read(file)) catch Mistake(mistake) {
     fail error.other("{file}: {system.unquoted_line(mistake.why)}")

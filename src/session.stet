@@ -1,10 +1,13 @@
 // One client's connection: each line is a request, and gets one line in reply.
 import net
+import sockets
 import server/listener
 import ./live { Live }
 import ./problem { Problem }
-import ./protocol
+import ./protocol { Answer }
 import ./relay
+import ./tally { Tally }
+import ./usage { Visit }
 
 const max_request_bytes = 1 << 20
 
@@ -16,31 +19,46 @@ pub const options: listener.Options = listener.Options {
 }
 
 pub fn serve(edit connection: listener.Connection, service_socket: Path) {
+  user = if Sockets.peer_credentials(connection.socket) is :known(peer) {
+    some(peer.user)
+  } else {
+    none
+  }
+
   loop {
     connection.mark_idle()
     line = connection.read_line(max_request_bytes) catch e {
       if e is :too_long {
         connection.skip_line()
-        send(edit connection, Problem.bad_request("the line is over 1 MiB").json())
+        send(edit connection, reject_line(:bad_request("the line is over 1 MiB")))
         continue
       }
 
       if e is :closed and connection.buffered_size() > 0 {
-        return send(edit connection, Problem.bad_request("the line has no newline").json())
+        return send(edit connection, reject_line(:bad_request("the line has no newline")))
       }
 
       fail e
     }
 
-    send(edit connection, answer(line, service_socket))
+    send(edit connection, answer(line, service_socket, user))
   }
 }
 
-fn answer(line: [u8], service_socket: Path) -> Text {
+fn answer(line: [u8], service_socket: Path, user: Int?) -> Text {
+  request = protocol.parse_request(line) catch e { return reject_line(e) }
   book = Live.current()
-  relay.carry_out(service_socket, book.value, protocol.parse_request(line)).json() catch e {
-    e.json()
+  answered = Answer.done(relay.carry_out(service_socket, book.value, request)) catch e {
+    :failed(e)
   }
+
+  Tally.add(Visit.of(book.value, request, answered, user), Clock.now())
+  answered.json()
+}
+
+fn reject_line(why: Problem) -> Text {
+  Tally.add_bad_line()
+  why.json()
 }
 
 // The reply is flushed, or it would be held back while the next request waits for the service.

@@ -5,14 +5,16 @@ import net
 import tasks
 import server/listener
 import ./live { Live }
+import ./report
 import ./rules
 import ./session
 import ./tally { Tally }
 
 // Lets old clients keep using an upgraded registry service.
 type Command =
-  | serve(Serve)  // relay requests from the old socket to the service
-  | check(Check)  // check a rules file, and list each version's fields
+  | serve(Serve)    // relay requests from the old socket to the service
+  | check(Check)    // check a rules file, and list each version's fields
+  | report(Report)  // show which versions and fields are still in use
 
 data Serve {
   listen: cli.File,   // the old Unix socket, where clients connect
@@ -25,7 +27,13 @@ data Check {
   rules: cli.File,  // the steps between versions
 }
 
+data Report {
+  rules: cli.File,  // the steps between versions
+  state: cli.File,  // the daemon's folder
+}
+
 Command is cli.Cli
+Report is cli.Cli { rules as "--rules FILE", state as "--state FOLDER" }
 Check is cli.Cli { rules as "--rules FILE" }
 
 Serve is cli.Cli {
@@ -45,6 +53,7 @@ fn run(command: Command) -> u8 {
     :serve(options) =>
       serve(options.listen, options.service.path(), options.rules.path(), options.state.path())
     :check(options) => check(options.rules.path())
+    :report(options) => print_report(options.rules.path(), options.state.path())
   }
 }
 
@@ -54,6 +63,11 @@ fn check(file: Path) -> u8 {
     Console.print("version {number}: {book.versions[number].routes.keys().join(", ")}")
   }
 
+  0
+}
+
+fn print_report(rules_file: Path, state: Path) -> u8 {
+  io.write_stdout(report.render(tally.load(state), rules.load(rules_file)))
   0
 }
 

@@ -409,3 +409,64 @@ test "a second daemon can't take the first one's socket or its counts" {
     expect ask(get) == not_found
   })
 }
+
+fn read_report() -> Text {
+  wait(6s)
+  run_command("report --rules rules.json --state state").stdout
+}
+
+test "the report shows what's in use, and what isn't" {
+  with_daemon(_ => {
+    _ = ask(create(`{"nimi":"Mari Tamm"}`))
+    _ = ask(update(`{"nimi":"Mari"}`))
+    wait(1m)
+    _ = ask(`{"version":2,"op":"get","key":"k"}`)
+    _ = ask("hello")
+    expect read_report() == """
+      Counted since 2027-03-01T09:00:00Z
+
+      Version 1 (old): 2 requests, 1 refused, last at 2027-03-01T09:00:00Z
+        uid 0: 2 requests
+        field  sent  returned  refused  last used
+        nimi      2         1        1  2027-03-01T09:00:00Z
+        olek      0         0        0  never
+
+      Version 2 (old): 1 request, 0 refused, last at 2027-03-01T09:01:00Z
+        uid 0: 1 request
+        field    sent  returned  refused  last used
+        name        0         1        0  2027-03-01T09:01:00Z
+        status      0         0        0  never
+        email       0         0        0  never
+        country     0         1        0  2027-03-01T09:01:00Z
+
+      Version 3 (current): not used
+
+      Bad lines and unknown versions: 1
+
+      """
+  })
+}
+
+test "the report shows that a retired version is still being called" {
+  with_daemon(_ => {
+    _ = ask(get)
+    write_file("rules.json", `{"version":3,"fields":["status"],"upgrades":[]}`)
+    wait(3s)
+    expect ask(get).contains("unknown_version")
+    expect read_report().contains("Version 1 (not served): 2 requests, 1 refused")
+  })
+}
+
+test "whatever happens to the daemon as it saves, the earlier counts are still there" {
+  with_daemon(first => {
+    _ = ask(get)
+    wait(6s)
+    _ = ask(get)
+    simulate(() => {
+      first.signal(:term)
+      _ = first.wait_for_exit(20s)
+    })
+
+    expect saved_requests() is 1 | 2
+  })
+}

@@ -5,6 +5,7 @@ import net
 import tasks
 import server/listener
 import ./live { Live }
+import ./old_socket
 import ./report
 import ./rules
 import ./session
@@ -17,10 +18,11 @@ type Command =
   | report(Report)  // show which versions and fields are still in use
 
 data Serve {
-  listen: cli.File,   // the old Unix socket, where clients connect
-  service: cli.File,  // the upgraded service's Unix socket
-  rules: cli.File,    // the steps between versions
-  state: cli.File,    // the folder where the counts of use are kept
+  listen: cli.File,                   // the old Unix socket, where clients connect
+  service: cli.File,                  // the upgraded service's Unix socket
+  rules: cli.File,                    // the steps between versions
+  state: cli.File,                    // the folder where the counts of use are kept
+  allow: old_socket.Access = :group,  // who may connect to the old socket
 }
 
 data Check {
@@ -40,7 +42,8 @@ Serve is cli.Cli {
   listen as "--listen SOCKET",
   service as "--service SOCKET",
   rules as "--rules FILE",
-  state as "--state FOLDER"
+  state as "--state FOLDER",
+  allow as "--allow"
 }
 
 fn main() -> u8 {
@@ -50,8 +53,7 @@ fn main() -> u8 {
 
 fn run(command: Command) -> u8 {
   match command {
-    :serve(options) =>
-      serve(options.listen, options.service.path(), options.rules.path(), options.state.path())
+    :serve(options) => serve(options)
     :check(options) => check(options.rules.path())
     :report(options) => print_report(options.rules.path(), options.state.path())
   }
@@ -71,26 +73,31 @@ fn print_report(rules_file: Path, state: Path) -> u8 {
   0
 }
 
-fn serve(socket: cli.File, service_socket: Path, rules_file: Path, state: Path) -> u8 {
+fn serve(options: Serve) -> u8 {
+  _ = Reload.wait(-1)  // From here on, a SIGHUP doesn't end the process.
+  rules_file = options.rules.path()
+  state = options.state.path()
   book = rules.load(rules_file)
   io.make_folders(state)
-  _lock = io.lock("{state}/", 0s) catch io.Error { reason: :busy, .. } {
+  _lock = io.lock("{state}/lock", 0s) catch io.Error { reason: :busy, .. } {
     fail error.other("another daemon is using {state}")
   }
 
   with Live = live.Holder.new(book), Tally = tally.resume(state) {
-    has_listened = listener.serve(
-      net.socket_at(socket.path()),
-      0,
+    socket = old_socket.open(options.listen.path(), options.allow)
+    listener.serve_on(
+      socket,
       session.options,
-      _ => Console.line("listening on {socket}"),
-      connection => session.serve(edit connection, service_socket),
+      () => Net.accept(socket),
+      connection => session.serve(edit connection, options.service.path()),
       session.send_goodbye,
-      background: () => _ =
-        tasks.all(() => live.follow(rules_file), () => tally.keep_saving(state)),
+      background: () => {
+        Console.line("listening on {options.listen}")
+        _ = tasks.all(() => live.follow(rules_file), () => tally.keep_saving(state))
+      },
     )
-    if not has_listened { return 1 }
     tally.save(state)
-    0
   }
+
+  0
 }

@@ -1,8 +1,10 @@
 // The link to the upgraded service.
 import error
 import net
+import sockets
 import streams
 import tasks
+import unix
 import ./protocol { Reply, Request }
 
 pub const max_reply_bytes = 4 << 20
@@ -18,6 +20,12 @@ pub fn ask(socket: Path, request: Request) -> Reply fails Failure {
   tasks.limit_waits(time_limit, () => {
     connection = net.connect_at(socket) catch e {
       Log.line("can't reach the service: {e}")
+      fail Failure.not_sent
+    }
+
+    // The daemon would relay the request to itself again and again, until it ran out of sockets.
+    if Sockets.peer_credentials(connection) is :known(peer) and peer.process == Process.pid() {
+      Log.line("the service's socket is this daemon's own")
       fail Failure.not_sent
     }
 

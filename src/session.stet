@@ -16,6 +16,9 @@ pub const options: listener.Options = listener.Options {
   idle_timeout: forever,
   read_timeout: 60s,
   shutdown_timeout: 15s,
+
+  // With the queue, one huge record made a burst of new clients wait for seconds at an idle core.
+  queues_new_callers: false,
 }
 
 pub fn serve(edit connection: listener.Connection, service_socket: Path) {

@@ -5,6 +5,9 @@ pub type Pairing {
   pub readonly to_new: Map<Value, Value> = Map(),
   pub readonly to_old: Map<Value, Value> = Map(),
 }
+  // Each direction undoes the other.
+  claim every older, newer in @to_new { @to_old.get(newer) == older }
+  claim every newer, older in @to_old { @to_new.get(older) == newer }
 
 pub fn Pairing.new() -> Pairing { Pairing {} }
 

@@ -20,7 +20,74 @@ pub table Reason | message: Str {
   cannot_join    | "the stored parts can't be joined into one value"
 }
 
+// Whether a stored field is part of the old one.
+pub spec fn Route.covers(self, stored_name: Str) -> Bool {
+  match self {
+    :stored(name) => name == stored_name
+    :remapped(_, inner) => inner.covers(stored_name)
+    :split(_, first, rest) => first.covers(stored_name) or rest.covers(stored_name)
+  }
+}
+
+pub spec fn Route.is_apart_from(self, other: Route) -> Bool {
+  every name: Text { not (@covers(name) and other.covers(name)) }
+}
+
+// No two parts of a split are stored in the same place.
+pub spec fn Route.is_sound(self) -> Bool {
+  match self {
+    :stored(_) => true
+    :remapped(_, inner) => inner.is_sound()
+    :split(_, first, rest) => first.is_sound() and rest.is_sound() and first.is_apart_from(rest)
+  }
+}
+
+// What it is for a stored record to mean that the old field has this value.
+pub spec fn Route.means(self, stored: Record, value: Value?) -> Bool {
+  match self {
+    :stored(name) => stored.get(name) == value
+    :remapped(values, inner) => match value {
+      none => inner.means(stored, none)
+      some(older) => values.to_new.get(older) is some(newer) and inner.means(stored, newer)
+    }
+    :split(cut, first, rest) => any head: Value?, tail: Value? {
+      first.means(stored, head) and rest.means(stored, tail) and cut.joins(head, tail, value)
+    }
+  }
+}
+
+spec fn Cut.joins(self, head: Value?, tail: Value?, whole: Value?) -> Bool {
+  match whole {
+    none => head is none and tail is none
+    some(:null) => head is some(:null) and tail is some(:null)
+    some(:text(text)) => head is some(:text(before))
+      and tail is some(:text(after))
+      and text == before + @separator + after
+    some(:other(_)) => false
+  }
+}
+
+// A field's meaning depends only on the stored fields that its route covers.
+pub proof fn keeps_meaning(path: Route, before: Record, after: Record) {
+  require every name: Text {
+    if path.covers(name) { after.get(name) == before.get(name) }
+  }
+
+  claim every value: Value? { path.means(after, value) == path.means(before, value) }
+
+  match path {
+    :stored(_) => {}
+    :remapped(_, inner) => keeps_meaning(inner, before, after)
+    :split(_, first, rest) => {
+      keeps_meaning(first, before, after)
+      keeps_meaning(rest, before, after)
+    }
+  }
+}
+
 pub fn Route.reaches(self, stored_name: Str) -> Bool {
+  claim result == @covers(stored_name)
+
   match self {
     :stored(name) => name == stored_name
     :remapped(_, inner) => inner.reaches(stored_name)
@@ -30,6 +97,11 @@ pub fn Route.reaches(self, stored_name: Str) -> Bool {
 
 // Returns the field's value as the old version has it, or none if the record lacks the field.
 pub fn Route.read(self, stored: Record) -> Value? fails Reason {
+  claim if succeeds { @means(stored, result) }
+  claim every value: Value? {
+    if @means(stored, value) { succeeds and result == value }
+  }
+
   match self {
     :stored(name) => stored.get(name)
     :remapped(values, inner) => {
@@ -43,6 +115,10 @@ pub fn Route.read(self, stored: Record) -> Value? fails Reason {
 // Gives the field this value, or removes it if that's none. It fails on a stored value that it
 // can't read, since the client can't have seen what it would be overwriting.
 pub fn Route.write(self, value: Value?, edit stored: Record) fails Reason {
+  claim every name: Text { @covers(name) or stored.get(name) == (old stored).get(name) }
+  claim if succeeds and @is_sound() { @means(stored, value) }
+  claim if @means(old stored, value) { succeeds and identical(stored, old stored) }
+
   // Stored parts such as "Mari Liis" and "Tamm" stay as they are, though their join wouldn't split.
   if @read(stored) == value { return }
 
@@ -60,13 +136,19 @@ pub fn Route.write(self, value: Value?, edit stored: Record) fails Reason {
     :split(cut, first, rest) => {
       (head, tail) = cut.split(value)
       first.write(head, edit stored)
+      spec halfway = stored
       rest.write(tail, edit stored)
+      prove if @is_sound() { first.means(stored, head) } by {
+        keeps_meaning(first, halfway, stored)
+      }
     }
   }
 }
 
 // If the whole is missing or null, so is each part.
 fn Cut.split(self, whole: Value?) -> (Value?, Value?) fails Reason {
+  claim if succeeds { @joins(result.0, result.1, whole) }
+
   match whole {
     none => (none, none)
     some(:null) => (Value.null, Value.null)
@@ -90,6 +172,11 @@ fn Cut.is_unambiguous(self, text: [u8]) -> Bool {
 }
 
 fn Cut.join(self, head: Value?, tail: Value?) -> Value? fails Reason {
+  claim if succeeds { @joins(head, tail, result) }
+  claim every whole: Value? {
+    if @joins(head, tail, whole) { succeeds and result == whole }
+  }
+
   match (head, tail) {
     (none, none) => none
     (some(:null), some(:null)) => Value.null

@@ -5,7 +5,6 @@ import json { Json }
 import system
 import ./pairing { Pairing }
 import ./record { Value }
-import ./route { Cut, Route }
 import ./steps { Mistake, Step }
 import ./version { Version }
 
@@ -37,8 +36,7 @@ pub fn parse(text: [u8]) -> Rules fails Mistake {
   fields = list_fields(file)
   newest = file.upgrades.last()?.version else file.version
 
-  // The service's own fields lead to themselves, and the steps are undone from there.
-  var current = Version { routes: Map.of(fields[newest], name => (name, Route.stored(name))) }
+  var current = Version.newest(fields[newest])
   var versions = Map<Int, Version>()
   versions[newest] = current
   for _, upgrade in reverse file.upgrades {
@@ -47,7 +45,7 @@ pub fn parse(text: [u8]) -> Rules fails Mistake {
     }
 
     earlier = upgrade.version - 1
-    current.routes = Map.of(fields[earlier], name => (name, current.routes[name]))
+    current.arrange(fields[earlier])
     versions[earlier] = current
   }
 
@@ -82,31 +80,17 @@ fn in_step(mistake: Mistake, upgrade: Upgrade, index: Int) -> Mistake {
 // Changes the version from after a step into the one from before it.
 fn undo(step: Step, edit current: Version) fails Mistake {
   match step {
-    :rename(rename) => {
-      path = take_route(edit current, rename.to)
-      current.routes[rename.field] = path
-    }
-    :add(add) => _ = take_route(edit current, add.field)
-    :default(added) => {
-      path = take_route(edit current, added.field)
-      path.write(value_of(added.value), edit current.defaults) catch reason {
-        fail Mistake { why: "the default doesn't get through the later steps: {reason.message}" }
-      }
-    }
-    :remap(remap) => {
-      inner = take_route(edit current, remap.field)
-      current.routes[remap.field] = :remapped(pair_up(remap), inner)
-    }
-    :split(split) => {
-      last = split.into.size - 1
-      var path = take_route(edit current, split.into[last])
-      for at in reverse 0..last {
-        cut = Cut { separator: split.separator, count: last - at }
-        path = :split(cut, take_route(edit current, split.into[at]), path)
-      }
+    :rename(rename) => current.undo_rename(rename.field, rename.to)
+    :add(add) => undo_add(edit current, add.field, none)
+    :default(added) => undo_add(edit current, added.field, value_of(added.value))
+    :remap(remap) => current.undo_remap(remap.field, pair_up(remap))
+    :split(split) => current.undo_split(split.field, split.into, split.separator)
+  }
+}
 
-      current.routes[split.field] = path
-    }
+fn undo_add(edit current: Version, field: Str, default: Value?) fails Mistake {
+  current.undo_add(field, default) catch reason {
+    fail Mistake { why: "the default doesn't get through the later steps: {reason.message}" }
   }
 }
 
@@ -121,10 +105,6 @@ fn pair_up(remap: steps.Remap) -> Pairing fails Mistake {
   }
 
   values
-}
-
-fn take_route(edit current: Version, field: Str) -> Route {
-  current.routes.swap_remove(field) else panic("list_fields has checked each step's fields")
 }
 
 fn value_of(written: json.RawJson) -> Value {

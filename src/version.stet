@@ -1,17 +1,44 @@
 // Translates whole records between one version and the service's.
-import ./record { Record }
-import ./route { Reason, Route }
+import ./pairing { Pairing }
+import ./record { Record, Value }
+import ./route { Cut, Reason, Route }
 
-pub data Version {
-  routes: Map<Text, Route>,
+pub type Version {
+  pub readonly routes: Map<Text, Route>,
   defaults: Record = Map(),  // What a new record gets for the fields that this version can't see.
 }
+  // Each stored field belongs to one part of one field at most.
+  claim every _, path in @routes { path.is_sound() }
+  claim every field, path in @routes {
+    every other_field, other in @routes { field == other_field or path.is_apart_from(other) }
+  }
 
 // `field` is the name that the client knows.
 pub data Refusal { field: Text, reason: Reason }
 
+pub spec fn Version.can_see(self, stored_name: Str) -> Bool {
+  any _, path in @routes { path.covers(stored_name) }
+}
+
+// Whether `seen` is all that a stored record means in this version.
+spec fn Version.means(self, stored: Record, seen: Record) -> Bool {
+  (every field, _ in seen { @routes.has(field) })
+    and every field, path in @routes { path.means(stored, seen.get(field)) }
+}
+
 // Returns a stored record as this version has it.
 pub fn Version.view(self, stored: Record) -> Record fails Refusal {
+  claim if succeeds { @means(stored, result) }
+  claim every expected: Record {
+    if @means(stored, expected) { succeeds and result == expected }
+  }
+
+  // The field that's named is one that really has no translation.
+  claim if fails refusal {
+    @routes.get(refusal.field) is some(path)
+      and every value: Value? { not path.means(stored, value) }
+  }
+
   var seen = Record()
   for field, path in @routes {
     found = path.read(stored) catch reason { fail Refusal { field, reason } }
@@ -26,16 +53,48 @@ pub fn Version.create(self, sent: Record) -> Record fails Refusal { @update(@def
 
 // Returns what the service should store when a client replaces its view of `stored` with `sent`.
 pub fn Version.update(self, stored: Record, sent: Record) -> Record fails Refusal {
+  claim if succeeds {
+    every name: Text { @can_see(name) or result.get(name) == stored.get(name) }
+  }
+
+  claim if succeeds { @means(result, sent) }
+  claim if @means(stored, sent) { succeeds and result == stored }
+  claim if fails refusal { sent.has(refusal.field) or @routes.has(refusal.field) }
+
   for field, _ in sent {
     if not @routes.has(field) { fail Refusal { field, reason: :unknown_field } }
   }
 
   var updated = stored
   for field, path in @routes {
+    invariant every done, written in @routes {
+      _rest.has(done) or written.means(updated, sent.get(done))
+    }
+
+    invariant every name: Text { @can_see(name) or updated.get(name) == stored.get(name) }
+    invariant if @means(stored, sent) { identical(updated, stored) }
+
+    spec before = updated
     path.write(sent.get(field), edit updated) catch reason { fail Refusal { field, reason } }
+    prove every other_field, other in @routes {
+      if other_field != field {
+        other.means(updated, sent.get(other_field)) == other.means(before, sent.get(other_field))
+      }
+    } by {
+      if other_field != field { route.keeps_meaning(other, before, updated) }
+    }
   }
 
   updated
+}
+
+pub proof fn writes_read_back(spoken: Version, stored: Record, sent: Record) {
+  claim if spoken.create(sent) returns created { spoken.view(created) == sent }
+  claim if spoken.update(stored, sent) returns updated { spoken.view(updated) == sent }
+}
+
+pub proof fn sending_a_record_back_changes_nothing(spoken: Version, stored: Record) {
+  claim if spoken.view(stored) returns seen { spoken.update(stored, seen) == stored }
 }
 
 // Returns the field of this version that a stored one belongs to, or none if it can't be seen.
@@ -45,4 +104,55 @@ pub fn Version.field_for(self, stored_name: Str) -> Text? {
   }
 
   none
+}
+
+// The service's own version, whose fields lead to themselves. An earlier version is made from this
+// by undoing the steps in between, and each step's fields have to exist.
+pub fn Version.newest(fields: [Text]) -> Version {
+  Version { routes: Map.of(fields, name => (name, Route.stored(name))) }
+}
+
+pub fn Version.undo_rename(edit self, field: Str, to: Str) {
+  path = @take_route(to)
+  @routes[field] = path
+}
+
+pub fn Version.undo_add(edit self, field: Str, default: Value?) fails Reason {
+  path = @take_route(field)
+  path.write(default, edit @defaults)
+}
+
+pub fn Version.undo_remap(edit self, field: Str, values: Pairing) {
+  inner = @take_route(field)
+  @routes[field] = :remapped(values, inner)
+}
+
+pub fn Version.undo_split(edit self, field: Str, into: [Text], separator: Str) {
+  require into.size >= 2
+
+  last = into.size - 1
+  var path = @take_route(into[last])
+  for at in reverse 0..last {
+    invariant path.is_sound() and every _, other in @routes { path.is_apart_from(other) }
+
+    path = :split(Cut { separator, count: last - at }, @take_route(into[at]), path)
+  }
+
+  @routes[field] = path
+}
+
+// Puts the fields in the order that replies and reports list them in.
+pub fn Version.arrange(edit self, fields: [Text]) {
+  var arranged = Map<Text, Route>()
+  for field in fields {
+    invariant every name, path in arranged { @routes.has(name) and identical(path, @routes[name]) }
+
+    arranged[field] = @routes[field]
+  }
+
+  @routes = arranged
+}
+
+fn Version.take_route(edit self, field: Str) -> Route {
+  @routes.swap_remove(field) else panic("the steps were checked against the fields")
 }

@@ -1,5 +1,6 @@
 // Carries out one client's request by asking the service in the newest version.
 import backoff
+import ./live { Live }
 import ./problem { Problem, Rejection }
 import ./protocol { Action, Outcome, Request }
 import ./record { Record }
@@ -13,6 +14,40 @@ const max_update_attempts = 20
 data Target { socket: Path, version: Int, key: Text }
 
 pub fn carry_out(socket: Path, book: Rules, request: Request) -> Outcome fails Problem {
+  // The request and its reply are both translated by `book`, whatever is reloaded meanwhile.
+  claim never uses Live
+  claim before service.ask(_, asked) {
+    book.versions.get(request.version) is some(spoken)
+      and asked.version == book.newest
+      and asked.key == request.key
+      and (asked.action is :get or is_translation(asked.action, request.action, spoken))
+  }
+
+  claim if succeeds and result.record is some(seen) {
+    last service.ask returned :done(outcome)
+      and outcome.record is some(stored)
+      and book.versions[request.version].means(stored, seen)
+  }
+
+  // An update names a revision that was read, and has that revision's hidden fields.
+  claim before service.ask(_, asked) {
+    if asked.action is :update(written, revision) {
+      revision is not none
+        and last service.ask returned :done(current)
+        and current.revision == revision
+        and current.record is some(stored)
+        and book.versions[request.version].keeps_hidden(stored, written)
+    }
+  }
+
+  // After any error but that one, the service has turned down every write that it was sent.
+  claim if fails why and why is not :outcome_unknown {
+    (every service.ask(_, asked) returned reply { asked.action is :get or reply is :rejected(_) })
+      and every service.ask(_, asked) failed failure {
+        asked.action is :get or failure is :not_sent
+      }
+  }
+
   spoken = book.versions.get(request.version) else fail Problem.unknown_version(request.version)
   target = Target { socket, version: book.newest, key: request.key }
   outcome = perform(target, spoken, request.action) catch e {
@@ -30,6 +65,17 @@ pub fn carry_out(socket: Path, book: Rules, request: Request) -> Outcome fails P
 
     // A refusal would tell the client that its write wasn't made.
     Outcome { ..bare, unreadable_field: refusal.field }
+  }
+}
+
+spec fn is_translation(asked: Action, wanted: Action, spoken: Version) -> Bool {
+  match wanted {
+    :get => asked is :get
+    :create(sent) => asked is :create(written) and spoken.means(written, sent)
+    :update(sent, expected) => asked is :update(written, revision)
+      and spoken.means(written, sent)
+      and (expected is none or revision == expected)
+    :delete(expected) => asked is :delete(revision) and revision == expected
   }
 }
 

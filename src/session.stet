@@ -49,6 +49,8 @@ pub fn serve(edit connection: listener.Connection, service_socket: Path) {
 }
 
 fn answer(line: [u8], service_socket: Path, user: Int?) -> Text {
+  claim Live.current.calls.size <= 1
+
   request = protocol.parse_request(line) catch e { return reject_line(e) }
   book = Live.current()
   answered = Answer.done(relay.carry_out(service_socket, book.value, request)) catch e {

@@ -16,12 +16,16 @@ pub type Version {
 // `field` is the name that the client knows.
 pub data Refusal { field: Text, reason: Reason }
 
-pub spec fn Version.can_see(self, stored_name: Str) -> Bool {
+spec fn Version.can_see(self, stored_name: Str) -> Bool {
   any _, path in @routes { path.covers(stored_name) }
 }
 
+pub spec fn Version.keeps_hidden(self, before: Record, after: Record) -> Bool {
+  every name: Text { @can_see(name) or after.get(name) == before.get(name) }
+}
+
 // Whether `seen` is all that a stored record means in this version.
-spec fn Version.means(self, stored: Record, seen: Record) -> Bool {
+pub spec fn Version.means(self, stored: Record, seen: Record) -> Bool {
   (every field, _ in seen { @routes.has(field) })
     and every field, path in @routes { path.means(stored, seen.get(field)) }
 }
@@ -53,10 +57,7 @@ pub fn Version.create(self, sent: Record) -> Record fails Refusal { @update(@def
 
 // Returns what the service should store when a client replaces its view of `stored` with `sent`.
 pub fn Version.update(self, stored: Record, sent: Record) -> Record fails Refusal {
-  claim if succeeds {
-    every name: Text { @can_see(name) or result.get(name) == stored.get(name) }
-  }
-
+  claim if succeeds { @keeps_hidden(stored, result) }
   claim if succeeds { @means(result, sent) }
   claim if @means(stored, sent) { succeeds and result == stored }
   claim if fails refusal { sent.has(refusal.field) or @routes.has(refusal.field) }
@@ -71,7 +72,7 @@ pub fn Version.update(self, stored: Record, sent: Record) -> Record fails Refusa
       _rest.has(done) or written.means(updated, sent.get(done))
     }
 
-    invariant every name: Text { @can_see(name) or updated.get(name) == stored.get(name) }
+    invariant @keeps_hidden(stored, updated)
     invariant if @means(stored, sent) { identical(updated, stored) }
 
     spec before = updated

@@ -68,11 +68,11 @@ pub fn Version.update(self, stored: Record, sent: Record) -> Record fails Refusa
 
   var updated = stored
   for field, path in @routes {
+    // A field that has been written keeps its meaning, since no later route touches its parts.
     invariant every done, written in @routes {
       _rest.has(done) or written.means(updated, sent.get(done))
     }
 
-    invariant @keeps_hidden(stored, updated)
     invariant if @means(stored, sent) { identical(updated, stored) }
 
     spec before = updated

@@ -29,8 +29,8 @@ pub fn parse(object: json.Node) -> Record fails json.Error {
   var fields = Record()
   for member in object.entries() { fields[member.name] = Value.of(member.value) }
 
-  // As above, but a changed name can't be kept apart from the real one.
-  if fields.any((name, _) => name.contains("\u{fffd}")) {
+  // A name can't be kept as JSON in that way, so it would be passed on changed.
+  if fields.any((name, _) => name.contains("\u{fffd}")) and json.has_lone_surrogate(object.json()) {
     fail object.error("has a field whose name is damaged")
   }
 

@@ -19,3 +19,7 @@ test "a string is the same however it's escaped" {
 test "what can't be passed on exactly isn't read" {
   expect passed_on(each(`{"x":1,"x":2}`, `{"\ud83d":1}`, `[]`)) fails json.Error { .. }
 }
+
+test "a name that really has U+FFFD in it is passed on" {
+  expect passed_on(`{"\ufffd":1}`) == "\{\"\u{fffd}\":1}"
+}

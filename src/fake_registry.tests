@@ -45,7 +45,7 @@ pub fn FakeRegistry.set_delay(edit self, delay: Duration) { @delay = delay }
 
 pub fn FakeRegistry.get_delay(self) -> Duration { @delay }
 
-// Answers the next request with this line, in place of carrying it out.
+// Answers the next request with this line, in place of carrying it out. An empty one hangs up.
 pub fn FakeRegistry.reply_next_with(edit self, line: Str) { @canned.push(line) }
 
 pub fn FakeRegistry.respond(edit self, line: [u8]) -> Text {
@@ -82,6 +82,7 @@ fn talk(client: net.Conn) {
   var lines = streams.LineReader.new(8 << 20)
   while client.next_line(edit lines) {
     reply = Registry.respond(lines.line())
+    if reply.is_empty() { return }
     _ = tasks.sleep(Registry.get_delay())
     client.add("{reply}\n")
   }

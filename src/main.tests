@@ -301,6 +301,8 @@ test "old and new clients that update at once all succeed, and the new field sur
     replies = simulate(only: [], () => tasks.map(requests, request => ask(request)))
     expect replies.all(reply => reply.starts_with(`{"ok":true`))
     expect Registry.stored("k") is some(row) and row.starts_with(`{"email":"new@example.ee"`)
+    wait(6s)
+    expect saved_requests() == 2
   })
 }
 
@@ -468,5 +470,25 @@ test "whatever happens to the daemon as it saves, the earlier counts are still t
     })
 
     expect saved_requests() is 1 | 2
+  })
+}
+
+test "a write isn't sent again after the service hangs up on it" {
+  with_daemon(_ => {
+    Registry.store("k", `{}`)
+    Registry.reply_next_with(`{"ok":true,"version":3,"revision":1,"record":{}}`)
+    Registry.reply_next_with("")
+    expect ask(update(`{"olek":"A"}`)).starts_with(`{"ok":false,"error":"outcome_unknown"`)
+    expect Registry.stored("k") == `{}`
+  })
+}
+
+test "damaged counts stop the start, and aren't overwritten" {
+  files: [(Str, [u8])] = [("rules.json", demo_rules), ("state/usage.json", "\{")]
+  scenarios.run(main, autostart: false, files: files, () => {
+    result =
+      run_command("serve --listen old.sock --service new.sock --rules rules.json --state state")
+    expect result.exit_code == 1 and result.stderr.contains("usage.json")
+    expect scenarios.read_file("state/usage.json") == "\{"
   })
 }

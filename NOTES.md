@@ -20,3 +20,29 @@
 5. A reload never drops my connection, and a bad rules file never replaces a good one.
 6. I'm never told that a write failed when it may have been made.
 7. The report counts each request under the version and the fields that it really used.
+
+## Other rules
+- A request with no `version` is in version 1. An unknown `op` or member is a `bad_request`.
+- A field that the client's version doesn't declare is refused. A stored field that the rules don't
+  declare is left out of replies and kept by updates, even in the newest version.
+- An update is refused if the stored record can't be read in the client's version, since it would
+  overwrite a value that the client never saw.
+- An update erases a visible field that it leaves out, and adds no defaults.
+- A joined value that's sent back unchanged keeps its stored parts, even if it wouldn't split.
+- A missing field stays missing through every step. A split turns null into null parts, and a remap
+  takes null only if it's listed. Parts are joined only if all are strings, all null or all missing.
+- A remap compares strings by their characters, and other values by their JSON, so 1 isn't 1.0.
+- An update with no `revision` is tried up to 20 times while others are writing, and then gets
+  `conflict`. Among the fields that both can see, the last writer wins.
+- If a write is made but the record in its reply has no translation, the reply is `ok`, with
+  `unreadable_field` in place of `record`.
+- The `field` in a service's error gets the client's name for it, or becomes `newer_field` if the
+  client can't see it. Its `message` is passed on as it is.
+- A request may have 1 MiB, and a reply from the service 4 MiB. The service gets 5 seconds for each
+  exchange. A client may be idle indefinitely, but silent for only 60 seconds within a line.
+- A record can't have a field whose name has half a surrogate pair. Values may.
+- Only declared fields are counted by name. A version that's dropped from the rules goes on being
+  counted if it had been used, and any other unknown version counts with the bad lines.
+- A crash loses up to 5 seconds of counts. A failed save is logged and tried again, but damaged counts
+  stop the daemon from starting. To count afresh, stop it and remove usage.json from its state folder.
+- Only one daemon at a time can use a state folder.

@@ -1,6 +1,7 @@
 // A stand-in for the upgraded service. It shares no code with the daemon.
 import json
 import net
+import sim
 import streams
 import tasks
 
@@ -12,6 +13,8 @@ pub shared type FakeRegistry {
   version: Int = 3,
   delay: Duration = 0s,
   canned: List<Text> = [],
+  spoiled: Text? = none,
+  ops: List<Text> = [],
 }
 
 pub shared port Registry = FakeRegistry {
@@ -21,6 +24,8 @@ pub shared port Registry = FakeRegistry {
   set_delay,
   get_delay,
   reply_next_with,
+  spoil_next_write,
+  received,
 }
 
 pub fn FakeRegistry.new() -> FakeRegistry { FakeRegistry {} }
@@ -48,9 +53,23 @@ pub fn FakeRegistry.get_delay(self) -> Duration { @delay }
 // Answers the next request with this line, in place of carrying it out. An empty one hangs up.
 pub fn FakeRegistry.reply_next_with(edit self, line: Str) { @canned.push(line) }
 
+// Carries out the next write, but answers it with this line. An empty one hangs up.
+pub fn FakeRegistry.spoil_next_write(edit self, line: Str) { @spoiled = line }
+
+// Lists the op of each request so far, as in "get update".
+pub fn FakeRegistry.received(self) -> Text { @ops.join(" ") }
+
 pub fn FakeRegistry.respond(edit self, line: [u8]) -> Text {
-  if not @canned.is_empty() { return @canned.remove(0) }
-  @carry_out(json.parse(line)) catch e { panic("the daemon sent a bad request: {e}") }
+  {
+    request = json.parse(line)
+    op = request.at("op").text()
+    @ops.push(op)
+    if not @canned.is_empty() { return @canned.remove(0) }
+    reply = @carry_out(request)
+    if op == "get" { reply } else { @spoiled.take() else reply }
+  } catch e {
+    panic("the daemon sent a bad request: {e}")
+  }
 }
 
 fn FakeRegistry.carry_out(edit self, request: json.Doc) -> Text fails json.Error {
@@ -81,8 +100,11 @@ pub fn serve() {
 fn talk(client: net.Conn) {
   var lines = streams.LineReader.new(8 << 20)
   while client.next_line(edit lines) {
+    if sim.should_fail("the service drops a request") { return }
+    if sim.should_fail("the service carries out a request late") { _ = tasks.sleep(10s) }
     reply = Registry.respond(lines.line())
-    if reply.is_empty() { return }
+    if reply.is_empty() or sim.should_fail("the service drops its reply") { return }
+    if sim.should_fail("the service cuts its reply short") { return client.add(reply) }
     _ = tasks.sleep(Registry.get_delay())
     client.add("{reply}\n")
   }

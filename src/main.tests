@@ -492,3 +492,69 @@ test "damaged counts stop the start, and aren't overwritten" {
     expect scenarios.read_file("state/usage.json") == "\{"
   })
 }
+
+const outcome_unknown =
+  `{"ok":false,"error":"outcome_unknown","message":"the change may or may not have been made"}`
+
+// Prepares the service for one kind of write. Returns its request, the ops that the service gets
+// for it, and what's stored once it's made.
+fn each_write() -> (Text, Text, Text?) {
+  op = each("create", "update", "delete")
+  if op == "create" {
+    return (create(`{"olek":"A"}`), op, `{"country":"EE","status":"active"}`)
+  }
+
+  Registry.store("k", `{}`)
+  if op == "update" {
+    return (update(`{"olek":"A"}`), "get update", `{"status":"active"}`)
+  }
+
+  (`{"op":"delete","key":"k"}`, op, none)
+}
+
+test "a write whose reply can't be used isn't reported as failed, or sent again" {
+  with_daemon(_ => {
+    (request, ops, written) = each_write()
+    Registry.spoil_next_write(
+      each(
+        "",
+        "oops",
+        `{"ok":true,"version":3,"revision":2,"rec`,
+        `{"ok":true,"version":4,"revision":2,"record":{}}`,
+        `{"ok":true,"version":1}`,
+        `{"ok":true}`,
+        `{"ok":true,"version":3,"revision":2,"record":[]}`,
+        `{"ok":false}`,
+        `{"error":"conflict"}`,
+      )
+    )
+    expect ask(request) == outcome_unknown
+    expect Registry.stored("k") == written and Registry.received() == ops
+  })
+}
+
+test "a write is ok even if the service's reply leaves out the record" {
+  with_daemon(_ => {
+    (request, _, written) = each_write()
+    Registry.spoil_next_write(`{"ok":true,"version":3}`)
+    expect ask(request) == `{"ok":true,"version":1}`
+    expect Registry.stored("k") == written
+  })
+}
+
+test "whatever fails, a write is made if it's reported as ok, and isn't if it's reported as failed" {
+  with_daemon(_ => {
+    (request, _, written) = each_write()
+    earlier = Registry.stored("k")
+    var client = connect()
+    reply = simulate(() => client.ask(request))
+    wait(1m)
+    if reply.starts_with(`{"ok":true`) {
+      expect Registry.stored("k") == written
+    } else if reply == outcome_unknown or reply == "closed" {
+      expect Registry.stored("k") == written or Registry.stored("k") == earlier
+    } else {
+      expect reply == unavailable and Registry.stored("k") == earlier
+    }
+  })
+}

@@ -17,6 +17,21 @@ pub type Failure =
 // Each exchange has a connection of its own. So a late reply can't be taken for the next one, and
 // the service can restart without the clients noticing.
 pub fn ask(socket: Path, request: Request) -> Reply fails Failure {
+  // The request goes out once at most, as it was given, and `not_sent` means that none of it did.
+  claim never uses network.io except [net.Conn.add, net.Conn.next_line, Sockets.peer_credentials]
+  claim net.Conn.add.calls.size <= 1
+  claim before net.Conn.add(_, line) { line == "{request.json()}\n" }
+  claim if fails :not_sent { net.Conn.add never called }
+
+  // The reply is the service's own, and it's returned if and only if it fits the request.
+  claim if succeeds {
+    last protocol.parse_reply returned reply and identical(reply, result) and fits(result, request)
+  }
+
+  claim if fails {
+    every protocol.parse_reply returned reply { not fits(reply, request) }
+  }
+
   tasks.limit_waits(time_limit, () => {
     connection = net.connect_at(socket) catch e {
       Log.line("can't reach the service: {e}")
@@ -34,6 +49,13 @@ pub fn ask(socket: Path, request: Request) -> Reply fails Failure {
       fail Failure.unanswered
     }
   })
+}
+
+spec fn fits(reply: Reply, request: Request) -> Bool {
+  :done(outcome) = reply else return true
+  outcome.version == request.version
+    and (request.action is not :get
+      or (outcome.record is not none and outcome.revision is not none))
 }
 
 fn exchange(connection: net.Conn, request: Request) -> Reply {

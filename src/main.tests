@@ -558,3 +558,59 @@ test "whatever fails, a write is made if it's reported as ok, and isn't if it's 
     }
   })
 }
+
+const empty_record = `{"ok":true,"version":3,"revision":1,"record":{}}`
+const conflict = `{"ok":false,"error":"conflict"}`
+
+test "an error of the service's is passed on, and nothing is sent again" {
+  with_daemon(_ => {
+    (request, ops, _) = each_write()
+    earlier = Registry.stored("k")
+    rejection = conflict.replace("conflict", each("invalid", "busy", "not_found", "Conflict"))
+    if ops == "get update" { Registry.reply_next_with(empty_record) }
+    Registry.reply_next_with(rejection)
+    expect ask(request) == rejection
+    expect Registry.stored("k") == earlier and Registry.received() == ops
+  })
+}
+
+test "an update isn't written if its read fails" {
+  with_daemon(_ => {
+    Registry.store("k", `{"email":"mari@example.ee"}`)
+    (from_service, reply) = each(
+      (`{"ok":false,"error":"busy"}`, `{"ok":false,"error":"busy"}`),
+      ("", unavailable),
+      (`{"ok":true,"version":3,"revision":1}`, unavailable),
+      (`{"ok":true,"version":3,"record":{}}`, unavailable),
+      (`{"ok":true,"version":2,"revision":1,"record":{}}`, unavailable),
+    )
+    Registry.reply_next_with(from_service)
+    expect ask(update(`{"olek":"A"}`)) == reply
+    expect Registry.received() == "get"
+  })
+}
+
+test "a conflict isn't retried unless it's over a revision that the daemon chose" {
+  with_daemon(_ => {
+    (request, ops, _) = each_write()
+    if ops == "get update" { Registry.reply_next_with(empty_record) }
+    Registry.reply_next_with(conflict)
+    expect ask(request.replace(`"update"`, `"update","revision":1`)) == conflict
+    expect Registry.received() == ops
+  })
+}
+
+test "an update is tried 20 times, and no more" {
+  with_daemon(_ => {
+    Registry.store("k", `{}`)
+    conflicts = each(19, 20)
+    for _ in 0..conflicts {
+      Registry.reply_next_with(empty_record)
+      Registry.reply_next_with(conflict)
+    }
+
+    made = `{"ok":true,"version":1,"revision":2,"record":{"olek":"A"}}`
+    expect ask(update(`{"olek":"A"}`)) == if conflicts < 20 { made } else { conflict }
+    expect Registry.received() == "get update ".repeat(20).trim()
+  })
+}

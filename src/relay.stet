@@ -40,7 +40,19 @@ pub fn carry_out(socket: Path, book: Rules, request: Request) -> Outcome fails P
     }
   }
 
-  // After any error but that one, the service has turned down every write that it was sent.
+  // Only an update asks more than once: after its read, and after a conflict over a revision that
+  // the client didn't choose.
+  claim before service.ask(_, _) {
+    service.ask never failed and every service.ask(_, asked) returned reply {
+      request.action is :update(_, expected) and match reply {
+        :done(_) => asked.action is :get
+        :rejected(rejection) => rejection.error == "conflict" and expected is none
+      }
+    }
+  }
+
+  // After any error but `outcome_unknown`, the service has turned down every write that it was
+  // sent.
   claim if fails why and why is not :outcome_unknown {
     (every service.ask(_, asked) returned reply { asked.action is :get or reply is :rejected(_) })
       and every service.ask(_, asked) failed failure {

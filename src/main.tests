@@ -614,3 +614,21 @@ test "an update is tried 20 times, and no more" {
     expect Registry.received() == "get update ".repeat(20).trim()
   })
 }
+
+test "a refusal names the field that's at fault and says why, and nothing is written" {
+  with_daemon(_ => {
+    is_update = each(false, true)
+    if is_update {
+      Registry.store("k", `{"first_name":"Jaan","last_name":"Kask"}`)
+    }
+
+    (sent, field, why) = each(
+      (`{"nimi":"Mari","olek":"A"}`, "nimi", "doesn't split"),
+      (`{"nimi":"Mari Tamm","olek":"active"}`, "olek", "the service has no equivalent"),
+      (`{"nimi":"Mari Tamm","status":"active","olek":"A"}`, "status", "no such field"),
+    )
+    reply = ask(if is_update { update(sent) } else { create(sent) })
+    expect refuses(reply, field) and reply.contains(why)
+    expect Registry.received() == if is_update { "get" } else { "" }
+  })
+}

@@ -67,6 +67,67 @@ spec fn Cut.joins(self, head: Value?, tail: Value?, whole: Value?) -> Bool {
   }
 }
 
+// Whether a new value can be stored as these two parts. A string needs just as many separators as
+// the cut expects, and is cut at the first.
+spec fn Cut.divides(self, whole: Value?, head: Value?, tail: Value?) -> Bool {
+  @joins(head, tail, whole)
+    and if whole is some(:text(text)) and head is some(:text(before)) {
+      @separators_in(text, text.size) == @count
+        and every at in 0..before.size { not appears_at(text, @separator, at) }
+    }
+}
+
+// Counts the separators that begin before `end`.
+spec fn Cut.separators_in(self, text: [u8], end: Int) -> Int {
+  range_list(0, end).count(at => appears_at(text, @separator, at))
+}
+
+// The daemon never guesses: if it cuts a new value in two, no other two parts join to that value.
+pub proof fn a_cut_is_never_a_guess(
+  cut: Cut,
+  text: Text,
+  parts: (Text, Text),
+  other: (Text, Text),
+) {
+  require cut.count == 1 and not cut.separator.is_empty()
+  require cut.divides(Value.text(text), Value.text(parts.0), Value.text(parts.1))
+  require text == other.0 + cut.separator + other.1
+
+  claim other == parts
+
+  prove appears_at(text, cut.separator, parts.0.size)
+  prove appears_at(text, cut.separator, other.0.size)
+  prove cut.separators_in(text, parts.0.size + 1) >= 1
+  prove if other.0.size > parts.0.size { cut.separators_in(text, other.0.size + 1) >= 2 }
+  prove cut.separators_in(text, other.0.size + 1) <= 1
+  prove other.0.size == parts.0.size
+  prove other.0 == text[..other.0.size] and parts.0 == text[..parts.0.size]
+  prove other.1 == text[other.0.size + cut.separator.size..]
+  prove parts.1 == text[parts.0.size + cut.separator.size..]
+}
+
+// Whether the stored record means anything for the old field, if only that it's missing.
+pub spec fn Route.is_readable(self, stored: Record) -> Bool {
+  any value: Value? { @means(stored, value) }
+}
+
+// Whether a value has a faithful translation: either it's what is stored already, or each step
+// takes it.
+pub spec fn Route.translates(self, stored: Record, value: Value?) -> Bool {
+  @means(stored, value) or match self {
+    :stored(_) => true
+    :remapped(values, inner) => match value {
+      none => inner.translates(stored, none)
+      some(older) => values.to_new.get(older) is some(newer) and inner.translates(stored, newer)
+    }
+    :split(cut, first, rest) => any head: Value?, tail: Value? {
+      cut.divides(value, head, tail)
+        and first.translates(stored, head)
+        and rest.translates(stored, tail)
+    }
+  }
+}
+
 // A field's meaning depends only on the stored fields that its route covers.
 pub proof fn keeps_meaning(path: Route, before: Record, after: Record) {
   require every name: Text {
@@ -74,6 +135,9 @@ pub proof fn keeps_meaning(path: Route, before: Record, after: Record) {
   }
 
   claim every value: Value? { path.means(after, value) == path.means(before, value) }
+  claim every value: Value? {
+    path.translates(after, value) == path.translates(before, value)
+  }
 
   match path {
     :stored(_) => {}
@@ -118,6 +182,9 @@ pub fn Route.write(self, value: Value?, edit stored: Record) fails Reason {
   claim every name: Text { @covers(name) or stored.get(name) == (old stored).get(name) }
   claim if succeeds and @is_sound() { @means(stored, value) }
   claim if @means(old stored, value) { succeeds and identical(stored, old stored) }
+  claim if @is_sound() {
+    succeeds == (@is_readable(old stored) and @translates(old stored, value))
+  }
 
   // Stored parts such as "Mari Liis" and "Tamm" stay as they are, though their join wouldn't split.
   if @read(stored) == value { return }
@@ -135,8 +202,10 @@ pub fn Route.write(self, value: Value?, edit stored: Record) fails Reason {
     }
     :split(cut, first, rest) => {
       (head, tail) = cut.split(value)
+      spec start = stored
       first.write(head, edit stored)
       spec halfway = stored
+      proof if @is_sound() { keeps_meaning(rest, start, halfway) }
       rest.write(tail, edit stored)
       prove if @is_sound() { first.means(stored, head) } by {
         keeps_meaning(first, halfway, stored)
@@ -147,13 +216,39 @@ pub fn Route.write(self, value: Value?, edit stored: Record) fails Reason {
 
 // If the whole is missing or null, so is each part.
 fn Cut.split(self, whole: Value?) -> (Value?, Value?) fails Reason {
-  claim if succeeds { @joins(result.0, result.1, whole) }
+  claim if succeeds { @divides(whole, result.0, result.1) }
+  claim every head: Value?, tail: Value? {
+    if @divides(whole, head, tail) { succeeds and result == (head, tail) }
+  }
 
   match whole {
     none => (none, none)
     some(:null) => (Value.null, Value.null)
     some(:text(text)) if @is_unambiguous(text) => {
+      prove every before: Text, after: Text {
+        if text == before + @separator + after {
+          appears_at(text, @separator, before.size)
+            and text.is_boundary(before.size)
+            and text.is_boundary(before.size + @separator.size)
+        }
+      }
+
       (head, some(tail)) = text.cut_text(@separator) else fail Reason.cannot_split
+      prove every before: Text, after: Text {
+        if text == before + @separator + after { head.size <= before.size }
+      }
+
+      prove appears_at(text, @separator, head.size)
+      prove every before: Text, after: Text {
+        if text == before + @separator + after and before.size == head.size {
+          before == head and after == tail
+        }
+      } by {
+        prove before == text[..head.size] and head == text[..head.size]
+        prove after == text[head.size + @separator.size..]
+        prove tail == text[head.size + @separator.size..]
+      }
+
       (Value.text(head), Value.text(tail))
     }
     some(_) => fail Reason.cannot_split
@@ -162,8 +257,12 @@ fn Cut.split(self, whole: Value?) -> (Value?, Value?) fails Reason {
 
 // Separators that overlap count too, since "a - - b" could be cut at either " - ".
 fn Cut.is_unambiguous(self, text: [u8]) -> Bool {
+  claim result == (@separators_in(text, text.size) == @count)
+
   var found = 0, from = 0
   while found <= @count and from < text.size {
+    invariant 0 <= from <= text.size and found == @separators_in(text, from)
+
     from += (text[from..].find_bytes(@separator) else break) + 1
     found += 1
   }

@@ -12,6 +12,10 @@ pub type Version {
   claim every field, path in @routes {
     every other_field, other in @routes { field == other_field or path.is_apart_from(other) }
   }
+  // A default never stands in for a field that the client can see.
+  claim every _, path in @routes {
+    every name, _ in @defaults { not path.covers(name) }
+  }
 
 // `field` is the name that the client knows.
 pub data Refusal { field: Text, reason: Reason }
@@ -30,6 +34,17 @@ pub spec fn Version.means(self, stored: Record, seen: Record) -> Bool {
     and every field, path in @routes { path.means(stored, seen.get(field)) }
 }
 
+// Whether this field is a reason to refuse `sent`: the version has no such field, or its stored
+// value or its new one has no translation.
+pub spec fn Version.cannot_write(self, stored: Record, sent: Record, field: Str) -> Bool {
+  path = @routes.get(field) else return sent.has(field)
+  not (path.is_readable(stored) and path.translates(stored, sent.get(field)))
+}
+
+pub spec fn Version.cannot_read(self, stored: Record, field: Str) -> Bool {
+  @routes.get(field) is some(path) and not path.is_readable(stored)
+}
+
 // Returns a stored record as this version has it.
 pub fn Version.view(self, stored: Record) -> Record fails Refusal {
   claim if succeeds { @means(stored, result) }
@@ -38,10 +53,7 @@ pub fn Version.view(self, stored: Record) -> Record fails Refusal {
   }
 
   // The field that's named is one that really has no translation.
-  claim if fails refusal {
-    @routes.get(refusal.field) is some(path)
-      and every value: Value? { not path.means(stored, value) }
-  }
+  claim if fails refusal { @cannot_read(stored, refusal.field) }
 
   var seen = Record()
   for field, path in @routes {
@@ -53,14 +65,34 @@ pub fn Version.view(self, stored: Record) -> Record fails Refusal {
 }
 
 // Returns what the service should store for a new record.
-pub fn Version.create(self, sent: Record) -> Record fails Refusal { @update(@defaults, sent) }
+pub fn Version.create(self, sent: Record) -> Record fails Refusal {
+  claim if succeeds { @keeps_hidden(@defaults, result) and @means(result, sent) }
+  claim if fails refusal { @cannot_write(Record(), sent, refusal.field) }
+  claim if succeeds {
+    every field: Text { not @cannot_write(Record(), sent, field) }
+  }
+
+  prove every field, path in @routes {
+    path.is_readable(@defaults) == path.is_readable(Record())
+      and path.translates(@defaults, sent.get(field)) == path.translates(Record(), sent.get(field))
+  } by {
+    route.keeps_meaning(path, Record(), @defaults)
+  }
+
+  @update(@defaults, sent)
+}
 
 // Returns what the service should store when a client replaces its view of `stored` with `sent`.
 pub fn Version.update(self, stored: Record, sent: Record) -> Record fails Refusal {
   claim if succeeds { @keeps_hidden(stored, result) }
   claim if succeeds { @means(result, sent) }
   claim if @means(stored, sent) { succeeds and result == stored }
-  claim if fails refusal { sent.has(refusal.field) or @routes.has(refusal.field) }
+
+  // It's refused if and only if some field has no translation, and such a field is named.
+  claim if fails refusal { @cannot_write(stored, sent, refusal.field) }
+  claim if succeeds {
+    every field: Text { not @cannot_write(stored, sent, field) }
+  }
 
   for field, _ in sent {
     if not @routes.has(field) { fail Refusal { field, reason: :unknown_field } }
@@ -75,7 +107,19 @@ pub fn Version.update(self, stored: Record, sent: Record) -> Record fails Refusa
 
     invariant if @means(stored, sent) { identical(updated, stored) }
 
+    // One that's still to come is as it was.
+    invariant every to_come, waiting in @routes {
+      if _rest.has(to_come) {
+        every name: Text {
+          if waiting.covers(name) { updated.get(name) == stored.get(name) }
+        }
+      } else {
+        not @cannot_write(stored, sent, to_come)
+      }
+    }
+
     spec before = updated
+    proof route.keeps_meaning(path, stored, before)
     path.write(sent.get(field), edit updated) catch reason { fail Refusal { field, reason } }
     prove every other_field, other in @routes {
       if other_field != field {
@@ -100,6 +144,11 @@ pub proof fn sending_a_record_back_changes_nothing(spoken: Version, stored: Reco
 
 // Returns the field of this version that a stored one belongs to, or none if it can't be seen.
 pub fn Version.field_for(self, stored_name: Str) -> Text? {
+  claim match result {
+    some(field) => @routes.get(field) is some(path) and path.covers(stored_name)
+    none => not @can_see(stored_name)
+  }
+
   for field, path in @routes {
     if path.reaches(stored_name) { return field }
   }

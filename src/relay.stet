@@ -23,13 +23,24 @@ pub fn carry_out(socket: Path, book: Rules, request: Request) -> Outcome fails P
       and (asked.action is :get or is_translation(asked.action, request.action, spoken))
   }
 
-  claim if succeeds and result.record is some(seen) {
-    last service.ask returned :done(outcome)
-      and outcome.record is some(stored)
-      and book.versions[request.version].means(stored, seen)
+  // `ok` means that the service carried out this very request, and it has the service's reply.
+  claim if succeeds {
+    book.versions.get(request.version) is some(spoken)
+      and last service.ask(_, asked) returned :done(outcome)
+      and is_translation(asked.action, request.action, spoken)
+      and is_reply_to(request, result, outcome, spoken)
   }
 
-  // An update names a revision that was read, and has that revision's hidden fields.
+  // Each error has its cause, so a request that has none is passed on and gets `ok`.
+  claim if fails why {
+    match book.versions.get(request.version) {
+      none => why == :unknown_version(request.version)
+      some(spoken) => has_cause(why, request.action, spoken)
+    }
+  }
+
+  // An update names a revision that was read, and has that revision's hidden fields. It's only sent
+  // if every stored and new value of the client's fields has a translation.
   claim before service.ask(_, asked) {
     if asked.action is :update(written, revision) {
       revision is not none
@@ -37,6 +48,8 @@ pub fn carry_out(socket: Path, book: Rules, request: Request) -> Outcome fails P
         and current.revision == revision
         and current.record is some(stored)
         and book.versions[request.version].keeps_hidden(stored, written)
+        and request.action is :update(sent, _)
+        and book.versions[request.version].can_write(stored, sent)
     }
   }
 
@@ -51,13 +64,13 @@ pub fn carry_out(socket: Path, book: Rules, request: Request) -> Outcome fails P
     }
   }
 
-  // After any error but `outcome_unknown`, the service has turned down every write that it was
-  // sent.
+  // A write that the service accepted gets `ok`, and one that it didn't answer `outcome_unknown`.
+  claim if fails {
+    every service.ask(_, asked) returned reply { asked.action is :get or reply is :rejected(_) }
+  }
+
   claim if fails why and why is not :outcome_unknown {
-    (every service.ask(_, asked) returned reply { asked.action is :get or reply is :rejected(_) })
-      and every service.ask(_, asked) failed failure {
-        asked.action is :get or failure is :not_sent
-      }
+    every service.ask(_, asked) failed failure { asked.action is :get or failure is :not_sent }
   }
 
   spoken = book.versions.get(request.version) else fail Problem.unknown_version(request.version)
@@ -83,12 +96,70 @@ pub fn carry_out(socket: Path, book: Rules, request: Request) -> Outcome fails P
 spec fn is_translation(asked: Action, wanted: Action, spoken: Version) -> Bool {
   match wanted {
     :get => asked is :get
-    :create(sent) => asked is :create(written) and spoken.means(written, sent)
+    :create(sent) => asked is :create(written)
+      and spoken.can_write(Record(), sent)
+      and spoken.means(written, sent)
+      and spoken.has_defaults(written)
     :update(sent, expected) => asked is :update(written, revision)
       and spoken.means(written, sent)
       and (expected is none or revision == expected)
     :delete(expected) => asked is :delete(revision) and revision == expected
   }
+}
+
+// Whether `told` is what the service's outcome means to the client.
+spec fn is_reply_to(request: Request, told: Outcome, outcome: Outcome, spoken: Version) -> Bool {
+  told.version == request.version
+    and told.revision == outcome.revision
+    and match (outcome.record, told.record, told.unreadable_field) {
+      (some(stored), some(seen), none) => spoken.means(stored, seen)
+      (some(stored), none, some(field)) =>
+        request.action is not :get and spoken.cannot_read(stored, field)
+      (none, none, none) => request.action is not :get
+      else => false
+    }
+}
+
+spec fn has_cause(why: Problem, wanted: Action, spoken: Version) -> Bool {
+  match why {
+    :bad_request(_) | :unknown_version(_) => false
+    :refused(refusal) => is_at_fault(refusal.field, wanted, spoken)
+    :unavailable(_) => service.ask failed _
+    :outcome_unknown => any service.ask(_, asked) failed :unanswered { asked.action is not :get }
+    :rejected(told) => is_passed_on(told, spoken) or (told.error == "conflict" and is_stale(wanted))
+  }
+}
+
+spec fn is_at_fault(field: Str, wanted: Action, spoken: Version) -> Bool {
+  match wanted {
+    :get => last service.ask returned :done(current)
+      and current.record is some(stored)
+      and spoken.cannot_read(stored, field)
+    :create(sent) => spoken.cannot_write(Record(), sent, field)
+    :update(sent, _) => last service.ask returned :done(current)
+      and current.record is some(stored)
+      and spoken.cannot_write(stored, sent, field)
+    :delete(_) => false
+  }
+}
+
+// Whether `told` is the service's latest error, with its field as the client knows it.
+spec fn is_passed_on(told: Rejection, spoken: Version) -> Bool {
+  last service.ask returned :rejected(given)
+    and told.error == given.error
+    and told.message == given.message
+    and match (given.field, told.field) {
+      (some(name), some(field)) => spoken.routes.get(field) is some(path) and path.covers(name)
+      (some(name), none) => told.newer_field == name and not spoken.can_see(name)
+      (none, field) => field is none
+    }
+}
+
+// Whether an update names another revision than the one that was just read.
+spec fn is_stale(wanted: Action) -> Bool {
+  wanted is :update(_, some(expected))
+    and last service.ask returned :done(current)
+    and current.revision != expected
 }
 
 fn perform(target: Target, spoken: Version, action: Action) -> Outcome {

@@ -20,12 +20,16 @@ pub type Version {
 // `field` is the name that the client knows.
 pub data Refusal { field: Text, reason: Reason }
 
-spec fn Version.can_see(self, stored_name: Str) -> Bool {
+pub spec fn Version.can_see(self, stored_name: Str) -> Bool {
   any _, path in @routes { path.covers(stored_name) }
 }
 
 pub spec fn Version.keeps_hidden(self, before: Record, after: Record) -> Bool {
   every name: Text { @can_see(name) or after.get(name) == before.get(name) }
+}
+
+pub spec fn Version.has_defaults(self, created: Record) -> Bool {
+  @keeps_hidden(@defaults, created)
 }
 
 // Whether `seen` is all that a stored record means in this version.
@@ -39,6 +43,10 @@ pub spec fn Version.means(self, stored: Record, seen: Record) -> Bool {
 pub spec fn Version.cannot_write(self, stored: Record, sent: Record, field: Str) -> Bool {
   path = @routes.get(field) else return sent.has(field)
   not (path.is_readable(stored) and path.translates(stored, sent.get(field)))
+}
+
+pub spec fn Version.can_write(self, stored: Record, sent: Record) -> Bool {
+  every field: Text { not @cannot_write(stored, sent, field) }
 }
 
 pub spec fn Version.cannot_read(self, stored: Record, field: Str) -> Bool {
@@ -66,11 +74,9 @@ pub fn Version.view(self, stored: Record) -> Record fails Refusal {
 
 // Returns what the service should store for a new record.
 pub fn Version.create(self, sent: Record) -> Record fails Refusal {
-  claim if succeeds { @keeps_hidden(@defaults, result) and @means(result, sent) }
+  claim if succeeds { @has_defaults(result) and @means(result, sent) }
   claim if fails refusal { @cannot_write(Record(), sent, refusal.field) }
-  claim if succeeds {
-    every field: Text { not @cannot_write(Record(), sent, field) }
-  }
+  claim if succeeds { @can_write(Record(), sent) }
 
   prove every field, path in @routes {
     path.is_readable(@defaults) == path.is_readable(Record())
@@ -90,9 +96,7 @@ pub fn Version.update(self, stored: Record, sent: Record) -> Record fails Refusa
 
   // It's refused if and only if some field has no translation, and such a field is named.
   claim if fails refusal { @cannot_write(stored, sent, refusal.field) }
-  claim if succeeds {
-    every field: Text { not @cannot_write(stored, sent, field) }
-  }
+  claim if succeeds { @can_write(stored, sent) }
 
   for field, _ in sent {
     if not @routes.has(field) { fail Refusal { field, reason: :unknown_field } }

@@ -18,6 +18,11 @@ pub fn Holder.replace(edit self, take book: Frozen<Rules>) { @book = book }
 // Reloads at SIGHUP, and when the file changes. A bad file is logged, and the rules stay as they
 // are.
 pub fn follow(file: Path) {
+  // Only a whole file that loaded without a mistake is put in force.
+  claim before Live.replace(book) {
+    any rules.load(from) returned loaded { from == file and identical(loaded, book.value) }
+  }
+
   settings.on_reload(
     [file],
     check_interval,

@@ -6,10 +6,20 @@ import tasks
 import server/listener
 import ./live { Live }
 import ./old_socket
+import ./relay
 import ./report
 import ./rules
+import ./service
 import ./session
 import ./tally { Tally }
+
+// The service is only asked by way of these functions, so their claims cover every request.
+claim never uses relay.carry_out except [session.answer]
+claim never uses service.ask except [relay.carry_out]
+claim never uses net.connect_at except [service.ask]
+
+// The rules only change by a reload.
+claim never uses live.Holder.replace except [live.follow]
 
 // Lets old clients keep using an upgraded registry service.
 type Command =

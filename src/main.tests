@@ -632,3 +632,75 @@ test "a refusal names the field that's at fault and says why, and nothing is wri
     expect Registry.received() == if is_update { "get" } else { "" }
   })
 }
+
+test "a connection outlasts any bad rules file, even in the middle of a line" {
+  with_daemon(daemon => {
+    Registry.store("k", `{"status":"active"}`)
+    var client = connect()
+    client.send(get[..10])
+    swapped = swapped_rules()
+    bad: Text? = each(
+      none,
+      "",
+      swapped.trim().trim_suffix("}"),
+      swapped.replace(`"version": 3`, `"version": 4`),
+      swapped.replace(`"field": "name"`, `"field": "nimi"`),
+      swapped.replace(`"EE"`, `{"x":1,"x":2}`),
+    )
+    if bad is some(text) { write_file("rules.json", text) } else { io.remove("rules.json") }
+    daemon.signal(:hup)
+    wait(3s)
+    expect client.ask(get[10..]).ends_with(`{"olek":"A"}}`)
+
+    // The file is still watched, and the rules that count are those at the end of the line.
+    client.send(get[..10])
+    write_file("rules.json", swapped)
+    wait(10s)
+    expect client.ask(get[10..]).ends_with(`{"olek":"L"}}`)
+  })
+}
+
+test "an update keeps its rules through its retries, even if a reload retires its version" {
+  with_daemon(daemon => {
+    Registry.store("k", `{}`)
+    Registry.set_delay(1s)
+    var client = connect()
+    client.send(update(`{"olek":"A"}`) + "\n")
+    wait(500ms)
+    Registry.store("k", `{"email":"new@example.ee"}`)
+    write_file("rules.json", `{"version":3,"fields":["status"],"upgrades":[]}`)
+    daemon.signal(:hup)
+    expect client.receive() == `{"ok":true,"version":1,"revision":3,"record":{"olek":"A"}}`
+    expect Registry.received() == "get update get update"
+    expect Registry.stored("k") == `{"email":"new@example.ee","status":"active"}`
+    expect client.ask(get).contains("unknown_version")
+    expect read_report().contains("olek      1         1        0")
+  })
+}
+
+test "a client may be idle for days, but silent for only a minute within a line" {
+  with_daemon(_ => {
+    var client = connect()
+    if each(false, true) { _ = client.ask(get) }
+    wait(72h)
+    client.send(get)
+    wait(59s)
+    expect client.ask("") == not_found
+    client.send(get)
+    expect tasks.limit_waits(62s, () => client.socket.next_line(edit client.lines)) == false
+  })
+}
+
+test "the service has 5 seconds and 4 MiB for a reply" {
+  with_daemon(_ => {
+    (delay, size, is_in_limits) = each(
+      (4900ms, 100, true),
+      (5100ms, 100, false),
+      (0s, 4 << 20, true),
+      (0s, (4 << 20) + 1, false),
+    )
+    Registry.set_delay(delay)
+    Registry.reply_next_with(not_found + " ".repeat(size - not_found.size))
+    expect ask(get) == if is_in_limits { not_found } else { unavailable }
+  })
+}

@@ -60,7 +60,7 @@ spec fn fits(reply: Reply, request: Request) -> Bool {
 
 fn exchange(connection: net.Conn, request: Request) -> Reply {
   connection.add("{request.json()}\n")
-  var lines = streams.LineReader.new_fail_fast(max_reply_bytes)
+  var lines = streams.LineReader.new_fail_fast(max_reply_bytes + 1)  // It counts the newline.
   if not connection.next_line(edit lines) { fail error.other("it closed the connection") }
   reply = protocol.parse_reply(lines.line())
   :done(outcome) = reply else return reply

@@ -8,6 +8,7 @@ import ./protocol { Answer }
 import ./relay
 import ./tally { Tally }
 import ./usage { Visit }
+import ./service
 
 const max_request_bytes = 1 << 20
 
@@ -49,7 +50,23 @@ pub fn serve(edit connection: listener.Connection, service_socket: Path) {
 }
 
 fn answer(line: [u8], service_socket: Path, user: Int?) -> Text {
+  claim never uses network except [service.ask]
+
+  // The line's request is carried out once, by the rules that were in force when it was read.
   claim Live.current.calls.size <= 1
+  claim relay.carry_out.calls.size <= 1
+  claim before relay.carry_out(_, book, request) {
+    last protocol.parse_request(line) returned parsed
+      and identical(parsed, request)
+      and last Live.current returned current
+      and identical(current.value, book)
+  }
+
+  claim relay.carry_out called or protocol.parse_request(line) failed _
+
+  // The client is told what came of it.
+  claim every relay.carry_out returned outcome { result == Answer.done(outcome).json() }
+  claim every relay.carry_out failed why { result == why.json() }
 
   request = protocol.parse_request(line) catch e { return reject_line(e) }
   book = Live.current()

@@ -1,29 +1,76 @@
-// Compares the routes with a model that follows generated steps literally, one at a time. The model
-// keeps each value as its JSON, and shares no code with the daemon.
+// Compares every version's routes with a model that follows generated steps literally, one at a
+// time. The model keeps each value as its JSON, and shares no code with the daemon.
 import json
 import ./rules
 
 type Model = Map<Text, Text>
 
 // Each number picks one of the fields that there are by then.
-type Pick = rename(u8) | split(u8, in_three: Bool) | remap(u8) | add | default(Sample)
+type Pick =
+  | rename(u8)
+  | split(u8, in_three: Bool, Separator)
+  | remap(u8, Codes)
+  | add
+  | default(Sample)
+
 type Picks = List<Pick> where it.size <= 6
 
-type Step = rename(Text, Text) | split(Text, List<Text>) | remap(Text) | add(Text, default: Text?)
+// The picks are dealt out to upgrades of these sizes, and a last upgrade has the rest.
+data Plan { oldest: Small, picks: Picks, sizes: Sizes }
 
-table Sample  | written: Str {
-  one_word    | `"p"`
-  other_word  | `"q"`
-  two_words   | `"p q"`
-  three_words | `"q p q"`
-  number      | `1`
-  null        | `null`
+type Small = Int where 0 <= it <= 3
+type Sizes = List<Small> where it.size <= 6
+
+type Step =
+  | rename(Text, Text)
+  | split(Text, List<Text>, separator: Text)
+  | remap(Text, Codes)
+  | add(Text, default: Text?)
+
+table Separator | text: Str {
+  space         | " "
+  dash          | "-"
+  two_dashes    | "--"
+  spaced_dash   | " - "
+  dot           | "·"
 }
 
-const pairs: List<(Text, Text)> = [(`"p"`, `"q"`), (`"q"`, `"p q"`), (`"p q"`, `1`), (`1`, `"p"`)]
+table Sample   | written: Str {
+  one_word     | `"p"`
+  other_word   | `"q"`
+  two_words    | `"p q"`
+  three_words  | `"q p q"`
+  dashed       | `"p-q"`
+  three_dashes | `"p---q"`
+  spaced       | `"p - q"`
+  overlapping  | `"p - - q"`
+  dotted       | `"õ·p q"`
+  empty        | `""`
+  number       | `1`
+  null         | `null`
+}
+
+type Codes = cycle | with_null | to_joined
+
+fn Codes.pairs(self) -> List<(Text, Text)> {
+  match self {
+    :cycle => [(`"p"`, `"q"`), (`"q"`, `"p q"`), (`"p q"`, `1`), (`1`, `"p"`)]
+    :with_null => [(`null`, `"p"`), (`"p"`, `null`), (`"p-q"`, `"q"`), (`""`, `""`)]
+    :to_joined => [(`"p"`, `"p p"`), (`"q"`, `"p-p"`), (`1`, `"p·p·p"`), (`"p q"`, `"p"`)]
+  }
+}
+
+// Most of a record's fields have one value, or few records would get through all the steps.
+data Fill { usual: Sample?, exceptions: Exceptions }
+
+type Exceptions = List<(u8, Sample?)> where it.size <= 14
+
 const lost = "lost"  // This stands for a value with no translation.
 
-data History { steps: List<Step>, fields: List<Text>, hidden: Set<Text> }
+// One version, with the steps that lead from it to the service's.
+data Era { number: Int, fields: List<Text>, steps: List<Step>, hidden: Set<Text> }
+
+data History { file: Text, eras: List<Era>, fields: List<Text> }
 
 // New fields take the first names that are free, so that names are often used again.
 fn free_names(fields: [Text], count: Int) -> List<Text> {
@@ -31,73 +78,96 @@ fn free_names(fields: [Text], count: Int) -> List<Text> {
   copy names[..count]
 }
 
-fn history_of(picks: [Pick]) -> History {
-  var history = History { steps: [], fields: ["f0", "f1"], hidden: Set() }
-  for pick in picks {
-    fields = copy history.fields
-    fresh = free_names(fields, 3)
-    step: Step = match pick {
-      :rename(n) => :rename(fields[Int(n) % fields.size], fresh[0])
-      :split(n, in_three) =>
-        :split(fields[Int(n) % fields.size], copy fresh[..if in_three { 3 } else { 2 }])
-      :remap(n) => :remap(fields[Int(n) % fields.size])
-      :add => :add(fresh[0], none)
-      :default(sample) => :add(fresh[0], sample.written)
+fn Pick.step(self, fields: [Text]) -> Step {
+  fresh = free_names(fields, 3)
+  match self {
+    :rename(n) => :rename(fields[Int(n) % fields.size], fresh[0])
+    :split(n, in_three, separator) => {
+      // The first part may keep the name of the whole.
+      field = fields[Int(n) % fields.size]
+      parts = free_names(fields.filter(name => name != field), if in_three { 3 } else { 2 })
+      :split(field, parts, separator.text)
     }
-
-    match step {
-      :rename(field, to) => history.succeed(field, [to])
-      :split(field, parts) => history.succeed(field, parts)
-      :remap(_) => {}
-      :add(field, _) => {
-        history.fields.push(field)
-        history.hidden.add(field)
-      }
-    }
-
-    history.steps.push(step)
+    :remap(n, codes) => :remap(fields[Int(n) % fields.size], codes)
+    :add => :add(fresh[0], none)
+    :default(sample) => :add(fresh[0], sample.written)
   }
-
-  history
 }
 
-fn History.succeed(edit self, field: Str, successors: [Text]) {
-  @fields.retain(name => name != field)
-  @fields.extend(successors)
-  if @hidden.has(field) { @hidden.extend(successors) }
-  @hidden.swap_remove(field)
+// Returns what the step leaves of these fields, without any that it adds.
+fn Step.successors(self, fields: [Text]) -> List<Text> {
+  fields.flat_map(name => match self {
+    :rename(field, to) if field == name => [to]
+    :split(field, parts, _) if field == name => parts
+    else => [name]
+  })
+}
+
+fn history_of(plan: Plan) -> History {
+  var fields: List<Text> = ["f0", "f1"], number = plan.oldest + 1, taken = 0
+  var eras: List<Era> = [Era { number, fields, steps: [], hidden: Set() }], upgrades = List<Text>()
+  head = json.object().put("version", number).texts("fields", fields)
+  for size in plan.sizes.map(size => Int(size)) + [plan.picks.size] {
+    var declared = List<Text>()
+    for pick in plan.picks[taken..].first_items(size) {
+      step = pick.step(fields)
+      added: List<Text> = if step is :add(field, _) { [field] } else { [] }
+      fields = step.successors(fields) + added
+      for edit era in eras {
+        era.steps.push(step)
+        era.hidden = Set.of(step.successors(era.hidden.keys()) + added)
+      }
+
+      declared.push(step.json())
+    }
+
+    taken += declared.size
+    number += 1
+    eras.push(Era { number, fields, steps: [], hidden: Set() })
+    upgrades.push(json.object().put("version", number).raw_list("steps", declared).finish())
+  }
+
+  History { file: head.raw_list("upgrades", upgrades).finish(), eras, fields }
 }
 
 fn Step.json(self) -> Text {
   step = json.object()
   (match self {
     :rename(field, to) => step.text("step", "rename").text("field", field).text("to", to)
-    :split(field, parts) =>
-      step.text("step", "split").text("field", field).texts("into", parts).text("separator", " ")
-    :remap(field) => step
+    :split(field, parts, separator) => step
+      .text("step", "split")
+      .text("field", field)
+      .texts("into", parts)
+      .text("separator", separator)
+    :remap(field, codes) => step
       .text("step", "remap")
       .text("field", field)
-      .raw_list("values", pairs.map(((a, b)) => "[{a},{b}]"))
+      .raw_list("values", codes.pairs().map(((a, b)) => "[{a},{b}]"))
     :add(field, none) => step.text("step", "add").text("field", field)
     :add(field, some(value)) =>
       step.text("step", "default").text("field", field).raw("value", value)
   }).finish()
 }
 
-// Each step is an upgrade of its own. Returns none if the rules are rejected.
-fn first_version(history: History) -> Version? {
-  var upgrades = List<Text>()
-  for at, step in history.steps {
-    upgrades.push(json.object().put("version", at + 2).raw_list("steps", [step.json()]).finish())
-  }
-
-  file =
-    json.object().put("version", 1).texts("fields", ["f0", "f1"]).raw_list("upgrades", upgrades)
-  book = rules.parse(file.finish()) catch _ { return none }
-  book.versions[1]
+// Returns none if the rules are rejected.
+fn History.load(self) -> rules.Rules? {
+  rules.parse(@file) catch _ { none }
 }
 
 fn inside_quotes(value: Str) -> Str? { (try value.strip_prefix(`"`)).strip_suffix(`"`) }
+
+// Returns a value's parts, which are all lost unless it has just the separators that they need.
+fn parts_of(value: Str, separator: Str, count: Int) -> List<Text> {
+  if value == "null" { return List.filled(count, "null") }
+  text = inside_quotes(value) else ""
+  var places = 0
+  for at in 0..text.size {
+    if text.bytes[at..].starts_with(separator) { places += 1 }
+  }
+
+  words = text.split_text(separator).map(word => "\"{word}\"")
+  if words.size == count and places == count - 1 { words } else { List.filled(count, lost) }
+}
 
 fn upgraded(sent: Model, steps: [Step]) -> Model {
   var model = sent
@@ -105,20 +175,11 @@ fn upgraded(sent: Model, steps: [Step]) -> Model {
     match step {
       :rename(field, to) => if model.swap_remove(field) is some(value) { model[to] = value }
       :add(field, default) => if default is some(value) { model[field] = value }
-      :remap(field) => if model.get(field) is some(value) {
-        model[field] = pairs.first_where(pair => pair.0 == value)?.1 else lost
+      :remap(field, codes) => if model.get(field) is some(value) {
+        model[field] = codes.pairs().first_where(pair => pair.0 == value)?.1 else lost
       }
-      :split(field, parts) => if model.swap_remove(field) is some(value) {
-        words = (inside_quotes(value) else "").split(' ').list()
-        for at, part in parts {
-          model[part] = if value == "null" {
-            "null"
-          } else if words.size == parts.size {
-            "\"{words[at]}\""
-          } else {
-            lost
-          }
-        }
+      :split(field, parts, separator) => if model.swap_remove(field) is some(value) {
+        for at, word in parts_of(value, separator, parts.size) { model[parts[at]] = word }
       }
     }
   }
@@ -132,17 +193,17 @@ fn downgraded(stored: Model, steps: [Step]) -> Model {
     match step {
       :rename(field, to) => if model.swap_remove(to) is some(value) { model[field] = value }
       :add(field, _) => model.swap_remove(field)
-      :remap(field) => if model.get(field) is some(value) {
-        model[field] = pairs.first_where(pair => pair.1 == value)?.0 else lost
+      :remap(field, codes) => if model.get(field) is some(value) {
+        model[field] = codes.pairs().first_where(pair => pair.1 == value)?.0 else lost
       }
-      :split(field, parts) => {
+      :split(field, parts, separator) => {
         values = parts.filter_map(part => model.swap_remove(part))
         if values.is_empty() { continue }
         words = values.filter_map(value => inside_quotes(value))
         model[field] = if values.count(value => value == "null") == parts.size {
           "null"
         } else if words.size == parts.size {
-          "\"{words.join(" ")}\""
+          "\"{words.join(separator)}\""
         } else {
           lost
         }
@@ -153,13 +214,54 @@ fn downgraded(stored: Model, steps: [Step]) -> Model {
   model
 }
 
-fn model_of(fields: [Text], samples: [Sample?]) -> Model {
-  var model = Model()
-  for at, field in fields {
-    if at < samples.size and samples[at] is some(sample) { model[field] = sample.written }
+// Returns what an update stores. It differs from a new record in that it has the stored hidden
+// fields in place of defaults, and a joined value that's unchanged keeps its parts.
+fn Era.updated(self, stored: Model, sent: Model) -> Model {
+  var model = sent
+  for at, step in @steps {
+    match step {
+      :add(_, _) => {}
+      :split(field, parts, _)
+          if model.has(field)
+            and model.get(field) == downgraded(stored, @steps[at..]).get(field) => {
+        model.swap_remove(field)
+        kept = downgraded(stored, @steps[at + 1..])
+        for part in parts { model[part] = kept.get(part) else lost }
+      }
+      else => model = upgraded(model, @steps[at..at + 1])
+    }
+  }
+
+  for field in @hidden {
+    if stored.get(field) is some(value) { model[field] = value }
   }
 
   model
+}
+
+fn model_of(fields: [Text], fill: Fill) -> Model {
+  var model = Model()
+  for at, field in fields {
+    exception = fill.exceptions.first_where(((n, _)) => Int(n) % fields.size == at)
+    sample = if exception is some((_, other)) { other } else { fill.usual }
+    if sample is some(given) { model[field] = given.written }
+  }
+
+  model
+}
+
+// Returns records for a client to send: one as generated, one that's likely to fit the steps, and
+// each of those with one field of the other.
+fn History.candidates(self, era: Era, fill: Fill) -> List<Model> {
+  plain = model_of(era.fields, fill)
+  fitting = downgraded(model_of(@fields, fill), era.steps).filter((_, value) => value != lost)
+  [plain, fitting, with_first_of(plain, fitting), with_first_of(fitting, plain)]
+}
+
+fn with_first_of(other: Model, model: Model) -> Model {
+  var mixed = model
+  if other.keys().first() is some(field) { mixed[field] = other[field] }
+  mixed
 }
 
 fn real(model: Model) -> Record {
@@ -168,52 +270,111 @@ fn real(model: Model) -> Record {
 
 fn has_loss(model: Model) -> Bool { model.values().has(lost) }
 
-test "a new record is what the steps make of it" (picks: Picks, samples: [Sample?; 2]) {
-  history = history_of(picks)
-  first = first_version(history)
-  expect (first is none) == has_loss(upgraded(Model(), history.steps))
-  spoken = first else return
+fn only(model: Model, wanted: Str) -> Model { model.filter((field, _) => field == wanted) }
 
-  sent = model_of(["f0", "f1"], samples)
-  expected = upgraded(sent, history.steps)
-  if has_loss(expected) {
-    expect spoken.create(real(sent)) fails refusal
-      and has_loss(upgraded(sent.filter((field, _) => field == refusal.field), history.steps))
-  } else {
-    expect spoken.create(real(sent)) == real(expected)
+test "each version has the fields that the steps give it, in order" (plan: Plan) {
+  history = history_of(plan)
+  loaded = history.load()
+  expect (loaded is none) == has_loss(upgraded(Model(), history.eras[0].steps))
+  book = loaded else return
+
+  expect book.versions.keys().sorted() == history.eras.map(era => era.number)
+  expect book.oldest == history.eras[0].number and book.newest == history.eras.last()?.number
+  for era in history.eras { expect book.versions[era.number].routes.keys() == era.fields }
+}
+
+test "a new record is what the steps make of it" (plan: Plan, fill: Fill) {
+  history = history_of(plan)
+  book = history.load() else return
+  for era in history.eras {
+    spoken = book.versions[era.number]
+    for sent in history.candidates(era, fill) {
+      expected = upgraded(sent, era.steps)
+      if has_loss(expected) {
+        expect spoken.create(real(sent)) fails refusal
+          and has_loss(upgraded(only(sent, refusal.field), era.steps))
+      } else {
+        expect spoken.create(real(sent)) == real(expected)
+      }
+    }
   }
 }
 
-test "a reply is what the reverse steps make of it" (picks: Picks, samples: [Sample?; 14]) {
-  history = history_of(picks)
-  spoken = first_version(history) else return
-  stored = model_of(history.fields, samples)
-  expected = downgraded(stored, history.steps)
-  if has_loss(expected) {
-    expect spoken.view(real(stored)) fails refusal and expected[refusal.field] == lost
-  } else {
-    expect spoken.view(real(stored)) == real(expected)
-    expect spoken.update(real(stored), real(expected)) == real(stored)
+test "a reply is what the reverse steps make of it" (plan: Plan, fill: Fill) {
+  history = history_of(plan)
+  book = history.load() else return
+  stored = model_of(history.fields, fill)
+  for era in history.eras {
+    spoken = book.versions[era.number]
+    expected = downgraded(stored, era.steps)
+    if has_loss(expected) {
+      expect spoken.view(real(stored)) fails refusal and expected[refusal.field] == lost
+    } else {
+      expect spoken.view(real(stored)) == real(expected)
+      expect spoken.update(real(stored), real(expected)) == real(stored)
+    }
   }
 }
 
 test "an update reads back as it was sent, and keeps what's hidden" (
-  picks: Picks,
-  stored_samples: [Sample?; 14],
-  sent_samples: [Sample?; 2],
+  plan: Plan,
+  stored_fill: Fill,
+  sent_fill: Fill,
+  changes: Exceptions,
 ) {
-  history = history_of(picks)
-  spoken = first_version(history) else return
-  stored = model_of(history.fields, stored_samples)
-  sent = model_of(["f0", "f1"], sent_samples)
-  is_readable = not has_loss(downgraded(stored, history.steps))
-  updated = spoken.update(real(stored), real(sent)) catch Refusal(_) {
-    expect not is_readable or has_loss(upgraded(sent, history.steps))
-    return
+  history = history_of(plan)
+  book = history.load() else return
+  stored = model_of(history.fields, stored_fill)
+  edited = Fill { ..stored_fill, exceptions: (changes + stored_fill.exceptions).first_items(14) }
+  for era in history.eras {
+    spoken = book.versions[era.number]
+    seen = downgraded(stored, era.steps)
+    for sent in history.candidates(era, sent_fill) + history.candidates(era, edited) {
+      updated = spoken.update(real(stored), real(sent)) catch Refusal(refusal) {
+        expect seen.get(refusal.field) == lost
+          or has_loss(era.updated(stored, only(sent, refusal.field)))
+        continue
+      }
+
+      expect not has_loss(seen)
+      after = Map.of(updated.keys(), field => (field, updated[field].json()))
+      expect after == era.updated(stored, sent)
+      expect downgraded(after, era.steps) == sent
+      for field in era.hidden { expect after.get(field) == stored.get(field) }
+    }
+  }
+}
+
+// Counts the lists of this many parts that join to the text.
+fn ways_to_split(text: [u8], separator: Str, parts: Int) -> Int {
+  if parts == 1 { return 1 }
+  var ways = 0
+  for at in 0..text.size {
+    if text[at..].strip_prefix(separator) is some(rest) {
+      ways += ways_to_split(rest, separator, parts - 1)
+    }
   }
 
-  expect is_readable
-  after = Map.of(updated.keys(), field => (field, updated[field].json()))
-  expect downgraded(after, history.steps) == sent
-  for field in history.hidden { expect after.get(field) == stored.get(field) }
+  ways
+}
+
+test "no short string is split if it could be split in another way" {
+  separator = each("-", "--", "-õ", "-õ-")
+  parts = free_names([], each(2, 3, 4))
+  var spoken = Version.newest(parts), texts: List<Text> = [""]
+  spoken.undo_split("a", parts, separator)
+  for _ in 0..9 {
+    texts = texts.flat_map(text => [text + "-", text + "õ"])
+    for text in texts {
+      sent: Record = Map.of_pairs([("a", :text(text))])
+      words = parts_of("\"{text}\"", separator, parts.size)
+      if words.has(lost) {
+        expect spoken.create(sent) fails Refusal { field: "a", reason: :cannot_split }
+      } else {
+        expect ways_to_split(text, separator, parts.size) == 1
+        created = spoken.create(sent)
+        expect parts.map(part => created[part].json()) == words
+      }
+    }
+  }
 }

@@ -14,6 +14,12 @@ pub fn Pairing.new() -> Pairing { Pairing {} }
 // Returns false if either value already has a partner. Two values with one translation couldn't be
 // told apart afterward.
 pub fn Pairing.add(edit self, older: Value, newer: Value) -> Bool {
+  claim result == not ((old @to_new).has(older) or (old @to_old).has(newer))
+  claim every value: Value {
+    @to_new.get(value)
+      == if result and value == older { some(newer) } else { (old @to_new).get(value) }
+  }
+
   if @to_new.has(older) or @to_old.has(newer) { return false }
   @to_new[older] = newer
   @to_old[newer] = older

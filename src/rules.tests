@@ -113,3 +113,49 @@ test "a split needs a separator and two different fields" {
   )
   expect parse(with_steps(step)) fails Mistake { .. }
 }
+
+// With so few names, generated steps often name a field that's missing, or one that's taken.
+type Name = a | b | c | d
+type Draft = rename(Name, to: Name) | add(Name) | remap(Name) | split(Name, Name, Name)
+type Drafts = List<Draft> where it.size <= 5
+
+// Returns the step as it's written, the fields that it needs and the ones that it makes.
+fn Draft.written(self) -> (Text, List<Name>, List<Name>) {
+  (step, field, needs, makes): (json.Writer, Name, List<Name>, List<Name>) = match self {
+    :rename(from, to) =>
+      (json.object().text("step", "rename").text("to", to.name), from, [from], [to])
+    :add(added) => (json.object().text("step", "add"), added, [], [added])
+    :remap(same) => (json.object().text("step", "remap").raw("values", "[]"), same, [same], [same])
+    :split(whole, first, second) => {
+      cut = json.object().text("step", "split").text("separator", " ")
+      (cut.texts("into", [first.name, second.name]), whole, [whole], [first, second])
+    }
+  }
+
+  (step.text("field", field.name).finish(), needs, makes)
+}
+
+// A panic here would end the daemon in a reload.
+test "any steps either load or are reported at the first that doesn't fit" (drafts: Drafts) {
+  file = with_steps(drafts.map(draft => draft.written().0).join(","))
+  var fields = Set.of([Name.a, :b])
+  for at, draft in drafts {
+    (_, needs, makes) = draft.written()
+    if not (needs.all(name => fields.swap_remove(name)) and makes.all(name => fields.add(name))) {
+      expect mistake_in(file).starts_with("version 2, step {at + 1}: ")
+      return
+    }
+  }
+
+  expect Set.of(parse(file).versions[2].routes.keys()) == Set.of(fields.map(name => "{name.name}"))
+}
+
+test "a file that's cut off anywhere is a mistake" {
+  file = with_steps(in_three)
+  for size in 0..file.size { expect parse(file[..size]) fails Mistake { .. } }
+}
+
+test "version numbers start at 1 and can't overflow" {
+  number = each("0", "-1", "1.5", "9223372036854775807", "9223372036854775808")
+  expect parse(`{"fields":[],"upgrades":[],"version":` + number + "}") fails Mistake { .. }
+}

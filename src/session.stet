@@ -68,6 +68,18 @@ fn answer(line: [u8], service_socket: Path, user: Int?) -> Text {
   claim every relay.carry_out returned outcome { result == Answer.done(outcome).json() }
   claim every relay.carry_out failed why { result == why.json() }
 
+  // The line is counted once: as a bad line, or with the request, rules and answer that it had.
+  claim Tally.add.calls.size == relay.carry_out.calls.size
+  claim Tally.add_bad_line.calls.size == 1 - relay.carry_out.calls.size
+  claim before Tally.add(visit, _) {
+    (any relay.carry_out(_, book, request) returned outcome {
+      visit.is_of(book, request, :done(outcome), user)
+    })
+      or any relay.carry_out(_, book, request) failed why {
+        visit.is_of(book, request, :failed(why), user)
+      }
+  }
+
   request = protocol.parse_request(line) catch e { return reject_line(e) }
   book = Live.current()
   answered = Answer.done(relay.carry_out(service_socket, book.value, request)) catch e {

@@ -12,6 +12,8 @@ pub shared port Tally = Counts { add, add_bad_line, changes, snapshot }
 pub type Counts { counted: Usage, change_count: Size = 0 }
 
 pub fn Counts.add(edit self, visit: Visit, now: Moment) {
+  claim @counted.adds(old @counted, visit)
+
   @counted.count(visit, now)
   @change_count += 1
 }

@@ -32,8 +32,79 @@ pub data Visit {
   refused_field: Text?,
 }
 
+// Each of the numbers that the report shows for a version.
+pub type Figure = requests | refusals | by_user(Int) | sent(Text) | returned(Text) | refused(Text)
+
+spec fn VersionUse.figure(self, which: Figure) -> Int {
+  match which {
+    :requests => @requests
+    :refusals => @refused
+    :by_user(user) => @by_user.get(user) else 0
+    :sent(field) => @fields.get(field)?.sent else 0
+    :returned(field) => @fields.get(field)?.returned else 0
+    :refused(field) => @fields.get(field)?.refused else 0
+  }
+}
+
+spec fn Usage.figure(self, version: Int, which: Figure) -> Int {
+  if @versions.get(version) is some(used) { used.figure(which) } else { 0 }
+}
+
+// What the visit adds to a figure of its version.
+spec fn Visit.share_of(self, which: Figure) -> Int {
+  match which {
+    :requests => 1
+    :refusals => if @is_refused { 1 } else { 0 }
+    :by_user(user) => if @user == user { 1 } else { 0 }
+    :sent(field) => @sent.count_of(field)
+    :returned(field) => @returned.count_of(field)
+    :refused(field) => if @refused_field == field { 1 } else { 0 }
+  }
+}
+
+// Whether the visit counts once for each thing that its request and answer used, and for no other.
+pub spec fn Visit.is_of(self, book: Rules, request: Request, answer: Answer, user: Int?) -> Bool {
+  @version == request.version
+    and @is_served == book.versions.has(request.version)
+    and every which: Figure {
+      @share_of(which) == if is_used(which, book, request, answer, user) { 1 } else { 0 }
+    }
+}
+
+spec fn is_used(which: Figure, book: Rules, request: Request, answer: Answer, user: Int?) -> Bool {
+  spoken = book.versions.get(request.version)
+  match which {
+    :requests => true
+    :refusals => answer is :failed(:refused(_) | :unknown_version(_))
+    :by_user(caller) => user == caller
+    :sent(field) => request.action is :create(sent) | :update(sent, _)
+      and sent.has(field)
+      and spoken is some(known)
+      and known.routes.has(field)
+    :returned(field) =>
+      answer is :done(outcome) and outcome.record is some(seen) and seen.has(field)
+    :refused(field) => answer is :failed(:refused(refusal))
+      and refusal.field == field
+      and spoken is some(known)
+      and known.routes.has(field)
+  }
+}
+
+// Whether these counts are the earlier ones and one visit: its version's figures have grown by its
+// share, and no others have changed.
+pub spec fn Usage.adds(self, earlier: Usage, visit: Visit) -> Bool {
+  is_known = visit.is_served or earlier.versions.has(visit.version)
+  @unrecognized == earlier.unrecognized + (if is_known { 0 } else { 1 })
+    and every version: Int, which: Figure {
+      @figure(version, which) - earlier.figure(version, which)
+        == if is_known and version == visit.version { visit.share_of(which) } else { 0 }
+    }
+}
+
 // Names that the rules don't declare are left out, or a client could fill memory by inventing them.
 pub fn Visit.of(book: Rules, request: Request, answer: Answer, user: Int?) -> Visit {
+  claim result.is_of(book, request, answer, user)
+
   sent = match request.action {
     :create(fields) | :update(fields, _) => fields.keys()
     :get | :delete(_) => []
@@ -63,21 +134,52 @@ pub fn Visit.of(book: Rules, request: Request, answer: Answer, user: Int?) -> Vi
 
 // A version that has been retired goes on being counted, to show who still calls it.
 pub fn Usage.count(edit self, visit: Visit, now: Moment) {
+  claim @adds(old self, visit)
+
   if not visit.is_served and not @versions.has(visit.version) {
     @unrecognized += 1
     return
   }
 
-  edit used = @versions.get_or_insert(visit.version, VersionUse { last_used: now })
-  used.last_used = now
-  used.requests += 1
-  if visit.is_refused { used.refused += 1 }
-  if visit.user is some(user) { used.by_user.get_or_insert(user, 0) += 1 }
-  for field in visit.sent { used.count_field(field, now, counts => counts.sent += 1) }
-  for field in visit.returned { used.count_field(field, now, counts => counts.returned += 1) }
-  if visit.refused_field is some(field) {
-    used.count_field(field, now, counts => counts.refused += 1)
+  @versions.get_or_insert(visit.version, VersionUse { last_used: now }).count(visit, now)
+}
+
+fn VersionUse.count(edit self, visit: Visit, now: Moment) {
+  claim every which: Figure {
+    @figure(which) == (old self).figure(which) + visit.share_of(which)
   }
+
+  @last_used = now
+  @requests += 1
+  if visit.is_refused { @refused += 1 }
+  if visit.user is some(user) { @by_user.get_or_insert(user, 0) += 1 }
+  for at, field in visit.sent {
+    invariant every which: Figure {
+      @figure(which)
+        == (old self).figure(which) + match which {
+          :sent(name) => visit.sent[..at].count_of(name)
+          :returned(_) | :refused(_) => 0
+          else => visit.share_of(which)
+        }
+    }
+
+    @count_field(field, now, counts => counts.sent += 1)
+  }
+
+  for at, field in visit.returned {
+    invariant every which: Figure {
+      @figure(which)
+        == (old self).figure(which) + match which {
+          :returned(name) => visit.returned[..at].count_of(name)
+          :refused(_) => 0
+          else => visit.share_of(which)
+        }
+    }
+
+    @count_field(field, now, counts => counts.returned += 1)
+  }
+
+  if visit.refused_field is some(field) { @count_field(field, now, counts => counts.refused += 1) }
 }
 
 fn VersionUse.count_field(edit self, field: Str, now: Moment, count: fn(edit FieldUse)) {

@@ -5,6 +5,7 @@ import server/scenarios {
   CommandResult, HostProcess, becomes_true, run_command, start_command, wait, write_file,
 }
 import ./fake_registry { FakeRegistry, Registry }
+import ./report_model { Declared, Ledger }
 
 with scenarios, Registry = FakeRegistry.new()
 
@@ -702,5 +703,109 @@ test "the service has 5 seconds and 4 MiB for a reply" {
     Registry.set_delay(delay)
     Registry.reply_next_with(not_found + " ".repeat(size - not_found.size))
     expect ask(get) == if is_in_limits { not_found } else { unavailable }
+  })
+}
+
+type Number = Int where 1 <= it <= 4
+type Op = get | create(Fields) | update(Fields) | delete | misspelled
+
+table Fields | written: Str {
+  no_fields  | `{}`
+  oldest     | `{"nimi":"Mari Tamm","olek":"A"}`
+  one_name   | `{"nimi":"Mari","olek":"L"}`
+  middle     | `{"name":"Mari Tamm","email":null}`
+  old_status | `{"status":"A"}`
+  new_status | `{"status":"suspended","first_name":"Mari"}`
+  invented   | `{"olek":"A","status":"A","zzz":1}`
+}
+
+fn Op.line(self, version: Int) -> Text {
+  match self {
+    :create(fields) => create(fields.written, version)
+    :update(fields) => update(fields.written, version)
+    :get => "\{\"version\":{version},\"op\":\"get\",\"key\":\"k\"}"
+    :delete => "\{\"version\":{version},\"op\":\"delete\",\"key\":\"k\"}"
+    :misspelled => "\{\"version\":{version},\"op\":\"gte\",\"key\":\"k\"}"
+  }
+}
+
+// What happens just before a request.
+type Event = nothing | new_record | service_hangs_up | conflict | swap_rules | restart | crash
+type Turns = List<(Event, Number, Op)> where it.size <= 12
+
+// Returns a rules file and its versions' fields. The second drops two versions and three fields.
+fn rules_with_fields(is_demo: Bool) -> (Text, Declared) {
+  if not is_demo {
+    file = `{"version":3,"fields":["status","email"],"upgrades":[]}`
+    return (file, Map.of_pairs([(3, ["status", "email"])]))
+  }
+
+  declared: Declared = Map.of_pairs([
+    (1, ["nimi", "olek"]),
+    (2, ["name", "status", "email", "country"]),
+    (3, ["first_name", "last_name", "status", "email", "country"]),
+  ])
+  (demo_rules.utf8_lossy(), declared)
+}
+
+test "the report agrees with what the clients sent and got" (turns: Turns) {
+  scenarios.run(
+    main,
+    autostart: false,
+    files: [("rules.json", demo_rules)],
+    beside: fake_registry.serve,
+    () => {
+      var daemon = start_daemon(), ledger = Ledger.new(), is_demo = true
+      for (event, version, op) in turns {
+        scenarios.move_clock(1h)
+        match event {
+          :nothing => {}
+          :new_record => Registry.store("k", `{"country":"FI","status":"active"}`)
+          :service_hangs_up => Registry.reply_next_with("")
+          :conflict => Registry.spoil_next_write(conflict)
+          :swap_rules => {
+            is_demo = not is_demo
+            write_file("rules.json", rules_with_fields(is_demo).0)
+            wait(3s)
+          }
+          :restart | :crash => {
+            if event is :crash { wait(5100ms) }
+            daemon.signal(if event is :crash { :kill } else { :term })
+            _ = daemon.wait_for_exit(3s)
+            daemon = start_daemon()
+          }
+        }
+
+        ledger.note(rules_with_fields(is_demo).1, op.line(version), ask(op.line(version)))
+      }
+
+      expect report_model.facts_in(read_report()) == ledger.facts(rules_with_fields(is_demo).1)
+    },
+  )
+}
+
+test "each kind of bad line is counted, even if it's all that has changed since the last save" {
+  with_daemon(_ => {
+    wait(6s)
+    var client = connect()
+    client.send(each("hello\n", " ".repeat(1 << 20) + get + "\n", get))
+    _ = Net.shutdown(client.socket)
+    expect client.receive().contains("bad_request")
+    report = read_report()
+    expect report.contains("Version 1 (old): not used")
+    expect report.ends_with("Bad lines and unknown versions: 1\n")
+  })
+}
+
+test "a request is counted though its client hangs up, or the daemon stops before it's answered" {
+  with_daemon(daemon => {
+    Registry.store("k", `{}`)
+    Registry.set_delay(1s)
+    connect().send(update(`{"olek":"A"}`) + "\n")
+    wait(500ms)
+    if each(false, true) { daemon.signal(:term) }
+    wait(2s)
+    expect read_report().contains("Version 1 (old): 1 request, 0 refused")
+    expect Registry.stored("k") == `{"status":"active"}`
   })
 }

@@ -53,12 +53,13 @@ def races(process):
         return total
 
     def update():
-        client, made = Client(), 0
+        client, asked, made = Client(), 0, 0
         while time.monotonic() < deadline:
             reply = client.ask("update", "raced", version=1, record={"olek": "A"})
             assert reply.get("record") == {"olek": "A"} or reply["error"] == "conflict", reply
+            asked += 1
             made += reply["ok"]
-        return made
+        return asked, made
 
     def reload():
         # Under a mix of these two, a client that sent A would be told L.
@@ -76,15 +77,22 @@ def races(process):
 
     with concurrent.futures.ThreadPoolExecutor(10) as pool:
         jobs = [pool.submit(job) for job in [count, reload] + [update] * 8]
-        total, did_reload, *made = [job.result() for job in jobs]
-    assert total > 0 and did_reload and sum(made) > 0
+        total, did_reload, *updates = [job.result() for job in jobs]
+    asked, made = map(sum, zip(*updates))
+    assert total > 0 and did_reload and made > 0
     assert Client("new.sock").ask("get", "raced", version=3)["record"]["email"] == total
+    return asked, made
 
 
 with service(), daemon() as process:
     largest_lines()
     many_connections()
-    races(process)
+    asked, made = races(process)
     process.terminate()
     assert process.wait(20) == 0
-    assert "Version 1 (old)" in report()
+
+    # Besides the races, there were five large requests, of which three were refused, and 500 gets.
+    counts = " ".join(report().split())
+    assert f"Version 1 (old): {asked + 505:,} requests, 3 refused" in counts, counts
+    assert f" olek {asked + 2} {made + 1} 1 " in counts, counts
+    assert counts.endswith("Bad lines and unknown versions: 1"), counts

@@ -30,7 +30,7 @@ pub fn parse(object: json.Node) -> Record fails json.Error {
   for member in object.entries() { fields[member.name] = Value.of(member.value) }
 
   // A name can't be kept as JSON in that way, so it would be passed on changed.
-  if fields.any((name, _) => name.contains("\u{fffd}")) and json.has_lone_surrogate(object.json()) {
+  if fields.any((name, _) => name.contains("\u{fffd}")) and to_json(fields) != object.json() {
     fail object.error("has a field whose name is damaged")
   }
 

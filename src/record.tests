@@ -23,3 +23,16 @@ test "what can't be passed on exactly isn't read" {
 test "a name that really has U+FFFD in it is passed on" {
   expect passed_on(`{"\ufffd":1}`) == "\{\"\u{fffd}\":1}"
 }
+
+test "half a surrogate pair may be in a value beside such a name, but not in another name" {
+  expect passed_on(`{"\ufffd":"\ud83d","\n":"\u00f5"}`)
+    == "\{\"\u{fffd}\":\"\\ud83d\",\"\\n\":\"õ\"}"
+  expect passed_on(`{"\ufffd":"\ud83d","a\ud83d":1}`) fails json.Error { .. }
+}
+
+test "such a name may be beside any escape or spacing" {
+  for code in List.filled_by(256, i => i) + [0x2028, 0x2029, 0xfeff] {
+    escape = "\\u{code.hex(4)}"
+    expect passed_on(`{ "\ufffd" : [ 1.10 ], "` + escape + `": "\/` + escape + `" }`) succeeds
+  }
+}

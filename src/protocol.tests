@@ -1,0 +1,68 @@
+import ./record { Value }
+
+type Members = List<(Text, json.Sample)>
+
+fn record_of(members: Members) -> Record {
+  Map.of(
+    members,
+    ((name, sample)) => (name, Value.of(json.parse(json.encode(sample.tree())).root())),
+  )
+}
+
+type Op = get | create | update(revision: Int?) | delete(revision: Int?)
+
+test "a request is written as one line, which reads back the same" (
+  key: Text,
+  op: Op,
+  members: Members,
+) {
+  action: Action = match op {
+    :get => :get
+    :create => :create(record_of(members))
+    :update(revision) => :update(record_of(members), revision)
+    :delete(revision) => :delete(revision)
+  }
+
+  request = Request { version: 3, key, action }
+  expect not request.json().has('\n') and parse_request(request.json()) == request
+}
+
+test "a reply is written as one line, which reads back the same" (
+  version: Int,
+  revision: Int?,
+  members: Members?,
+) {
+  outcome = Outcome { version, revision, record: members.map(given => record_of(given)) }
+  expect not outcome.json().has('\n') and parse_reply(outcome.json()) == :done(outcome)
+}
+
+test "the service's error is passed on as it is" (error: Text, field: Text?, message: Text?) {
+  rejection = Rejection { error, field, message }
+  line = Problem.rejected(rejection).json()
+  expect not line.has('\n') and parse_reply(line) == :rejected(rejection)
+}
+
+test "a request that would have to be guessed at is a bad one" {
+  line = each(
+    `{"op":"get","key":"k","revision":1}`,
+    `{"op":"get","key":1}`,
+    `{"op":"get","key":"\ud83d"}`,
+    `{"op":"get","key":"k","key":"other"}`,
+    `{"op":"get","key":"k","version":0}`,
+    `{"op":"get","key":"k","version":"2"}`,
+    `{"op":"create","key":"k"}`,
+    `{"op":"create","key":"k","record":{},"revision":1}`,
+    `{"op":"update","key":"k"}`,
+    `{"op":"update","key":"k","record":null}`,
+    `{"op":"update","key":"k","record":{},"revison":1}`,
+    `{"op":"update","key":"k","record":{},"revision":"1"}`,
+    `{"op":"delete","key":"k","record":{}}`,
+    `{"op":"delete","key":"k","revision":1.5}`,
+  )
+  expect parse_request(line) fails :bad_request(_)
+}
+
+test "any record may have U+FFFD in a name" (members: Members) {
+  fields = record_of(members + [("\u{fffd}", :null)])
+  expect record.parse(json.parse(record.to_json(fields)).root()) == fields
+}

@@ -196,7 +196,7 @@ test "values are remapped both ways, and one with no partner is refused" {
     expect Registry.stored("k") == `{"country":"EE","status":"active"}`
 
     Registry.store("k", `{"status":"suspended"}`)
-    expect refuses(ask(get), "olek")
+    expect refuses(ask(get), "olek") and ask(get).contains("no equivalent of the stored value")
     expect refuses(ask(`{"version":2,"op":"get","key":"k"}`), "status")
     expect ask(`{"version":3,"op":"get","key":"k"}`).ends_with(`"record":{"status":"suspended"}}`)
   })
@@ -807,5 +807,32 @@ test "a request is counted though its client hangs up, or the daemon stops befor
     wait(2s)
     expect read_report().contains("Version 1 (old): 1 request, 0 refused")
     expect Registry.stored("k") == `{"status":"active"}`
+  })
+}
+
+test "a reply isn't held back while the next request waits for the service" {
+  with_daemon(_ => {
+    Registry.set_delay(2s)
+    var client = connect()
+    client.send("{get}\n{get}\n")
+    expect tasks.limit_waits(3s, () => client.receive()) == not_found
+  })
+}
+
+test "a shutdown waits for a slow update, and never says that a write it cuts off has failed" {
+  with_daemon(daemon => {
+    Registry.store("k", `{}`)
+    is_in_time = each(true, false)
+    Registry.set_delay(if is_in_time { 3400ms } else { 4500ms })
+    var client = connect()
+    client.send(update(`{"olek":"A"}`) + "\n")
+    wait(100ms)
+    Registry.store("k", `{}`)  // With the conflict, there are four exchanges.
+    daemon.signal(:term)
+    reply = client.receive()
+    expect Registry.stored("k") == `{"status":"active"}`
+    expect if is_in_time { reply.starts_with(`{"ok":true`) } else { reply == outcome_unknown }
+    expect daemon.wait_for_exit(2s) == 0
+    expect saved_requests() == 1
   })
 }

@@ -23,12 +23,16 @@ pub const options: listener.Options = listener.Options {
 }
 
 pub fn serve(edit connection: listener.Connection, service_socket: Path) {
-  user = if Sockets.peer_credentials(connection.socket) is :known(peer) {
-    some(peer.user)
-  } else {
-    none
+  // A line is answered once at most, and is counted under the user that the kernel named.
+  claim before answer(line, _, user) {
+    last listener.Connection.read_line returned latest
+      and latest == line
+      and (after answer returned _ { listener.Connection.read_line called })
+      and last user_of returned caller
+      and caller == user
   }
 
+  user = user_of(connection.socket)
   loop {
     connection.mark_idle()
     line = connection.read_line(max_request_bytes) catch e {
@@ -47,6 +51,13 @@ pub fn serve(edit connection: listener.Connection, service_socket: Path) {
 
     send(edit connection, answer(line, service_socket, user))
   }
+}
+
+fn user_of(socket: net.Conn) -> Int? {
+  claim last Sockets.peer_credentials returned found
+    and result == if found is :known(peer) { some(peer.user) } else { none }
+
+  if Sockets.peer_credentials(socket) is :known(peer) { peer.user } else { none }
 }
 
 fn answer(line: [u8], service_socket: Path, user: Int?) -> Text {
@@ -102,6 +113,9 @@ fn send(edit connection: listener.Connection, reply: Str) {
 }
 
 pub fn send_goodbye(socket: net.Conn, reason: listener.EndReason) {
+  // Any other end may come after a write, when `unavailable` would be false.
+  claim if reason is not :full { Net.write never called }
+
   why = match reason {
     :full => "there are too many clients"
     :draining | :idle | :too_long | :stopped(_) | :closed | :aborted => return

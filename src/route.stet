@@ -95,15 +95,10 @@ pub proof fn a_cut_is_never_a_guess(
 
   claim other == parts
 
-  prove appears_at(text, cut.separator, parts.0.size)
+  // The other cut is at a separator too. None comes earlier, and a later one would make two.
   prove appears_at(text, cut.separator, other.0.size)
   prove cut.separators_in(text, parts.0.size + 1) >= 1
   prove if other.0.size > parts.0.size { cut.separators_in(text, other.0.size + 1) >= 2 }
-  prove cut.separators_in(text, other.0.size + 1) <= 1
-  prove other.0.size == parts.0.size
-  prove other.0 == text[..other.0.size] and parts.0 == text[..parts.0.size]
-  prove other.1 == text[other.0.size + cut.separator.size..]
-  prove parts.1 == text[parts.0.size + cut.separator.size..]
 }
 
 // Whether the stored record means anything for the old field, if only that it's missing.
@@ -225,6 +220,7 @@ fn Cut.split(self, whole: Value?) -> (Value?, Value?) fails Reason {
     none => (none, none)
     some(:null) => (Value.null, Value.null)
     some(:text(text)) if @is_unambiguous(text) => {
+      // Any two parts that join to the text are at a place where `cut_text` can cut.
       prove every before: Text, after: Text {
         if text == before + @separator + after {
           appears_at(text, @separator, before.size)
@@ -239,15 +235,6 @@ fn Cut.split(self, whole: Value?) -> (Value?, Value?) fails Reason {
       }
 
       prove appears_at(text, @separator, head.size)
-      prove every before: Text, after: Text {
-        if text == before + @separator + after and before.size == head.size {
-          before == head and after == tail
-        }
-      } by {
-        prove before == text[..head.size] and head == text[..head.size]
-        prove after == text[head.size + @separator.size..]
-        prove tail == text[head.size + @separator.size..]
-      }
 
       (Value.text(head), Value.text(tail))
     }

@@ -10,6 +10,9 @@
    updates, and a delete means the whole record in every version.
 4. **Does the service decide by who is calling?** It sees only the daemon's user, so everyone who
    may open the old socket gets that user's rights.
+5. **Does every error of the service's mean that it changed nothing?** It is taken to, and is passed
+   on as a failure. If the service can report, say, a timeout after it has saved, then that error has
+   to become `outcome_unknown`, or rule 6 is broken.
 
 ## Rules that must always hold
 1. My update never erases or changes a field that my version can't see, even if someone else
@@ -29,6 +32,7 @@
   overwrite a value that the client never saw.
 - An update erases a visible field that it leaves out, and adds no defaults.
 - A joined value that's sent back unchanged keeps its stored parts, even if it wouldn't split.
+- Separators that overlap each count, so with `--`, the value `a----b` has three.
 - A missing field stays missing through every step. A split turns null into null parts, and a remap
   takes null only if it's listed. Parts are joined only if all are strings, all null or all missing.
 - A remap compares strings by their characters, and other values by their JSON, so 1 isn't 1.0.
@@ -38,8 +42,9 @@
   `unreadable_field` in place of `record`.
 - The `field` in a service's error gets the client's name for it, or becomes `newer_field` if the
   client can't see it. Its `message` is passed on as it is.
-- A request may have 1 MiB, and a reply from the service 4 MiB. The service gets 5 seconds for each
-  exchange. A client may be idle indefinitely, but silent for only 60 seconds within a line.
+- A request may have 1 MiB, and a reply from the service 4 MiB, besides the newline. The service gets
+  5 seconds for each exchange. A client may be idle indefinitely, but silent for only 60 seconds
+  within a line.
 - A record can't have a field whose name has half a surrogate pair. Values may.
 - Only declared fields are counted by name. A version that's dropped from the rules goes on being
   counted if it had been used, and any other unknown version counts with the bad lines.

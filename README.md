@@ -78,21 +78,51 @@ at the revision that it read. **So the service has to answer `conflict` to a wri
 revision but the current one, and never use a key's revision twice.**
 
 ## What's proved, and what's tested
-These are proved for any loaded rules, from the parsed request to the parsed messages that are sent:
-- An update names the revision that was just read, and has that revision's value for every stored
-  field that the client's version doesn't lead to.
-- A record that's created or updated translates back to exactly what the client sent. Sending back a
-  record as it was read is never refused by the translation, and changes no field.
-- A stored record is refused on reading only if a field has no translation, and that field is named.
-- A request takes the rules once, and it and its reply are translated by that set.
-- After any error but `outcome_unknown`, each write was either not sent or rejected by the service.
+The numbers are those of the rules in NOTES.md. These are proved for any loaded rules and any replies
+from the service:
+- **Hidden fields (1).** An update names the revision that was just read, and has that revision's
+  value for every stored field that the client's version doesn't lead to. A new record has just the
+  loaded defaults there.
+- **Meaning (2).** A record that's created or updated translates back to exactly what the client
+  sent. Sending back a record as it was read is never refused by the translation, and changes no
+  field. A new value that's cut at its one separator couldn't have been cut in another way.
+- **Refusals (3).** The translation refuses a record if and only if a field is undeclared or has no
+  translation, and it names such a field. Such a record is never sent as a write.
+- **Replies.** `ok` means that the service accepted the translation of this very request, and it has
+  that reply's revision and record, or names the field that can't be read. Every error has its cause:
+  a line that didn't parse, an unknown version, a field at fault, a stale `revision`, an exchange that
+  failed, or the service's own error. So a request with none of these is passed on and gets `ok`.
+- **Reloads (4, 5).** A request takes the rules once, and it and its reply are translated by that set.
+  Only rules that loaded from the file without a mistake are put in force.
+- **Writes (6).** A write that the service accepted gets `ok`. After any error but `outcome_unknown`,
+  each write was either rejected by the service, or not one byte of it was sent. A line is carried
+  out once at most, and the only retry is of an update with no `revision`, after `conflict`.
+- **Counts (7).** A request that's answered adds one to its version, its user, and each declared
+  field that it sent, got back or was refused for, and to the refusals if it got `refused` or
+  `unknown_version`. No other count changes. A line that doesn't parse, or whose version is neither
+  served nor counted yet, adds one to the bad lines instead.
+
+The proofs stop here:
+- They begin at the parsed request and reply, and end at the call that writes each as JSON.
+- They take the service at its word: that it rejects a stale revision, and that an error means that
+  it changed nothing.
+- They don't say that a request ends. A panic, or running out of memory, closes that connection with
+  no reply, and may leave the request uncounted.
+
+These are checked as the program runs: that a rules file's steps fit its fields, and that the
+service's reply is in the version that was asked for, with a record and a revision after a `get`.
 
 These are only tested:
-- That the loaded rules are the ones that the file declares, and so which fields a version can see.
-  Generated chains of steps are compared with a model that follows them one at a time.
-- Which new values are refused, which field is then named, and that defaults are filled in.
-- Reading and writing JSON, and telling a write that wasn't sent from one that wasn't answered.
-- Reloading, the report, saving its counts, shutting down, and the socket's permissions.
+- That the loaded rules are the ones that the file declares, and so which fields a version can see,
+  and what its defaults, pairs and separators are. Every version of a generated file is compared with
+  a model that follows the steps one at a time. Splits into three or four parts are also tried on
+  every short string of two letters.
+- Reading and writing JSON, the wording of errors, and getting each reply to its client.
+- That a conflict is retried at all, and 20 times at most, and the limits on time and size.
+- That a reload happens, and that connections stay open through it.
+- The report's text and times, saving the counts, and counting a line that's too long or unfinished.
+  The report is compared with what clients sent and got in generated runs with reloads and restarts.
+- Shutting down, and the socket's permissions.
 
 test/ runs the built program with the largest lines, 500 clients at once, and updates that race with
-each other and with reloads.
+each other and with reloads, and then checks the report's counts.

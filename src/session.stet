@@ -78,6 +78,7 @@ fn answer(line: [u8], service_socket: Path, user: Int?) -> Text {
   // The client is told what came of it.
   claim every relay.carry_out returned outcome { result == Answer.done(outcome).json() }
   claim every relay.carry_out failed why { result == why.json() }
+  claim every protocol.parse_request failed why { result == why.json() }
 
   // The line is counted once: as a bad line, or with the request, rules and answer that it had.
   claim Tally.add.calls.size == relay.carry_out.calls.size

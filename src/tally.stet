@@ -19,6 +19,9 @@ pub fn Counts.add(edit self, visit: Visit, now: Moment) {
 }
 
 pub fn Counts.add_bad_line(edit self) {
+  claim @counted.unrecognized == old @counted.unrecognized + 1
+  claim identical(@counted.versions, old @counted.versions)
+
   @counted.unrecognized += 1
   @change_count += 1
 }

@@ -836,3 +836,16 @@ test "a shutdown waits for a slow update, and never says that a write it cuts of
     expect saved_requests() == 1
   })
 }
+
+test "a client may send a whole batch before it reads any reply" {
+  with_daemon(_ => {
+    name = "Mari " + "x".repeat(20_000)
+    fields = "\{\"nimi\":\"{name}\"}"
+    var client = connect()
+    client.send(List.filled_by(50, i => create(fields).replace(`"k"`, "\"{i}\"") + "\n").join(""))
+    for revision in 1..=50 {
+      expect client.receive()
+        == "\{\"ok\":true,\"version\":1,\"revision\":{revision},\"record\":{fields}}"
+    }
+  })
+}

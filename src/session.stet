@@ -11,6 +11,7 @@ import ./usage { Visit }
 import ./service
 
 const max_request_bytes = 1 << 20
+const max_batch_bytes = 16 << 20
 
 // A script may keep its connection for as long as it likes between requests.
 pub const options: listener.Options = listener.Options {
@@ -107,10 +108,10 @@ fn reject_line(why: Problem) -> Text {
   why.json()
 }
 
-// The reply is flushed, or it would be held back while the next request waits for the service.
+// A script may send a whole batch before it reads. Each side would wait for the other if the daemon
+// didn't go on reading meanwhile.
 fn send(edit connection: listener.Connection, reply: Str) {
-  connection.send("{reply}\n")
-  connection.flush()
+  connection.send_while_reading("{reply}\n", max_batch_bytes)
 }
 
 pub fn send_goodbye(socket: net.Conn, reason: listener.EndReason) {

@@ -1,10 +1,11 @@
 #!/usr/bin/env python3
-"""The largest lines, many connections, and updates that race with each other and with reloads."""
+"""The largest lines and batch, many connections, and updates that race with each other and with reloads."""
 import concurrent.futures
 import json
 import os
 import pathlib
 import signal
+import socket
 import time
 
 from harness import Client, daemon, report, service
@@ -28,6 +29,16 @@ def largest_lines():
     direct.ask("create", "wide", version=3, record=hidden)
     assert client.ask("update", "wide", record={"olek": "A"})["record"] == {"olek": "A"}
     assert direct.ask("get", "wide", version=3)["record"] == {**hidden, "status": "active"}
+
+
+def largest_batch():
+    """All 16 MiB are sent before any reply is read. They're in version 2, to be counted apart."""
+    client, count = Client(), 16 * 1024
+    lines = [json.dumps({"version": 2, "op": "create", "key": f"b{i}", "record": {"email": i}})
+             for i in range(count)]
+    client.socket.sendall("".join(line.ljust(1023) + "\n" for line in lines).encode())
+    client.socket.shutdown(socket.SHUT_WR)
+    assert [json.loads(reply)["record"]["email"] for reply in client.replies] == list(range(count))
 
 
 def many_connections():
@@ -86,6 +97,7 @@ def races(process):
 
 with service(), daemon() as process:
     largest_lines()
+    largest_batch()
     many_connections()
     asked, made = races(process)
     process.terminate()
@@ -95,4 +107,5 @@ with service(), daemon() as process:
     counts = " ".join(report().split())
     assert f"Version 1 (old): {asked + 505:,} requests, 3 refused" in counts, counts
     assert f" olek {asked + 2} {made + 1} 1 " in counts, counts
+    assert "Version 2 (old): 16,384 requests, 0 refused" in counts, counts
     assert counts.endswith("Bad lines and unknown versions: 1"), counts

@@ -849,3 +849,22 @@ test "a client may send a whole batch before it reads any reply" {
     }
   })
 }
+
+test "a script that forgets its newline, and waits for a reply, shows in the report" {
+  with_daemon(_ => {
+    client = connect()
+    client.send(get)
+    wait(2m)
+    expect read_report().ends_with("Bad lines and unknown versions: 1\n")
+  })
+}
+
+test "a line that's both too long and unfinished is refused and counted" {
+  with_daemon(_ => {
+    var client = connect()
+    client.send(" ".repeat(2 << 20))
+    _ = Net.shutdown(client.socket)
+    expect client.receive().contains("the line is over 1 MiB")
+    expect read_report().ends_with("Bad lines and unknown versions: 1\n")
+  })
+}

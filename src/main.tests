@@ -868,3 +868,42 @@ test "a line that's both too long and unfinished is refused and counted" {
     expect read_report().ends_with("Bad lines and unknown versions: 1\n")
   })
 }
+
+type LineKind = request | garbage | too_long
+type LineKinds = List<LineKind> where it.size <= 2
+
+fn LineKind.written(self) -> Text {
+  match self {
+    :request => get
+    :garbage => "hello"
+    :too_long => " ".repeat(1 << 20) + get
+  }
+}
+
+test "every line that a client begins is counted once, however its connection ends" (
+  finished: LineKinds,
+) {
+  set_time_limit(120s)
+  with_daemon(daemon => {
+    var client = connect()
+    for kind in finished {
+      reply = client.ask(kind.written())
+      expect if kind is :request { reply == not_found } else { reply.contains("bad_request") }
+    }
+
+    unfinished: LineKind? = each(none, :request, :too_long)
+    if unfinished is some(kind) { client.send(kind.written()) }
+    wait(1s)
+    match each("stops sending", "hangs up", "the daemon stops", "falls silent") {
+      "stops sending" => _ = Net.shutdown(client.socket)
+      "hangs up" => _ = take client
+      "the daemon stops" => daemon.signal(:term)
+      else => {}
+    }
+
+    wait(2m)
+    requests = finished.count(kind => kind is :request)
+    begun = finished.size + if unfinished is none { 0 } else { 1 }
+    expect saved_requests() == requests and tally.load("state").unrecognized == begun - requests
+  })
+}

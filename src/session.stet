@@ -38,13 +38,15 @@ pub fn serve(edit connection: listener.Connection, service_socket: Path) {
     connection.mark_idle()
     line = connection.read_line(max_request_bytes) catch e {
       if e is :too_long {
-        connection.skip_line()
+        // This comes first, since the line may never end.
         send(edit connection, reject_line(:bad_request("the line is over 1 MiB")))
+        connection.skip_line()
         continue
       }
 
-      if e is :closed and connection.buffered_size() > 0 {
-        return send(edit connection, reject_line(:bad_request("the line has no newline")))
+      if connection.buffered_size() > 0 {
+        reply = reject_line(:bad_request("the line has no newline"))
+        if e is :closed { return send(edit connection, reply) }
       }
 
       fail e

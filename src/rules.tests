@@ -1,3 +1,4 @@
+import tasks
 import ./record
 
 // Returns a rules file whose version 1 has the fields a and b, and whose version 2 has these steps.
@@ -158,4 +159,35 @@ test "a file that's cut off anywhere is a mistake" {
 test "version numbers start at 1 and can't overflow" {
   number = each("0", "-1", "1.5", "9223372036854775807", "9223372036854775808")
   expect parse(`{"fields":[],"upgrades":[],"version":` + number + "}") fails Mistake { .. }
+}
+
+// Returns a rules file with the fields a and b, and an upgrade for each of these steps.
+fn with_upgrades(declared: [Text]) -> Text {
+  upgrades = List.filled_by(
+    declared.size,
+    at => json.object().put("version", at + 2).raw_list("steps", declared[at..at + 1]).finish(),
+  )
+  json.object()
+    .put("version", 1)
+    .texts("fields", ["a", "b"])
+    .raw_list("upgrades", upgrades)
+    .finish()
+}
+
+fn renumber(field: Str, codes: Int) -> Text {
+  pairs = List.filled_by(codes, code => "[{code},{code + 1}]")
+  json.object().text("step", "remap").text("field", field).raw_list("values", pairs).finish()
+}
+
+fn add_field(number: Int) -> Text {
+  json.object().text("step", "add").text("field", "f{number}").finish()
+}
+
+fn loads_within(memory: Int, file: Str) -> Bool {
+  tasks.isolated(limits: tasks.Limits { memory }, () => parse(file).newest > 0) catch _ { false }
+}
+
+test "a long list of codes doesn't take its memory again for each earlier version" {
+  file = with_upgrades(List.filled_by(100, at => add_field(at)) + [renumber("a", 5000)])
+  expect loads_within(16 << 20, file)
 }

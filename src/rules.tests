@@ -191,3 +191,24 @@ test "a long list of codes doesn't take its memory again for each earlier versio
   file = with_upgrades(List.filled_by(100, at => add_field(at)) + [renumber("a", 5000)])
   expect loads_within(16 << 20, file)
 }
+
+// Each stretch of the history is twenty upgrades of one kind.
+type Stretch = adds | renumbers_a | renumbers_b | renumbers_a_once
+type Stretches = List<Stretch> where it.size <= 4
+
+test "rules take memory in proportion to their file, wherever the codes are" (history: Stretches) {
+  var declared = List<Text>()
+  for stretch in history {
+    for at in 0..20 {
+      declared.push(match stretch {
+        :renumbers_a => renumber("a", 200)
+        :renumbers_b => renumber("b", 200)
+        :renumbers_a_once if at == 0 => renumber("a", 4000)
+        :adds | :renumbers_a_once => add_field(declared.size)
+      })
+    }
+  }
+
+  file = with_upgrades(declared)
+  expect loads_within((2 << 20) + 100 * file.size, file)
+}

@@ -5,7 +5,7 @@ import ./record { Record, Value }
 
 pub type Route =
   | stored(name: Text)
-  | remapped(values: Pairing, inner: Route)
+  | remapped(values: Frozen<Pairing>, inner: Route)  // Every earlier version shares `values`.
   | split(cut: Cut, first: Route, rest: Route)  // With three parts or more, `rest` is a split too.
 
 // A string is cut at the first separator, and has to hold exactly `count` of them.

@@ -176,9 +176,9 @@ pub fn Version.undo_add(edit self, field: Str, default: Value?) fails Reason {
   path.write(default, edit @defaults)
 }
 
-pub fn Version.undo_remap(edit self, field: Str, values: Pairing) {
+pub fn Version.undo_remap(edit self, field: Str, take values: Pairing) {
   inner = @take_route(field)
-  @routes[field] = :remapped(values, inner)
+  @routes[field] = :remapped(Frozen.of(values), inner)
 }
 
 pub fn Version.undo_split(edit self, field: Str, into: [Text], separator: Str) {

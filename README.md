@@ -90,8 +90,9 @@ from the service:
   translation, and it names such a field. Such a record is never sent as a write.
 - **Replies.** `ok` means that the service accepted the translation of this very request, and it has
   that reply's revision and record, or names the field that can't be read. Every error has its cause:
-  a line that didn't parse, an unknown version, a field at fault, a stale `revision`, an exchange that
-  failed, or the service's own error. So a request with none of these is passed on and gets `ok`.
+  a line that didn't parse, an unknown version, a field at fault, a stale `revision`, a service that
+  couldn't be reached or gave no usable reply, or the service's own error. So a request with none of
+  these is passed on and gets `ok`.
 - **Reloads (4, 5).** A request takes the rules once, and it and its reply are translated by that set.
   Only rules that loaded from the file without a mistake are put in force.
 - **Writes (6).** A write that the service accepted gets `ok`. After any error but `outcome_unknown`,

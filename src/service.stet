@@ -32,6 +32,15 @@ pub fn ask(socket: Path, request: Request) -> Reply fails Failure {
     every protocol.parse_reply returned reply { not fits(reply, request) }
   }
 
+  // It only gives up for a reason, so a service that works is asked and heard.
+  claim if fails :not_sent { net.connect_at failed _ or reached_itself() }
+  claim if fails :unanswered {
+    net.Conn.add failed _
+      or net.Conn.next_line failed _
+      or net.Conn.next_line returned false
+      or protocol.parse_reply called
+  }
+
   tasks.limit_waits(time_limit, () => {
     connection = net.connect_at(socket) catch e {
       Log.line("can't reach the service: {e}")
@@ -49,6 +58,12 @@ pub fn ask(socket: Path, request: Request) -> Reply fails Failure {
       fail Failure.unanswered
     }
   })
+}
+
+spec fn reached_itself() -> Bool {
+  last Sockets.peer_credentials returned :known(peer)
+    and last Process.pid returned own
+    and peer.process == own
 }
 
 spec fn fits(reply: Reply, request: Request) -> Bool {

@@ -4,8 +4,9 @@
 1. **What does the registry speak?** SPEC.md names no protocol. Both sockets are taken to carry one
    JSON object on each line, with `get`, `create`, `update` and `delete` on one kind of record.
 2. **Can the service make a write conditional?** It is taken to give each record a revision that is
-   never used again for that key, and to reject an update that names another. Without that, no relay
-   could keep a newer field that someone changes between its read and its write.
+   never used again for that key, to reject an update that names another, and to reject a `create`
+   of a key that exists. Without that, no relay could keep a newer field that someone changes between
+   its read and its write.
 3. **May an old client delete a record that has newer fields?** It may. The spec protects them from
    updates, and a delete means the whole record in every version.
 4. **Does the service decide by who is calling?** It sees only the daemon's user, so everyone who
@@ -13,6 +14,8 @@
 5. **Does every error of the service's mean that it changed nothing?** It is taken to, and is passed
    on as a failure. If the service can report, say, a timeout after it has saved, then that error has
    to become `outcome_unknown`, or rule 6 is broken.
+
+REVIEWS.md shows what each of these can cost, and has some smaller choices for the owner.
 
 ## Rules that must always hold
 1. My update never erases or changes a field that my version can't see, even if someone else
@@ -26,6 +29,7 @@
 
 ## Other rules
 - A request with no `version` is in version 1. An unknown `op` or member is a `bad_request`.
+  A `version` or `revision` that's null counts as left out.
 - A field that the client's version doesn't declare is refused. A stored field that the rules don't
   declare is left out of replies and kept by updates, even in the newest version.
 - An update is refused if the stored record can't be read in the client's version, since it would
@@ -35,13 +39,14 @@
 - Separators that overlap each count, so with `--`, the value `a----b` has three.
 - A missing field stays missing through every step. A split turns null into null parts, and a remap
   takes null only if it's listed. Parts are joined only if all are strings, all null or all missing.
-- A remap compares strings by their characters, and other values by their JSON, so 1 isn't 1.0.
+- A remap compares strings by their characters, and other values by their JSON, so 1 isn't 1.0,
+  and the order of an object's members matters.
 - An update with no `revision` is tried up to 20 times while others are writing, and then gets
   `conflict`. Among the fields that both can see, the last writer wins.
 - If a write is made but the record in its reply has no translation, the reply is `ok`, with
   `unreadable_field` in place of `record`.
 - The `field` in a service's error gets the client's name for it, or becomes `newer_field` if the
-  client can't see it. Its `message` is passed on as it is.
+  client can't see it. Its `message` is passed on as it is, and any other member is dropped.
 - A request may have 1 MiB, and a reply from the service 4 MiB, besides the newline. The service gets
   5 seconds for each exchange. A client may be idle indefinitely, but silent for only 60 seconds
   within a line.

@@ -38,7 +38,7 @@ Stop both, see what was used, and check a rules file.
   and as it stops, so `report` works whether or not it's running.
 - **Access.** `--allow user`, `group` (the default) or `everyone` sets who may open the old socket.
   They all reach the service as the daemon's user.
-- **Stopping.** SIGTERM or SIGINT gives the requests that have begun up to 15 seconds to finish.
+- **Stopping.** SIGTERM or SIGINT gives the requests that have fully arrived up to 15 seconds to finish.
 
 ## Rules
 A rules file, such as [demo/rules.json](demo/rules.json), lists the oldest version's fields, and then
@@ -75,7 +75,8 @@ delete, or `{"ok":false,"error":"…"}`, which may have a `field` and a `message
 
 For an update, the daemon reads the stored record, merges the client's fields into it, and writes it
 at the revision that it read. **So the service has to answer `conflict` to a write that names any
-revision but the current one, and never use a key's revision twice.**
+revision but the current one, never use a key's revision twice, and reject a `create` of a key that
+exists.**
 
 ## What's proved, and what's tested
 The numbers are those of the rules in NOTES.md. These are proved for any loaded rules and any replies
@@ -99,16 +100,16 @@ from the service:
   each write was either rejected by the service, or not one byte of it was sent. A line is carried
   out once at most, and the only retry is of an update with no `revision`, after `conflict`.
 - **Counts (7).** A request that's answered adds one to its version, its user, and each declared
-  field that it sent, got back or was refused for, and to the refusals if it got `refused` or
-  `unknown_version`. No other count changes. A line that doesn't parse, or whose version is neither
+  field that it sent, got back or was refused for, and to the refusals if the daemon refused a field
+  or the version. No other count changes. A line that doesn't parse, or whose version is neither
   served nor counted yet, adds one to the bad lines instead.
 
 The proofs stop here:
 - They begin at the parsed request and reply, and end at the call that writes each as JSON.
-- They take the service at its word: that it rejects a stale revision, and that an error means that
-  it changed nothing.
+- They take the service at its word: that it rejects a stale revision and a `create` of a key that
+  exists, that it stores what it's sent, and that an error means that it changed nothing.
 - They don't say that a request ends. A panic, or running out of memory, closes that connection with
-  no reply, and may leave the request uncounted.
+  no reply, and may leave the request uncounted. In a reload, either one stops the daemon.
 
 These are checked as the program runs: that a rules file's steps fit its fields, and that the
 service's reply is in the version that was asked for, with a record and a revision after a `get`.
@@ -120,10 +121,11 @@ These are only tested:
   every short string of two letters.
 - Reading and writing JSON, the wording of errors, and getting each reply to its client.
 - That a conflict is retried at all, and 20 times at most, and the limits on time and size.
+- That a batch is carried out in order, and that rules take memory in proportion to their file.
 - That a reload happens, and that connections stay open through it.
 - The report's text and times, saving the counts, and counting a line that's too long or unfinished.
   The report is compared with what clients sent and got in generated runs with reloads and restarts.
 - Shutting down, and the socket's permissions.
 
-test/ runs the built program with the largest lines, 500 clients at once, and updates that race with
-each other and with reloads, and then checks the report's counts.
+test/ runs the built program with the largest lines and batch, 500 clients at once, and updates that
+race with each other and with reloads, and then checks the report's counts.

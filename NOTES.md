@@ -1,21 +1,9 @@
 # Notes
 
 ## Open questions about the spec
-1. **What does the registry speak?** SPEC.md names no protocol. Both sockets are taken to carry one
-   JSON object on each line, with `get`, `create`, `update` and `delete` on one kind of record.
-2. **Can the service make a write conditional?** It is taken to give each record a revision that is
-   never used again for that key, to reject an update that names another, and to reject a `create`
-   of a key that exists. Without that, no relay could keep a newer field that someone changes between
-   its read and its write.
-3. **May an old client delete a record that has newer fields?** It may. The spec protects them from
-   updates, and a delete means the whole record in every version.
-4. **Does the service decide by who is calling?** It sees only the daemon's user, so everyone who
-   may open the old socket gets that user's rights.
-5. **Does every error of the service's mean that it changed nothing?** It is taken to, and is passed
+1. **Does every error of the service's mean that it changed nothing?** It is taken to, and is passed
    on as a failure. If the service can report, say, a timeout after it has saved, then that error has
    to become `outcome_unknown`, or rule 6 is broken.
-
-REVIEWS.md shows what each of these can cost, and has some smaller choices for the owner.
 
 ## Rules that must always hold
 1. My update never erases or changes a field that my version can't see, even if someone else
@@ -28,6 +16,13 @@ REVIEWS.md shows what each of these can cost, and has some smaller choices for t
 7. The report counts each request under the version and the fields that it really used.
 
 ## Other rules
+- Both sockets carry one JSON object on each line, with `get`, `create`, `update` and `delete` on one
+  kind of record.
+- The service makes writes conditional. It gives each record a revision that's never used again for
+  that key, rejects a write that names another, and rejects a `create` of a key that exists.
+- A delete takes the whole record in any version, with the fields that its client can't see.
+- The service sees only the daemon's user, so everyone who may open the old socket has that user's
+  rights.
 - A request with no `version` is in version 1. An unknown `op` or member is a `bad_request`.
   A `version` or `revision` that's null counts as left out.
 - A field that the client's version doesn't declare is refused. A stored field that the rules don't

@@ -19,15 +19,16 @@ busy. The `over-limits` warning at src/live.stet is a wrong guess: no reload was
 The claims also permitted a daemon that answered `unavailable` without ever asking the service. That's
 now ruled out.
 
-### For the owner to decide
-Each of these was tried, and left as it is. The first five can lose data or give access.
+### Left as it is
+Each of these was tried, and the owner has chosen to keep it for now, apart from three that are to
+be mended: the `timeout` after a save, the null revision, and the million remaps.
 
 | What happens | The alternative |
 |-|-|
-| If the service saves a write and then answers `timeout`, the client is told that it failed (question 5 in NOTES.md). | List the errors that mean "nothing changed", and make the rest `outcome_unknown`. |
-| If the service uses a revision again, as after a delete and a create, an update can put back an old e-mail address that its client can't see. If its `create` overwrites, that erases the address (question 2). | None in the daemon. Check the real service before going live. |
-| An old client can delete a record that it's refused a `get` of. One that "updates" by a delete and a create erases the newer fields (question 3). | Refuse an old client's delete if the record has hidden or unreadable values. |
-| Whoever may open the old socket can send the newest `version`, and so read and change every field as the daemon's user (question 4, from reading the code and its tests). | Keep `--allow` narrow, or set versions and ops for each user. |
+| If the service saves a write and then answers `timeout`, the client is told that it failed. | List the errors that mean "nothing changed", and make the rest `outcome_unknown`. |
+| If the service uses a revision again, as after a delete and a create, an update can put back an old e-mail address that its client can't see. If its `create` overwrites, that erases the address. | None in the daemon. Check the real service before going live. |
+| An old client can delete a record that it's refused a `get` of. One that "updates" by a delete and a create erases the newer fields. | Refuse an old client's delete if the record has hidden or unreadable values. |
+| Whoever may open the old socket can send the newest `version`, and so read and change every field as the daemon's user (from reading the code and its tests). | Keep `--allow` narrow, or set versions and ops for each user. |
 | `"revision":null` makes a write unconditional, so a script that failed to read its revision overwrites or deletes regardless. | Make it a `bad_request`. |
 | A client that sent 1,000 creates and didn't read for 70 s was cut off after 279. One that closed without reading got 1 of 10, as it does from the demo's service. | Wait for a reader indefinitely, or finish a batch that nobody is listening to. |
 | A remap to `{"a":1,"b":2}` or `1.0` can't be read back if the service returns `{"b":2,"a":1}` or `1`. The field is named. | Compare JSON by value. |

@@ -907,3 +907,15 @@ test "every line that a client begins is counted once, however its connection en
     expect saved_requests() == requests and tally.load("state").unrecognized == begun - requests
   })
 }
+
+fn demo_with_rejections(written: Str) -> Text {
+  demo_rules.utf8_lossy().replace_first(`"fields"`, `"rejections":` + written + `,"fields"`)
+}
+
+test "check takes a list of strings as rejections, and nothing else" {
+  with_daemon(_ => {
+    (written, exit_code) = each(("[]", 0), (`"invalid"`, 1), ("[7]", 1))
+    write_file("other.json", demo_with_rejections(written))
+    expect run_command("check --rules other.json").exit_code == exit_code
+  })
+}

@@ -11,7 +11,12 @@ import ./version { Version }
 type Number = Int where 1 <= it < Int.max_value()
 
 // The oldest version that's still served, and the upgrades since then.
-data RulesFile is Json { version: Number, fields: List<Text>, upgrades: List<Upgrade> }
+data RulesFile is Json {
+  version: Number,
+  fields: List<Text>,
+  rejections: List<Text> = [],
+  upgrades: List<Upgrade>,
+}
 
 data Upgrade { version: Number, steps: List<Step> }
 
@@ -19,6 +24,7 @@ pub type Rules {
   pub readonly oldest: Int,
   pub readonly newest: Int,  // The service speaks this version.
   pub readonly versions: Map<Int, Version>,
+  pub readonly rejections: Set<Text>,  // More errors that mean that a write changed nothing.
 }
 
 pub fn Rules.declares(self, number: Int, field: Str) -> Bool {
@@ -49,7 +55,7 @@ pub fn parse(text: [u8]) -> Rules fails Mistake {
     versions[earlier] = current
   }
 
-  Rules { oldest: file.version, newest, versions }
+  Rules { oldest: file.version, newest, versions, rejections: Set.of(file.rejections) }
 }
 
 // Follows the steps forward, checking each, and returns every version's fields in their order.

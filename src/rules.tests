@@ -212,3 +212,17 @@ test "rules take memory in proportion to their file, wherever the codes are" (hi
   file = with_upgrades(declared)
   expect loads_within((2 << 20) + 100 * file.size, file)
 }
+
+fn with_rejections(written: Str) -> Text {
+  `{"version":1,"fields":["a"],"upgrades":[],"rejections":` + written + "}"
+}
+
+test "rejections are optional, and are loaded as they're written" (words: List<Text>) {
+  expect parse(with_steps("")).rejections.is_empty()
+  expect parse(with_rejections(json.encode(words))).rejections == Set.of(words)
+}
+
+test "rejections that aren't a list of strings are a mistake" {
+  written = each(`"invalid"`, `[7]`, `null`, `[null]`, `["invalid",["busy"]]`, `{"invalid":true}`)
+  expect mistake_in(with_rejections(written)).contains("rejections")
+}

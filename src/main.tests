@@ -919,3 +919,54 @@ test "check takes a list of strings as rejections, and nothing else" {
     expect run_command("check --rules other.json").exit_code == exit_code
   })
 }
+
+const mari = `{"first_name":"Mari","last_name":"Tamm","status":"active"}`
+
+test "a create that the service saves and then calls a timeout isn't reported as failed" {
+  with_daemon(_ => {
+    Registry.spoil_next_write(`{"ok":false,"error":"timeout","message":"db slow"}`)
+    expect ask(create(`{"nimi":"Jaan Kask"}`))
+      == `{"ok":false,"error":"outcome_unknown","service_error":"timeout","message":"db slow"}`
+    expect Registry.received() == "create"
+    expect ask(get).ends_with(`"record":{"nimi":"Jaan Kask"}}`)
+  })
+}
+
+test "an error is a plain failure once the rules list it, even on an open connection" {
+  with_daemon(daemon => {
+    Registry.store("k", mari)
+    var client = connect()
+    invalid = `{"ok":false,"error":"invalid","field":"last_name"}`
+    request = update(`{"nimi":"Mari Kask","olek":"A"}`)
+    Registry.spoil_next_write(invalid)
+    expect client.ask(request)
+      == `{"ok":false,"error":"outcome_unknown","service_error":"invalid","field":"nimi"}`
+
+    write_file("rules.json", demo_with_rejections(`["invalid"]`))
+    daemon.signal(:hup)
+    wait(100ms)
+    Registry.spoil_next_write(invalid)
+    expect client.ask(request) == `{"ok":false,"error":"invalid","field":"nimi"}`
+  })
+}
+
+test "a timeout is passed on after a read, but not after a delete" {
+  with_daemon(_ => {
+    Registry.store("k", mari)
+    timeout = `{"ok":false,"error":"timeout"}`
+    for _ in 0..3 { Registry.reply_next_with(timeout) }
+    expect ask(get) == timeout and ask(update(`{"olek":"L"}`)) == timeout
+    expect Registry.received() == "get get"
+    expect ask(`{"op":"delete","key":"k"}`)
+      == `{"ok":false,"error":"outcome_unknown","service_error":"timeout"}`
+  })
+}
+
+test "a service that works has its rejections passed on" {
+  with_daemon(_ => {
+    Registry.store("k", mari)
+    expect ask(create("\{}")) == `{"ok":false,"error":"exists"}`
+    expect ask(`{"op":"delete","key":"9"}`) == not_found
+    expect ask(`{"op":"delete","key":"k","revision":0}`) == conflict
+  })
+}

@@ -73,6 +73,13 @@ pub fn carry_out(socket: Path, book: Rules, request: Request) -> Outcome fails P
     every service.ask(_, asked) failed failure { asked.action is :get or failure is :not_sent }
   }
 
+  // Whatever the service says, a write is only reported as failed if it's known not to be made.
+  claim if fails why and why is not :outcome_unknown {
+    every service.ask(_, asked) returned reply {
+      asked.action is :get or (reply is :rejected(given) and changed_nothing(given.error, book))
+    }
+  }
+
   spoken = book.versions.get(request.version) else fail Problem.unknown_version(request.version)
   target = Target { socket, version: book.newest, key: request.key }
   outcome = perform(target, spoken, request.action) catch e {
@@ -91,6 +98,10 @@ pub fn carry_out(socket: Path, book: Rules, request: Request) -> Outcome fails P
     // A refusal would tell the client that its write wasn't made.
     Outcome { ..bare, unreadable_field: refusal.field }
   }
+}
+
+spec fn changed_nothing(error: Str, book: Rules) -> Bool {
+  error is "not_found" | "exists" | "conflict" | "wrong_version" or book.rejections.has(error)
 }
 
 spec fn is_translation(asked: Action, wanted: Action, spoken: Version) -> Bool {

@@ -1,9 +1,7 @@
 # Notes
 
 ## Open questions about the spec
-1. **Does every error of the service's mean that it changed nothing?** It is taken to, and is passed
-   on as a failure. If the service can report, say, a timeout after it has saved, then that error has
-   to become `outcome_unknown`, or rule 6 is broken.
+None.
 
 ## Rules that must always hold
 1. My update never erases or changes a field that my version can't see, even if someone else
@@ -12,7 +10,8 @@
 3. If a value has no faithful translation, I'm told which field, and nothing is written.
 4. My request and its reply are translated by the same rules, even across a reload.
 5. A reload never drops my connection, and a bad rules file never replaces a good one.
-6. I'm never told that a write failed when it may have been made.
+6. Whatever error the service gives, I'm never told that a write failed unless it's known that
+   nothing changed.
 7. The report counts each request under the version and the fields that it really used.
 
 ## Other rules
@@ -42,6 +41,8 @@
   `unreadable_field` in place of `record`.
 - The `field` in a service's error gets the client's name for it, or becomes `newer_field` if the
   client can't see it. Its `message` is passed on as it is, and any other member is dropped.
+  That goes for an error that becomes `outcome_unknown` too.
+- A rejection's word has to match exactly, in its case too.
 - A request may have 1 MiB, and a reply from the service 4 MiB, besides the newline. The service gets
   5 seconds for each exchange. A client may be idle indefinitely, but silent for only 60 seconds
   within a line.

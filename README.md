@@ -52,6 +52,9 @@ the steps of each upgrade in order. The last version is the one that the service
 | `default` | `field`, `value` | Adds a field, which gets this value when an earlier version creates a record. |
 | `add` | `field` | Adds a field that has no default. |
 
+Beside `fields`, the file may have `rejections`, such as `["invalid"]`. It lists the service's errors
+that mean that a write changed nothing, besides `not_found`, `exists`, `conflict` and `wrong_version`.
+
 ## The protocol
 Both sockets carry one JSON object on each line. A request has `version`, `op` and `key`.
 
@@ -70,8 +73,8 @@ delete, or `{"ok":false,"error":"…"}`, which may have a `field` and a `message
 | `refused` | `field` has no faithful translation. Nothing was changed. |
 | `bad_request`, `unknown_version` | The request wasn't passed on. |
 | `unavailable` | The service didn't answer, or the daemon is full. Nothing was changed. |
-| `outcome_unknown` | The service didn't answer a write, so it may have been made. |
-| any other | It's the service's own, such as `not_found`, `exists` or `conflict`. |
+| `outcome_unknown` | A write may have been made, and isn't tried again. The service didn't answer it, or gave the error in `service_error`, which isn't a known rejection. |
+| any other | It's the service's own: a rejection of a write, or any error in answer to a `get` or to the read before an update. Nothing was changed. |
 
 For an update, the daemon reads the stored record, merges the client's fields into it, and writes it
 at the revision that it read. **So the service has to answer `conflict` to a write that names any
@@ -97,8 +100,9 @@ from the service:
 - **Reloads (4, 5).** A request takes the rules once, and it and its reply are translated by that set.
   Only rules that loaded from the file without a mistake are put in force.
 - **Writes (6).** A write that the service accepted gets `ok`. After any error but `outcome_unknown`,
-  each write was either rejected by the service, or not one byte of it was sent. A line is carried
-  out once at most, and the only retry is of an update with no `revision`, after `conflict`.
+  each write either got one of the four rejections or one that the request's rules list, or not one
+  byte of it was sent. A write's rejection, or a read's error, never becomes `outcome_unknown`. A line
+  is carried out once at most, and the only retry is of an update with no `revision`, after `conflict`.
 - **Counts (7).** A request that's answered adds one to its version, its user, and each declared
   field that it sent, got back or was refused for, and to the refusals if the daemon refused a field
   or the version. No other count changes. A line that doesn't parse, or whose version is neither
@@ -107,7 +111,7 @@ from the service:
 The proofs stop here:
 - They begin at the parsed request and reply, and end at the call that writes each as JSON.
 - They take the service at its word: that it rejects a stale revision and a `create` of a key that
-  exists, that it stores what it's sent, and that an error means that it changed nothing.
+  exists, that it stores what it's sent, and that a rejection means that it changed nothing.
 - They don't say that a request ends. A panic, or running out of memory, closes that connection with
   no reply, and may leave the request uncounted. In a reload, either one stops the daemon.
 
@@ -116,9 +120,9 @@ service's reply is in the version that was asked for, with a record and a revisi
 
 These are only tested:
 - That the loaded rules are the ones that the file declares, and so which fields a version can see,
-  and what its defaults, pairs and separators are. Every version of a generated file is compared with
-  a model that follows the steps one at a time. Splits into three or four parts are also tried on
-  every short string of two letters.
+  and what its defaults, pairs, separators and rejections are. Every version of a generated file is
+  compared with a model that follows the steps one at a time. Splits into three or four parts are
+  also tried on every short string of two letters.
 - Reading and writing JSON, the wording of errors, and getting each reply to its client.
 - That a conflict is retried at all, and 20 times at most, and the limits on time and size.
 - That a batch is carried out in order, and that rules take memory in proportion to their file.

@@ -20,12 +20,11 @@ The claims also permitted a daemon that answered `unavailable` without ever aski
 now ruled out.
 
 ### Left as it is
-Each of these was tried, and the owner has chosen to keep it for now, apart from three that are to
-be mended: the `timeout` after a save, the null revision, and the million remaps.
+Each of these was tried, and the owner has chosen to keep it for now, apart from two that are to
+be mended: the null revision and the million remaps.
 
 | What happens | The alternative |
 |-|-|
-| If the service saves a write and then answers `timeout`, the client is told that it failed. | List the errors that mean "nothing changed", and make the rest `outcome_unknown`. |
 | If the service uses a revision again, as after a delete and a create, an update can put back an old e-mail address that its client can't see. If its `create` overwrites, that erases the address. | None in the daemon. Check the real service before going live. |
 | An old client can delete a record that it's refused a `get` of. One that "updates" by a delete and a create erases the newer fields. | Refuse an old client's delete if the record has hidden or unreadable values. |
 | Whoever may open the old socket can send the newest `version`, and so read and change every field as the daemon's user (from reading the code and its tests). | Keep `--allow` narrow, or set versions and ops for each user. |

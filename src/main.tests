@@ -28,6 +28,12 @@ fn with_daemon(scene: fn(HostProcess)) {
   )
 }
 
+fn reload(daemon: HostProcess, file: Str) {
+  write_file("rules.json", file)
+  daemon.signal(:hup)
+  wait(100ms)
+}
+
 type Client { socket: net.Conn, lines: streams.LineReader }
 
 fn connect() -> Client {
@@ -161,7 +167,8 @@ test "a field that isn't in the client's version is refused by name" {
 }
 
 test "the service's errors name the field as the client knows it" {
-  with_daemon(_ => {
+  with_daemon(daemon => {
+    reload(daemon, demo_with_rejections(`["invalid"]`))
     Registry.reply_next_with(`{"ok":false,"error":"invalid","field":"status","message":"needed"}`)
     expect ask(create("\{}")) == `{"ok":false,"error":"invalid","field":"olek","message":"needed"}`
     Registry.reply_next_with(`{"ok":false,"error":"invalid","field":"email"}`)
@@ -563,11 +570,15 @@ test "whatever fails, a write is made if it's reported as ok, and isn't if it's 
 const empty_record = `{"ok":true,"version":3,"revision":1,"record":{}}`
 const conflict = `{"ok":false,"error":"conflict"}`
 
-test "an error of the service's is passed on, and nothing is sent again" {
-  with_daemon(_ => {
+test "a rejection of the service's is passed on, and nothing is sent again" {
+  with_daemon(daemon => {
+    reload(daemon, demo_with_rejections(`["invalid","busy","Conflict"]`))
     (request, ops, _) = each_write()
     earlier = Registry.stored("k")
-    rejection = conflict.replace("conflict", each("invalid", "busy", "not_found", "Conflict"))
+    rejection = conflict.replace(
+      "conflict",
+      each("invalid", "busy", "not_found", "Conflict", "exists", "wrong_version"),
+    )
     if ops == "get update" { Registry.reply_next_with(empty_record) }
     Registry.reply_next_with(rejection)
     expect ask(request) == rejection
@@ -942,9 +953,7 @@ test "an error is a plain failure once the rules list it, even on an open connec
     expect client.ask(request)
       == `{"ok":false,"error":"outcome_unknown","service_error":"invalid","field":"nimi"}`
 
-    write_file("rules.json", demo_with_rejections(`["invalid"]`))
-    daemon.signal(:hup)
-    wait(100ms)
+    reload(daemon, demo_with_rejections(`["invalid"]`))
     Registry.spoil_next_write(invalid)
     expect client.ask(request) == `{"ok":false,"error":"invalid","field":"nimi"}`
   })
@@ -968,5 +977,31 @@ test "a service that works has its rejections passed on" {
     expect ask(create("\{}")) == `{"ok":false,"error":"exists"}`
     expect ask(`{"op":"delete","key":"9"}`) == not_found
     expect ask(`{"op":"delete","key":"k","revision":0}`) == conflict
+  })
+}
+
+test "any other error leaves a write's outcome unknown, even one that the daemon uses too" {
+  with_daemon(daemon => {
+    reload(daemon, demo_with_rejections(`["invalid"]`))
+    (request, ops, written) = each_write()
+    word = each("unavailable", "refused", "bad_request", "outcome_unknown", "Conflict", "inval", "")
+    Registry.spoil_next_write("\{\"ok\":false,\"error\":\"{word}\",\"field\":\"email\"}")
+    expect ask(request)
+      == `{"ok":false,"error":"outcome_unknown","service_error":"`
+        + word
+        + `","newer_field":"email"}`
+    expect Registry.stored("k") == written and Registry.received() == ops
+  })
+}
+
+test "a write keeps the rejections that it began with, across a reload" {
+  with_daemon(daemon => {
+    Registry.spoil_next_write(`{"ok":false,"error":"invalid"}`)
+    Registry.set_delay(1s)
+    var client = connect()
+    client.send(create("\{}") + "\n")
+    wait(500ms)
+    reload(daemon, demo_with_rejections(`["invalid"]`))
+    expect client.receive() == `{"ok":false,"error":"outcome_unknown","service_error":"invalid"}`
   })
 }

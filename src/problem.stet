@@ -6,7 +6,8 @@ pub type Problem =
   | bad_request(why: Text)
   | unknown_version(Int)
   | refused(Refusal)
-  | outcome_unknown         // The service got a write, and didn't say what came of it.
+  // A write may have been made. This has the service's error, if any.
+  | outcome_unknown(Rejection?)
   | unavailable(why: Text)  // Nothing was changed.
   | rejected(Rejection)
 
@@ -21,6 +22,7 @@ pub data Rejection {
 pub fn Problem.json(self) -> Text {
   told = @as_rejection()
   var reply = json.object().put("ok", false).text("error", told.error)
+  if self is :outcome_unknown(some(given)) { reply = reply.text("service_error", given.error) }
   if told.field is some(name) { reply = reply.text("field", name) }
   if told.newer_field is some(name) { reply = reply.text("newer_field", name) }
   if told.message is some(text) { reply = reply.text("message", text) }
@@ -39,7 +41,8 @@ fn Problem.as_rejection(self) -> Rejection {
       field: refusal.field,
       message: refusal.reason.message,
     }
-    :outcome_unknown => Rejection {
+    :outcome_unknown(some(given)) => Rejection { ..given, error: "outcome_unknown" }
+    :outcome_unknown(none) => Rejection {
       error: "outcome_unknown",
       message: "the change may or may not have been made",
     }

@@ -10,8 +10,8 @@ import ./version { Refusal, Version }
 
 const max_update_attempts = 20
 
-// The record that a request is about, and where to ask about it.
-data Target { socket: Path, version: Int, key: Text }
+// The record that a request is about, where to ask about it, and by which rules.
+data Target { socket: Path, book: read Rules, key: Text }
 
 pub fn carry_out(socket: Path, book: Rules, request: Request) -> Outcome fails Problem {
   // The request and its reply are both translated by `book`, whatever is reloaded meanwhile.
@@ -35,7 +35,7 @@ pub fn carry_out(socket: Path, book: Rules, request: Request) -> Outcome fails P
   claim if fails why {
     match book.versions.get(request.version) {
       none => why == :unknown_version(request.version)
-      some(spoken) => has_cause(why, request.action, spoken)
+      some(spoken) => has_cause(why, request.action, spoken, book)
     }
   }
 
@@ -69,23 +69,24 @@ pub fn carry_out(socket: Path, book: Rules, request: Request) -> Outcome fails P
     every service.ask(_, asked) returned reply { asked.action is :get or reply is :rejected(_) }
   }
 
-  claim if fails why and why is not :outcome_unknown {
+  claim if fails why and why is not :outcome_unknown(_) {
     every service.ask(_, asked) failed failure { asked.action is :get or failure is :not_sent }
   }
 
   // Whatever the service says, a write is only reported as failed if it's known not to be made.
-  claim if fails why and why is not :outcome_unknown {
+  claim if fails why and why is not :outcome_unknown(_) {
     every service.ask(_, asked) returned reply {
       asked.action is :get or (reply is :rejected(given) and changed_nothing(given.error, book))
     }
   }
 
   spoken = book.versions.get(request.version) else fail Problem.unknown_version(request.version)
-  target = Target { socket, version: book.newest, key: request.key }
+  target = Target { socket, book, key: request.key }
   outcome = perform(target, spoken, request.action) catch e {
     fail match e {
       Refusal(refusal) => Problem.refused(refusal)
       Rejection(rejection) => Problem.rejected(in_old_terms(rejection, spoken))
+      Problem(:outcome_unknown(some(given))) => Problem.outcome_unknown(in_old_terms(given, spoken))
       Problem(other) => other
     }
   }
@@ -131,12 +132,18 @@ spec fn is_reply_to(request: Request, told: Outcome, outcome: Outcome, spoken: V
     }
 }
 
-spec fn has_cause(why: Problem, wanted: Action, spoken: Version) -> Bool {
+spec fn has_cause(why: Problem, wanted: Action, spoken: Version, book: Rules) -> Bool {
   match why {
     :bad_request(_) | :unknown_version(_) => false
     :refused(refusal) => is_at_fault(refusal.field, wanted, spoken)
     :unavailable(_) => service.ask failed _
-    :outcome_unknown => any service.ask(_, asked) failed :unanswered { asked.action is not :get }
+    :outcome_unknown(none) => any service.ask(_, asked) failed :unanswered {
+      asked.action is not :get
+    }
+    :outcome_unknown(some(told)) => is_passed_on(told, spoken)
+      and not changed_nothing(told.error, book)
+      and last service.ask(_, asked) returned _
+      and asked.action is not :get
     :rejected(told) => is_passed_on(told, spoken) or (told.error == "conflict" and is_stale(wanted))
   }
 }
@@ -203,14 +210,17 @@ fn update_once(target: Target, spoken: Version, sent: Record, expected: Int?) ->
 }
 
 fn Target.ask(self, action: Action) -> Outcome fails Problem | Rejection {
-  reply = service.ask(@socket, Request { version: @version, key: @key, action }) catch e {
-    if e is :unanswered and action is not :get { fail Problem.outcome_unknown }
+  reply = service.ask(@socket, Request { version: @book.newest, key: @key, action }) catch e {
+    if e is :unanswered and action is not :get { fail Problem.outcome_unknown(none) }
     fail Problem.unavailable("the service didn't answer, and nothing was changed")
   }
 
   match take reply {
     :done(outcome) => outcome
-    :rejected(rejection) => fail rejection
+    :rejected(rejection) => {
+      if action is :get or @book.is_rejection(rejection.error) { fail rejection }
+      fail Problem.outcome_unknown(rejection)
+    }
   }
 }
 

@@ -31,6 +31,11 @@ pub fn Rules.declares(self, number: Int, field: Str) -> Bool {
   @versions.get(number) is some(known) and known.routes.has(field)
 }
 
+// Whether a write that the service answers with this error is known to have changed nothing.
+pub fn Rules.is_rejection(self, word: Str) -> Bool {
+  word is "not_found" | "exists" | "conflict" | "wrong_version" or @rejections.has(word)
+}
+
 pub fn load(file: Path) -> Rules fails error.Error | io.Error {
   parse(io.read(file)) catch Mistake(mistake) {
     fail error.other("{file}: {system.unquoted_line(mistake.why)}")

@@ -1005,3 +1005,21 @@ test "a write keeps the rejections that it began with, across a reload" {
     expect client.receive() == `{"ok":false,"error":"outcome_unknown","service_error":"invalid"}`
   })
 }
+
+test "a null revision is a bad request, but a null version is version 1" {
+  with_daemon(_ => {
+    Registry.store("k", mari)
+    for request in [
+      `{"op":"update","key":"k","revision":null,"record":{"nimi":"Mari Kask","olek":"A"}}`,
+      `{"op":"delete","key":"k","revision":null}`,
+    ] {
+      reply = ask(request)
+      expect reply.starts_with(`{"ok":false,"error":"bad_request"`) and reply.contains("revision")
+    }
+
+    expect Registry.received() == ""
+    expect read_report().ends_with("Bad lines and unknown versions: 2\n")
+    expect ask(`{"version":null,"op":"get","key":"k"}`)
+      == `{"ok":true,"version":1,"revision":1,"record":{"nimi":"Mari Tamm","olek":"A"}}`
+  })
+}

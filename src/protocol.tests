@@ -66,3 +66,18 @@ test "any record may have U+FFFD in a name" (members: Members) {
   fields = record_of(members + [("\u{fffd}", :null)])
   expect record.parse(json.parse(record.to_json(fields)).root()) == fields
 }
+
+// A write with no revision is unconditional, so one that was sent must never be dropped.
+test "a write has just the revision that it was sent with, or else is a bad request" (
+  sample: json.Sample,
+) {
+  sent = json.encode(sample.tree())
+  start = each(`{"op":"update","key":"k","record":{}`, `{"op":"delete","key":"k"`)
+  request = parse_request("{start},\"revision\":{sent}}") catch e {
+    expect e is :bad_request(why) and why.contains("revision") and sent.to_int() is none
+    return
+  }
+
+  expect request.action is :update(_, some(revision)) | :delete(some(revision))
+    and json.parse(sent).root().as_int() == revision
+}

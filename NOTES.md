@@ -23,7 +23,7 @@ None.
 - The service sees only the daemon's user, so everyone who may open the old socket has that user's
   rights.
 - A request with no `version` is in version 1. An unknown `op` or member is a `bad_request`.
-  A `version` or `revision` that's null counts as left out.
+  A `version` that's null counts as left out, but a null `revision` is a `bad_request`.
 - A field that the client's version doesn't declare is refused. A stored field that the rules don't
   declare is left out of replies and kept by updates, even in the newest version.
 - An update is refused if the stored record can't be read in the client's version, since it would

@@ -65,6 +65,8 @@ Both sockets carry one JSON object on each line. A request has `version`, `op` a
 | `update` | `record`, which replaces all that the client's version can see, and optionally `revision` |
 | `delete` | optionally `revision` |
 
+A `revision` makes the write conditional. It can be left out, but can't be null.
+
 A reply is `{"ok":true,"version":1,"revision":2,"record":{…}}`, with no revision or record after a
 delete, or `{"ok":false,"error":"…"}`, which may have a `field` and a `message`.
 

@@ -20,15 +20,14 @@ The claims also permitted a daemon that answered `unavailable` without ever aski
 now ruled out.
 
 ### Left as it is
-Each of these was tried, and the owner has chosen to keep it for now, apart from two that are to
-be mended: the null revision and the million remaps.
+Each of these was tried, and the owner has chosen to keep it for now, apart from the million remaps,
+which are to be mended.
 
 | What happens | The alternative |
 |-|-|
 | If the service uses a revision again, as after a delete and a create, an update can put back an old e-mail address that its client can't see. If its `create` overwrites, that erases the address. | None in the daemon. Check the real service before going live. |
 | An old client can delete a record that it's refused a `get` of. One that "updates" by a delete and a create erases the newer fields. | Refuse an old client's delete if the record has hidden or unreadable values. |
 | Whoever may open the old socket can send the newest `version`, and so read and change every field as the daemon's user (from reading the code and its tests). | Keep `--allow` narrow, or set versions and ops for each user. |
-| `"revision":null` makes a write unconditional, so a script that failed to read its revision overwrites or deletes regardless. | Make it a `bad_request`. |
 | A client that sent 1,000 creates and didn't read for 70 s was cut off after 279. One that closed without reading got 1 of 10, as it does from the demo's service. | Wait for a reader indefinitely, or finish a batch that nobody is listening to. |
 | A remap to `{"a":1,"b":2}` or `1.0` can't be read back if the service returns `{"b":2,"a":1}` or `1`. The field is named. | Compare JSON by value. |
 | One part of a split that's missing, such as a person with no `last_name`, makes the whole record unreadable to old clients. And `"Mari "` is stored with an empty `last_name`. | Let a split say which parts may be missing or empty. |

@@ -29,6 +29,11 @@ pub fn parse_request(line: [u8]) -> Request fails Problem {
 
 // A member that isn't known here is an error, since dropping it could change what was asked.
 fn read_request(root: json.Node) -> Request fails json.Error {
+  // Taking this as left out would make a write unconditional.
+  if root.get("revision") is some(revision) and revision.value() is :null {
+    fail revision.error("can't be null")
+  }
+
   envelope: [Str] = ["version", "op", "key"]
   action: Action = match root.at("op").text() {
     "get" => {

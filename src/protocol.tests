@@ -81,3 +81,9 @@ test "a write has just the revision that it was sent with, or else is a bad requ
   expect request.action is :update(_, some(revision)) | :delete(some(revision))
     and json.parse(sent).root().as_int() == revision
 }
+
+test "a null revision is named, whatever else is wrong with the request" {
+  op = each("get", "create", "update", "delete", "purge")
+  expect parse_request("\{\"op\":\"{op}\",\"revision\":null}") fails :bad_request(why)
+    and why.contains("revision")
+}

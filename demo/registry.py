@@ -1,11 +1,11 @@
 #!/usr/bin/env python3
-"""A stand-in for the upgraded service, with its records in memory: registry.py SOCKET"""
+"""A stand-in for the upgraded service, with its records in memory: registry.py SOCKET [VERSION]"""
 import asyncio
 import itertools
 import json
 import sys
 
-VERSION = 3
+VERSION = int(sys.argv[2]) if len(sys.argv) > 2 else 3
 rows = {}
 revisions = itertools.count(1)
 

@@ -13,8 +13,8 @@ PROGRAM = os.environ["PROGRAM"]
 
 
 @contextlib.contextmanager
-def running(*command):
-    process = subprocess.Popen(command, stdout=subprocess.PIPE, text=True)
+def running(*command, log=None):
+    process = subprocess.Popen(command, stdout=subprocess.PIPE, stderr=log, text=True)
     try:
         assert process.stdout.readline().startswith("listening on"), "it didn't start"
         yield process
@@ -23,14 +23,14 @@ def running(*command):
         process.wait()
 
 
-def service():
-    return running(sys.executable, DEMO / "registry.py", "new.sock")
+def service(version=3):
+    return running(sys.executable, DEMO / "registry.py", "new.sock", str(version))
 
 
-def daemon(*options, service_socket="new.sock"):
-    shutil.copy(DEMO / "rules.json", "rules.json")
+def daemon(*options, service_socket="new.sock", rules=DEMO / "rules.json", log=None):
+    shutil.copy(rules, "rules.json")
     return running(PROGRAM, "serve", "--listen", "old.sock", "--service", service_socket,
-                   "--rules", "rules.json", "--state", "state", *options)
+                   "--rules", "rules.json", "--state", "state", *options, log=log)
 
 
 def report():

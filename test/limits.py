@@ -1,0 +1,80 @@
+#!/usr/bin/env python3
+"""Rules files at the limits and past them, where only the built program shows its stack and time."""
+import json
+import os
+import pathlib
+import signal
+import subprocess
+import time
+
+from harness import PROGRAM, Client, daemon, service
+
+
+def write_rules(fields, *upgrades):
+    """Each upgrade is a list of steps."""
+    numbered = [{"version": at + 2, "steps": steps} for at, steps in enumerate(upgrades)]
+    path = pathlib.Path("next.json")
+    path.write_text(json.dumps({"version": 1, "fields": fields, "upgrades": numbered}))
+    return path
+
+
+def names(count):
+    return [f"f{i}" for i in range(count)]
+
+
+def remap(field, values=((1, 1),)):
+    return {"step": "remap", "field": field, "values": values}
+
+
+def split(field, into, separator=" "):
+    return {"step": "split", "field": field, "into": into, "separator": separator}
+
+
+def default(field, value):
+    return {"step": "default", "field": field, "value": value}
+
+
+def check(path):
+    command = [PROGRAM, "check", "--rules", path]
+    return subprocess.run(command, stdout=subprocess.DEVNULL, stderr=subprocess.PIPE, text=True, timeout=60)
+
+
+def logged_reload(process, path, wanted):
+    log = pathlib.Path("daemon.log")
+    start = log.stat().st_size
+    os.rename(path, "rules.json")
+    process.send_signal(signal.SIGHUP)
+    deadline = time.monotonic() + 60
+    while wanted not in log.read_text()[start:]:
+        assert process.poll() is None and time.monotonic() < deadline, log.read_text()[-2000:]
+        time.sleep(0.05)
+
+
+def past_the_limits():
+    too_large = [
+        ("2,000 steps", ["b"], [[default("a", 1)] + [remap("a")] * 1_000_000]),
+        ("2,000 steps", ["a"], [[remap("a")] * 1_000_000]),
+        ("2,000 steps", ["a"], [[remap("a")] * 2001]),
+        ("500 upgrades", ["a"], [[]] * 501),
+        ("500 upgrades", ["a"], [[]] * 1_000_000),
+        ("1,000 fields", names(1001), []),
+        ("1,000 fields", names(1_000_000), []),
+        ("1,000 fields", names(1000), [[{"step": "add", "field": "a"}]]),
+        ("1,000 fields", ["a"], [[split("a", names(1_000_000))]]),
+    ]
+    good = write_rules(["a"], [remap("a")] * 2000)
+    assert check(good).returncode == 0
+    with open("daemon.log", "w") as log, service(2), daemon(rules=good, log=log) as process:
+        client = Client()
+        assert client.ask("create", record={"a": 1})["record"] == {"a": 1}
+        for limit, fields, upgrades in too_large:
+            bad = write_rules(fields, *upgrades)
+            checked = check(bad)
+            assert checked.returncode == 1 and limit in checked.stderr, checked.stderr[:2000]
+            logged_reload(process, bad, limit)
+            assert client.ask("get")["record"] == {"a": 1}
+            assert client.ask("update", record={"a": 1})["record"] == {"a": 1}
+
+
+past_the_limits()
+assert check(write_rules(names(1000), *[[]] * 500)).returncode == 0

@@ -162,16 +162,16 @@ test "version numbers start at 1 and can't overflow" {
 }
 
 // Returns a rules file with the fields a and b, and an upgrade for each of these steps.
-fn with_upgrades(declared: [Text]) -> Text {
-  upgrades = List.filled_by(
-    declared.size,
-    at => json.object().put("version", at + 2).raw_list("steps", declared[at..at + 1]).finish(),
-  )
-  json.object()
-    .put("version", 1)
-    .texts("fields", ["a", "b"])
-    .raw_list("upgrades", upgrades)
-    .finish()
+fn with_upgrades(declared: [Text]) -> Text { dealt_out(["a", "b"], declared, declared.size) }
+
+// Returns a rules file whose steps are spread evenly over this many upgrades.
+fn dealt_out(fields: [Text], declared: [Text], count: Int) -> Text {
+  upgrades = List.filled_by(count, at => {
+    share = declared[at * declared.size / count..(at + 1) * declared.size / count]
+    json.object().put("version", at + 2).raw_list("steps", share).finish()
+  })
+
+  json.object().put("version", 1).texts("fields", fields).raw_list("upgrades", upgrades).finish()
 }
 
 fn renumber(field: Str, codes: Int) -> Text {
@@ -225,4 +225,47 @@ test "rejections are optional, and are loaded as they're written" (words: List<T
 test "rejections that aren't a list of strings are a mistake" {
   written = each(`"invalid"`, `[7]`, `null`, `[null]`, `["invalid",["busy"]]`, `{"invalid":true}`)
   expect mistake_in(with_rejections(written)).contains("rejections")
+}
+
+fn split_field(field: Str, into: [Text], separator: Str = " ") -> Text {
+  json.object()
+    .text("step", "split")
+    .text("field", field)
+    .texts("into", into)
+    .text("separator", separator)
+    .finish()
+}
+
+fn default_field(field: Str, value: Str) -> Text {
+  json.object().text("step", "default").text("field", field).text("value", value).finish()
+}
+
+fn names(count: Int) -> List<Text> { List.filled_by(count, at => "f{at}") }
+
+// The ways in which a version can come to have many fields.
+type Growth = listed | added | defaulted | split_at_once | split_in_turn
+
+// Returns the first fields and the steps that lead to the field a and this many others.
+fn Growth.written(self, count: Int) -> (List<Text>, List<Text>) {
+  match self {
+    :listed => (["a"] + names(count), [])
+    :added => (["a"], List.filled_by(count, at => add_field(at)))
+    :defaulted => (["a"], names(count).map(name => default_field(name, "x")))
+    :split_at_once => (["a", "b"], [split_field("b", names(count))])
+    :split_in_turn => (["a"], names(count).map(name => split_field("a", [name, "a"])))
+  }
+}
+
+test "a file loads if it's within every limit, and otherwise one that it passed is given" {
+  set_time_limit(120s)
+  (upgrades, step_count, field_count) = (each(1, 500, 501), each(2000, 2001), each(1000, 1001))
+  (fields, growing) = each(Growth.all).written(field_count - 1)
+  declared = growing + List.filled(step_count - growing.size, renumber("a", 1))
+  var passed = List<Text>()
+  if upgrades > 500 { passed.push("more than 500 upgrades") }
+  if step_count > 2000 { passed.push("more than 2,000 steps") }
+  if field_count > 1000 { passed.push("more than 1,000 fields") }
+
+  why = mistake_in(dealt_out(fields, declared, upgrades))
+  expect if passed.is_empty() { why == "none" } else { passed.any(limit => why.contains(limit)) }
 }

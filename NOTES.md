@@ -13,6 +13,8 @@ None.
 6. Whatever error the service gives, I'm never told that a write failed unless it's known that
    nothing changed.
 7. The report counts each request under the version and the fields that it really used.
+8. No rules file stops the daemon or drops my connection, whatever its steps. Every sound one within
+   the limits loads and serves requests.
 
 ## Other rules
 - Both sockets carry one JSON object on each line, with `get`, `create`, `update` and `delete` on one

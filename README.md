@@ -55,6 +55,9 @@ the steps of each upgrade in order. The last version is the one that the service
 Beside `fields`, the file may have `rejections`, such as `["invalid"]`. It lists the service's errors
 that mean that a write changed nothing, besides `not_found`, `exists`, `conflict` and `wrong_version`.
 
+A file is bad if it has more than 500 upgrades, more than 2,000 steps in all, or a version with more
+than 1,000 fields.
+
 ## The protocol
 Both sockets carry one JSON object on each line. A request has `version`, `op` and `key`.
 

@@ -20,8 +20,7 @@ The claims also permitted a daemon that answered `unavailable` without ever aski
 now ruled out.
 
 ### Left as it is
-Each of these was tried, and the owner has chosen to keep it for now, apart from the million remaps,
-which are to be mended.
+Each of these was tried, and the owner has chosen to keep it for now.
 
 | What happens | The alternative |
 |-|-|
@@ -33,7 +32,7 @@ which are to be mended.
 | One part of a split that's missing, such as a person with no `last_name`, makes the whole record unreadable to old clients. And `"Mari "` is stored with an empty `last_name`. | Let a split say which parts may be missing or empty. |
 | The report doesn't name a version that was never served, or an undeclared field that clients send. | Name the first few of each. |
 | A service's error loses other members, such as `retry_after`, and one about `key` has `"newer_field":"key"`. | Pass them on, once the real protocol is known. |
-| Nobody is answered during a reload. 24 MB of codes take 0.7 s, but 20,000 remaps of one defaulted field take 3 s, and a million overflow the stack and stop the daemon, against rule 5. No real history is that long. | Limit the steps of one field, and load on another thread. |
+| Nobody is answered during a reload. 24 MB of codes take 0.7 s. | Load on another thread. |
 
 demo/registry.py stores a value with half a surrogate pair, and then can't send that record. It's only
 a stand-in, so I left it.

@@ -8,6 +8,9 @@ import ./record { Value }
 import ./steps { Mistake, Step }
 import ./version { Version }
 
+const max_upgrades = 500
+const max_steps = 2000
+
 type Number = Int where 1 <= it < Int.max_value()
 
 // The oldest version that's still served, and the upgrades since then.
@@ -44,6 +47,7 @@ pub fn load(file: Path) -> Rules fails error.Error | io.Error {
 
 pub fn parse(text: [u8]) -> Rules fails Mistake {
   file = json.decode_strict<RulesFile>(text) catch e { fail Mistake { why: e.public_message() } }
+  check_size(file)
   fields = list_fields(file)
   newest = file.upgrades.last()?.version else file.version
 
@@ -61,6 +65,17 @@ pub fn parse(text: [u8]) -> Rules fails Mistake {
   }
 
   Rules { oldest: file.version, newest, versions, rejections: Set.of(file.rejections) }
+}
+
+// With the limit on fields, these bound a route's depth, and how many routes there are.
+fn check_size(file: RulesFile) fails Mistake {
+  if file.upgrades.size > max_upgrades {
+    fail Mistake { why: "there are more than {max_upgrades.with_commas()} upgrades" }
+  }
+
+  if file.upgrades.sum(upgrade => upgrade.steps.size) > max_steps {
+    fail Mistake { why: "there are more than {max_steps.with_commas()} steps in all" }
+  }
 }
 
 // Follows the steps forward, checking each, and returns every version's fields in their order.

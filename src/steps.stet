@@ -1,6 +1,8 @@
 // The steps that a rules file declares, and what each does to a version's fields.
 import json { Json }
 
+const max_fields = 1000
+
 pub type Step = rename(Rename) | add(Add) | default(Default) | remap(Remap) | split(Split)
 
 pub Step is Json { tag = :member("step") }
@@ -42,6 +44,11 @@ fn replace_field(edit fields: List<Text>, field: Str, successors: [Text]) fails 
 pub fn insert_field(edit fields: List<Text>, at: Int, field: Str) fails Mistake {
   if fields.has(field) {
     fail Mistake { why: "there's already a field {json.quote(field)}" }
+  }
+
+  // No step leaves fewer fields, so the version would have too many as well.
+  if fields.size >= max_fields {
+    fail Mistake { why: "a version has more than {max_fields.with_commas()} fields" }
   }
 
   fields.insert(at, field)

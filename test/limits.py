@@ -76,5 +76,22 @@ def past_the_limits():
             assert client.ask("update", record={"a": 1})["record"] == {"a": 1}
 
 
+def serves(fields, upgrades, *records):
+    """The first record is created in version 1, and then replaced by each of the others."""
+    rules = write_rules(fields, *upgrades)
+    with service(len(upgrades) + 1), daemon(rules=rules):
+        client = Client()
+        for at, record in enumerate(records):
+            assert client.ask("update" if at else "create", record=record)["record"] == record
+            assert client.ask("get")["record"] == record
+        assert client.ask("delete")["ok"]
+
+
+def long_value_in_many_parts():
+    records = [{"a": " " * 999 + letter * 1_000_000} for letter in "xy"]
+    serves(["a"], [[split("a", names(1000))]], *records)
+
+
 past_the_limits()
+long_value_in_many_parts()
 assert check(write_rules(names(1000), *[[]] * 500)).returncode == 0

@@ -269,3 +269,25 @@ test "a file loads if it's within every limit, and otherwise one that it passed 
   why = mistake_in(dealt_out(fields, declared, upgrades))
   expect if passed.is_empty() { why == "none" } else { passed.any(limit => why.contains(limit)) }
 }
+
+// Each split cuts the field a in two, and leaves it as the first part or as the second.
+type Sides = List<Bool> where 1 <= it.size <= 4
+
+test "a value takes memory in proportion to its size, however it's split" (goes_left: Sides) {
+  var declared = List<Text>(), whole = "x".repeat(100_000)
+  for at, name in names(200) {
+    is_left = goes_left[at % goes_left.size]
+    declared.insert(0, split_field("a", if is_left { ["a", name] } else { [name, "a"] }, "<{at}>"))
+    whole = if is_left { "{whole}<{at}>" } else { "<{at}>{whole}" }
+  }
+
+  spoken = copy parse(with_steps(declared.join(","))).versions[1]
+  (first, second) = (with_a(whole), with_a(whole.replace("x", "y")))
+  seen = tasks.isolated(
+    limits: tasks.Limits { memory: 2 << 20 },
+    () => spoken.view(spoken.update(spoken.create(first), second)),
+  )
+  expect seen == second
+}
+
+fn with_a(text: Str) -> record.Record { Map.of_pairs([("a", :text(text))]) }

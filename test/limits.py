@@ -92,6 +92,35 @@ def long_value_in_many_parts():
     serves(["a"], [[split("a", names(1000))]], *records)
 
 
+def nested_splits(goes_left):
+    """Returns 999 splits of the field a, and the text before and after the part that's left in it."""
+    steps, before, after = [], "", ""
+    for at, name in enumerate(names(999)):
+        separator = f"<{at}>"
+        if goes_left(at):
+            steps.append(split("a", ["a", name], separator))
+            after = separator + after
+        else:
+            steps.append(split("a", [name, "a"], separator))
+            before += separator
+    return steps, before, after
+
+
+def at_the_limits():
+    """Each file has 500 upgrades and 1,000 fields, and up to 2,000 steps, all on one route."""
+    shapes = [nested_splits(side) for side in [lambda at: True, lambda at: False, lambda at: at % 2]]
+    shapes.append(([split("a", names(999) + ["a"])], " " * 999, ""))
+    for splits, before, after in shapes:
+        # The deepest part is long, so that every split handles all of it.
+        records = [{"a": before + letter * 1_000_000 + after} for letter in "xy"]
+        serves(["a"], [[]] * 499 + [splits], *records, {"a": None}, records[0], {})
+
+        remaps = [remap("a", [["x", "y"], ["y", "x"]])] * (2000 - len(splits))
+        records = [{"a": before + letter + after} for letter in "xy"]
+        serves(["a"], [[]] * 499 + [splits + remaps], *records, {})
+
+
 past_the_limits()
 long_value_in_many_parts()
+at_the_limits()
 assert check(write_rules(names(1000), *[[]] * 500)).returncode == 0

@@ -161,19 +161,69 @@ pub fn Route.read(self, stored: Record) -> Value? fails Reason {
     if @means(stored, value) { succeeds and result == value }
   }
 
-  match self {
-    :stored(name) => stored.get(name)
-    :remapped(values, inner) => {
-      newer = try inner.read(stored)
-      values.to_old.get(newer) else fail Reason.no_old_value
-    }
-    :split(cut, first, rest) => cut.join(first.read(stored), rest.read(stored))
+  @read_after("", stored)
+}
+
+// The same, but a string is added to the end of `start`. So all the parts of a split go into one
+// text, and aren't copied again at each level.
+fn Route.read_after(self, take start: Text, stored: Record) -> Value? fails Reason {
+  claim if succeeds { @is_readable(stored) }
+  claim every value: Value? {
+    if @means(stored, value) { succeeds and is_added_to(start, value, result) }
   }
+
+  match self {
+    :stored(name) => {
+      prove @means(stored, stored.get(name))
+      add_to(start, try stored.get(name))
+    }
+    :remapped(values, inner) => {
+      newer = inner.read(stored) else {
+        prove @means(stored, none)
+        return none
+      }
+
+      older = values.to_old.get(newer) else fail Reason.no_old_value
+      prove @means(stored, older)
+      add_to(start, older)
+    }
+    :split(cut, first, rest) => match take first.read_after(start, stored) {
+      some(:text(before)) => {
+        var so_far = before
+        so_far += cut.separator
+        joined = rest.read_after(so_far, stored)
+        if joined is not some(:text(_)) { fail Reason.cannot_join }
+        prove every head: Text, tail: Text {
+          if first.means(stored, Value.text(head)) and rest.means(stored, Value.text(tail)) {
+            @means(stored, Value.text(head + cut.separator + tail))
+          }
+        }
+
+        joined
+      }
+      head => {
+        if rest.read(stored) != head or head is some(:other(_)) { fail Reason.cannot_join }
+        prove @means(stored, head)
+        head
+      }
+    }
+  }
+}
+
+spec fn is_added_to(start: Str, value: Value?, whole: Value?) -> Bool {
+  some(:text(text)) = value else return whole == value
+  whole is some(:text(joined)) and joined == start + text
+}
+
+fn add_to(take start: Text, value: Value) -> Value {
+  :text(text) = value else return value
+  start += text
+  :text(start)
 }
 
 // Gives the field this value, or removes it if that's none. It fails on a stored value that it
 // can't read, since the client can't have seen what it would be overwriting.
-pub fn Route.write(self, value: Value?, edit stored: Record) fails Reason {
+pub fn Route.write(self, take value: Value?, edit stored: Record) fails Reason {
   claim every name: Text { @covers(name) or stored.get(name) == (old stored).get(name) }
   claim if succeeds and @is_sound() { @means(stored, value) }
   claim if @means(old stored, value) { succeeds and identical(stored, old stored) }
@@ -198,19 +248,21 @@ pub fn Route.write(self, value: Value?, edit stored: Record) fails Reason {
     :split(cut, first, rest) => {
       (head, tail) = cut.split(value)
       spec start = stored
+      spec first_value = head
       first.write(head, edit stored)
       spec halfway = stored
       proof if @is_sound() { keeps_meaning(rest, start, halfway) }
       rest.write(tail, edit stored)
-      prove if @is_sound() { first.means(stored, head) } by {
+      prove if @is_sound() { first.means(stored, first_value) } by {
         keeps_meaning(first, halfway, stored)
       }
     }
   }
 }
 
-// If the whole is missing or null, so is each part.
-fn Cut.split(self, whole: Value?) -> (Value?, Value?) fails Reason {
+// If the whole is missing or null, so is each part. It's taken, so that a write doesn't hold a copy
+// for each split that it's inside.
+fn Cut.split(self, take whole: Value?) -> (Value?, Value?) fails Reason {
   claim if succeeds { @divides(whole, result.0, result.1) }
   claim every head: Value?, tail: Value? {
     if @divides(whole, head, tail) { succeeds and result == (head, tail) }
@@ -255,18 +307,4 @@ fn Cut.is_unambiguous(self, text: [u8]) -> Bool {
   }
 
   found == @count
-}
-
-fn Cut.join(self, head: Value?, tail: Value?) -> Value? fails Reason {
-  claim if succeeds { @joins(head, tail, result) }
-  claim every whole: Value? {
-    if @joins(head, tail, whole) { succeeds and result == whole }
-  }
-
-  match (head, tail) {
-    (none, none) => none
-    (some(:null), some(:null)) => Value.null
-    (some(:text(before)), some(:text(after))) => Value.text(before + @separator + after)
-    else => fail Reason.cannot_join
-  }
 }

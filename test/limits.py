@@ -89,6 +89,7 @@ def serves(fields, upgrades, *records):
 
 def long_value_in_many_parts():
     records = [{"a": " " * 999 + letter * 1_000_000} for letter in "xy"]
+    records += [{"a": " ".join([letter * 1000] * 1000)} for letter in "xy"]
     serves(["a"], [[split("a", names(1000))]], *records)
 
 

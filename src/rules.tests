@@ -291,3 +291,8 @@ test "a value takes memory in proportion to its size, however it's split" (goes_
 }
 
 fn with_a(text: Str) -> record.Record { Map.of_pairs([("a", :text(text))]) }
+
+test "a long separator doesn't take its memory again for each part and each earlier version" {
+  splitting = split_field("a", names(100), "-".repeat(10_000))
+  expect loads_within(16 << 20, dealt_out(["a"], [splitting], 100))
+}

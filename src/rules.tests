@@ -296,3 +296,27 @@ test "a long separator doesn't take its memory again for each part and each earl
   splitting = split_field("a", names(100), "-".repeat(10_000))
   expect loads_within(16 << 20, dealt_out(["a"], [splitting], 100))
 }
+
+// Each place in a rules file where a text can be as long as it likes.
+type Place = field | new_name | added | default_name | default_value | part | separator | code
+
+test "rules take memory in proportion to their file, whichever text is long" {
+  long = "x".repeat(200_000)
+  place = each(Place.all)
+  step = match place {
+    :field => add_field(-1)
+    :new_name => json.object().text("step", "rename").text("field", "a").text("to", long).finish()
+    :added => json.object().text("step", "add").text("field", long).finish()
+    :default_name => default_field(long, "x")
+    :default_value => default_field("c", long)
+    :part => split_field("a", ["c", long])
+    :separator => split_field("a", ["c", "d", "e"], long)
+    :code => renumber("a", 1).replace("[0,", "[\"{long}\",")
+  }
+
+  // No two versions have the same fields or defaults.
+  var declared = names(100).map(name => default_field(name, "x"))
+  declared.insert(each(0, 100), step)
+  file = dealt_out([if place is :field { long } else { "b" }, "a"], declared, 101)
+  expect loads_within((2 << 20) + 20 * file.size, file)
+}

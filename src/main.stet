@@ -72,7 +72,7 @@ fn run(command: Command) -> u8 {
 fn check(file: Path) -> u8 {
   book = rules.load(file)
   for number in book.oldest..=book.newest {
-    Console.print("version {number}: {book.versions[number].routes.keys().join(", ")}")
+    Console.print("version {number}: {book.versions[number].fields().join(", ")}")
   }
 
   0

@@ -6,7 +6,7 @@ import ./protocol { Action, Outcome, Request }
 import ./record { Record }
 import ./rules { Rules }
 import ./service
-import ./version { Refusal, Version }
+import ./version { FieldName, Refusal, Version }
 
 const max_update_attempts = 20
 
@@ -167,7 +167,8 @@ spec fn is_passed_on(told: Rejection, spoken: Version) -> Bool {
     and told.error == given.error
     and told.message == given.message
     and match (given.field, told.field) {
-      (some(name), some(field)) => spoken.routes.get(field) is some(path) and path.covers(name)
+      (some(name), some(field)) =>
+        spoken.routes.get(FieldName.of(field)) is some(path) and path.covers(name)
       (some(name), none) => told.newer_field == name and not spoken.can_see(name)
       (none, field) => field is none
     }

@@ -12,7 +12,7 @@ pub fn render(counted: Usage, book: Rules) -> Text {
   for number in numbers.keys().sorted() {
     text.add("\nVersion {number} ({standing(number, book)}): ")
     if counted.versions.get(number) is some(used) {
-      text.add(describe(used, book.versions.get(number)?.routes.keys() else []))
+      text.add(describe(used, book.versions.get(number)?.fields() else []))
     } else {
       text.add("not used\n")
     }

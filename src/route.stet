@@ -3,13 +3,14 @@
 import ./pairing { Pairing }
 import ./record { Record, Value }
 
+// Every earlier version has a copy of a route, so whatever can be long is frozen, and shared.
 pub type Route =
-  | stored(name: Text)
-  | remapped(values: Frozen<Pairing>, inner: Route)  // Every earlier version shares `values`.
+  | stored(name: Frozen<Text>)
+  | remapped(values: Frozen<Pairing>, inner: Route)
   | split(cut: Cut, first: Route, rest: Route)  // With three parts or more, `rest` is a split too.
 
 // A string is cut at the first separator, and has to hold exactly `count` of them.
-pub data Cut { separator: Text, count: Int }
+pub data Cut { separator: Frozen<Text>, count: Int }
 
 // Why a field has no faithful translation.
 pub table Reason | message: Str {
@@ -23,7 +24,7 @@ pub table Reason | message: Str {
 // Whether a stored field is part of the old one.
 pub spec fn Route.covers(self, stored_name: Str) -> Bool {
   match self {
-    :stored(name) => name == stored_name
+    :stored(name) => name.value == stored_name
     :remapped(_, inner) => inner.covers(stored_name)
     :split(_, first, rest) => first.covers(stored_name) or rest.covers(stored_name)
   }
@@ -62,7 +63,7 @@ spec fn Cut.joins(self, head: Value?, tail: Value?, whole: Value?) -> Bool {
     some(:null) => head is some(:null) and tail is some(:null)
     some(:text(text)) => head is some(:text(before))
       and tail is some(:text(after))
-      and text == before + @separator + after
+      and text == before + @separator.value + after
     some(:other(_)) => false
   }
 }
@@ -91,7 +92,7 @@ pub proof fn a_cut_is_never_a_guess(
 ) {
   require cut.count == 1 and not cut.separator.is_empty()
   require cut.divides(Value.text(text), Value.text(parts.0), Value.text(parts.1))
-  require text == other.0 + cut.separator + other.1
+  require text == other.0 + cut.separator.value + other.1
 
   claim other == parts
 
@@ -148,7 +149,7 @@ pub fn Route.reaches(self, stored_name: Str) -> Bool {
   claim result == @covers(stored_name)
 
   match self {
-    :stored(name) => name == stored_name
+    :stored(name) => name.value == stored_name
     :remapped(_, inner) => inner.reaches(stored_name)
     :split(_, first, rest) => first.reaches(stored_name) or rest.reaches(stored_name)
   }
@@ -190,12 +191,12 @@ fn Route.read_after(self, take start: Text, stored: Record) -> Value? fails Reas
     :split(cut, first, rest) => match take first.read_after(start, stored) {
       some(:text(before)) => {
         var so_far = before
-        so_far += cut.separator
+        so_far += cut.separator.value
         joined = rest.read_after(so_far, stored)
         if joined is not some(:text(_)) { fail Reason.cannot_join }
         prove every head: Text, tail: Text {
           if first.means(stored, Value.text(head)) and rest.means(stored, Value.text(tail)) {
-            @means(stored, Value.text(head + cut.separator + tail))
+            @means(stored, Value.text(head + cut.separator.value + tail))
           }
         }
 
@@ -274,7 +275,7 @@ fn Cut.split(self, take whole: Value?) -> (Value?, Value?) fails Reason {
     some(:text(text)) if @is_unambiguous(text) => {
       // Any two parts that join to the text are at a place where `cut_text` can cut.
       prove every before: Text, after: Text {
-        if text == before + @separator + after {
+        if text == before + @separator.value + after {
           appears_at(text, @separator, before.size)
             and text.is_boundary(before.size)
             and text.is_boundary(before.size + @separator.size)
@@ -283,7 +284,7 @@ fn Cut.split(self, take whole: Value?) -> (Value?, Value?) fails Reason {
 
       (head, some(tail)) = text.cut_text(@separator) else fail Reason.cannot_split
       prove every before: Text, after: Text {
-        if text == before + @separator + after { head.size <= before.size }
+        if text == before + @separator.value + after { head.size <= before.size }
       }
 
       prove appears_at(text, @separator, head.size)

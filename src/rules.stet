@@ -6,7 +6,7 @@ import system
 import ./pairing { Pairing }
 import ./record { Value }
 import ./steps { Mistake, Step }
-import ./version { Version }
+import ./version { FieldName, Version }
 
 const max_upgrades = 500
 const max_steps = 2000
@@ -31,7 +31,7 @@ pub type Rules {
 }
 
 pub fn Rules.declares(self, number: Int, field: Str) -> Bool {
-  @versions.get(number) is some(known) and known.routes.has(field)
+  @versions.get(number) is some(known) and known.has(field)
 }
 
 // Whether a write that the service answers with this error is known to have changed nothing.
@@ -79,8 +79,10 @@ fn check_size(file: RulesFile) fails Mistake {
 }
 
 // Follows the steps forward, checking each, and returns every version's fields in their order.
-fn list_fields(file: RulesFile) -> Map<Int, List<Text>> fails Mistake {
-  var fields = List<Text>(), number: Int = file.version, by_version = Map<Int, List<Text>>()
+fn list_fields(file: RulesFile) -> Map<Int, List<FieldName>> fails Mistake {
+  var fields = List<FieldName>()
+  var number: Int = file.version
+  var by_version = Map<Int, List<FieldName>>()
   for field in file.fields { steps.insert_field(edit fields, fields.size, field) }
   by_version[number] = fields
   for upgrade in file.upgrades {

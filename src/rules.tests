@@ -148,7 +148,7 @@ test "any steps either load or are reported at the first that doesn't fit" (draf
     }
   }
 
-  expect Set.of(parse(file).versions[2].routes.keys()) == Set.of(fields.map(name => "{name.name}"))
+  expect Set.of(parse(file).versions[2].fields()) == Set.of(fields.map(name => "{name.name}"))
 }
 
 test "a file that's cut off anywhere is a mistake" {

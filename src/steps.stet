@@ -1,5 +1,6 @@
 // The steps that a rules file declares, and what each does to a version's fields.
 import json { Json }
+import ./version { FieldName }
 
 const max_fields = 1000
 
@@ -25,7 +26,7 @@ pub data Split { field: Text, into: List<Text>, separator: Text }
 pub data Mistake { why: Text }
 
 // Changes the list of fields from before this step into the list from after it.
-pub fn Step.apply_to(self, edit fields: List<Text>) fails Mistake {
+pub fn Step.apply_to(self, edit fields: List<FieldName>) fails Mistake {
   match self {
     :rename(rename) => replace_field(edit fields, rename.field, [rename.to])
     :add(add) => insert_field(edit fields, fields.size, add.field)
@@ -35,14 +36,16 @@ pub fn Step.apply_to(self, edit fields: List<Text>) fails Mistake {
   }
 }
 
-fn replace_field(edit fields: List<Text>, field: Str, successors: [Text]) fails Mistake {
-  at = fields.find(field) else fail Mistake { why: "there's no field {json.quote(field)}" }
+fn replace_field(edit fields: List<FieldName>, field: Str, successors: [Text]) fails Mistake {
+  at = fields.find(FieldName.of(field))
+    else fail Mistake { why: "there's no field {json.quote(field)}" }
   fields.remove(at)
   for offset, successor in successors { insert_field(edit fields, at + offset, successor) }
 }
 
-pub fn insert_field(edit fields: List<Text>, at: Int, field: Str) fails Mistake {
-  if fields.has(field) {
+pub fn insert_field(edit fields: List<FieldName>, at: Int, field: Str) fails Mistake {
+  name = FieldName.of(field)
+  if fields.has(name) {
     fail Mistake { why: "there's already a field {json.quote(field)}" }
   }
 
@@ -51,5 +54,5 @@ pub fn insert_field(edit fields: List<Text>, at: Int, field: Str) fails Mistake 
     fail Mistake { why: "a version has more than {max_fields.with_commas()} fields" }
   }
 
-  fields.insert(at, field)
+  fields.insert(at, name)
 }

@@ -2,6 +2,7 @@
 import json { Json }
 import ./protocol { Answer, Request }
 import ./rules { Rules }
+import ./version { FieldName }
 
 pub data Usage {
   since: Moment,
@@ -80,13 +81,13 @@ spec fn is_used(which: Figure, book: Rules, request: Request, answer: Answer, us
     :sent(field) => request.action is :create(sent) | :update(sent, _)
       and sent.has(field)
       and spoken is some(known)
-      and known.routes.has(field)
+      and known.routes.has(FieldName.of(field))
     :returned(field) =>
       answer is :done(outcome) and outcome.record is some(seen) and seen.has(field)
     :refused(field) => answer is :failed(:refused(refusal))
       and refusal.field == field
       and spoken is some(known)
-      and known.routes.has(field)
+      and known.routes.has(FieldName.of(field))
   }
 }
 

@@ -3,9 +3,12 @@ import ./pairing { Pairing }
 import ./record { Record, Value }
 import ./route { Cut, Reason, Route }
 
+// Names and defaults may be of any length, so hundreds of versions share one copy of each.
+pub type FieldName = Frozen<Text>
+
 pub type Version {
-  pub readonly routes: Map<Text, Route>,
-  defaults: Record = Map(),  // What a new record gets for the fields that this version can't see.
+  pub readonly routes: Map<FieldName, Route>,
+  defaults: Map<FieldName, Frozen<Value>> = Map(),  // A new record's values for what can't be seen.
 }
   // Each stored field belongs to one part of one field at most.
   claim every _, path in @routes { path.is_sound() }
@@ -20,6 +23,10 @@ pub type Version {
 // `field` is the name that the client knows.
 pub data Refusal { field: Text, reason: Reason }
 
+pub fn Version.has(self, field: Str) -> Bool { @routes.has(FieldName.of(field)) }
+
+pub fn Version.fields(self) -> List<Text> { @routes.map((field, _) => field.value) }
+
 pub spec fn Version.can_see(self, stored_name: Str) -> Bool {
   any _, path in @routes { path.covers(stored_name) }
 }
@@ -29,19 +36,21 @@ pub spec fn Version.keeps_hidden(self, before: Record, after: Record) -> Bool {
 }
 
 pub spec fn Version.has_defaults(self, created: Record) -> Bool {
-  @keeps_hidden(@defaults, created)
+  every name: Text {
+    @can_see(name) or created.get(name) == @defaults.get(FieldName.of(name))?.value
+  }
 }
 
 // Whether `seen` is all that a stored record means in this version.
 pub spec fn Version.means(self, stored: Record, seen: Record) -> Bool {
-  (every field, _ in seen { @routes.has(field) })
+  (every field, _ in seen { @routes.has(FieldName.of(field)) })
     and every field, path in @routes { path.means(stored, seen.get(field)) }
 }
 
 // Whether this field is a reason to refuse `sent`: the version has no such field, or its stored
 // value or its new one has no translation.
 pub spec fn Version.cannot_write(self, stored: Record, sent: Record, field: Str) -> Bool {
-  path = @routes.get(field) else return sent.has(field)
+  path = @routes.get(FieldName.of(field)) else return sent.has(field)
   not (path.is_readable(stored) and path.translates(stored, sent.get(field)))
 }
 
@@ -50,7 +59,7 @@ pub spec fn Version.can_write(self, stored: Record, sent: Record) -> Bool {
 }
 
 pub spec fn Version.cannot_read(self, stored: Record, field: Str) -> Bool {
-  @routes.get(field) is some(path) and not path.is_readable(stored)
+  @routes.get(FieldName.of(field)) is some(path) and not path.is_readable(stored)
 }
 
 // Returns a stored record as this version has it.
@@ -78,14 +87,28 @@ pub fn Version.create(self, sent: Record) -> Record fails Refusal {
   claim if fails refusal { @cannot_write(Record(), sent, refusal.field) }
   claim if succeeds { @can_write(Record(), sent) }
 
-  prove every field, path in @routes {
-    path.is_readable(@defaults) == path.is_readable(Record())
-      and path.translates(@defaults, sent.get(field)) == path.translates(Record(), sent.get(field))
-  } by {
-    route.keeps_meaning(path, Record(), @defaults)
+  var blank = Record()
+  for name, value in @defaults {
+    invariant every done: Text {
+      blank.get(done)
+        == if _rest.has(FieldName.of(done)) {
+          none
+        } else {
+          @defaults.get(FieldName.of(done))?.value
+        }
+    }
+
+    blank[name] = value
   }
 
-  @update(@defaults, sent)
+  prove every field, path in @routes {
+    path.is_readable(blank) == path.is_readable(Record())
+      and path.translates(blank, sent.get(field)) == path.translates(Record(), sent.get(field))
+  } by {
+    route.keeps_meaning(path, Record(), blank)
+  }
+
+  @update(blank, sent)
 }
 
 // Returns what the service should store when a client replaces its view of `stored` with `sent`.
@@ -99,7 +122,7 @@ pub fn Version.update(self, stored: Record, sent: Record) -> Record fails Refusa
   claim if succeeds { @can_write(stored, sent) }
 
   for field, _ in sent {
-    if not @routes.has(field) { fail Refusal { field, reason: :unknown_field } }
+    if not @has(field) { fail Refusal { field, reason: :unknown_field } }
   }
 
   var updated = stored
@@ -149,7 +172,7 @@ pub proof fn sending_a_record_back_changes_nothing(spoken: Version, stored: Reco
 // Returns the field of this version that a stored one belongs to, or none if it can't be seen.
 pub fn Version.field_for(self, stored_name: Str) -> Text? {
   claim match result {
-    some(field) => @routes.get(field) is some(path) and path.covers(stored_name)
+    some(field) => @routes.get(FieldName.of(field)) is some(path) and path.covers(stored_name)
     none => not @can_see(stored_name)
   }
 
@@ -162,42 +185,46 @@ pub fn Version.field_for(self, stored_name: Str) -> Text? {
 
 // The service's own version, whose fields lead to themselves. An earlier version is made from this
 // by undoing the steps in between, and each step's fields have to exist.
-pub fn Version.newest(fields: [Text]) -> Version {
+pub fn Version.newest(fields: [FieldName]) -> Version {
   Version { routes: Map.of(fields, name => (name, Route.stored(name))) }
 }
 
 pub fn Version.undo_rename(edit self, field: Str, to: Str) {
   path = @take_route(to)
-  @routes[field] = path
+  @routes[FieldName.of(field)] = path
 }
 
 pub fn Version.undo_add(edit self, field: Str, default: Value?) fails Reason {
   path = @take_route(field)
-  path.write(default, edit @defaults)
+  var written = Record()
+  path.write(default, edit written)
+  for name, value in written { @defaults[FieldName.of(name)] = Frozen.of(value) }
 }
 
 pub fn Version.undo_remap(edit self, field: Str, take values: Pairing) {
   inner = @take_route(field)
-  @routes[field] = :remapped(Frozen.of(values), inner)
+  @routes[FieldName.of(field)] = :remapped(Frozen.of(values), inner)
 }
 
 pub fn Version.undo_split(edit self, field: Str, into: [Text], separator: Str) {
   require into.size >= 2
 
   last = into.size - 1
+  shared_separator: Frozen<Text> = Frozen.of(separator)
   var path = @take_route(into[last])
   for at in reverse 0..last {
     invariant path.is_sound() and every _, other in @routes { path.is_apart_from(other) }
 
-    path = :split(Cut { separator, count: last - at }, @take_route(into[at]), path)
+    path =
+      :split(Cut { separator: shared_separator, count: last - at }, @take_route(into[at]), path)
   }
 
-  @routes[field] = path
+  @routes[FieldName.of(field)] = path
 }
 
 // Puts the fields in the order that replies and reports list them in.
-pub fn Version.arrange(edit self, fields: [Text]) {
-  var arranged = Map<Text, Route>()
+pub fn Version.arrange(edit self, fields: [FieldName]) {
+  var arranged = Map<FieldName, Route>()
   for field in fields {
     invariant every name, path in arranged { @routes.has(name) and identical(path, @routes[name]) }
 
@@ -208,5 +235,5 @@ pub fn Version.arrange(edit self, fields: [Text]) {
 }
 
 fn Version.take_route(edit self, field: Str) -> Route {
-  @routes.swap_remove(field) else panic("the steps were checked against the fields")
+  @routes.swap_remove(FieldName.of(field)) else panic("the steps were checked against the fields")
 }

@@ -280,7 +280,7 @@ test "each version has the fields that the steps give it, in order" (plan: Plan)
 
   expect book.versions.keys().sorted() == history.eras.map(era => era.number)
   expect book.oldest == history.eras[0].number and book.newest == history.eras.last()?.number
-  for era in history.eras { expect book.versions[era.number].routes.keys() == era.fields }
+  for era in history.eras { expect book.versions[era.number].fields() == era.fields }
 }
 
 test "a new record is what the steps make of it" (plan: Plan, fill: Fill) {
@@ -361,7 +361,7 @@ fn ways_to_split(text: [u8], separator: Str, parts: Int) -> Int {
 test "no short string is split if it could be split in another way" {
   separator = each("-", "--", "-õ", "-õ-")
   parts = free_names([], each(2, 3, 4))
-  var spoken = Version.newest(parts), texts: List<Text> = [""]
+  var spoken = Version.newest(parts.map(part => FieldName.of(part))), texts: List<Text> = [""]
   spoken.undo_split("a", parts, separator)
   for _ in 0..9 {
     texts = texts.flat_map(text => [text + "-", text + "õ"])

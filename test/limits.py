@@ -6,6 +6,7 @@ import pathlib
 import signal
 import subprocess
 import time
+from unittest import mock
 
 from harness import PROGRAM, Client, daemon, service
 
@@ -76,6 +77,19 @@ def past_the_limits():
             assert client.ask("update", record={"a": 1})["record"] == {"a": 1}
 
 
+def too_large_for_memory():
+    """STET_MEMORY stands for a container's limit, past which the kernel would kill the daemon."""
+    good = write_rules(["a"], [])
+    with mock.patch.dict(os.environ, STET_MEMORY="32M"), open("daemon.log", "w") as log:
+        with service(2), daemon(rules=good, log=log) as process:
+            client = Client()
+            logged_reload(process, write_rules(["a"], [remap("a")] * 300_000), "reload: failed")
+            status = pathlib.Path(f"/proc/{process.pid}/status").read_text()
+            peak_kib = int(status.split("VmHWM:")[1].split()[0])
+            assert peak_kib < 48 << 10, peak_kib
+            assert client.ask("create", record={"a": 1})["record"] == {"a": 1}
+
+
 def serves(fields, upgrades, *records):
     """The first record is created in version 1, and then replaced by each of the others."""
     rules = write_rules(fields, *upgrades)
@@ -122,6 +136,7 @@ def at_the_limits():
 
 
 past_the_limits()
+too_large_for_memory()
 long_value_in_many_parts()
 at_the_limits()
 assert check(write_rules(names(1000), *[[]] * 500)).returncode == 0

@@ -1,6 +1,8 @@
 // The rules that are in force. A reload swaps in a whole new set, and a request that has the
 // earlier set keeps it until its reply is ready.
+import error
 import settings
+import tasks
 import ./rules { Rules }
 
 const check_interval = 1s
@@ -23,10 +25,12 @@ pub fn follow(file: Path) {
     any rules.load(from) returned loaded { from == file and identical(loaded, book.value) }
   }
 
-  settings.on_reload(
-    [file],
-    check_interval,
-    _ => rules.load(file),
-    book => Live.replace(Frozen.of(book)),
-  )
+  settings.on_reload([file], check_interval, _ => load_safely(file), book => Live.replace(book))
+}
+
+// A panic, or a file that's too large for the process's memory limit, fails only the reload.
+fn load_safely(file: Path) -> Frozen<Rules> {
+  tasks.isolated(() => Frozen.of(rules.load(file))) catch tasks.StopReport(stop) {
+    fail error.other("{file}: {stop}")
+  }
 }

@@ -1,6 +1,7 @@
 // One client's connection: each line is a request, and gets one line in reply.
 import net
 import sockets
+import tasks
 import server/listener
 import ./live { Live }
 import ./problem { Problem }
@@ -18,6 +19,9 @@ pub const options: listener.Options = listener.Options {
   idle_timeout: forever,
   read_timeout: 60s,
   shutdown_timeout: 15s,
+
+  // The rules decide how long a translation takes, and a stop would drop the connection.
+  limits: tasks.Limits { cpu: :per_slice(forever) },
 
   // With the queue, one huge record made a burst of new clients wait for seconds at an idle core.
   queues_new_callers: false,

@@ -1,7 +1,10 @@
 # Notes
 
 ## Open questions about the spec
-None.
+1. **Should the length of a rules file, or of a separator, be limited too?** Neither is, so rule 8
+   holds only as far as memory does. A reload that doesn't fit in the process's memory limit fails.
+   But 1,000 parts with a separator of 1 MB join to a value of 1 GB, and a request that runs out of
+   memory loses its connection.
 
 ## Rules that must always hold
 1. My update never erases or changes a field that my version can't see, even if someone else

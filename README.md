@@ -32,7 +32,8 @@ Stop both, see what was used, and check a rules file.
 
 ## Running it
 - **Reloading.** The rules are read again at SIGHUP, and within a few seconds of a change to the
-  file. Connections stay open. A bad file is logged, and the last good rules stay in force.
+  file. Connections stay open. A bad file is logged, and the last good rules stay in force. That
+  includes one that doesn't fit in the memory that the container or `STET_MEMORY` allows.
 - **The report** lists each version's requests, refusals and callers' user ids, and how often each
   field was sent, returned and refused. The daemon saves these counts in `--state` every 5 seconds
   and as it stops, so `report` works whether or not it's running.
@@ -118,23 +119,29 @@ The proofs stop here:
 - They take the service at its word: that it rejects a stale revision and a `create` of a key that
   exists, that it stores what it's sent, and that a rejection means that it changed nothing.
 - They don't say that a request ends. A panic, or running out of memory, closes that connection with
-  no reply, and may leave the request uncounted. In a reload, either one stops the daemon.
+  no reply, and may leave the request uncounted.
 
-These are checked as the program runs: that a rules file's steps fit its fields, and that the
-service's reply is in the version that was asked for, with a record and a revision after a `get`.
+These are checked as the program runs: that a rules file is within the limits and its steps fit its
+fields, and that the service's reply is in the version that was asked for, with a record and a
+revision after a `get`.
 
 These are only tested:
 - That the loaded rules are the ones that the file declares, and so which fields a version can see,
   and what its defaults, pairs, separators and rejections are. Every version of a generated file is
   compared with a model that follows the steps one at a time. Splits into three or four parts are
   also tried on every short string of two letters.
-- Reading and writing JSON, the wording of errors, and getting each reply to its client.
+- Reading and writing JSON, refusing a null `revision`, the wording of errors, and getting each reply
+  to its client.
 - That a conflict is retried at all, and 20 times at most, and the limits on time and size.
-- That a batch is carried out in order, and that rules take memory in proportion to their file.
+- That a batch is carried out in order.
+- That a file within the limits loads and serves requests (8), that a long text in it takes its memory
+  only once, and that one which is too large for the process's memory limit fails only its reload.
 - That a reload happens, and that connections stay open through it.
 - The report's text and times, saving the counts, and counting a line that's too long or unfinished.
   The report is compared with what clients sent and got in generated runs with reloads and restarts.
 - Shutting down, and the socket's permissions.
 
 test/ runs the built program with the largest lines and batch, 500 clients at once, and updates that
-race with each other and with reloads, and then checks the report's counts.
+race with each other and with reloads, and then checks the report's counts. It also runs rules files
+at the limits and far past them. slow/long_join.py, which the gate doesn't run, updates a joined value
+of 100 MB.

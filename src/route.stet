@@ -174,16 +174,9 @@ fn Route.read_after(self, take start: Text, stored: Record) -> Value? fails Reas
   }
 
   match self {
-    :stored(name) => {
-      prove @means(stored, stored.get(name))
-      add_to(start, try stored.get(name))
-    }
+    :stored(name) => add_to(start, try stored.get(name))
     :remapped(values, inner) => {
-      newer = inner.read(stored) else {
-        prove @means(stored, none)
-        return none
-      }
-
+      newer = try inner.read(stored)
       older = values.to_old.get(newer) else fail Reason.no_old_value
       prove @means(stored, older)
       add_to(start, older)
@@ -194,6 +187,8 @@ fn Route.read_after(self, take start: Text, stored: Record) -> Value? fails Reas
         so_far += cut.separator.value
         joined = rest.read_after(so_far, stored)
         if joined is not some(:text(_)) { fail Reason.cannot_join }
+
+        // The parts' own values join to the field's, so it has one.
         prove every head: Text, tail: Text {
           if first.means(stored, Value.text(head)) and rest.means(stored, Value.text(tail)) {
             @means(stored, Value.text(head + cut.separator.value + tail))
@@ -204,7 +199,6 @@ fn Route.read_after(self, take start: Text, stored: Record) -> Value? fails Reas
       }
       head => {
         if rest.read(stored) != head or head is some(:other(_)) { fail Reason.cannot_join }
-        prove @means(stored, head)
         head
       }
     }

@@ -134,8 +134,9 @@ These are only tested:
   to its client.
 - That a conflict is retried at all, and 20 times at most, and the limits on time and size.
 - That a batch is carried out in order.
-- That a file within the limits loads and serves requests (8), that a long text in it takes its memory
-  only once, and that one which is too large for the process's memory limit fails only its reload.
+- That a file within the limits loads and serves requests (8), that its lists of codes and its long
+  texts aren't copied for each version, and that a file that's too large for the process's memory
+  limit fails only its reload.
 - That a reload happens, and that connections stay open through it.
 - The report's text and times, saving the counts, and counting a line that's too long or unfinished.
   The report is compared with what clients sent and got in generated runs with reloads and restarts.

@@ -1,15 +1,18 @@
 # Notes
 
 ## Open questions about the spec
-1. **Should the length of a rules file, or of a separator, be limited too?** Neither is, so rule 8
-   holds only as far as memory does. A reload that doesn't fit in the process's memory limit fails.
-   But 1,000 parts with a separator of 1 MB join to a value of 1 GB, and a request that runs out of
-   memory loses its connection.
+1. **Should an update remove a retired field that the service still has in a record?** The service is
+   to be sent nothing for it, but rule 1 comes first. So it's treated as any stored field that the
+   rules don't declare: no client sees it, and an update hands it back as it was.
+2. **Should a file be bad if a retired `value` leaves an earlier version unable to create records?**
+   It loads. If the value is a finer code, that version can read and update, but its creates go by
+   `values` alone and are refused. If an earlier remap doesn't list it at all, reads are refused too.
 
 ## Rules that must always hold
 1. My update never erases or changes a field that my version can't see, even if someone else
    changes that field at the same moment.
-2. What I write means the same to the new service: it reads back to me as I wrote it.
+2. What I write means the same to the new service: it reads back to me exactly as I wrote it.
+   Nothing that I send for a retired field is silently thrown away.
 3. If a value has no faithful translation, I'm told which field, and nothing is written.
 4. My request and its reply are translated by the same rules, even across a reload.
 5. A reload never drops my connection, and a bad rules file never replaces a good one.
@@ -18,6 +21,8 @@
 7. The report counts each request under the version and the fields that it really used.
 8. No rules file stops the daemon or drops my connection, whatever its steps. Every sound one within
    the limits loads and serves requests.
+9. If I send a value back as it reads, what's stored for it doesn't change, even a finer code that
+   someone else sets at the same moment.
 
 ## Other rules
 - Both sockets carry one JSON object on each line, with `get`, `create`, `update` and `delete` on one
@@ -35,11 +40,19 @@
   overwrite a value that the client never saw.
 - An update erases a visible field that it leaves out, and adds no defaults.
 - A joined value that's sent back unchanged keeps its stored parts, even if it wouldn't split.
-- Separators that overlap each count, so with `--`, the value `a----b` has three.
-- A missing field stays missing through every step. A split turns null into null parts, and a remap
-  takes null only if it's listed. Parts are joined only if all are strings, all null or all missing.
-- A remap compares strings by their characters, and other values by their JSON, so 1 isn't 1.0,
-  and the order of an object's members matters.
+- A part that an update doesn't change keeps its finer code, even if the other parts change.
+- Separators that overlap each count, so with `--`, the value `a----b` has three. With a `surplus`,
+  what's left of an overlap goes to that part's side, so `a---b` may be cut into `a-` and `b`.
+- Whether stored parts fit a split's `surplus` goes by how they read just after that step.
+- A missing field stays missing through every step but a `retire` that has a `value`. A split turns
+  null into null parts, and a remap takes null only if it's listed. Parts are joined only if all are
+  strings, all null or all missing. That goes for a retired part too, so if it reads as a string, a
+  record that lacks the other parts can't be read.
+- A remap or a `retire` compares strings by their characters, and other values by their JSON, so 1
+  isn't 1.0, and the order of an object's members matters.
+- A default goes through the later steps as a create does, and makes the file bad if one refuses it,
+  even on its way to a `retire`.
+- A null `finer` or `surplus` makes the file bad.
 - An update with no `revision` is tried up to 20 times while others are writing, and then gets
   `conflict`. Among the fields that both can see, the last writer wins.
 - If a write is made but the record in its reply has no translation, the reply is `ok`, with

@@ -49,7 +49,9 @@ pub spec fn Route.means(self, stored: Record, value: Value?) -> Bool {
     :stored(name) => stored.get(name) == value
     :remapped(values, inner) => match value {
       none => inner.means(stored, none)
-      some(older) => values.to_new.get(older) is some(newer) and inner.means(stored, newer)
+      some(older) => any newer: Value {
+        values.to_old.get(newer) == older and inner.means(stored, newer)
+      }
     }
     :split(cut, first, rest) => any head: Value?, tail: Value? {
       first.means(stored, head) and rest.means(stored, tail) and cut.joins(head, tail, value)
@@ -226,7 +228,8 @@ pub fn Route.write(self, take value: Value?, edit stored: Record) fails Reason {
     succeeds == (@is_readable(old stored) and @translates(old stored, value))
   }
 
-  // Stored parts such as "Mari Liis" and "Tamm" stay as they are, though their join wouldn't split.
+  // A finer code stays as it is. So do parts such as "Mari Liis" and "Tamm", though their join
+  // wouldn't split.
   if @read(stored) == value { return }
 
   match self {

@@ -132,6 +132,20 @@ fn pair_up(remap: steps.Remap) -> Pairing fails Mistake {
     }
   }
 
+  for (written_old, written_new) in remap.finer {
+    older = value_of(written_old)
+    newer = value_of(written_new)
+    if not values.add_finer(older, newer) {
+      why = if values.to_new.has(older) {
+        "repeats the new value of another pair"
+      } else {
+        "has an old value that isn't in the remap's values"
+      }
+
+      fail Mistake { why: "the finer pair [{older.json()}, {newer.json()}] {why}" }
+    }
+  }
+
   values
 }
 

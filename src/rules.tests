@@ -115,6 +115,54 @@ test "a split needs a separator and two different fields" {
   expect parse(with_steps(step)) fails Mistake { .. }
 }
 
+fn update(declared: Str, stored: Str, sent: Str) -> Text {
+  first = copy parse(with_steps(declared)).versions[1]
+  before = record.parse(json.parse(stored).root())
+  record.to_json(first.update(before, record.parse(json.parse(sent).root())))
+}
+
+fn with_finer(field: Str, finer: Str) -> Text {
+  json.object()
+    .text("step", "remap")
+    .text("field", field)
+    .raw("values", `[["A","open"],["L","shut"]]`)
+    .raw("finer", finer)
+    .finish()
+}
+
+test "a finer code reads as its old value, and stays until that changes" {
+  declared = with_finer("a", `[["L","gone"],["L",null]]`)
+  stored = each(`{"a":"gone"}`, `{"a":null}`)
+  expect view(declared, stored) == `{"a":"L"}`
+  expect update(declared, stored, `{"a":"L"}`) == stored
+  expect update(declared, stored, `{"a":"A"}`) == `{"a":"open"}`
+  expect update(declared, `{"a":"open"}`, `{"a":"L"}`) == `{"a":"shut"}`
+  expect create(declared, `{"a":"L"}`) == `{"a":"shut"}`
+}
+
+test "a part keeps its finer code when another part changes" {
+  declared = "{in_three},{with_finer("y", `[["L","gone"]]`)}"
+  expect update(declared, `{"x":"1","y":"gone","z":"3"}`, `{"a":"4 - L - 5"}`)
+    == `{"x":"4","y":"gone","z":"5"}`
+}
+
+test "a finer pair needs an old value that's listed, and a new one that isn't" {
+  (finer, why) = each(
+    (`[["X","gone"]]`, `["X", "gone"] has an old value that isn't in the remap's values`),
+    (`[["shut","gone"]]`, `["shut", "gone"] has an old value that isn't in the remap's values`),
+    (`[["L","open"]]`, `["L", "open"] repeats the new value of another pair`),
+    (`[["L","shut"]]`, `["L", "shut"] repeats the new value of another pair`),
+    (`[["A",1],["L",1]]`, `["L", 1] repeats the new value of another pair`),
+    (`[["L",1],["L",1]]`, `["L", 1] repeats the new value of another pair`),
+  )
+  expect mistake_in(with_steps(with_finer("a", finer))) == "version 2, step 1: the finer pair {why}"
+}
+
+test "finer codes that aren't a list of pairs are a mistake" {
+  finer = each(`null`, `"gone"`, `["L","gone"]`, `[["L"]]`, `[["L","gone","dead"]]`)
+  expect mistake_in(with_steps(with_finer("a", finer))).contains("finer")
+}
+
 // With so few names, generated steps often name a field that's missing, or one that's taken.
 type Name = a | b | c | d
 type Draft = rename(Name, to: Name) | add(Name) | remap(Name) | split(Name, Name, Name)

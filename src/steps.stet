@@ -16,8 +16,10 @@ pub data Add { field: Text }
 // The same, with the value that it gets when an earlier version creates a record.
 pub data Default { field: Text, value: json.RawJson }
 
-// Pairs each old value of a field with its new one.
-pub data Remap { field: Text, values: List<(json.RawJson, json.RawJson)> }
+// Pairs each old value of a field with its new one. `finer` has more new values that read as it.
+pub data Remap { field: Text, values: Pairs, finer: Pairs = [] }
+
+pub type Pairs = List<(json.RawJson, json.RawJson)>
 
 pub data Split { field: Text, into: List<Text>, separator: Text }
   where into.size >= 2, "needs two fields or more to split into",

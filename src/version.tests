@@ -50,13 +50,23 @@ table Sample   | written: Str {
   null         | `null`
 }
 
-type Codes = cycle | with_null | to_joined
+type Codes = cycle | with_null | to_joined | coarse | coarse_joined
 
 fn Codes.pairs(self) -> List<(Text, Text)> {
   match self {
     :cycle => [(`"p"`, `"q"`), (`"q"`, `"p q"`), (`"p q"`, `1`), (`1`, `"p"`)]
     :with_null => [(`null`, `"p"`), (`"p"`, `null`), (`"p-q"`, `"q"`), (`""`, `""`)]
     :to_joined => [(`"p"`, `"p p"`), (`"q"`, `"p-p"`), (`1`, `"p·p·p"`), (`"p q"`, `"p"`)]
+    :coarse => [(`"p"`, `"p"`), (`"p q"`, `1`)]
+    :coarse_joined => [(`"q"`, `"p q"`), (`null`, `"p-q"`)]
+  }
+}
+
+fn Codes.finer(self) -> List<(Text, Text)> {
+  match self {
+    :cycle | :with_null | :to_joined => []
+    :coarse => [(`"p"`, `"q"`), (`"p"`, `null`), (`"p q"`, `"p q"`)]
+    :coarse_joined => [(`"q"`, `"p p"`), (`"q"`, `"q"`), (`null`, `"p"`)]
   }
 }
 
@@ -143,6 +153,7 @@ fn Step.json(self) -> Text {
       .text("step", "remap")
       .text("field", field)
       .raw_list("values", codes.pairs().map(((a, b)) => "[{a},{b}]"))
+      .raw_list("finer", codes.finer().map(((a, b)) => "[{a},{b}]"))
     :add(field, none) => step.text("step", "add").text("field", field)
     :add(field, some(value)) =>
       step.text("step", "default").text("field", field).raw("value", value)
@@ -194,7 +205,8 @@ fn downgraded(stored: Model, steps: [Step]) -> Model {
       :rename(field, to) => if model.swap_remove(to) is some(value) { model[field] = value }
       :add(field, _) => model.swap_remove(field)
       :remap(field, codes) => if model.get(field) is some(value) {
-        model[field] = codes.pairs().first_where(pair => pair.1 == value)?.0 else lost
+        readable = codes.pairs() + codes.finer()
+        model[field] = readable.first_where(pair => pair.1 == value)?.0 else lost
       }
       :split(field, parts, separator) => {
         values = parts.filter_map(part => model.swap_remove(part))
@@ -215,12 +227,17 @@ fn downgraded(stored: Model, steps: [Step]) -> Model {
 }
 
 // Returns what an update stores. It differs from a new record in that it has the stored hidden
-// fields in place of defaults, and a joined value that's unchanged keeps its parts.
+// fields in place of defaults, and a value that's unchanged keeps its code or its parts.
 fn Era.updated(self, stored: Model, sent: Model) -> Model {
   var model = sent
   for at, step in @steps {
     match step {
       :add(_, _) => {}
+      :remap(field, _)
+          if model.has(field)
+            and model.get(field) == downgraded(stored, @steps[at..]).get(field) => {
+        model[field] = downgraded(stored, @steps[at + 1..])[field]
+      }
       :split(field, parts, _)
           if model.has(field)
             and model.get(field) == downgraded(stored, @steps[at..]).get(field) => {

@@ -7,10 +7,14 @@ import ./record { Record, Value }
 pub type Route =
   | stored(name: Frozen<Text>)
   | remapped(values: Frozen<Pairing>, inner: Route)
-  | split(cut: Cut, first: Route, rest: Route)  // With three parts or more, `rest` is a split too.
+  | split(cut: Cut, first: Route, rest: Route)
 
-// A string is cut at the first separator, and has to hold exactly `count` of them.
-pub data Cut { separator: Frozen<Text>, count: Int }
+// Takes one part off a string that has `count` separators between its parts. It's cut at the last
+// if the surplus is in `first`, and otherwise at the first. With three parts or more, what remains
+// is split again.
+pub data Cut { separator: Frozen<Text>, count: Int, surplus: Side? }
+
+pub type Side = first | rest
 
 // Why a field has no faithful translation.
 pub table Reason | message: Str {
@@ -70,14 +74,39 @@ spec fn Cut.joins(self, head: Value?, tail: Value?, whole: Value?) -> Bool {
   }
 }
 
-// Whether a new value can be stored as these two parts. A string needs just as many separators as
-// the cut expects, and is cut at the first.
-spec fn Cut.divides(self, whole: Value?, head: Value?, tail: Value?) -> Bool {
+// Whether a new value can be stored as these two parts. Unless a surplus is allowed, a string needs
+// just as many separators as the cut expects.
+spec fn Cut.divides(self, whole: Value?, head: Value?, tail: Value?, allows_surplus: Bool) -> Bool {
   @joins(head, tail, whole)
     and if whole is some(:text(text)) and head is some(:text(before)) {
-      @separators_in(text, text.size) == @count
-        and every at in 0..before.size { not appears_at(text, @separator, at) }
+      (allows_surplus or @separators_in(text, text.size) == @count) and @falls_at(text, before.size)
     }
+}
+
+// Whether no separator comes between this place and the end that the cut works from.
+spec fn Cut.falls_at(self, text: [u8], place: Int) -> Bool {
+  if @surplus is some(:first) {
+    every at in place + 1..text.size + 1 { not appears_at(text, @separator, at) }
+  } else {
+    every at in 0..place { not appears_at(text, @separator, at) }
+  }
+}
+
+// Whether this is a split with a surplus, and cutting the join of its stored parts gives them back.
+spec fn Route.allows_surplus(self, stored: Record) -> Bool {
+  :split(cut, first, rest) = self else return false
+  cut.surplus is not none
+    and (every head: Text, tail: Text {
+      if first.means(stored, Value.text(head)) and rest.means(stored, Value.text(tail)) {
+        cut.falls_at(head + cut.separator.value + tail, head.size)
+      }
+    })
+    and (cut.count == 1
+      or if cut.surplus is some(:first) {
+        first.allows_surplus(stored)
+      } else {
+        rest.allows_surplus(stored)
+      })
 }
 
 // Counts the separators that begin before `end`.
@@ -85,7 +114,8 @@ spec fn Cut.separators_in(self, text: [u8], end: Int) -> Int {
   range_list(0, end).count(at => appears_at(text, @separator, at))
 }
 
-// The daemon never guesses: if it cuts a new value in two, no other two parts join to that value.
+// The daemon never guesses: if it cuts a new value in two with no surplus to go by, no other two
+// parts join to that value.
 pub proof fn a_cut_is_never_a_guess(
   cut: Cut,
   text: Text,
@@ -93,7 +123,7 @@ pub proof fn a_cut_is_never_a_guess(
   other: (Text, Text),
 ) {
   require cut.count == 1 and not cut.separator.is_empty()
-  require cut.divides(Value.text(text), Value.text(parts.0), Value.text(parts.1))
+  require cut.divides(Value.text(text), Value.text(parts.0), Value.text(parts.1), false)
   require text == other.0 + cut.separator.value + other.1
 
   claim other == parts
@@ -119,7 +149,7 @@ pub spec fn Route.translates(self, stored: Record, value: Value?) -> Bool {
       some(older) => values.to_new.get(older) is some(newer) and inner.translates(stored, newer)
     }
     :split(cut, first, rest) => any head: Value?, tail: Value? {
-      cut.divides(value, head, tail)
+      cut.divides(value, head, tail, @allows_surplus(stored))
         and first.translates(stored, head)
         and rest.translates(stored, tail)
     }
@@ -244,7 +274,7 @@ pub fn Route.write(self, take value: Value?, edit stored: Record) fails Reason {
       inner.write(newer, edit stored)
     }
     :split(cut, first, rest) => {
-      (head, tail) = cut.split(value)
+      (head, tail) = cut.split(value, @fits_surplus(stored))
       spec start = stored
       spec first_value = head
       first.write(head, edit stored)
@@ -258,18 +288,45 @@ pub fn Route.write(self, take value: Value?, edit stored: Record) fails Reason {
   }
 }
 
+// A value is only cut with a surplus if the stored parts follow that pattern, as "Jaan" and
+// "van Dijk" don't. The inner cuts of a split may decide otherwise than the outermost, but if that
+// allowed no surplus, there's none left for them.
+fn Route.fits_surplus(self, stored: Record) -> Bool fails Reason {
+  claim if @is_readable(stored) { succeeds and result == @allows_surplus(stored) }
+
+  :split(cut, first, rest) = self else return false
+  match cut.surplus {
+    none => false
+    some(:first) =>
+      cut.comes_off_whole(rest.read(stored)) and (cut.count == 1 or first.fits_surplus(stored))
+    some(:rest) =>
+      cut.comes_off_whole(first.read(stored)) and (cut.count == 1 or rest.fits_surplus(stored))
+  }
+}
+
+// Whether the cut would take off just this part. The separator is added since the part may hold
+// one that overlaps it.
+fn Cut.comes_off_whole(self, part: Value?) -> Bool {
+  some(:text(text)) = part else return true
+  if @surplus is some(:first) {
+    (@separator.value + text).bytes.find_last_bytes(@separator) == 0
+  } else {
+    (text + @separator.value).bytes.find_bytes(@separator) == text.size
+  }
+}
+
 // If the whole is missing or null, so is each part. It's taken, so that a write doesn't hold a copy
 // for each split that it's inside.
-fn Cut.split(self, take whole: Value?) -> (Value?, Value?) fails Reason {
-  claim if succeeds { @divides(whole, result.0, result.1) }
+fn Cut.split(self, take whole: Value?, allows_surplus: Bool) -> (Value?, Value?) fails Reason {
+  claim if succeeds { @divides(whole, result.0, result.1, allows_surplus) }
   claim every head: Value?, tail: Value? {
-    if @divides(whole, head, tail) { succeeds and result == (head, tail) }
+    if @divides(whole, head, tail, allows_surplus) { succeeds and result == (head, tail) }
   }
 
   match whole {
     none => (none, none)
     some(:null) => (Value.null, Value.null)
-    some(:text(text)) if @is_unambiguous(text) => {
+    some(:text(text)) if allows_surplus or @is_unambiguous(text) => {
       // Any two parts that join to the text are at a place where `cut_text` can cut.
       prove every before: Text, after: Text {
         if text == before + @separator.value + after {
@@ -279,9 +336,18 @@ fn Cut.split(self, take whole: Value?) -> (Value?, Value?) fails Reason {
         }
       }
 
-      (head, some(tail)) = text.cut_text(@separator) else fail Reason.cannot_split
+      is_from_right = @surplus is some(:first)
+      halves = if is_from_right {
+        text.cut_last_text(@separator)
+      } else {
+        text.cut_text(@separator)
+      }
+
+      (head, some(tail)) = halves else fail Reason.cannot_split
       prove every before: Text, after: Text {
-        if text == before + @separator.value + after { head.size <= before.size }
+        if text == before + @separator.value + after {
+          if is_from_right { head.size >= before.size } else { head.size <= before.size }
+        }
       }
 
       prove appears_at(text, @separator, head.size)

@@ -112,7 +112,7 @@ fn undo(step: Step, edit current: Version) fails Mistake {
     :add(add) => undo_add(edit current, add.field, none)
     :default(added) => undo_add(edit current, added.field, value_of(added.value))
     :remap(remap) => current.undo_remap(remap.field, pair_up(remap))
-    :split(split) => current.undo_split(split.field, split.into, split.separator)
+    :split(split) => current.undo_split(split.field, split.into, split.separator, split.surplus)
   }
 }
 

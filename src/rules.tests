@@ -163,6 +163,36 @@ test "finer codes that aren't a list of pairs are a mistake" {
   expect mistake_in(with_steps(with_finer("a", finer))).contains("finer")
 }
 
+fn with_surplus(written: Str) -> Text { in_three.trim_suffix("}") + `,"surplus":` + written + "}" }
+
+test "the surplus part gets the separators that the others don't need" {
+  (surplus, parts) = each(
+    (`"x"`, `{"x":"1 - 2","y":"3","z":"4"}`),
+    (`"y"`, `{"x":"1","y":"2 - 3","z":"4"}`),
+    (`"z"`, `{"x":"1","y":"2","z":"3 - 4"}`),
+  )
+  declared = with_surplus(surplus)
+  expect create(declared, `{"a":"1 - 2 - 3 - 4"}`) == parts
+  expect view(declared, parts) == `{"a":"1 - 2 - 3 - 4"}`
+  expect create(declared, `{"a":null}`) == `{"x":null,"y":null,"z":null}`
+  expect create(declared, `{}`) == `{}`
+  expect create(
+    declared,
+    each(`{"a":"1 - 2"}`, `{"a":"1 - - 2"}`, `{"a":7}`),
+  ) fails version.Refusal { field: "a", reason: :cannot_split }
+}
+
+test "stored parts that are null or missing fit a surplus" {
+  stored = each(`{}`, `{"x":null,"y":null,"z":null}`)
+  expect update(with_surplus(`"y"`), stored, `{"a":"1 - 2 - 3 - 4"}`)
+    == `{"x":"1","y":"2 - 3","z":"4"}`
+}
+
+test "a surplus has to name one of the parts" {
+  surplus = each(`"a"`, `"b"`, `""`, `null`, `0`, `["x"]`)
+  expect mistake_in(with_steps(with_surplus(surplus))).contains("surplus")
+}
+
 // With so few names, generated steps often name a field that's missing, or one that's taken.
 type Name = a | b | c | d
 type Draft = rename(Name, to: Name) | add(Name) | remap(Name) | split(Name, Name, Name)

@@ -21,9 +21,13 @@ pub data Remap { field: Text, values: Pairs, finer: Pairs = [] }
 
 pub type Pairs = List<(json.RawJson, json.RawJson)>
 
-pub data Split { field: Text, into: List<Text>, separator: Text }
+// `surplus` names the part that may hold separators.
+pub data Split { field: Text, into: List<Text>, separator: Text, surplus: Text? = none }
   where into.size >= 2, "needs two fields or more to split into",
-    not separator.is_empty(), "needs a separator"
+    not separator.is_empty(), "needs a separator",
+    surplus is not some(part) or into.has(part), "has a surplus that isn't one of its parts"
+
+Split is Json { null_is_none = false }
 
 pub data Mistake { why: Text }
 

@@ -1,7 +1,7 @@
 // Translates whole records between one version and the service's.
 import ./pairing { Pairing }
 import ./record { Record, Value }
-import ./route { Cut, Reason, Route }
+import ./route { Cut, Reason, Route, Side }
 
 // Names and defaults may be of any length, so hundreds of versions share one copy of each.
 pub type FieldName = Frozen<Text>
@@ -206,17 +206,33 @@ pub fn Version.undo_remap(edit self, field: Str, take values: Pairing) {
   @routes[FieldName.of(field)] = :remapped(Frozen.of(values), inner)
 }
 
-pub fn Version.undo_split(edit self, field: Str, into: [Text], separator: Str) {
+pub fn Version.undo_split(
+  edit self,
+  field: Str,
+  into: [Text],
+  separator: Str,
+  surplus: Str? = none,
+) {
   require into.size >= 2
 
+  // The route is built from the inside out, starting at the part that's left after all the cuts.
   last = into.size - 1
+  innermost = into.find_where(part => part == surplus) else last
   shared_separator: Frozen<Text> = Frozen.of(separator)
-  var path = @take_route(into[last])
-  for at in reverse 0..last {
+  var path = @take_route(into[innermost])
+  for at in innermost + 1..into.size {
     invariant path.is_sound() and every _, other in @routes { path.is_apart_from(other) }
 
-    path =
-      :split(Cut { separator: shared_separator, count: last - at }, @take_route(into[at]), path)
+    cut = Cut { separator: shared_separator, count: at - innermost, surplus: :first }
+    path = :split(cut, path, @take_route(into[at]))
+  }
+
+  side: Side? = if surplus is none { none } else { :rest }
+  for at in reverse 0..innermost {
+    invariant path.is_sound() and every _, other in @routes { path.is_apart_from(other) }
+
+    cut = Cut { separator: shared_separator, count: last - at, surplus: side }
+    path = :split(cut, @take_route(into[at]), path)
   }
 
   @routes[FieldName.of(field)] = path

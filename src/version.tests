@@ -8,7 +8,7 @@ type Model = Map<Text, Text>
 // Each number picks one of the fields that there are by then.
 type Pick =
   | rename(u8)
-  | split(u8, in_three: Bool, Separator)
+  | split(u8, in_three: Bool, Separator, surplus: u8?)
   | remap(u8, Codes)
   | add
   | default(Sample)
@@ -23,7 +23,7 @@ type Sizes = List<Small> where it.size <= 6
 
 type Step =
   | rename(Text, Text)
-  | split(Text, List<Text>, separator: Text)
+  | split(Text, List<Text>, separator: Text, surplus: Int?)
   | remap(Text, Codes)
   | add(Text, default: Text?)
 
@@ -92,11 +92,11 @@ fn Pick.step(self, fields: [Text]) -> Step {
   fresh = free_names(fields, 3)
   match self {
     :rename(n) => :rename(fields[Int(n) % fields.size], fresh[0])
-    :split(n, in_three, separator) => {
+    :split(n, in_three, separator, surplus) => {
       // The first part may keep the name of the whole.
       field = fields[Int(n) % fields.size]
       parts = free_names(fields.filter(name => name != field), if in_three { 3 } else { 2 })
-      :split(field, parts, separator.text)
+      :split(field, parts, separator.text, surplus.map(at => Int(at) % parts.size))
     }
     :remap(n, codes) => :remap(fields[Int(n) % fields.size], codes)
     :add => :add(fresh[0], none)
@@ -108,7 +108,7 @@ fn Pick.step(self, fields: [Text]) -> Step {
 fn Step.successors(self, fields: [Text]) -> List<Text> {
   fields.flat_map(name => match self {
     :rename(field, to) if field == name => [to]
-    :split(field, parts, _) if field == name => parts
+    :split(field, parts, _, _) if field == name => parts
     else => [name]
   })
 }
@@ -144,11 +144,14 @@ fn Step.json(self) -> Text {
   step = json.object()
   (match self {
     :rename(field, to) => step.text("step", "rename").text("field", field).text("to", to)
-    :split(field, parts, separator) => step
-      .text("step", "split")
-      .text("field", field)
-      .texts("into", parts)
-      .text("separator", separator)
+    :split(field, parts, separator, surplus) => {
+      plain = step
+        .text("step", "split")
+        .text("field", field)
+        .texts("into", parts)
+        .text("separator", separator)
+      if surplus is some(at) { plain.text("surplus", parts[at]) } else { plain }
+    }
     :remap(field, codes) => step
       .text("step", "remap")
       .text("field", field)
@@ -167,10 +170,36 @@ fn History.load(self) -> rules.Rules? {
 
 fn inside_quotes(value: Str) -> Str? { (try value.strip_prefix(`"`)).strip_suffix(`"`) }
 
-// Returns a value's parts, which are all lost unless it has just the separators that they need.
-fn parts_of(value: Str, separator: Str, count: Int) -> List<Text> {
+// Returns the parts on each side of the surplus, and the surplus, unless the separators run out.
+fn parts_around(text: Str, separator: Str, count: Int, surplus: Int) -> List<Text>? {
+  var before = List<Text>(), after = List<Text>(), from = 0, to = text.size
+  places = List.filled_by(text.size, at => at)
+  for _ in 0..surplus {
+    place = try places[from..].first_where(at => text.bytes[at..].starts_with(separator))
+    before.push(text[from..place])
+    from = place + separator.size
+  }
+
+  for _ in surplus + 1..count {
+    place = try places[from..to].last_where(at => text.bytes[at..to].starts_with(separator))
+    after.insert(0, text[place + separator.size..to])
+    to = place
+  }
+
+  before.push(text[from..to])
+  before + after
+}
+
+// Returns a value's parts, which are all lost unless it has the separators that they need, and no
+// others but a surplus.
+fn parts_of(value: Str, separator: Str, count: Int, surplus: Int? = none) -> List<Text> {
   if value == "null" { return List.filled(count, "null") }
   text = inside_quotes(value) else ""
+  if surplus is some(at) {
+    found = parts_around(text, separator, count, at) else return List.filled(count, lost)
+    return found.map(word => "\"{word}\"")
+  }
+
   var places = 0
   for at in 0..text.size {
     if text.bytes[at..].starts_with(separator) { places += 1 }
@@ -189,8 +218,8 @@ fn upgraded(sent: Model, steps: [Step]) -> Model {
       :remap(field, codes) => if model.get(field) is some(value) {
         model[field] = codes.pairs().first_where(pair => pair.0 == value)?.1 else lost
       }
-      :split(field, parts, separator) => if model.swap_remove(field) is some(value) {
-        for at, word in parts_of(value, separator, parts.size) { model[parts[at]] = word }
+      :split(field, parts, separator, surplus) => if model.swap_remove(field) is some(value) {
+        for at, word in parts_of(value, separator, parts.size, surplus) { model[parts[at]] = word }
       }
     }
   }
@@ -208,7 +237,7 @@ fn downgraded(stored: Model, steps: [Step]) -> Model {
         readable = codes.pairs() + codes.finer()
         model[field] = readable.first_where(pair => pair.1 == value)?.0 else lost
       }
-      :split(field, parts, separator) => {
+      :split(field, parts, separator, _) => {
         values = parts.filter_map(part => model.swap_remove(part))
         if values.is_empty() { continue }
         words = values.filter_map(value => inside_quotes(value))
@@ -227,24 +256,22 @@ fn downgraded(stored: Model, steps: [Step]) -> Model {
 }
 
 // Returns what an update stores. It differs from a new record in that it has the stored hidden
-// fields in place of defaults, and a value that's unchanged keeps its code or its parts.
+// fields in place of defaults, a value that's unchanged keeps its code or its parts, and a surplus
+// only counts if the stored parts fit it.
 fn Era.updated(self, stored: Model, sent: Model) -> Model {
   var model = sent
   for at, step in @steps {
+    (before, after) = (downgraded(stored, @steps[at..]), downgraded(stored, @steps[at + 1..]))
     match step {
       :add(_, _) => {}
-      :remap(field, _)
-          if model.has(field)
-            and model.get(field) == downgraded(stored, @steps[at..]).get(field) => {
-        model[field] = downgraded(stored, @steps[at + 1..])[field]
-      }
-      :split(field, parts, _)
-          if model.has(field)
-            and model.get(field) == downgraded(stored, @steps[at..]).get(field) => {
+      :remap(field, _) if model.has(field) and model.get(field) == before.get(field) =>
+        model[field] = after[field]
+      :split(field, parts, _, _) if model.has(field) and model.get(field) == before.get(field) => {
         model.swap_remove(field)
-        kept = downgraded(stored, @steps[at + 1..])
-        for part in parts { model[part] = kept.get(part) else lost }
+        for part in parts { model[part] = after.get(part) else lost }
       }
+      :split(field, parts, separator, _) if upgraded(before, @steps[at..at + 1]) != after =>
+        model = upgraded(model, [:split(field, parts, separator, none)])
       else => model = upgraded(model, @steps[at..at + 1])
     }
   }
@@ -392,6 +419,58 @@ test "no short string is split if it could be split in another way" {
         created = spoken.create(sent)
         expect parts.map(part => created[part].json()) == words
       }
+    }
+  }
+}
+
+// Returns every string of dashes and õs that has this many letters at most.
+fn short_strings(longest: Int) -> List<Text> {
+  if longest == 0 { return [""] }
+  [""] + short_strings(longest - 1).flat_map(text => [text + "-", text + "õ"])
+}
+
+// Returns version 1 of rules that only split the field a, as the model and the daemon have it.
+fn each_surplus_split() -> (Era, List<Text>, Version) {
+  parts = free_names([], each(2, 3, 4))
+  step: Step = :split("a", parts, each("-", "--", "-õ", "-õ-"), each(0..parts.size))
+  file = `{"version":1,"fields":["a"],"upgrades":[{"version":2,"steps":[` + step.json() + "]}]}"
+  book = rules.parse(file) catch e { panic("{e.why}") }
+  (Era { number: 1, fields: ["a"], steps: [step], hidden: Set() }, parts, book.versions[1])
+}
+
+fn with_a(text: Str) -> Model { Map.of_pairs([("a", "\"{text}\"")]) }
+
+fn real_unless_lost(model: Model) -> Record? {
+  if has_loss(model) { none } else { real(model) }
+}
+
+test "every short string is cut from the left up to its surplus, and then from the right" {
+  (era, _, spoken) = each_surplus_split()
+  for text in short_strings(9) {
+    created: Record? = spoken.create(real(with_a(text))) catch _ { none }
+    expect created == real_unless_lost(upgraded(with_a(text), era.steps))
+  }
+}
+
+test "an update only has a surplus if the stored parts fit, whichever part is odd" {
+  set_time_limit(120s)
+  (era, parts, spoken) = each_surplus_split()
+  :split(_, _, separator, _) = era.steps[0] else panic("its step is a split")
+  odd = each(parts)
+  for odd_value in short_strings(3) {
+    stored = Map.of(parts, part => (part, if part == odd { "\"{odd_value}\"" } else { `"x"` }))
+    joined = inside_quotes(downgraded(stored, era.steps)["a"]) else panic("the parts are strings")
+    exact = List.filled(parts.size, "y").join(separator)
+    edits: List<Text> = [
+      joined + "y",
+      "y" + joined,
+      joined.replace("x", ""),
+      exact + separator,
+      "-" + exact,
+    ]
+    for text in [joined, exact] + edits {
+      updated: Record? = spoken.update(real(stored), real(with_a(text))) catch _ { none }
+      expect updated == real_unless_lost(era.updated(stored, with_a(text)))
     }
   }
 }

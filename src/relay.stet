@@ -49,7 +49,7 @@ pub fn carry_out(socket: Path, book: Rules, request: Request) -> Outcome fails P
         and current.record is some(stored)
         and book.versions[request.version].keeps_hidden(stored, written)
         and request.action is :update(sent, _)
-        and book.versions[request.version].can_write(stored, sent)
+        and book.versions[request.version].can_write(:update, stored, sent)
     }
   }
 
@@ -109,7 +109,7 @@ spec fn is_translation(asked: Action, wanted: Action, spoken: Version) -> Bool {
   match wanted {
     :get => asked is :get
     :create(sent) => asked is :create(written)
-      and spoken.can_write(Record(), sent)
+      and spoken.can_write(:create, Record(), sent)
       and spoken.means(written, sent)
       and spoken.has_defaults(written)
     :update(sent, expected) => asked is :update(written, revision)
@@ -153,10 +153,10 @@ spec fn is_at_fault(field: Str, wanted: Action, spoken: Version) -> Bool {
     :get => last service.ask returned :done(current)
       and current.record is some(stored)
       and spoken.cannot_read(stored, field)
-    :create(sent) => spoken.cannot_write(Record(), sent, field)
+    :create(sent) => spoken.cannot_write(:create, Record(), sent, field)
     :update(sent, _) => last service.ask returned :done(current)
       and current.record is some(stored)
-      and spoken.cannot_write(stored, sent, field)
+      and spoken.cannot_write(:update, stored, sent, field)
     :delete(_) => false
   }
 }

@@ -8,6 +8,7 @@ pub type Route =
   | stored(name: Frozen<Text>)
   | remapped(values: Frozen<Pairing>, inner: Route)
   | split(cut: Cut, first: Route, rest: Route)
+  | retired(fixed: Frozen<Value?>)  // Nothing is stored, and it always reads as this.
 
 // Takes one part off a string that has `count` separators between its parts. It's cut at the last
 // if the surplus is in `first`, and otherwise at the first. With three parts or more, what remains
@@ -16,6 +17,9 @@ pub data Cut { separator: Frozen<Text>, count: Int, surplus: Side? }
 
 pub type Side = first | rest
 
+// Why a value is written. Only an update has stored values to go by.
+pub type Purpose = update | create | default
+
 // Why a field has no faithful translation.
 pub table Reason | message: Str {
   unknown_field  | "this version has no such field"
@@ -23,6 +27,7 @@ pub table Reason | message: Str {
   no_old_value   | "this version has no equivalent of the stored value"
   cannot_split   | "the value doesn't split into the new fields in exactly one way"
   cannot_join    | "the stored parts can't be joined into one value"
+  not_kept       | "the service no longer keeps this, so the change would be lost"
 }
 
 // Whether a stored field is part of the old one.
@@ -31,6 +36,7 @@ pub spec fn Route.covers(self, stored_name: Str) -> Bool {
     :stored(name) => name.value == stored_name
     :remapped(_, inner) => inner.covers(stored_name)
     :split(_, first, rest) => first.covers(stored_name) or rest.covers(stored_name)
+    :retired(_) => false
   }
 }
 
@@ -41,7 +47,7 @@ pub spec fn Route.is_apart_from(self, other: Route) -> Bool {
 // No two parts of a split are stored in the same place.
 pub spec fn Route.is_sound(self) -> Bool {
   match self {
-    :stored(_) => true
+    :stored(_) | :retired(_) => true
     :remapped(_, inner) => inner.is_sound()
     :split(_, first, rest) => first.is_sound() and rest.is_sound() and first.is_apart_from(rest)
   }
@@ -60,6 +66,7 @@ pub spec fn Route.means(self, stored: Record, value: Value?) -> Bool {
     :split(cut, first, rest) => any head: Value?, tail: Value? {
       first.means(stored, head) and rest.means(stored, tail) and cut.joins(head, tail, value)
     }
+    :retired(fixed) => value == fixed.value
   }
 }
 
@@ -139,20 +146,27 @@ pub spec fn Route.is_readable(self, stored: Record) -> Bool {
   any value: Value? { @means(stored, value) }
 }
 
-// Whether a value has a faithful translation: either it's what is stored already, or each step
-// takes it.
-pub spec fn Route.translates(self, stored: Record, value: Value?) -> Bool {
-  @means(stored, value) or match self {
+// Whether a value has a faithful translation: either an update finds it stored already, or each
+// step takes it.
+pub spec fn Route.translates(self, purpose: Purpose, stored: Record, value: Value?) -> Bool {
+  (purpose is :update and @means(stored, value)) or match self {
     :stored(_) => true
     :remapped(values, inner) => match value {
-      none => inner.translates(stored, none)
-      some(older) => values.to_new.get(older) is some(newer) and inner.translates(stored, newer)
+      none => inner.translates(purpose, stored, none)
+      some(older) =>
+        values.to_new.get(older) is some(newer) and inner.translates(purpose, stored, newer)
     }
     :split(cut, first, rest) => any head: Value?, tail: Value? {
-      cut.divides(value, head, tail, @allows_surplus(stored))
-        and first.translates(stored, head)
-        and rest.translates(stored, tail)
+      cut.divides(
+        value,
+        head,
+        tail,
+        if purpose is :update { @allows_surplus(stored) } else { cut.surplus is not none },
+      )
+        and first.translates(purpose, stored, head)
+        and rest.translates(purpose, stored, tail)
     }
+    :retired(fixed) => purpose is :default or value == fixed.value
   }
 }
 
@@ -163,12 +177,13 @@ pub proof fn keeps_meaning(path: Route, before: Record, after: Record) {
   }
 
   claim every value: Value? { path.means(after, value) == path.means(before, value) }
-  claim every value: Value? {
-    path.translates(after, value) == path.translates(before, value)
+  claim path.allows_surplus(after) == path.allows_surplus(before)
+  claim every purpose: Purpose, value: Value? {
+    path.translates(purpose, after, value) == path.translates(purpose, before, value)
   }
 
   match path {
-    :stored(_) => {}
+    :stored(_) | :retired(_) => {}
     :remapped(_, inner) => keeps_meaning(inner, before, after)
     :split(_, first, rest) => {
       keeps_meaning(first, before, after)
@@ -184,6 +199,7 @@ pub fn Route.reaches(self, stored_name: Str) -> Bool {
     :stored(name) => name.value == stored_name
     :remapped(_, inner) => inner.reaches(stored_name)
     :split(_, first, rest) => first.reaches(stored_name) or rest.reaches(stored_name)
+    :retired(_) => false
   }
 }
 
@@ -234,6 +250,7 @@ fn Route.read_after(self, take start: Text, stored: Record) -> Value? fails Reas
         head
       }
     }
+    :retired(fixed) => add_to(start, try fixed.value)
   }
 }
 
@@ -248,19 +265,24 @@ fn add_to(take start: Text, value: Value) -> Value {
   :text(start)
 }
 
-// Gives the field this value, or removes it if that's none. It fails on a stored value that it
-// can't read, since the client can't have seen what it would be overwriting.
-pub fn Route.write(self, take value: Value?, edit stored: Record) fails Reason {
+// Gives the field this value, or removes it if that's none. An update fails on a stored value that
+// it can't read, since the client can't have seen what it would be overwriting.
+pub fn Route.write(self, purpose: Purpose, take value: Value?, edit stored: Record) fails Reason {
   claim every name: Text { @covers(name) or stored.get(name) == (old stored).get(name) }
-  claim if succeeds and @is_sound() { @means(stored, value) }
-  claim if @means(old stored, value) { succeeds and identical(stored, old stored) }
+  claim if succeeds and @is_sound() and purpose is not :default { @means(stored, value) }
+  claim if purpose is :update and @means(old stored, value) {
+    succeeds and identical(stored, old stored)
+  }
+
   claim if @is_sound() {
-    succeeds == (@is_readable(old stored) and @translates(old stored, value))
+    succeeds
+      == ((purpose is not :update or @is_readable(old stored))
+        and @translates(purpose, old stored, value))
   }
 
   // A finer code stays as it is. So do parts such as "Mari Liis" and "Tamm", though their join
   // wouldn't split.
-  if @read(stored) == value { return }
+  if purpose is :update and @read(stored) == value { return }
 
   match self {
     :stored(name) => if value is some(given) {
@@ -269,22 +291,31 @@ pub fn Route.write(self, take value: Value?, edit stored: Record) fails Reason {
       stored.swap_remove(name)
     }
     :remapped(values, inner) => {
-      older = value else return inner.write(none, edit stored)
+      older = value else return inner.write(purpose, none, edit stored)
       newer = values.to_new.get(older) else fail Reason.no_new_value
-      inner.write(newer, edit stored)
+      inner.write(purpose, newer, edit stored)
     }
     :split(cut, first, rest) => {
-      (head, tail) = cut.split(value, @fits_surplus(stored))
+      allows_surplus = if purpose is :update {
+        @fits_surplus(stored)
+      } else {
+        cut.surplus is not none
+      }
+
+      (head, tail) = cut.split(value, allows_surplus)
       spec start = stored
       spec first_value = head
-      first.write(head, edit stored)
+      first.write(purpose, head, edit stored)
       spec halfway = stored
       proof if @is_sound() { keeps_meaning(rest, start, halfway) }
-      rest.write(tail, edit stored)
-      prove if @is_sound() { first.means(stored, first_value) } by {
+      rest.write(purpose, tail, edit stored)
+      prove if @is_sound() and purpose is not :default { first.means(stored, first_value) } by {
         keeps_meaning(first, halfway, stored)
       }
     }
+
+    // No client sent a default, so dropping it loses nothing.
+    :retired(fixed) => if purpose is not :default and value != fixed.value { fail Reason.not_kept }
   }
 }
 

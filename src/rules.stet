@@ -113,6 +113,7 @@ fn undo(step: Step, edit current: Version) fails Mistake {
     :default(added) => undo_add(edit current, added.field, value_of(added.value))
     :remap(remap) => current.undo_remap(remap.field, pair_up(remap))
     :split(split) => current.undo_split(split.field, split.into, split.separator, split.surplus)
+    :retire(retire) => current.undo_retire(retire.field, retire.value.map(value => value_of(value)))
   }
 }
 

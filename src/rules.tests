@@ -193,9 +193,75 @@ test "a surplus has to name one of the parts" {
   expect mistake_in(with_steps(with_surplus(surplus))).contains("surplus")
 }
 
+fn retire(field: Str, value: Str? = none) -> Text {
+  step = json.object().text("step", "retire").text("field", field)
+  (if value is some(written) { step.raw("value", written) } else { step }).finish()
+}
+
+test "a retired field reads as its value, and can be sent as that and as nothing else" {
+  values: List<Str?> = [none, `null`, `"1"`, `1`, `1.0`, `{"x":1,"y":2}`, `{"y":2,"x":1}`]
+  (fixed, given) = (each(values), each(values))
+  declared = retire("a", fixed)
+  sent = if given is some(value) { "\{\"a\":{value},\"b\":2}" } else { `{"b":2}` }
+  if given == fixed {
+    expect view(declared, `{"b":2}`) == sent
+    expect create(declared, sent) == `{"b":2}` and update(declared, `{"b":1}`, sent) == `{"b":2}`
+  } else {
+    expect create(declared, sent) fails version.Refusal { field: "a", reason: :not_kept }
+    expect update(declared, `{"b":1}`, sent) fails version.Refusal { field: "a", reason: :not_kept }
+  }
+}
+
+test "what the service still has of a retired field is hidden, and isn't erased" {
+  declared = retire("a", `"EE"`)
+  expect view(declared, `{"a":"LV"}`) == `{"a":"EE"}`
+  expect update(declared, `{"a":"LV"}`, `{"a":"EE","b":2}`) == `{"a":"LV","b":2}`
+}
+
+test "a default is dropped where it's retired, and its other parts are stored" {
+  splitting = split_field("c", ["d", "e"])
+  declared = "{default_field("c", "1 2")},{splitting},{retire("e", each(none, `"2"`, `"3"`))}"
+  expect create(declared, `{}`) == `{"d":"1"}`
+}
+
+test "a default has to get as far as the step that retires it" {
+  declared = "{default_field("c", "X")},{with_finer("c", "[]")},{retire("c")}"
+  expect mistake_in(with_steps(declared)).starts_with("version 2, step 1: the default doesn't")
+}
+
+test "a record can be created with a retired part, though an empty one can't be read" {
+  declared = "{with_surplus(`"y"`)},{retire("z", `"EE"`)}"
+  expect create(declared, `{"a":"1 - 2 - 3 - EE"}`) == `{"x":"1","y":"2 - 3"}`
+  expect create(declared, `{}`) fails version.Refusal { field: "a", reason: :not_kept }
+  expect view(declared, `{}`) fails version.Refusal { field: "a", reason: :cannot_join }
+}
+
+test "a field that's retired as a finer code can be sent back, but a create goes by the values" {
+  declared = "{with_finer("a", `[["L","gone"]]`)},{retire("a", `"gone"`)}"
+  expect view(declared, `{}`) == `{"a":"L"}` and update(declared, `{}`, `{"a":"L"}`) == `{}`
+  expect create(declared, `{"a":"L"}`) fails version.Refusal { field: "a", reason: :not_kept }
+}
+
+test "a retire counts as a step, and doesn't make up for too many fields before it" {
+  expect mistake_in(dealt_out(names(1000), [retire("f0"), add_field(0)], 1)) == "none"
+  expect mistake_in(dealt_out(names(1000), [add_field(1000), retire("f0")], 1))
+    == "version 2, step 1: there are more than 1,000 fields"
+
+  churn = List.filled_by(2001, at => if at % 2 == 0 { retire("f0") } else { add_field(0) })
+  expect mistake_in(dealt_out(["f0"], churn[..2000], 1)) == "none"
+  expect mistake_in(dealt_out(["f0"], churn, 1)) == "there are more than 2,000 steps in all"
+}
+
 // With so few names, generated steps often name a field that's missing, or one that's taken.
 type Name = a | b | c | d
-type Draft = rename(Name, to: Name) | add(Name) | remap(Name) | split(Name, Name, Name)
+
+type Draft =
+  | rename(Name, to: Name)
+  | add(Name)
+  | remap(Name)
+  | split(Name, Name, Name)
+  | retire(Name)
+
 type Drafts = List<Draft> where it.size <= 5
 
 // Returns the step as it's written, the fields that it needs and the ones that it makes.
@@ -209,6 +275,7 @@ fn Draft.written(self) -> (Text, List<Name>, List<Name>) {
       cut = json.object().text("step", "split").text("separator", " ")
       (cut.texts("into", [first.name, second.name]), whole, [whole], [first, second])
     }
+    :retire(gone) => (json.object().text("step", "retire"), gone, [gone], [])
   }
 
   (step.text("field", field.name).finish(), needs, makes)
@@ -376,7 +443,17 @@ test "a long separator doesn't take its memory again for each part and each earl
 }
 
 // Each place in a rules file where a text can be as long as it likes.
-type Place = field | new_name | added | default_name | default_value | part | separator | code
+type Place =
+  | field
+  | new_name
+  | added
+  | default_name
+  | default_value
+  | part
+  | separator
+  | code
+  | finer_code
+  | retired_value
 
 test "rules take memory in proportion to their file, whichever text is long" {
   long = "x".repeat(200_000)
@@ -390,6 +467,8 @@ test "rules take memory in proportion to their file, whichever text is long" {
     :part => split_field("a", ["c", long])
     :separator => split_field("a", ["c", "d", "e"], long)
     :code => renumber("a", 1).replace("[0,", "[\"{long}\",")
+    :finer_code => with_finer("a", "[[\"L\",\"{long}\"]]")
+    :retired_value => retire("a", json.quote(long))
   }
 
   // No two versions have the same fields or defaults.

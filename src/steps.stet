@@ -4,7 +4,13 @@ import ./version { FieldName }
 
 const max_fields = 1000
 
-pub type Step = rename(Rename) | add(Add) | default(Default) | remap(Remap) | split(Split)
+pub type Step =
+  | rename(Rename)
+  | add(Add)
+  | default(Default)
+  | remap(Remap)
+  | split(Split)
+  | retire(Retire)
 
 pub Step is Json { tag = :member("step") }
 
@@ -29,6 +35,9 @@ pub data Split { field: Text, into: List<Text>, separator: Text, surplus: Text? 
 
 Split is Json { null_is_none = false }
 
+// A field that later versions don't have. Earlier ones read it as `value`, or else as missing.
+pub data Retire { field: Text, value: json.RawJson? = none }
+
 pub data Mistake { why: Text }
 
 // Changes the list of fields from before this step into the list from after it.
@@ -39,6 +48,7 @@ pub fn Step.apply_to(self, edit fields: List<FieldName>) fails Mistake {
     :default(added) => insert_field(edit fields, fields.size, added.field)
     :remap(remap) => replace_field(edit fields, remap.field, [remap.field])
     :split(split) => replace_field(edit fields, split.field, split.into)
+    :retire(retire) => replace_field(edit fields, retire.field, [])
   }
 }
 
@@ -55,9 +65,9 @@ pub fn insert_field(edit fields: List<FieldName>, at: Int, field: Str) fails Mis
     fail Mistake { why: "there's already a field {json.quote(field)}" }
   }
 
-  // No step leaves fewer fields, so the version would have too many as well.
+  // The limit holds after every step, even if a later one in the same upgrade retires a field.
   if fields.size >= max_fields {
-    fail Mistake { why: "a version has more than {max_fields.with_commas()} fields" }
+    fail Mistake { why: "there are more than {max_fields.with_commas()} fields" }
   }
 
   fields.insert(at, name)

@@ -1,7 +1,7 @@
 // Translates whole records between one version and the service's.
 import ./pairing { Pairing }
 import ./record { Record, Value }
-import ./route { Cut, Reason, Route, Side }
+import ./route { Cut, Purpose, Reason, Route, Side }
 
 // Names and defaults may be of any length, so hundreds of versions share one copy of each.
 pub type FieldName = Frozen<Text>
@@ -47,15 +47,22 @@ pub spec fn Version.means(self, stored: Record, seen: Record) -> Bool {
     and every field, path in @routes { path.means(stored, seen.get(field)) }
 }
 
-// Whether this field is a reason to refuse `sent`: the version has no such field, or its stored
-// value or its new one has no translation.
-pub spec fn Version.cannot_write(self, stored: Record, sent: Record, field: Str) -> Bool {
+// Whether this field is a reason to refuse `sent`: the version has no such field, or its new value
+// has no translation, or the one that an update would replace has none.
+pub spec fn Version.cannot_write(
+  self,
+  purpose: Purpose,
+  stored: Record,
+  sent: Record,
+  field: Str,
+) -> Bool {
   path = @routes.get(FieldName.of(field)) else return sent.has(field)
-  not (path.is_readable(stored) and path.translates(stored, sent.get(field)))
+  (purpose is :update and not path.is_readable(stored))
+    or not path.translates(purpose, stored, sent.get(field))
 }
 
-pub spec fn Version.can_write(self, stored: Record, sent: Record) -> Bool {
-  every field: Text { not @cannot_write(stored, sent, field) }
+pub spec fn Version.can_write(self, purpose: Purpose, stored: Record, sent: Record) -> Bool {
+  every field: Text { not @cannot_write(purpose, stored, sent, field) }
 }
 
 pub spec fn Version.cannot_read(self, stored: Record, field: Str) -> Bool {
@@ -84,8 +91,8 @@ pub fn Version.view(self, stored: Record) -> Record fails Refusal {
 // Returns what the service should store for a new record.
 pub fn Version.create(self, sent: Record) -> Record fails Refusal {
   claim if succeeds { @has_defaults(result) and @means(result, sent) }
-  claim if fails refusal { @cannot_write(Record(), sent, refusal.field) }
-  claim if succeeds { @can_write(Record(), sent) }
+  claim if fails refusal { @cannot_write(:create, Record(), sent, refusal.field) }
+  claim if succeeds { @can_write(:create, Record(), sent) }
 
   var blank = Record()
   for name, value in @defaults {
@@ -102,24 +109,30 @@ pub fn Version.create(self, sent: Record) -> Record fails Refusal {
   }
 
   prove every field, path in @routes {
-    path.is_readable(blank) == path.is_readable(Record())
-      and path.translates(blank, sent.get(field)) == path.translates(Record(), sent.get(field))
+    path.translates(:create, blank, sent.get(field))
+      == path.translates(:create, Record(), sent.get(field))
   } by {
     route.keeps_meaning(path, Record(), blank)
   }
 
-  @update(blank, sent)
+  @write(:create, blank, sent)
 }
 
 // Returns what the service should store when a client replaces its view of `stored` with `sent`.
 pub fn Version.update(self, stored: Record, sent: Record) -> Record fails Refusal {
+  @write(:update, stored, sent)
+}
+
+fn Version.write(self, purpose: Purpose, stored: Record, sent: Record) -> Record fails Refusal {
+  require purpose is not :default
+
   claim if succeeds { @keeps_hidden(stored, result) }
   claim if succeeds { @means(result, sent) }
-  claim if @means(stored, sent) { succeeds and result == stored }
+  claim if purpose is :update and @means(stored, sent) { succeeds and result == stored }
 
   // It's refused if and only if some field has no translation, and such a field is named.
-  claim if fails refusal { @cannot_write(stored, sent, refusal.field) }
-  claim if succeeds { @can_write(stored, sent) }
+  claim if fails refusal { @cannot_write(purpose, stored, sent, refusal.field) }
+  claim if succeeds { @can_write(purpose, stored, sent) }
 
   for field, _ in sent {
     if not @has(field) { fail Refusal { field, reason: :unknown_field } }
@@ -132,7 +145,7 @@ pub fn Version.update(self, stored: Record, sent: Record) -> Record fails Refusa
       _rest.has(done) or written.means(updated, sent.get(done))
     }
 
-    invariant if @means(stored, sent) { identical(updated, stored) }
+    invariant if purpose is :update and @means(stored, sent) { identical(updated, stored) }
 
     // One that's still to come is as it was.
     invariant every to_come, waiting in @routes {
@@ -141,13 +154,16 @@ pub fn Version.update(self, stored: Record, sent: Record) -> Record fails Refusa
           if waiting.covers(name) { updated.get(name) == stored.get(name) }
         }
       } else {
-        not @cannot_write(stored, sent, to_come)
+        not @cannot_write(purpose, stored, sent, to_come)
       }
     }
 
     spec before = updated
     proof route.keeps_meaning(path, stored, before)
-    path.write(sent.get(field), edit updated) catch reason { fail Refusal { field, reason } }
+    path.write(purpose, sent.get(field), edit updated) catch reason {
+      fail Refusal { field, reason }
+    }
+
     prove every other_field, other in @routes {
       if other_field != field {
         other.means(updated, sent.get(other_field)) == other.means(before, sent.get(other_field))
@@ -197,7 +213,7 @@ pub fn Version.undo_rename(edit self, field: Str, to: Str) {
 pub fn Version.undo_add(edit self, field: Str, default: Value?) fails Reason {
   path = @take_route(field)
   var written = Record()
-  path.write(default, edit written)
+  path.write(:default, default, edit written)
   for name, value in written { @defaults[FieldName.of(name)] = Frozen.of(value) }
 }
 
@@ -236,6 +252,10 @@ pub fn Version.undo_split(
   }
 
   @routes[FieldName.of(field)] = path
+}
+
+pub fn Version.undo_retire(edit self, field: Str, take value: Value?) {
+  @routes[FieldName.of(field)] = :retired(Frozen.of(value))
 }
 
 // Puts the fields in the order that replies and reports list them in.

@@ -12,6 +12,7 @@ type Pick =
   | remap(u8, Codes)
   | add
   | default(Sample)
+  | retire(u8, Sample?)
 
 type Picks = List<Pick> where it.size <= 6
 
@@ -26,6 +27,7 @@ type Step =
   | split(Text, List<Text>, separator: Text, surplus: Int?)
   | remap(Text, Codes)
   | add(Text, default: Text?)
+  | retire(Text, value: Text?)
 
 table Separator | text: Str {
   space         | " "
@@ -90,6 +92,7 @@ fn free_names(fields: [Text], count: Int) -> List<Text> {
 
 fn Pick.step(self, fields: [Text]) -> Step {
   fresh = free_names(fields, 3)
+  if fields.is_empty() { return :add(fresh[0], none) }
   match self {
     :rename(n) => :rename(fields[Int(n) % fields.size], fresh[0])
     :split(n, in_three, separator, surplus) => {
@@ -101,6 +104,7 @@ fn Pick.step(self, fields: [Text]) -> Step {
     :remap(n, codes) => :remap(fields[Int(n) % fields.size], codes)
     :add => :add(fresh[0], none)
     :default(sample) => :add(fresh[0], sample.written)
+    :retire(n, sample) => :retire(fields[Int(n) % fields.size], sample?.written)
   }
 }
 
@@ -109,6 +113,7 @@ fn Step.successors(self, fields: [Text]) -> List<Text> {
   fields.flat_map(name => match self {
     :rename(field, to) if field == name => [to]
     :split(field, parts, _, _) if field == name => parts
+    :retire(field, _) if field == name => []
     else => [name]
   })
 }
@@ -160,6 +165,9 @@ fn Step.json(self) -> Text {
     :add(field, none) => step.text("step", "add").text("field", field)
     :add(field, some(value)) =>
       step.text("step", "default").text("field", field).raw("value", value)
+    :retire(field, none) => step.text("step", "retire").text("field", field)
+    :retire(field, some(value)) =>
+      step.text("step", "retire").text("field", field).raw("value", value)
   }).finish()
 }
 
@@ -209,8 +217,9 @@ fn parts_of(value: Str, separator: Str, count: Int, surplus: Int? = none) -> Lis
   if words.size == count and places == count - 1 { words } else { List.filled(count, lost) }
 }
 
-fn upgraded(sent: Model, steps: [Step]) -> Model {
-  var model = sent
+// `fields` are those that the sender speaks for, whether it sent them or left them out.
+fn upgraded(sent: Model, fields: [Text], steps: [Step]) -> Model {
+  var model = sent, spoken_for = copy fields
   for step in steps {
     match step {
       :rename(field, to) => if model.swap_remove(field) is some(value) { model[to] = value }
@@ -221,7 +230,13 @@ fn upgraded(sent: Model, steps: [Step]) -> Model {
       :split(field, parts, separator, surplus) => if model.swap_remove(field) is some(value) {
         for at, word in parts_of(value, separator, parts.size, surplus) { model[parts[at]] = word }
       }
+      :retire(field, value) => {
+        given = model.swap_remove(field)
+        if given == lost or (spoken_for.has(field) and given != value) { model["retired"] = lost }
+      }
     }
+
+    spoken_for = step.successors(spoken_for)
   }
 
   model
@@ -233,6 +248,7 @@ fn downgraded(stored: Model, steps: [Step]) -> Model {
     match step {
       :rename(field, to) => if model.swap_remove(to) is some(value) { model[field] = value }
       :add(field, _) => model.swap_remove(field)
+      :retire(field, value) => if value is some(fixed) { model[field] = fixed }
       :remap(field, codes) => if model.get(field) is some(value) {
         readable = codes.pairs() + codes.finer()
         model[field] = readable.first_where(pair => pair.1 == value)?.0 else lost
@@ -259,7 +275,7 @@ fn downgraded(stored: Model, steps: [Step]) -> Model {
 // fields in place of defaults, a value that's unchanged keeps its code or its parts, and a surplus
 // only counts if the stored parts fit it.
 fn Era.updated(self, stored: Model, sent: Model) -> Model {
-  var model = sent
+  var model = sent, spoken_for = @fields
   for at, step in @steps {
     (before, after) = (downgraded(stored, @steps[at..]), downgraded(stored, @steps[at + 1..]))
     match step {
@@ -270,10 +286,12 @@ fn Era.updated(self, stored: Model, sent: Model) -> Model {
         model.swap_remove(field)
         for part in parts { model[part] = after.get(part) else lost }
       }
-      :split(field, parts, separator, _) if upgraded(before, @steps[at..at + 1]) != after =>
-        model = upgraded(model, [:split(field, parts, separator, none)])
-      else => model = upgraded(model, @steps[at..at + 1])
+      :split(field, parts, separator, _) if upgraded(before, spoken_for, [step]) != after =>
+        model = upgraded(model, spoken_for, [:split(field, parts, separator, none)])
+      else => model = upgraded(model, spoken_for, [step])
     }
+
+    spoken_for = step.successors(spoken_for)
   }
 
   for field in @hidden {
@@ -314,12 +332,15 @@ fn real(model: Model) -> Record {
 
 fn has_loss(model: Model) -> Bool { model.values().has(lost) }
 
+// The same version, with no say about any field but this.
+fn Era.narrowed(self, field: Str) -> Era { Era { ..self, fields: [field], hidden: Set() } }
+
 fn only(model: Model, wanted: Str) -> Model { model.filter((field, _) => field == wanted) }
 
 test "each version has the fields that the steps give it, in order" (plan: Plan) {
   history = history_of(plan)
   loaded = history.load()
-  expect (loaded is none) == has_loss(upgraded(Model(), history.eras[0].steps))
+  expect (loaded is none) == has_loss(upgraded(Model(), [], history.eras[0].steps))
   book = loaded else return
 
   expect book.versions.keys().sorted() == history.eras.map(era => era.number)
@@ -333,10 +354,10 @@ test "a new record is what the steps make of it" (plan: Plan, fill: Fill) {
   for era in history.eras {
     spoken = book.versions[era.number]
     for sent in history.candidates(era, fill) {
-      expected = upgraded(sent, era.steps)
+      expected = upgraded(sent, era.fields, era.steps)
       if has_loss(expected) {
         expect spoken.create(real(sent)) fails refusal
-          and has_loss(upgraded(only(sent, refusal.field), era.steps))
+          and has_loss(upgraded(only(sent, refusal.field), [refusal.field], era.steps))
       } else {
         expect spoken.create(real(sent)) == real(expected)
       }
@@ -376,7 +397,7 @@ test "an update reads back as it was sent, and keeps what's hidden" (
     for sent in history.candidates(era, sent_fill) + history.candidates(era, edited) {
       updated = spoken.update(real(stored), real(sent)) catch Refusal(refusal) {
         expect seen.get(refusal.field) == lost
-          or has_loss(era.updated(stored, only(sent, refusal.field)))
+          or has_loss(era.narrowed(refusal.field).updated(stored, only(sent, refusal.field)))
         continue
       }
 
@@ -448,7 +469,7 @@ test "every short string is cut from the left up to its surplus, and then from t
   (era, _, spoken) = each_surplus_split()
   for text in short_strings(9) {
     created: Record? = spoken.create(real(with_a(text))) catch _ { none }
-    expect created == real_unless_lost(upgraded(with_a(text), era.steps))
+    expect created == real_unless_lost(upgraded(with_a(text), era.fields, era.steps))
   }
 }
 

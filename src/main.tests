@@ -1023,3 +1023,17 @@ test "a null revision is a bad request, but a null version is version 1" {
       == `{"ok":true,"version":1,"revision":1,"record":{"nimi":"Mari Tamm","olek":"A"}}`
   })
 }
+
+fn padded(file: Str, size: Int) -> Text { file + " ".repeat(size - file.size) }
+
+test "a rules file of 8 MiB is loaded, and one with a byte more leaves the good rules in force" {
+  with_daemon(daemon => {
+    Registry.store("k", `{"status":"active"}`)
+    var client = connect()
+    reload(daemon, padded(swapped_rules(), (8 << 20) + 1))
+    expect daemon.stderr().contains("more than 8 MiB")
+    expect client.ask(get).ends_with(`{"olek":"A"}}`)
+    reload(daemon, padded(swapped_rules(), 8 << 20))
+    expect client.ask(get).ends_with(`{"olek":"L"}}`)
+  })
+}

@@ -8,6 +8,7 @@ import ./record { Value }
 import ./steps { Mistake, Step }
 import ./version { FieldName, Version }
 
+const max_file_mib = 8
 const max_upgrades = 500
 const max_steps = 2000
 
@@ -40,7 +41,11 @@ pub fn Rules.is_rejection(self, word: Str) -> Bool {
 }
 
 pub fn load(file: Path) -> Rules fails error.Error | io.Error {
-  parse(io.read(file)) catch Mistake(mistake) {
+  text = io.read(file, max_bytes: max_file_mib << 20) catch io.Error { reason: :too_large, .. } {
+    fail error.other("{file}: the file has more than {max_file_mib} MiB")
+  }
+
+  parse(text) catch Mistake(mistake) {
     fail error.other("{file}: {system.unquoted_line(mistake.why)}")
   }
 }

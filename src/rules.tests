@@ -437,9 +437,11 @@ test "a value takes memory in proportion to its size, however it's split" (goes_
 
 fn with_a(text: Str) -> record.Record { Map.of_pairs([("a", :text(text))]) }
 
-test "a long separator doesn't take its memory again for each part and each earlier version" {
-  splitting = split_field("a", names(100), "-".repeat(10_000))
-  expect loads_within(16 << 20, dealt_out(["a"], [splitting], 100))
+test "a separator may have 100 bytes, however few characters that is" {
+  longest = each("-".repeat(100), "õ".repeat(50))
+  expect mistake_in(with_steps(split_field("a", ["c", "d"], longest))) == "none"
+  expect mistake_in(with_steps(split_field("a", ["c", "d"], longest + "-")))
+    .contains("more than 100 bytes")
 }
 
 // Each place in a rules file where a text can be as long as it likes.
@@ -450,7 +452,6 @@ type Place =
   | default_name
   | default_value
   | part
-  | separator
   | code
   | finer_code
   | retired_value
@@ -465,7 +466,6 @@ test "rules take memory in proportion to their file, whichever text is long" {
     :default_name => default_field(long, "x")
     :default_value => default_field("c", long)
     :part => split_field("a", ["c", long])
-    :separator => split_field("a", ["c", "d", "e"], long)
     :code => renumber("a", 1).replace("[0,", "[\"{long}\",")
     :finer_code => with_finer("a", "[[\"L\",\"{long}\"]]")
     :retired_value => retire("a", json.quote(long))

@@ -3,6 +3,7 @@ import json { Json }
 import ./version { FieldName }
 
 const max_fields = 1000
+const max_separator_bytes = 100
 
 pub type Step =
   | rename(Rename)
@@ -31,6 +32,7 @@ pub type Pairs = List<(json.RawJson, json.RawJson)>
 pub data Split { field: Text, into: List<Text>, separator: Text, surplus: Text? = none }
   where into.size >= 2, "needs two fields or more to split into",
     not separator.is_empty(), "needs a separator",
+    separator.size <= max_separator_bytes, "has a separator of more than 100 bytes",
     surplus is not some(part) or into.has(part), "has a surplus that isn't one of its parts"
 
 Split is Json { null_is_none = false }

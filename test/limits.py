@@ -53,15 +53,18 @@ def logged_reload(process, path, wanted):
 
 def past_the_limits():
     too_large = [
-        ("2,000 steps", ["b"], [[default("a", 1)] + [remap("a")] * 1_000_000]),
-        ("2,000 steps", ["a"], [[remap("a")] * 1_000_000]),
+        ("2,000 steps", ["b"], [[default("a", 1)] + [remap("a")] * 150_000]),
+        ("2,000 steps", ["a"], [[remap("a")] * 150_000]),
         ("2,000 steps", ["a"], [[remap("a")] * 2001]),
         ("500 upgrades", ["a"], [[]] * 501),
-        ("500 upgrades", ["a"], [[]] * 1_000_000),
+        ("500 upgrades", ["a"], [[]] * 200_000),
         ("1,000 fields", names(1001), []),
-        ("1,000 fields", names(1_000_000), []),
+        ("1,000 fields", names(700_000), []),
         ("1,000 fields", names(1000), [[{"step": "add", "field": "a"}]]),
-        ("1,000 fields", ["a"], [[split("a", names(1_000_000))]]),
+        ("1,000 fields", ["a"], [[split("a", names(700_000))]]),
+        ("100 bytes", ["a"], [[split("a", names(1000), "-" * 1_000_000)]]),
+        ("8 MiB", ["a"], [[remap("a")] * 1_000_000]),
+        ("8 MiB", ["a"], [[default("b", "x" * (8 << 20))]]),
     ]
     good = write_rules(["a"], [remap("a")] * 2000)
     assert check(good).returncode == 0
@@ -83,7 +86,7 @@ def too_large_for_memory():
     with mock.patch.dict(os.environ, STET_MEMORY="32M"), open("daemon.log", "w") as log:
         with service(2), daemon(rules=good, log=log) as process:
             client = Client()
-            logged_reload(process, write_rules(["a"], [remap("a")] * 300_000), "reload: failed")
+            logged_reload(process, write_rules(["a"], [remap("a")] * 150_000), "memory")
             status = pathlib.Path(f"/proc/{process.pid}/status").read_text()
             peak_kib = int(status.split("VmHWM:")[1].split()[0])
             assert peak_kib < 48 << 10, peak_kib

@@ -21,6 +21,7 @@ pub shared port Registry = FakeRegistry {
   store,
   stored,
   respond,
+  set_version,
   set_delay,
   get_delay,
   reply_next_with,
@@ -44,6 +45,8 @@ fn sorted(record: Str) -> Text {
 }
 
 pub fn FakeRegistry.stored(self, key: Str) -> Text? { @rows.get(key)?.record }
+
+pub fn FakeRegistry.set_version(edit self, version: Int) { @version = version }
 
 // Sets how long each reply takes to leave, after its request has been carried out.
 pub fn FakeRegistry.set_delay(edit self, delay: Duration) { @delay = delay }

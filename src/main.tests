@@ -1,4 +1,5 @@
 // These run the real main on a simulated machine, beside a fake of the upgraded service.
+import json
 import streams
 import tasks
 import server/scenarios {
@@ -1035,5 +1036,197 @@ test "a rules file of 8 MiB is loaded, and one with a byte more leaves the good 
     expect client.ask(get).ends_with(`{"olek":"A"}}`)
     reload(daemon, padded(swapped_rules(), 8 << 20))
     expect client.ask(get).ends_with(`{"olek":"L"}}`)
+  })
+}
+
+const finer_statuses = `[["closed","emigrated"],["closed","deceased"]]`
+
+// The demo's rules with a surplus, and a version 4 that has finer statuses and no country.
+fn fourth_rules() -> Text {
+  remap = `{"step":"remap","field":"status","values":[["active","active"],["closed","closed"]],`
+    + `"finer":`
+    + finer_statuses
+    + "}"
+  retire = `{"step":"retire","field":"country","value":"EE"}`
+  (third, _) = demo_rules.utf8_lossy().cut_last(']')
+  third.replace(`"separator": " "`, `"separator":" ","surplus":"first_name"`)
+    + `,{"version":4,"steps":[`
+    + "{remap},{retire}]}]}"
+}
+
+fn mari_with(last_name: Str, status: Str) -> Text {
+  json.object()
+    .text("email", "m@example.ee")
+    .text("first_name", "Mari")
+    .text("last_name", last_name)
+    .text("status", status)
+    .finish()
+}
+
+fn with_fourth_version(scene: fn(HostProcess)) {
+  with_daemon(daemon => {
+    reload(daemon, fourth_rules())
+    Registry.set_version(4)
+    Registry.store("k", mari_with("Tamm", "emigrated"))
+    scene(daemon)
+  })
+}
+
+fn has_record(reply: Str, fields: Str) -> Bool {
+  reply.starts_with(`{"ok":true`) and reply.ends_with("\"record\":{fields}}")
+}
+
+test "earlier versions read a finer code as theirs, and a retired field as its value" {
+  with_fourth_version(_ => {
+    expect has_record(ask(get), `{"nimi":"Mari Tamm","olek":"L"}`)
+    expect has_record(
+      ask(Op.get.line(3)),
+      `{"first_name":"Mari","last_name":"Tamm","status":"closed","email":"m@example.ee","country":"EE"}`,
+    )
+    expect has_record(
+      ask(Op.get.line(4)),
+      `{"first_name":"Mari","last_name":"Tamm","status":"emigrated","email":"m@example.ee"}`,
+    )
+
+    Registry.store("k", mari_with("Tamm", "missing"))
+    expect refuses(ask(get), "olek")
+  })
+}
+
+test "an update keeps a finer code until it changes the status, and can't set one" {
+  with_fourth_version(_ => {
+    for (olek, status) in [("L", "emigrated"), ("A", "active"), ("L", "closed")] {
+      sent = "\{\"nimi\":\"Mari Kask\",\"olek\":\"{olek}\"}"
+      expect has_record(ask(update(sent)), sent)
+      expect Registry.stored("k") == mari_with("Kask", status)
+    }
+
+    expect refuses(ask(update(`{"status":"emigrated","country":"EE"}`, version: 3)), "status")
+  })
+}
+
+test "a finer code that's set between the daemon's read and its write is kept" {
+  with_fourth_version(_ => {
+    Registry.store("k", mari_with("Tamm", "closed"))
+    Registry.set_delay(1s)
+    var client = connect()
+    client.send(update(`{"nimi":"Mari Kuusk","olek":"L"}`) + "\n")
+    wait(500ms)
+    Registry.store("k", mari_with("Tamm", "deceased"))
+    expect has_record(client.receive(), `{"nimi":"Mari Kuusk","olek":"L"}`)
+    expect Registry.stored("k") == mari_with("Kuusk", "deceased")
+  })
+}
+
+test "a finer code survives old clients that update at the same time as it's set" {
+  with_fourth_version(_ => {
+    Registry.store("k", mari_with("Tamm", "closed"))
+    requests = [
+      update(`{"nimi":"Mari Kuusk","olek":"L"}`),
+      update(mari_with("Kuusk", "deceased"), version: 4),
+      update(
+        `{"name":"Mari Kuusk","status":"L","email":"m@example.ee","country":"EE"}`,
+        version: 2,
+      ),
+    ]
+    replies = simulate(only: [], () => tasks.map(requests, request => ask(request)))
+    expect replies.all(reply => reply.starts_with(`{"ok":true`))
+    expect Registry.stored("k") == mari_with("Kuusk", "deceased")
+  })
+}
+
+test "a person with two first names can be registered, and can change their surname" {
+  with_fourth_version(_ => {
+    _ = ask(Op.delete.line(1))
+    expect refuses(ask(create(`{"nimi":"Mari"}`)), "nimi")
+    _ = ask(create(`{"nimi":"Mari Liis Tamm","olek":"A"}`))
+    expect Registry.stored("k") == `{"first_name":"Mari Liis","last_name":"Tamm","status":"active"}`
+    _ = ask(update(`{"nimi":"Mari Liis Kask","olek":"A"}`))
+    expect Registry.stored("k") == `{"first_name":"Mari Liis","last_name":"Kask","status":"active"}`
+  })
+}
+
+test "a name that doesn't fit the surplus is updated as if there were none" {
+  with_fourth_version(_ => {
+    Registry.store("k", `{"first_name":"Jaan","last_name":"van Dijk"}`)
+    _ = ask(update(`{"nimi":"Jaan van Dijk","olek":"L"}`))
+    expect Registry.stored("k") == `{"first_name":"Jaan","last_name":"van Dijk","status":"closed"}`
+    expect refuses(ask(update(`{"nimi":"Juhan van Dijk","olek":"L"}`)), "nimi")
+    expect Registry.received() == "get update get"
+    _ = ask(update(`{"nimi":"Jaan Kask","olek":"L"}`))
+    expect Registry.stored("k") == `{"first_name":"Jaan","last_name":"Kask","status":"closed"}`
+  })
+}
+
+test "a retired field has to be sent as it reads, isn't stored, and is counted like any other" {
+  with_fourth_version(_ => {
+    sent = `{"name":"Jaan Kask","status":"A","country":"EE"}`
+    request = create(sent, version: 2).replace(`"k"`, `"2"`)
+    expect has_record(ask(request), sent)
+    expect Registry.stored("2") == `{"first_name":"Jaan","last_name":"Kask","status":"active"}`
+    expect refuses(ask(request.replace("EE", "LV")), "country")
+    expect refuses(ask(request.replace(`,"country":"EE"`, "")), "country")
+    expect Registry.received() == "create"
+    expect report_model.facts_in(read_report()).has("2: country 2 1 2 2027-03-01T09")
+  })
+}
+
+const place_rules = """
+  \{"version":1,"fields":["place","fax"],"upgrades":[\{"version":2,"steps":[
+    \{"step":"split","field":"place","into":["street","town","land"],"separator":",","surplus":"town"},
+    \{"step":"retire","field":"land","value":"EE"},
+    \{"step":"retire","field":"fax"},
+    \{"step":"add","field":"fax"}]}]}
+  """
+
+test "a part can be retired, and a retired name can go to an unrelated field" {
+  with_daemon(daemon => {
+    reload(daemon, place_rules)
+    Registry.set_version(2)
+    expect refuses(ask(create(`{"place":"Pikk 1,Riga,LV"}`)), "place")
+    expect refuses(ask(create(`{"place":"Pikk 1,Tartu,EE","fax":"5"}`)), "fax")
+    _ = ask(create(`{"place":"Pikk 1,Kesklinn,Tartu,EE"}`))
+    expect Registry.stored("k") == `{"street":"Pikk 1","town":"Kesklinn,Tartu"}`
+
+    Registry.store("k", `{"street":"Pikk 1","town":"Kesklinn,Tartu","fax":"7"}`)
+    expect has_record(ask(get), `{"place":"Pikk 1,Kesklinn,Tartu,EE"}`)
+    _ = ask(update(`{"place":"Lai 2,Tartu,EE"}`))
+    expect Registry.stored("k") == `{"fax":"7","street":"Lai 2","town":"Tartu"}`
+  })
+}
+
+fn check_file(file: Str) -> CommandResult {
+  write_file("other.json", file)
+  run_command("check --rules other.json")
+}
+
+fn with_separator(file: Str, size: Int) -> Text {
+  file.replace(`"separator":" "`, `"separator":` + json.quote("-".repeat(size)))
+}
+
+test "check passes finer codes, a surplus and a retired field" {
+  with_daemon(_ => {
+    good = fourth_rules()
+    checked = check_file(
+      each(good, good.replace(`"value":"EE"`, `"value":"LV"`), with_separator(good, 100))
+    )
+    expect checked.exit_code == 0
+    expect checked.stdout.ends_with("version 4: first_name, last_name, status, email\n")
+  })
+}
+
+test "check says what's wrong with finer codes, a surplus, a retired field or a length" {
+  with_daemon(_ => {
+    good = fourth_rules()
+    (file, why) = each(
+      (good.replace(finer_statuses, `[["gone","emigrated"]]`), "isn't in the remap's values"),
+      (good.replace(finer_statuses, `[["closed","active"]]`), "repeats the new value"),
+      (good.replace(`"surplus":"first_name"`, `"surplus":"name"`), "isn't one of its parts"),
+      (good.replace(`"field":"country"`, `"field":"nimi"`), `there's no field "nimi"`),
+      (with_separator(good, 101), "more than 100 bytes"),
+      (padded(good, (8 << 20) + 1), "more than 8 MiB"),
+    )
+    checked = check_file(file)
+    expect checked.exit_code == 1 and checked.stderr.contains(why)
   })
 }

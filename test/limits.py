@@ -35,6 +35,10 @@ def default(field, value):
     return {"step": "default", "field": field, "value": value}
 
 
+def retire(field, value):
+    return {"step": "retire", "field": field, "value": value}
+
+
 def check(path):
     command = [PROGRAM, "check", "--rules", path]
     return subprocess.run(command, stdout=subprocess.DEVNULL, stderr=subprocess.PIPE, text=True, timeout=60)
@@ -138,8 +142,36 @@ def at_the_limits():
         serves(["a"], [[]] * 499 + [splits + remaps], *records, {})
 
 
+def deepest_route():
+    """Retiring parts makes room for more, so the field a can be cut nearly 3,000 times."""
+    for is_first in [True, False]:
+        def spread(count):
+            into = ["a"] + names(count) if is_first else names(count) + ["a"]
+            return {**split("a", into), "surplus": "a"}
+
+        steps = [spread(999), *[retire(name, "") for name in names(999)],
+                 spread(998), *[retire(name, "") for name in names(998)], spread(999)]
+        before, after = ("", " " * 2996) if is_first else (" " * 2996, "")
+        records = [{"a": before + f"{letter} " * 500_000 + after} for letter in "xy"]
+        serves(["a"], [[]] * 499 + [steps], *records)
+
+
+def longest_file():
+    """A retired value can take up nearly all of the file, and is shared by 500 versions."""
+    value = "x" * ((8 << 20) - 20_000)
+    rules = write_rules(["a"], *[[]] * 499, [retire("a", value)])
+    rules.write_text(rules.read_text().ljust(8 << 20))
+    with service(501), daemon(rules=rules):
+        client = Client()
+        assert client.ask("create", version=501, record={})["ok"]
+        assert client.ask("get")["record"] == {"a": value}
+        assert client.ask("update", record={"a": "x"})["field"] == "a"
+
+
 past_the_limits()
 too_large_for_memory()
 long_value_in_many_parts()
 at_the_limits()
+deepest_route()
+longest_file()
 assert check(write_rules(names(1000), *[[]] * 500)).returncode == 0

@@ -99,8 +99,13 @@ spec fn Cut.falls_at(self, text: [u8], place: Int) -> Bool {
   }
 }
 
+spec fn Route.allows_surplus(self, purpose: Purpose, stored: Record) -> Bool {
+  :split(cut, _, _) = self else return false
+  if purpose is :update { @gives_parts_back(stored) } else { cut.surplus is not none }
+}
+
 // Whether this is a split with a surplus, and cutting the join of its stored parts gives them back.
-spec fn Route.allows_surplus(self, stored: Record) -> Bool {
+spec fn Route.gives_parts_back(self, stored: Record) -> Bool {
   :split(cut, first, rest) = self else return false
   cut.surplus is not none
     and (every head: Text, tail: Text {
@@ -110,9 +115,9 @@ spec fn Route.allows_surplus(self, stored: Record) -> Bool {
     })
     and (cut.count == 1
       or if cut.surplus is some(:first) {
-        first.allows_surplus(stored)
+        first.gives_parts_back(stored)
       } else {
-        rest.allows_surplus(stored)
+        rest.gives_parts_back(stored)
       })
 }
 
@@ -135,10 +140,15 @@ pub proof fn a_cut_is_never_a_guess(
 
   claim other == parts
 
-  // The other cut is at a separator too. None comes earlier, and a later one would make two.
+  // The other cut is at a separator too. If it were at another one, there would be two.
   prove appears_at(text, cut.separator, other.0.size)
-  prove cut.separators_in(text, parts.0.size + 1) >= 1
-  prove if other.0.size > parts.0.size { cut.separators_in(text, other.0.size + 1) >= 2 }
+  prove appears_at(text, cut.separator, parts.0.size)
+
+  spec earlier = min(parts.0.size, other.0.size)
+  spec later = max(parts.0.size, other.0.size)
+  prove cut.separators_in(text, earlier + 1) >= 1
+  prove if later > earlier { cut.separators_in(text, later + 1) >= 2 }
+  prove earlier == later
 }
 
 // Whether the stored record means anything for the old field, if only that it's missing.
@@ -157,12 +167,7 @@ pub spec fn Route.translates(self, purpose: Purpose, stored: Record, value: Valu
         values.to_new.get(older) is some(newer) and inner.translates(purpose, stored, newer)
     }
     :split(cut, first, rest) => any head: Value?, tail: Value? {
-      cut.divides(
-        value,
-        head,
-        tail,
-        if purpose is :update { @allows_surplus(stored) } else { cut.surplus is not none },
-      )
+      cut.divides(value, head, tail, @allows_surplus(purpose, stored))
         and first.translates(purpose, stored, head)
         and rest.translates(purpose, stored, tail)
     }
@@ -177,7 +182,7 @@ pub proof fn keeps_meaning(path: Route, before: Record, after: Record) {
   }
 
   claim every value: Value? { path.means(after, value) == path.means(before, value) }
-  claim path.allows_surplus(after) == path.allows_surplus(before)
+  claim path.gives_parts_back(after) == path.gives_parts_back(before)
   claim every purpose: Purpose, value: Value? {
     path.translates(purpose, after, value) == path.translates(purpose, before, value)
   }
@@ -323,9 +328,19 @@ pub fn Route.write(self, purpose: Purpose, take value: Value?, edit stored: Reco
 // "van Dijk" don't. The inner cuts of a split may decide otherwise than the outermost, but if that
 // allowed no surplus, there's none left for them.
 fn Route.fits_surplus(self, stored: Record) -> Bool fails Reason {
-  claim if @is_readable(stored) { succeeds and result == @allows_surplus(stored) }
+  claim if @is_readable(stored) { succeeds and result == @gives_parts_back(stored) }
 
   :split(cut, first, rest) = self else return false
+
+  // A field that can be read has two parts that join.
+  prove if @is_readable(stored) {
+    (any head: Text, tail: Text {
+      first.means(stored, Value.text(head)) and rest.means(stored, Value.text(tail))
+    })
+      or (first.means(stored, none) and rest.means(stored, none))
+      or (first.means(stored, Value.null) and rest.means(stored, Value.null))
+  }
+
   match cut.surplus {
     none => false
     some(:first) =>
@@ -338,11 +353,69 @@ fn Route.fits_surplus(self, stored: Record) -> Bool fails Reason {
 // Whether the cut would take off just this part. The separator is added since the part may hold
 // one that overlaps it.
 fn Cut.comes_off_whole(self, part: Value?) -> Bool {
+  claim match part {
+    some(:text(text)) => if @surplus is some(:first) {
+      every head: Text {
+        result == @falls_at(head + @separator.value + text, head.size)
+      }
+    } else {
+      every tail: Text {
+        result == @falls_at(text + @separator.value + tail, text.size)
+      }
+    }
+    else => result
+  }
+
   some(:text(text)) = part else return true
   if @surplus is some(:first) {
-    (@separator.value + text).bytes.find_last_bytes(@separator) == 0
+    ending = @separator.value + text
+    prove appears_at(ending, @separator, 0)
+    prove every head: Text {
+      @falls_at(head + @separator.value + text, head.size) == @falls_at(ending, 0)
+    } by {
+      ignores_the_head(self, head, text)
+    }
+
+    ending.bytes.find_last_bytes(@separator) == 0
   } else {
-    (text + @separator.value).bytes.find_bytes(@separator) == text.size
+    beginning = text + @separator.value
+    prove appears_at(beginning, @separator, text.size)
+    prove every tail: Text {
+      @falls_at(text + @separator.value + tail, text.size) == @falls_at(beginning, text.size)
+    } by {
+      ignores_the_tail(self, text, tail)
+    }
+
+    beginning.bytes.find_bytes(@separator) == text.size
+  }
+}
+
+// Where a cut falls doesn't depend on what lies beyond its separator.
+proof fn ignores_the_head(cut: Cut, head: [u8], tail: [u8]) {
+  require cut.surplus is some(:first)
+
+  spec whole = head + cut.separator.value + tail
+  spec ending = cut.separator.value + tail
+  claim cut.falls_at(whole, head.size) == cut.falls_at(ending, 0)
+
+  prove every at in 1..ending.size + 1 {
+    appears_at(ending, cut.separator, at) == appears_at(whole, cut.separator, head.size + at)
+  }
+
+  prove every at in head.size + 1..whole.size + 1 {
+    appears_at(whole, cut.separator, at) == appears_at(ending, cut.separator, at - head.size)
+  }
+}
+
+proof fn ignores_the_tail(cut: Cut, head: [u8], tail: [u8]) {
+  require cut.surplus is not some(:first)
+
+  spec whole = head + cut.separator.value + tail
+  spec beginning = head + cut.separator.value
+  claim cut.falls_at(whole, head.size) == cut.falls_at(beginning, head.size)
+
+  prove every at in 0..head.size {
+    appears_at(beginning, cut.separator, at) == appears_at(whole, cut.separator, at)
   }
 }
 
@@ -358,35 +431,50 @@ fn Cut.split(self, take whole: Value?, allows_surplus: Bool) -> (Value?, Value?)
     none => (none, none)
     some(:null) => (Value.null, Value.null)
     some(:text(text)) if allows_surplus or @is_unambiguous(text) => {
-      // Any two parts that join to the text are at a place where `cut_text` can cut.
-      prove every before: Text, after: Text {
-        if text == before + @separator.value + after {
-          appears_at(text, @separator, before.size)
-            and text.is_boundary(before.size)
-            and text.is_boundary(before.size + @separator.size)
-        }
-      }
-
-      is_from_right = @surplus is some(:first)
-      halves = if is_from_right {
-        text.cut_last_text(@separator)
-      } else {
-        text.cut_text(@separator)
-      }
-
-      (head, some(tail)) = halves else fail Reason.cannot_split
-      prove every before: Text, after: Text {
-        if text == before + @separator.value + after {
-          if is_from_right { head.size >= before.size } else { head.size <= before.size }
-        }
-      }
-
-      prove appears_at(text, @separator, head.size)
-
+      (head, tail) = @halves(text) else fail Reason.cannot_split
       (Value.text(head), Value.text(tail))
     }
     some(_) => fail Reason.cannot_split
   }
+}
+
+// Returns what comes before and after the separator that the cut falls at, if there's any.
+fn Cut.halves(self, text: Str) -> (Str, Str)? {
+  claim if result is some((head, tail)) {
+    text == head + @separator.value + tail and @falls_at(text, head.size)
+  }
+
+  claim every before: Text, after: Text {
+    if text == before + @separator.value + after and @falls_at(text, before.size) {
+      result is some((head, tail)) and head == before and tail == after
+    }
+  }
+
+  // Any two parts that join to the text are at a place where `cut_text` can cut.
+  prove every before: Text, after: Text {
+    if text == before + @separator.value + after {
+      appears_at(text, @separator, before.size)
+        and text.is_boundary(before.size)
+        and text.is_boundary(before.size + @separator.size)
+    }
+  }
+
+  (head, rest) = if @surplus is some(:first) {
+    text.cut_last_text(@separator)
+  } else {
+    text.cut_text(@separator)
+  }
+
+  tail = try rest
+  prove appears_at(text, @separator, head.size)
+  prove @falls_at(text, head.size)
+  prove every before: Text, after: Text {
+    if text == before + @separator.value + after and @falls_at(text, before.size) {
+      head.size == before.size
+    }
+  }
+
+  (head, tail)
 }
 
 // Separators that overlap count too, since "a - - b" could be cut at either " - ".

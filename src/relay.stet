@@ -39,8 +39,9 @@ pub fn carry_out(socket: Path, book: Rules, request: Request) -> Outcome fails P
     }
   }
 
-  // An update names a revision that was read, and has that revision's hidden fields. It's only sent
-  // if every stored and new value of the client's fields has a translation.
+  // An update names a revision that was read, and has what that revision had for the hidden fields,
+  // and for those that were sent back as they read. It's only sent if every stored and new value of
+  // the client's fields has a translation.
   claim before service.ask(_, asked) {
     if asked.action is :update(written, revision) {
       revision is not none
@@ -50,6 +51,8 @@ pub fn carry_out(socket: Path, book: Rules, request: Request) -> Outcome fails P
         and book.versions[request.version].keeps_hidden(stored, written)
         and request.action is :update(sent, _)
         and book.versions[request.version].can_write(:update, stored, sent)
+        and book.versions[request.version].keeps_resent(stored, sent, written)
+        and book.versions[request.version].stores(:update, stored, sent, written)
     }
   }
 
@@ -111,6 +114,7 @@ spec fn is_translation(asked: Action, wanted: Action, spoken: Version) -> Bool {
     :create(sent) => asked is :create(written)
       and spoken.can_write(:create, Record(), sent)
       and spoken.means(written, sent)
+      and spoken.stores(:create, Record(), sent, written)
       and spoken.has_defaults(written)
     :update(sent, expected) => asked is :update(written, revision)
       and spoken.means(written, sent)

@@ -175,11 +175,43 @@ pub spec fn Route.translates(self, purpose: Purpose, stored: Record, value: Valu
   }
 }
 
+// Whether writing this value makes `after` of `before`. Several stored values may mean the same, so
+// this says which: an update leaves whatever reads as the value already, down to a single part, and
+// all else goes by the remaps' own pairs and the cuts.
+pub spec fn Route.stores(
+  self,
+  purpose: Purpose,
+  before: Record,
+  value: Value?,
+  after: Record,
+) -> Bool {
+  if purpose is :update and @means(before, value) { return @is_same_in(before, after) }
+
+  match self {
+    :stored(name) => after.get(name) == value
+    :remapped(values, inner) => match value {
+      none => inner.stores(purpose, before, none, after)
+      some(older) =>
+        values.to_new.get(older) is some(newer) and inner.stores(purpose, before, newer, after)
+    }
+    :split(cut, first, rest) => any head: Value?, tail: Value? {
+      cut.divides(value, head, tail, @allows_surplus(purpose, before))
+        and first.stores(purpose, before, head, after)
+        and rest.stores(purpose, before, tail, after)
+    }
+    :retired(_) => true
+  }
+}
+
+pub spec fn Route.is_same_in(self, before: Record, after: Record) -> Bool {
+  every name: Text {
+    if @covers(name) { after.get(name) == before.get(name) }
+  }
+}
+
 // A field's meaning depends only on the stored fields that its route covers.
 pub proof fn keeps_meaning(path: Route, before: Record, after: Record) {
-  require every name: Text {
-    if path.covers(name) { after.get(name) == before.get(name) }
-  }
+  require path.is_same_in(before, after)
 
   claim every value: Value? { path.means(after, value) == path.means(before, value) }
   claim path.gives_parts_back(after) == path.gives_parts_back(before)
@@ -193,6 +225,31 @@ pub proof fn keeps_meaning(path: Route, before: Record, after: Record) {
     :split(_, first, rest) => {
       keeps_meaning(first, before, after)
       keeps_meaning(rest, before, after)
+    }
+  }
+}
+
+// Neither do other fields matter to what a write stores, whether they change before it or after.
+pub proof fn keeps_what_is_stored(
+  path: Route,
+  purpose: Purpose,
+  befores: (Record, Record),
+  afters: (Record, Record),
+) {
+  require path.is_same_in(befores.0, befores.1) and path.is_same_in(afters.0, afters.1)
+
+  claim every value: Value? {
+    path.stores(purpose, befores.0, value, afters.0)
+      == path.stores(purpose, befores.1, value, afters.1)
+  }
+
+  keeps_meaning(path, befores.0, befores.1)
+  match path {
+    :stored(_) | :retired(_) => {}
+    :remapped(_, inner) => keeps_what_is_stored(inner, purpose, befores, afters)
+    :split(_, first, rest) => {
+      keeps_what_is_stored(first, purpose, befores, afters)
+      keeps_what_is_stored(rest, purpose, befores, afters)
     }
   }
 }
@@ -275,6 +332,7 @@ fn add_to(take start: Text, value: Value) -> Value {
 pub fn Route.write(self, purpose: Purpose, take value: Value?, edit stored: Record) fails Reason {
   claim every name: Text { @covers(name) or stored.get(name) == (old stored).get(name) }
   claim if succeeds and @is_sound() and purpose is not :default { @means(stored, value) }
+  claim if succeeds and @is_sound() { @stores(purpose, old stored, value, stored) }
   claim if purpose is :update and @means(old stored, value) {
     succeeds and identical(stored, old stored)
   }
@@ -310,12 +368,21 @@ pub fn Route.write(self, purpose: Purpose, take value: Value?, edit stored: Reco
       (head, tail) = cut.split(value, allows_surplus)
       spec start = stored
       spec first_value = head
+      spec rest_value = tail
       first.write(purpose, head, edit stored)
       spec halfway = stored
       proof if @is_sound() { keeps_meaning(rest, start, halfway) }
       rest.write(purpose, tail, edit stored)
       prove if @is_sound() and purpose is not :default { first.means(stored, first_value) } by {
         keeps_meaning(first, halfway, stored)
+      }
+
+      prove if @is_sound() { first.stores(purpose, start, first_value, stored) } by {
+        keeps_what_is_stored(first, purpose, (start, start), (halfway, stored))
+      }
+
+      prove if @is_sound() { rest.stores(purpose, start, rest_value, stored) } by {
+        keeps_what_is_stored(rest, purpose, (start, halfway), (stored, stored))
       }
     }
 

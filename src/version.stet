@@ -47,6 +47,24 @@ pub spec fn Version.means(self, stored: Record, seen: Record) -> Bool {
     and every field, path in @routes { path.means(stored, seen.get(field)) }
 }
 
+// Whether each field is stored just as its steps say.
+pub spec fn Version.stores(
+  self,
+  purpose: Purpose,
+  before: Record,
+  sent: Record,
+  after: Record,
+) -> Bool {
+  every field, path in @routes { path.stores(purpose, before, sent.get(field), after) }
+}
+
+// Whether nothing has changed for any field that was sent back as it read.
+pub spec fn Version.keeps_resent(self, before: Record, sent: Record, after: Record) -> Bool {
+  every field, path in @routes {
+    if path.means(before, sent.get(field)) { path.is_same_in(before, after) }
+  }
+}
+
 // Whether this field is a reason to refuse `sent`: the version has no such field, or its new value
 // has no translation, or the one that an update would replace has none.
 pub spec fn Version.cannot_write(
@@ -91,6 +109,7 @@ pub fn Version.view(self, stored: Record) -> Record fails Refusal {
 // Returns what the service should store for a new record.
 pub fn Version.create(self, sent: Record) -> Record fails Refusal {
   claim if succeeds { @has_defaults(result) and @means(result, sent) }
+  claim if succeeds { @stores(:create, Record(), sent, result) }
   claim if fails refusal { @cannot_write(:create, Record(), sent, refusal.field) }
   claim if succeeds { @can_write(:create, Record(), sent) }
 
@@ -115,11 +134,20 @@ pub fn Version.create(self, sent: Record) -> Record fails Refusal {
     route.keeps_meaning(path, Record(), blank)
   }
 
-  @write(:create, blank, sent)
+  created = @write(:create, blank, sent)
+  prove every field, path in @routes {
+    path.stores(:create, Record(), sent.get(field), created)
+  } by {
+    route.keeps_what_is_stored(path, :create, (Record(), blank), (created, created))
+  }
+
+  created
 }
 
 // Returns what the service should store when a client replaces its view of `stored` with `sent`.
 pub fn Version.update(self, stored: Record, sent: Record) -> Record fails Refusal {
+  claim if succeeds { @keeps_resent(stored, sent, result) }
+
   @write(:update, stored, sent)
 }
 
@@ -128,6 +156,7 @@ fn Version.write(self, purpose: Purpose, stored: Record, sent: Record) -> Record
 
   claim if succeeds { @keeps_hidden(stored, result) }
   claim if succeeds { @means(result, sent) }
+  claim if succeeds { @stores(purpose, stored, sent, result) }
   claim if purpose is :update and @means(stored, sent) { succeeds and result == stored }
 
   // It's refused if and only if some field has no translation, and such a field is named.
@@ -143,6 +172,10 @@ fn Version.write(self, purpose: Purpose, stored: Record, sent: Record) -> Record
     // A field that has been written keeps its meaning, since no later route touches its parts.
     invariant every done, written in @routes {
       _rest.has(done) or written.means(updated, sent.get(done))
+    }
+
+    invariant every done, written in @routes {
+      _rest.has(done) or written.stores(purpose, stored, sent.get(done), updated)
     }
 
     invariant if purpose is :update and @means(stored, sent) { identical(updated, stored) }
@@ -171,6 +204,21 @@ fn Version.write(self, purpose: Purpose, stored: Record, sent: Record) -> Record
     } by {
       if other_field != field { route.keeps_meaning(other, before, updated) }
     }
+
+    prove path.stores(purpose, stored, sent.get(field), updated) by {
+      route.keeps_what_is_stored(path, purpose, (stored, before), (updated, updated))
+    }
+
+    prove every other_field, other in @routes {
+      if other_field != field {
+        other.stores(purpose, stored, sent.get(other_field), updated)
+          == other.stores(purpose, stored, sent.get(other_field), before)
+      }
+    } by {
+      if other_field != field {
+        route.keeps_what_is_stored(other, purpose, (stored, stored), (before, updated))
+      }
+    }
   }
 
   updated
@@ -183,6 +231,19 @@ pub proof fn writes_read_back(spoken: Version, stored: Record, sent: Record) {
 
 pub proof fn sending_a_record_back_changes_nothing(spoken: Version, stored: Record) {
   claim if spoken.view(stored) returns seen { spoken.update(stored, seen) == stored }
+}
+
+// If a write is accepted, a retired field had just the value that it will read as.
+pub proof fn nothing_is_thrown_away(
+  spoken: Version,
+  stored: Record,
+  sent: Record,
+  field: FieldName,
+) {
+  claim if spoken.routes.get(field) is some(:retired(fixed)) {
+    (if spoken.create(sent) returns _ { sent.get(field) == fixed.value })
+      and if spoken.update(stored, sent) returns _ { sent.get(field) == fixed.value }
+  }
 }
 
 // Returns the field of this version that a stored one belongs to, or none if it can't be seen.

@@ -64,7 +64,8 @@
 - A request may have 1 MiB, and a reply from the service 4 MiB, besides the newline. The service gets
   5 seconds for each exchange. A client may be idle indefinitely, but silent for only 60 seconds
   within a line.
-- A translation has no time limit, and nobody else is answered while it runs.
+- A translation has no time limit, and nobody else is answered while it or a reload runs. With rules
+  at the limits, either can take several seconds.
 - A client may send 16 MiB of requests before it reads a reply. They're carried out in order. If it
   closes the connection, or leaves a full socket unread for 60 seconds, the rest are dropped.
 - A record can't have a field whose name has half a surrogate pair. Values may.

@@ -48,16 +48,52 @@ the steps of each upgrade in order. The last version is the one that the service
 | `"step"` | Its other members | What it does |
 |-|-|-|
 | `rename` | `field`, `to` | Gives a field another name. |
-| `split` | `field`, `into`, `separator` | Cuts a string into two fields or more, and joins them in replies. A new value needs exactly one separator between each two parts, and no others. |
-| `remap` | `field`, `values` | Swaps values by `[old, new]` pairs, which have to be one to one. Any other value is refused, in either direction. |
+| `split` | `field`, `into`, `separator`, optionally `surplus` | Cuts a string into two fields or more, and joins them in replies. A new value needs one separator between each two parts, and no others unless there's a `surplus`. |
+| `remap` | `field`, `values`, optionally `finer` | Swaps values by `[old, new]` pairs, which have to be one to one. Any other value is refused in either direction, except that a finer code can be read. |
 | `default` | `field`, `value` | Adds a field, which gets this value when an earlier version creates a record. |
 | `add` | `field` | Adds a field that has no default. |
+| `retire` | `field`, optionally `value` | Drops a field, which earlier versions then always read as this value. |
 
 Beside `fields`, the file may have `rejections`, such as `["invalid"]`. It lists the service's errors
 that mean that a write changed nothing, besides `not_found`, `exists`, `conflict` and `wrong_version`.
 
-A file is bad if it has more than 500 upgrades, more than 2,000 steps in all, or a version with more
-than 1,000 fields.
+A file is bad if it's over 8 MiB, or has more than 500 upgrades, more than 2,000 steps in all, more
+than 1,000 fields at the start or after any step, or a separator of over 100 bytes.
+
+### Finer codes
+    {"step": "remap", "field": "status", "values": [["A", "active"], ["L", "closed"]],
+     "finer": [["L", "emigrated"], ["L", "deceased"]]}
+
+Earlier versions read `emigrated` and `deceased` as `L`. If an update sends `L` back, the stored code
+stays. Any other write goes by `values` alone, so its `L` is stored as `closed`. Each old value in
+`finer` has to be an old one in `values`, and no new value may appear twice in the two lists together.
+
+### Surplus separators
+    {"step": "split", "field": "name", "into": ["first_name", "last_name"], "separator": " ",
+     "surplus": "first_name"}
+
+`surplus` names the part that may hold separators, so "Mari Liis Tamm" is stored as "Mari Liis" and
+"Tamm". The parts before it are cut off from the left, each at the earliest separator, and then those
+after it from the right, each at the latest. A value with too few separators is refused.
+
+Some people don't fit the pattern, such as "Jaan" and "van Dijk". If cutting the stored record's joined
+value wouldn't give back its parts, an update is treated as if there were no `surplus`. So it keeps
+"Jaan van Dijk" as it's stored, takes "Jaan Kask", and refuses "Juhan van Dijk".
+
+**Warning: a create can't know this, and would store "Jaan van" and "Dijk".** Neither can an update of
+a record whose parts do fit. Enter such a name with a client that has the separate fields.
+
+### Retired fields
+    {"step": "retire", "field": "country", "value": "EE"}
+
+Later versions have no `country`, and the service is sent nothing for it. Earlier versions that have it
+always read `"EE"`, and a create or an update of theirs is refused if it says anything else or leaves
+the field out. `value` may be any JSON, including null. With no `value`, the field reads as missing,
+and has to be left out.
+
+A version from before the field was added isn't affected, and a default that reaches the step is
+dropped. A later step may use the name again, for an unrelated field. If the service still has the old
+field in a record, it's hidden, and updates leave it there.
 
 ## The protocol
 Both sockets carry one JSON object on each line. A request has `version`, `op` and `key`.
@@ -94,8 +130,13 @@ from the service:
   value for every stored field that the client's version doesn't lead to. A new record has just the
   loaded defaults there.
 - **Meaning (2).** A record that's created or updated translates back to exactly what the client
-  sent. Sending back a record as it was read is never refused by the translation, and changes no
-  field. A new value that's cut at its one separator couldn't have been cut in another way.
+  sent, so a retired field is only accepted with the value that it reads as. What a client changes is
+  stored by a remap's `values`, never as a finer code, and each cut is at the earliest or the latest
+  separator, as the loaded rules say. With no `surplus`, a new value that's cut at its one separator
+  couldn't have been cut in another way.
+- **Values that are sent back (9).** If a field, or one part of a split, is sent back as it reads in the
+  revision that the update names, the update has what that revision stored for it, even a finer code.
+  Sending back a whole record as it was read is never refused by the translation.
 - **Refusals (3).** The translation refuses a record if and only if a field is undeclared or has no
   translation, and it names such a field. Such a record is never sent as a write.
 - **Replies.** `ok` means that the service accepted the translation of this very request, and it has
@@ -127,9 +168,11 @@ revision after a `get`.
 
 These are only tested:
 - That the loaded rules are the ones that the file declares, and so which fields a version can see,
-  and what its defaults, pairs, separators and rejections are. Every version of a generated file is
-  compared with a model that follows the steps one at a time. Splits into three or four parts are
-  also tried on every short string of two letters.
+  and what its defaults, pairs, finer codes, separators, surpluses, retired values and rejections are.
+  Every version of a generated file is compared with a model that follows the steps one at a time.
+- That the cuts of a split into three parts or more add up to the rule above, including when stored
+  parts don't fit its `surplus`. The proofs take one cut at a time. Splits into two to four parts are
+  tried on every short string of two letters, with the surplus in each part and in none.
 - Reading and writing JSON, refusing a null `revision`, the wording of errors, and getting each reply
   to its client.
 - That a conflict is retried at all, and 20 times at most, and the limits on time and size.
@@ -144,5 +187,4 @@ These are only tested:
 
 test/ runs the built program with the largest lines and batch, 500 clients at once, and updates that
 race with each other and with reloads, and then checks the report's counts. It also runs rules files
-at the limits and far past them. slow/long_join.py, which the gate doesn't run, updates a joined value
-of 100 MB.
+at the limits and far past them.

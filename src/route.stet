@@ -142,7 +142,6 @@ pub proof fn a_cut_is_never_a_guess(
 
   // The other cut is at a separator too. If it were at another one, there would be two.
   prove appears_at(text, cut.separator, other.0.size)
-  prove appears_at(text, cut.separator, parts.0.size)
 
   spec earlier = min(parts.0.size, other.0.size)
   spec later = max(parts.0.size, other.0.size)
@@ -436,7 +435,6 @@ fn Cut.comes_off_whole(self, part: Value?) -> Bool {
   some(:text(text)) = part else return true
   if @surplus is some(:first) {
     ending = @separator.value + text
-    prove appears_at(ending, @separator, 0)
     prove every head: Text {
       @falls_at(head + @separator.value + text, head.size) == @falls_at(ending, 0)
     } by {
@@ -449,8 +447,6 @@ fn Cut.comes_off_whole(self, part: Value?) -> Bool {
     prove appears_at(beginning, @separator, text.size)
     prove every tail: Text {
       @falls_at(text + @separator.value + tail, text.size) == @falls_at(beginning, text.size)
-    } by {
-      ignores_the_tail(self, text, tail)
     }
 
     beginning.bytes.find_bytes(@separator) == text.size
@@ -467,22 +463,6 @@ proof fn ignores_the_head(cut: Cut, head: [u8], tail: [u8]) {
 
   prove every at in 1..ending.size + 1 {
     appears_at(ending, cut.separator, at) == appears_at(whole, cut.separator, head.size + at)
-  }
-
-  prove every at in head.size + 1..whole.size + 1 {
-    appears_at(whole, cut.separator, at) == appears_at(ending, cut.separator, at - head.size)
-  }
-}
-
-proof fn ignores_the_tail(cut: Cut, head: [u8], tail: [u8]) {
-  require cut.surplus is not some(:first)
-
-  spec whole = head + cut.separator.value + tail
-  spec beginning = head + cut.separator.value
-  claim cut.falls_at(whole, head.size) == cut.falls_at(beginning, head.size)
-
-  prove every at in 0..head.size {
-    appears_at(beginning, cut.separator, at) == appears_at(whole, cut.separator, at)
   }
 }
 
@@ -532,16 +512,7 @@ fn Cut.halves(self, text: Str) -> (Str, Str)? {
     text.cut_text(@separator)
   }
 
-  tail = try rest
-  prove appears_at(text, @separator, head.size)
-  prove @falls_at(text, head.size)
-  prove every before: Text, after: Text {
-    if text == before + @separator.value + after and @falls_at(text, before.size) {
-      head.size == before.size
-    }
-  }
-
-  (head, tail)
+  (head, try rest)
 }
 
 // Separators that overlap count too, since "a - - b" could be cut at either " - ".

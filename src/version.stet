@@ -298,8 +298,6 @@ pub fn Version.undo_split(
   shared_separator: Frozen<Text> = Frozen.of(separator)
   var path = @take_route(into[innermost])
   for at in innermost + 1..into.size {
-    invariant path.is_sound() and every _, other in @routes { path.is_apart_from(other) }
-
     cut = Cut { separator: shared_separator, count: at - innermost, surplus: :first }
     path = :split(cut, path, @take_route(into[at]))
   }

@@ -20,6 +20,11 @@ pub fn Pairing.add(edit self, older: Value, newer: Value) -> Bool {
       == if result and value == older { some(newer) } else { (old @to_new).get(value) }
   }
 
+  claim every value: Value {
+    @to_old.get(value)
+      == if result and value == newer { some(older) } else { (old @to_old).get(value) }
+  }
+
   if @to_new.has(older) or @to_old.has(newer) { return false }
   @to_new[older] = newer
   @to_old[newer] = older

@@ -1,12 +1,13 @@
 # Notes
 
 ## Open questions about the spec
-1. **Should an update remove a retired field that the service still has in a record?** The service is
-   to be sent nothing for it, but rule 1 comes first. So it's treated as any stored field that the
-   rules don't declare: no client sees it, and an update hands it back as it was.
-2. **Should a file be bad if a retired `value` leaves an earlier version unable to create records?**
-   It loads. If the value is a finer code, that version can read and update, but its creates go by
-   `values` alone and are refused. If an earlier remap doesn't list it at all, reads are refused too.
+1. **What should a client be told when a write is sent again, and then fails?** `--retry-for` is to
+   give the last try's reply, but rule 6 comes first. A write that the service hung up on may have been
+   made, and is then itself the cause of the next try's `exists`, `not_found` or `conflict`. So from
+   then on, any reply but `ok` is `outcome_unknown`.
+2. **Should a create, or a delete with no `revision`, be sent again after a hang-up?** They are, as
+   asked. But if the first was made, and someone else deletes or creates that key during the pause, the
+   second undoes their change. Ruling that out needs a service that can recognize a repeated request.
 
 ## Rules that must always hold
 1. My update never erases or changes a field that my version can't see, even if someone else
@@ -23,12 +24,16 @@
    the limits loads and serves requests.
 9. If I send a value back as it reads, what's stored for it doesn't change, even a finer code that
    someone else sets at the same moment.
+10. However often my request is tried, I get one reply, my batch stays in order, and the report counts
+    the request once.
+11. Without `--retry-for`, nothing is sent again, except an update after a `conflict`.
 
 ## Other rules
 - Both sockets carry one JSON object on each line, with `get`, `create`, `update` and `delete` on one
   kind of record.
 - The service makes writes conditional. It gives each record a revision that's never used again for
-  that key, rejects a write that names another, and rejects a `create` of a key that exists.
+  that key, even after a restart, rejects a write that names another, and rejects a `create` of a key
+  that exists.
 - A delete takes the whole record in any version, with the fields that its client can't see.
 - The service sees only the daemon's user, so everyone who may open the old socket has that user's
   rights.
@@ -36,6 +41,9 @@
   A `version` that's null counts as left out, but a null `revision` is a `bad_request`.
 - A field that the client's version doesn't declare is refused. A stored field that the rules don't
   declare is left out of replies and kept by updates, even in the newest version.
+- A retired field that the service still has in a record is treated as such a stored field.
+- A file loads even if a retired `value` is a finer code, or one that an earlier remap doesn't list.
+  Earlier versions then can't create records, and in the second case can't read them either.
 - An update is refused if the stored record can't be read in the client's version, since it would
   overwrite a value that the client never saw.
 - An update erases a visible field that it leaves out, and adds no defaults.
@@ -55,6 +63,14 @@
 - A null `finer` or `surplus` makes the file bad.
 - An update with no `revision` is tried up to 20 times while others are writing, and then gets
   `conflict`. Among the fields that both can see, the last writer wins.
+- `--retry-for` covers every failure to connect, including a connection that takes 5 seconds and a
+  socket that's the daemon's own. A hang-up counts only if not one byte of a reply came before it.
+- An update's reads, writes and tries after a `conflict` all share its `--retry-for` time. The last
+  try may begin one pause after that time is up, and still gets its 5 seconds.
+- A request that's waiting for the service keeps the rules that it began with, and goes on waiting
+  if its client hangs up, or within the time that a shutdown allows.
+- If an update is refused after a write of its own that got no reply, its `outcome_unknown` names the
+  `field`. The report doesn't count that as a refusal.
 - If a write is made but the record in its reply has no translation, the reply is `ok`, with
   `unreadable_field` in place of `record`.
 - The `field` in a service's error gets the client's name for it, or becomes `newer_field` if the

@@ -141,7 +141,7 @@ spec fn has_cause(why: Problem, wanted: Action, spoken: Version, book: Rules) ->
     :bad_request(_) | :unknown_version(_) => false
     :refused(refusal) => is_at_fault(refusal.field, wanted, spoken)
     :unavailable(_) => service.ask failed _
-    :outcome_unknown(none) => any service.ask(_, asked) failed :unanswered {
+    :outcome_unknown(none) => any service.ask(_, asked) failed :hung_up | :unusable {
       asked.action is not :get
     }
     :outcome_unknown(some(told)) => is_passed_on(told, spoken)
@@ -216,7 +216,7 @@ fn update_once(target: Target, spoken: Version, sent: Record, expected: Int?) ->
 
 fn Target.ask(self, action: Action) -> Outcome fails Problem | Rejection {
   reply = service.ask(@socket, Request { version: @book.newest, key: @key, action }) catch e {
-    if e is :unanswered and action is not :get { fail Problem.outcome_unknown(none) }
+    if e is not :not_sent and action is not :get { fail Problem.outcome_unknown(none) }
     fail Problem.unavailable("the service didn't answer, and nothing was changed")
   }
 

@@ -11,14 +11,20 @@ pub const max_reply_bytes = 4 << 20
 pub const time_limit = 5s
 
 pub type Failure =
-  | not_sent    // The service didn't get the request.
-  | unanswered  // It may have carried the request out.
+  | not_sent  // The service didn't get the request. After the others, it may have carried it out.
+  | hung_up   // It closed the connection before any of a reply came.
+  | unusable  // It took too long, or its reply was cut short or can't be used.
 
 // Each exchange has a connection of its own. So a late reply can't be taken for the next one, and
 // the service can restart without the clients noticing.
 pub fn ask(socket: Path, request: Request) -> Reply fails Failure {
   // The request goes out once at most, as it was given, and `not_sent` means that none of it did.
-  claim never uses network.io except [net.Conn.add, net.Conn.next_line, Sockets.peer_credentials]
+  claim never uses network.io except [
+    net.Conn.add,
+    net.Conn.next,
+    net.Conn.next_line,
+    Sockets.peer_credentials,
+  ]
   claim net.Conn.add.calls.size <= 1
   claim before net.Conn.add(_, line) { line == "{request.json()}\n" }
   claim if fails :not_sent { net.Conn.add never called }
@@ -34,8 +40,10 @@ pub fn ask(socket: Path, request: Request) -> Reply fails Failure {
 
   // It only gives up for a reason, so a service that works is asked and heard.
   claim if fails :not_sent { net.connect_at failed _ or reached_itself() }
-  claim if fails :unanswered {
+  claim if fails :hung_up { has_hung_up() }
+  claim if fails :unusable {
     net.Conn.add failed _
+      or net.Conn.next failed _
       or net.Conn.next_line failed _
       or net.Conn.next_line returned false
       or protocol.parse_reply called
@@ -53,11 +61,21 @@ pub fn ask(socket: Path, request: Request) -> Reply fails Failure {
       fail Failure.not_sent
     }
 
-    exchange(connection, request) catch e {
+    reply = exchange(connection, request) catch e {
       Log.line("no usable reply from the service: {e}")
-      fail Failure.unanswered
+      fail Failure.unusable
+    }
+
+    reply else {
+      Log.line("no usable reply from the service: it closed the connection")
+      fail Failure.hung_up
     }
   })
+}
+
+spec fn has_hung_up() -> Bool {
+  net.Conn.next never returned some(_)
+    and (net.Conn.next returned none or any net.Conn.next failed why { why.cause is :gone })
 }
 
 spec fn reached_itself() -> Bool {
@@ -73,10 +91,23 @@ spec fn fits(reply: Reply, request: Request) -> Bool {
       or (outcome.record is not none and outcome.revision is not none))
 }
 
-fn exchange(connection: net.Conn, request: Request) -> Reply {
-  connection.add("{request.json()}\n")
+// Returns none if the service hangs up without replying.
+fn exchange(connection: net.Conn, request: Request) -> Reply? {
+  connection.add("{request.json()}\n") catch e {
+    if e.cause is :gone and first_bytes(connection) is none { return none }
+    fail e
+  }
+
+  var came = try first_bytes(connection)
   var lines = streams.LineReader.new_fail_fast(max_reply_bytes + 1)  // It counts the newline.
-  if not connection.next_line(edit lines) { fail error.other("it closed the connection") }
+  is_whole = lines.next_from_buffer(edit came, ended: false) catch _ {
+    panic("one read is far shorter than the longest reply")
+  }
+
+  if not is_whole and not connection.next_line(edit lines) {
+    fail error.other("it closed the connection")
+  }
+
   reply = protocol.parse_reply(lines.line())
   :done(outcome) = reply else return reply
   if outcome.version != request.version {
@@ -88,4 +119,9 @@ fn exchange(connection: net.Conn, request: Request) -> Reply {
   }
 
   reply
+}
+
+// A service that ends with a request unread resets the connection, which is a hang-up too.
+fn first_bytes(connection: net.Conn) -> List<u8>? {
+  connection.next() catch error.Error { cause: :gone, .. } { none }
 }

@@ -33,7 +33,10 @@ data Serve {
   rules: cli.File,                    // the steps between versions
   state: cli.File,                    // the folder where the counts of use are kept
   allow: old_socket.Access = :group,  // who may connect to the old socket
+  retry_for: RetrySeconds = 0,        // how long a request waits for a service that's away
 }
+
+type RetrySeconds = Int where 0 <= it <= 10
 
 data Check {
   rules: cli.File,  // the steps between versions
@@ -53,7 +56,8 @@ Serve is cli.Cli {
   service as "--service SOCKET",
   rules as "--rules FILE",
   state as "--state FOLDER",
-  allow as "--allow"
+  allow as "--allow",
+  retry_for as "--retry-for SECONDS"
 }
 
 fn main() -> u8 {
@@ -87,6 +91,7 @@ fn serve(options: Serve) -> u8 {
   _ = Reload.wait(-1)  // From here on, a SIGHUP doesn't end the process.
   rules_file = options.rules.path()
   state = options.state.path()
+  retry_for = Duration.from_seconds(options.retry_for)
   book = rules.load(rules_file)
   io.make_folders(state)
   _lock = io.lock("{state}/lock", 0s) catch io.Error { reason: :busy, .. } {
@@ -99,7 +104,7 @@ fn serve(options: Serve) -> u8 {
       socket,
       session.options,
       () => Net.accept(socket),
-      connection => session.serve(edit connection, options.service.path()),
+      connection => session.serve(edit connection, options.service.path(), retry_for),
       session.send_goodbye,
       background: () => {
         Console.line("listening on {options.listen}")

@@ -12,9 +12,10 @@ with scenarios, Registry = FakeRegistry.new()
 
 const demo_rules: [u8] = embed "../demo/rules.json"
 
-fn start_daemon() -> HostProcess {
-  daemon =
-    start_command("serve --listen old.sock --service new.sock --rules rules.json --state state")
+const serve_command = "serve --listen old.sock --service new.sock --rules rules.json --state state"
+
+fn start_daemon(options: Str = "") -> HostProcess {
+  daemon = start_command("{serve_command} {options}".trim())
   expect becomes_true(5s, () => daemon.stdout() == "listening on old.sock\n")
   daemon
 }
@@ -1228,5 +1229,160 @@ test "check says what's wrong with finer codes, a surplus, a retired field or a 
     )
     checked = check_file(file)
     expect checked.exit_code == 1 and checked.stderr.contains(why)
+  })
+}
+
+// The service is stopped, except inside `with_service`.
+fn with_retries(options: Str = "--retry-for 3", scene: fn(HostProcess)) {
+  scenarios.run(main, autostart: false, files: [("rules.json", demo_rules)], () => {
+    scene(start_daemon(options))
+  })
+}
+
+// Starts the service after a delay, and stops it when `work` ends. That leaves its socket file.
+fn with_service(delay: Duration = 0s, work: fn()) {
+  tasks.cancel_when(work, () => {
+    if delay == 0s or tasks.sleep(delay) is :woke { fake_registry.serve() }
+  })
+}
+
+// Returns the reply, and how long it took.
+fn Client.time(edit self, request: Str) -> (Text, Duration) {
+  began = Clock.monotonic()
+  reply = @ask(request)
+  (reply, Clock.monotonic() - began)
+}
+
+test "a get waits for a service that's stopped, whether or not its socket file is left" {
+  with_retries(_ => {
+    Registry.store("k", mari_with("Tamm", "active"))
+    if each(false, true) { with_service(() => wait(1s)) }
+    with_service(1s, () => {
+      var client = connect()
+      (reply, taken) = client.time(get)
+      expect has_record(reply, `{"nimi":"Mari Tamm","olek":"A"}`) and 1s <= taken <= 1300ms
+    })
+  })
+}
+
+test "a batch that waits for the service stays in order, and is counted once" {
+  with_retries(_ => {
+    (first, second) = (`{"nimi":"Jaan Kask","olek":"A"}`, `{"nimi":"Jaan Kask","olek":"L"}`)
+    with_service(1s, () => {
+      var client = connect()
+      client.send("{create(first)}\n{update(second)}\n{get}\n")
+      for fields in [first, second, second] { expect has_record(client.receive(), fields) }
+    })
+
+    expect Registry.received() == "create get update get"
+    report = read_report()
+    expect report.contains("Version 1 (old): 3 requests, 0 refused")
+    expect report_model.facts_in(report).has("1: nimi 2 3 0 2027-03-01T09")
+  })
+}
+
+test "a get is sent again after each hang-up and a pause, and gets one reply" {
+  with_retries(_ => with_service(() => {
+    Registry.store("k", mari_with("Tamm", "active"))
+    for _ in 0..2 { Registry.reply_next_with("") }
+    var client = connect()
+    (reply, taken) = client.time(get)
+    expect has_record(reply, `{"nimi":"Mari Tamm","olek":"A"}`) and 200ms <= taken <= 600ms
+    _ = Net.shutdown(client.socket)
+    expect client.receive() == "closed" and Registry.received() == "get get get"
+  }))
+}
+
+test "an update's write is sent again after a hang-up, and keeps the hidden fields" {
+  with_retries(_ => with_service(() => {
+    stored = mari_with("Tamm", "active")
+    Registry.store("k", stored)
+    Registry.reply_next_with(empty_record.replace("\{}", stored))
+    Registry.reply_next_with("")
+    sent = `{"nimi":"Mari Kask","olek":"L"}`
+    expect has_record(ask(update(sent)), sent)
+    expect Registry.stored("k") == mari_with("Kask", "closed")
+    expect Registry.received() == "get update update"
+  }))
+}
+
+test "each request has its own time to wait, and others are answered meanwhile" {
+  with_retries(_ => {
+    _ = tasks.all(
+      () => {
+        var client = connect()
+        for request in [get, create("\{}")] {
+          (reply, taken) = client.time(request)
+          expect reply == unavailable and 3s <= taken <= 3300ms
+        }
+      },
+      () => {
+        _ = tasks.sleep(1s)
+        var other = connect()
+        (reply, taken) = other.time("nonsense")
+        expect reply.starts_with(`{"ok":false,"error":"bad_request"`) and taken < 100ms
+      },
+    )
+  })
+}
+
+test "nothing is sent again after an error, a reply that can't be used, or silence" {
+  with_retries("--retry-for 10", _ => with_service(() => {
+    Registry.store("k", mari_with("Tamm", "active"))
+    expect ask(create("\{}")) == `{"ok":false,"error":"exists"}`
+    busy = `{"ok":false,"error":"busy"}`
+    Registry.reply_next_with(busy)
+    expect ask(get) == busy
+    Registry.reply_next_with("nonsense")
+    expect ask(get) == unavailable
+    Registry.set_delay(6s)
+    expect ask(get) == unavailable and ask(Op.delete.line(1)) == outcome_unknown
+    expect Registry.received() == "create get get get delete"
+  }))
+}
+
+test "with no time to retry for, a request fails at once, and is sent once" {
+  with_retries(each("", "--retry-for 0"), _ => {
+    var client = connect()
+    (reply, taken) = client.time(get)
+    expect reply == unavailable and taken < 100ms
+    with_service(() => {
+      Registry.reply_next_with("")
+      expect client.ask(create("\{}")) == outcome_unknown and Registry.received() == "create"
+    })
+  })
+}
+
+test "--retry-for takes a whole number from 0 to 10" {
+  with_retries("--retry-for 10", _ => {
+    result = run_command("{serve_command} --retry-for {each("11", "-1", "1.5", "3s")}")
+    expect result.exit_code == 2 and result.stderr.contains("--retry-for")
+  })
+}
+
+test "a write that's made and hung up on isn't reported as failed for finding its own work" {
+  with_retries(_ => with_service(() => {
+    (request, ops, written) = each_write()
+    Registry.spoil_next_write("")
+    expect ask(request.replace(`"update"`, `"update","revision":1`)) == outcome_unknown
+    expect Registry.stored("k") == written
+    expect Registry.received() == "{ops} {ops.trim_prefix("get ")}"
+  }))
+}
+
+test "a write that's hung up on isn't reported as failed when the service stays away" {
+  with_retries(_ => {
+    (request, _, written) = each_write()
+    Registry.spoil_next_write("")
+    var client = connect()
+    with_service(() => {
+      client.send("{request}\n")
+      wait(50ms)
+    })
+
+    expect client.receive() == outcome_unknown and Registry.stored("k") == written
+
+    // The doubt is that request's alone.
+    expect client.ask(request) == unavailable
   })
 }

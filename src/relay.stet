@@ -1,8 +1,9 @@
 // Carries out one client's request by asking the service in the newest version.
 import backoff
 import ./live { Live }
+import ./patience { Patience }
 import ./problem { Problem, Rejection }
-import ./protocol { Action, Outcome, Request }
+import ./protocol { Action, Outcome, Reply, Request }
 import ./record { Record }
 import ./rules { Rules }
 import ./service
@@ -10,10 +11,18 @@ import ./version { FieldName, Refusal, Version }
 
 const max_update_attempts = 20
 
-// The record that a request is about, where to ask about it, and by which rules.
-data Target { socket: Path, book: read Rules, key: Text }
+// The record that a request is about, where to ask about it and by which rules, and what has come
+// of asking so far.
+data Target {
+  socket: Path,
+  book: read Rules,
+  key: Text,
+  patience: Patience,
+  has_unanswered_write: Bool = false,
+}
 
-pub fn carry_out(socket: Path, book: Rules, request: Request) -> Outcome fails Problem {
+pub fn carry_out(socket: Path, retry_for: Duration, book: Rules, request: Request) -> Outcome
+    fails Problem {
   // The request and its reply are both translated by `book`, whatever is reloaded meanwhile.
   claim never uses Live
   claim before service.ask(_, asked) {
@@ -84,14 +93,16 @@ pub fn carry_out(socket: Path, book: Rules, request: Request) -> Outcome fails P
   }
 
   spoken = book.versions.get(request.version) else fail Problem.unknown_version(request.version)
-  target = Target { socket, book, key: request.key }
-  outcome = perform(target, spoken, request.action) catch e {
-    fail match e {
+  var target = Target { socket, book, key: request.key, patience: Patience(retry_for) }
+  outcome = perform(edit target, spoken, request.action) catch e {
+    why = match e {
       Refusal(refusal) => Problem.refused(refusal)
       Rejection(rejection) => Problem.rejected(in_old_terms(rejection, spoken))
       Problem(:outcome_unknown(some(given))) => Problem.outcome_unknown(in_old_terms(given, spoken))
       Problem(other) => other
     }
+
+    fail if target.has_unanswered_write { in_doubt(why) } else { why }
   }
 
   bare = Outcome { version: request.version, revision: outcome.revision }
@@ -185,28 +196,28 @@ spec fn is_stale(wanted: Action) -> Bool {
     and current.revision != expected
 }
 
-fn perform(target: Target, spoken: Version, action: Action) -> Outcome {
+fn perform(edit target: Target, spoken: Version, action: Action) -> Outcome {
   match action {
     :get => target.ask(:get)
     :create(sent) => target.ask(:create(spoken.create(sent)))
-    :update(sent, revision) => update(target, spoken, sent, revision)
+    :update(sent, revision) => update(edit target, spoken, sent, revision)
     :delete(revision) => target.ask(:delete(revision))
   }
 }
 
-// Starts again whenever another writer gets in between the read and the write. Only a conflict is
-// retried, since after any other failure the write may have been made.
-fn update(target: Target, spoken: Version, sent: Record, expected: Int?) -> Outcome {
+// Starts again whenever another writer gets in between the read and the write. That may be this
+// update itself, if the service made a write and hung up on it.
+fn update(edit target: Target, spoken: Version, sent: Record, expected: Int?) -> Outcome {
   var retries = backoff.Backoff.new(max_update_attempts, first_delay: 2ms, max_delay: 200ms)
   loop {
-    return update_once(target, spoken, sent, expected) catch Rejection(rejection) {
+    return update_once(edit target, spoken, sent, expected) catch Rejection(rejection) {
       if rejection.error == "conflict" and expected is none and retries.wait() { continue }
       fail rejection
     }
   }
 }
 
-fn update_once(target: Target, spoken: Version, sent: Record, expected: Int?) -> Outcome {
+fn update_once(edit target: Target, spoken: Version, sent: Record, expected: Int?) -> Outcome {
   current = target.ask(:get)
   stored = current.record else panic("service.ask checks that a get has its record")
   revision = current.revision else panic("service.ask checks that a get has its revision")
@@ -214,19 +225,32 @@ fn update_once(target: Target, spoken: Version, sent: Record, expected: Int?) ->
   target.ask(:update(spoken.update(stored, sent), revision))
 }
 
-fn Target.ask(self, action: Action) -> Outcome fails Problem | Rejection {
-  reply = service.ask(@socket, Request { version: @book.newest, key: @key, action }) catch e {
-    if e is not :not_sent and action is not :get { fail Problem.outcome_unknown(none) }
-    fail Problem.unavailable("the service didn't answer, and nothing was changed")
-  }
-
-  match take reply {
+fn Target.ask(edit self, action: Action) -> Outcome fails Problem | Rejection {
+  match @send(Request { version: @book.newest, key: @key, action }) {
     :done(outcome) => outcome
     :rejected(rejection) => {
       if action is :get or @book.is_rejection(rejection.error) { fail rejection }
       fail Problem.outcome_unknown(rejection)
     }
   }
+}
+
+// Sends the same thing again while the service is away, for as long as the request may wait.
+fn Target.send(edit self, request: Request) -> Reply fails Problem {
+  loop {
+    return service.ask(@socket, request) catch e {
+      if e is not :not_sent and request.action is not :get { @has_unanswered_write = true }
+      if e is :not_sent | :hung_up and @patience.wait() { continue }
+      if @has_unanswered_write { fail Problem.outcome_unknown(none) }
+      fail Problem.unavailable("the service didn't answer, and nothing was changed")
+    }
+  }
+}
+
+// A write that got no reply may have been made, however the later tries end. It may even be the
+// cause of their `exists`, `not_found` or `conflict`.
+fn in_doubt(why: Problem) -> Problem {
+  if why is :outcome_unknown(_) { why } else { :outcome_unknown(none) }
 }
 
 fn in_old_terms(rejection: Rejection, spoken: Version) -> Rejection {

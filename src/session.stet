@@ -27,9 +27,9 @@ pub const options: listener.Options = listener.Options {
   queues_new_callers: false,
 }
 
-pub fn serve(edit connection: listener.Connection, service_socket: Path) {
+pub fn serve(edit connection: listener.Connection, service_socket: Path, retry_for: Duration) {
   // A line is answered once at most, and is counted under the user that the kernel named.
-  claim before answer(line, _, user) {
+  claim before answer(line, _, _, user) {
     last listener.Connection.read_line returned latest
       and latest == line
       and (after answer returned _ { listener.Connection.read_line called })
@@ -56,7 +56,7 @@ pub fn serve(edit connection: listener.Connection, service_socket: Path) {
       fail e
     }
 
-    send(edit connection, answer(line, service_socket, user))
+    send(edit connection, answer(line, service_socket, retry_for, user))
   }
 }
 
@@ -67,13 +67,13 @@ fn user_of(socket: net.Conn) -> Int? {
   if Sockets.peer_credentials(socket) is :known(peer) { peer.user } else { none }
 }
 
-fn answer(line: [u8], service_socket: Path, user: Int?) -> Text {
+fn answer(line: [u8], service_socket: Path, retry_for: Duration, user: Int?) -> Text {
   claim never uses network except [service.ask]
 
   // The line's request is carried out once, by the rules that were in force when it was read.
   claim Live.current.calls.size <= 1
   claim relay.carry_out.calls.size <= 1
-  claim before relay.carry_out(_, book, request) {
+  claim before relay.carry_out(_, _, book, request) {
     last protocol.parse_request(line) returned parsed
       and identical(parsed, request)
       and last Live.current returned current
@@ -91,17 +91,17 @@ fn answer(line: [u8], service_socket: Path, user: Int?) -> Text {
   claim Tally.add.calls.size == relay.carry_out.calls.size
   claim Tally.add_bad_line.calls.size == 1 - relay.carry_out.calls.size
   claim before Tally.add(visit, _) {
-    (any relay.carry_out(_, book, request) returned outcome {
+    (any relay.carry_out(_, _, book, request) returned outcome {
       visit.is_of(book, request, :done(outcome), user)
     })
-      or any relay.carry_out(_, book, request) failed why {
+      or any relay.carry_out(_, _, book, request) failed why {
         visit.is_of(book, request, :failed(why), user)
       }
   }
 
   request = protocol.parse_request(line) catch e { return reject_line(e) }
   book = Live.current()
-  answered = Answer.done(relay.carry_out(service_socket, book.value, request)) catch e {
+  answered = Answer.done(relay.carry_out(service_socket, retry_for, book.value, request)) catch e {
     :failed(e)
   }
 

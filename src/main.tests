@@ -1386,3 +1386,56 @@ test "a write that's hung up on isn't reported as failed when the service stays 
     expect client.ask(request) == unavailable
   })
 }
+
+// Sends an update whose write is made and hung up on, runs `meanwhile`, and returns the reply.
+fn update_across_hang_up(meanwhile: fn()) -> Text {
+  Registry.store("k", mari_with("Tamm", "active"))
+  Registry.spoil_next_write("")
+  var client = connect()
+  client.send(update(`{"nimi":"Mari Kask","olek":"L"}`) + "\n")
+  wait(50ms)
+  expect Registry.stored("k") == mari_with("Kask", "closed")
+  meanwhile()
+  client.receive()
+}
+
+test "an update that conflicts with its own write starts again, and keeps a newer hidden field" {
+  with_retries(_ => with_service(() => {
+    newer = mari_with("Kask", "closed").replace("m@", "new@")
+    reply = update_across_hang_up(() => Registry.store("k", newer))
+    expect has_record(reply, `{"nimi":"Mari Kask","olek":"L"}`) and Registry.stored("k") == newer
+    expect Registry.received() == "get update update get update"
+  }))
+}
+
+test "an update that's refused after a hang-up names the field, and isn't reported as failed" {
+  with_retries(_ => with_service(() => {
+    reply = update_across_hang_up(() => Registry.store("k", mari_with("Kask", "suspended")))
+    expect reply.starts_with(`{"ok":false,"error":"outcome_unknown","field":"olek",`)
+    expect Registry.stored("k") == mari_with("Kask", "suspended")
+    expect read_report().contains("Version 1 (old): 1 request, 0 refused")
+  }))
+}
+
+test "an update's doubt outlasts its next read, and its last conflict" {
+  with_retries(_ => with_service(() => {
+    replies: List<Text> = each(
+      [conflict, not_found],
+      [conflict, `{"ok":false,"error":"busy"}`],
+      [conflict, "nonsense"],
+      [conflict] + List.filled_by(38, i => if i % 2 == 0 { empty_record } else { conflict }),
+    )
+    reply = update_across_hang_up(() => {
+      for line in replies { Registry.reply_next_with(line) }
+    })
+
+    expect reply == outcome_unknown
+  }))
+}
+
+test "an error that isn't a rejection is still named after a hang-up" {
+  with_retries(_ => with_service(() => {
+    expect update_across_hang_up(() => Registry.reply_next_with(`{"ok":false,"error":"timeout"}`))
+      == `{"ok":false,"error":"outcome_unknown","service_error":"timeout"}`
+  }))
+}

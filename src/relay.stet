@@ -98,7 +98,9 @@ pub fn carry_out(socket: Path, retry_for: Duration, book: Rules, request: Reques
     why = match e {
       Refusal(refusal) => Problem.refused(refusal)
       Rejection(rejection) => Problem.rejected(in_old_terms(rejection, spoken))
-      Problem(:outcome_unknown(some(given))) => Problem.outcome_unknown(in_old_terms(given, spoken))
+      Problem(:outcome_unknown(:service_error(given))) => {
+        Problem.outcome_unknown(:service_error(in_old_terms(given, spoken)))
+      }
       Problem(other) => other
     }
 
@@ -152,10 +154,11 @@ spec fn has_cause(why: Problem, wanted: Action, spoken: Version, book: Rules) ->
     :bad_request(_) | :unknown_version(_) => false
     :refused(refusal) => is_at_fault(refusal.field, wanted, spoken)
     :unavailable(_) => service.ask failed _
-    :outcome_unknown(none) => any service.ask(_, asked) failed :hung_up | :unusable {
+    :outcome_unknown(:unanswered) => any service.ask(_, asked) failed :hung_up | :unusable {
       asked.action is not :get
     }
-    :outcome_unknown(some(told)) => is_passed_on(told, spoken)
+    :outcome_unknown(:then_refused(refusal)) => is_at_fault(refusal.field, wanted, spoken)
+    :outcome_unknown(:service_error(told)) => is_passed_on(told, spoken)
       and not changed_nothing(told.error, book)
       and last service.ask(_, asked) returned _
       and asked.action is not :get
@@ -230,7 +233,7 @@ fn Target.ask(edit self, action: Action) -> Outcome fails Problem | Rejection {
     :done(outcome) => outcome
     :rejected(rejection) => {
       if action is :get or @book.is_rejection(rejection.error) { fail rejection }
-      fail Problem.outcome_unknown(rejection)
+      fail Problem.outcome_unknown(:service_error(rejection))
     }
   }
 }
@@ -241,7 +244,7 @@ fn Target.send(edit self, request: Request) -> Reply fails Problem {
     return service.ask(@socket, request) catch e {
       if e is not :not_sent and request.action is not :get { @has_unanswered_write = true }
       if e is :not_sent | :hung_up and @patience.wait() { continue }
-      if @has_unanswered_write { fail Problem.outcome_unknown(none) }
+      if @has_unanswered_write { fail Problem.outcome_unknown(:unanswered) }
       fail Problem.unavailable("the service didn't answer, and nothing was changed")
     }
   }
@@ -250,7 +253,11 @@ fn Target.send(edit self, request: Request) -> Reply fails Problem {
 // A write that got no reply may have been made, however the later tries end. It may even be the
 // cause of their `exists`, `not_found` or `conflict`.
 fn in_doubt(why: Problem) -> Problem {
-  if why is :outcome_unknown(_) { why } else { :outcome_unknown(none) }
+  :outcome_unknown(match why {
+    :outcome_unknown(doubt) => doubt
+    :refused(refusal) => :then_refused(refusal)
+    else => :unanswered
+  })
 }
 
 fn in_old_terms(rejection: Rejection, spoken: Version) -> Rejection {

@@ -1,5 +1,6 @@
 // These run the real main on a simulated machine, beside a fake of the upgraded service.
 import json
+import sim
 import streams
 import tasks
 import server/scenarios {
@@ -20,13 +21,13 @@ fn start_daemon(options: Str = "") -> HostProcess {
   daemon
 }
 
-fn with_daemon(scene: fn(HostProcess)) {
+fn with_daemon(options: Str = "", scene: fn(HostProcess)) {
   scenarios.run(
     main,
     autostart: false,
     files: [("rules.json", demo_rules)],
     beside: fake_registry.serve,
-    () => scene(start_daemon()),
+    () => scene(start_daemon(options)),
   )
 }
 
@@ -553,7 +554,7 @@ test "a write is ok even if the service's reply leaves out the record" {
 }
 
 test "whatever fails, a write is made if it's reported as ok, and isn't if it's reported as failed" {
-  with_daemon(_ => {
+  with_daemon(each("", "--retry-for 3"), _ => {
     (request, _, written) = each_write()
     earlier = Registry.stored("k")
     var client = connect()
@@ -762,13 +763,14 @@ fn rules_with_fields(is_demo: Bool) -> (Text, Declared) {
 }
 
 test "the report agrees with what the clients sent and got" (turns: Turns) {
+  options = each("", "--retry-for 3")
   scenarios.run(
     main,
     autostart: false,
     files: [("rules.json", demo_rules)],
     beside: fake_registry.serve,
     () => {
-      var daemon = start_daemon(), ledger = Ledger.new(), is_demo = true
+      var daemon = start_daemon(options), ledger = Ledger.new(), is_demo = true
       for (event, version, op) in turns {
         scenarios.move_clock(1h)
         match event {
@@ -785,7 +787,7 @@ test "the report agrees with what the clients sent and got" (turns: Turns) {
             if event is :crash { wait(5100ms) }
             daemon.signal(if event is :crash { :kill } else { :term })
             _ = daemon.wait_for_exit(3s)
-            daemon = start_daemon()
+            daemon = start_daemon(options)
           }
         }
 
@@ -1438,4 +1440,94 @@ test "an error that isn't a rejection is still named after a hang-up" {
     expect update_across_hang_up(() => Registry.reply_next_with(`{"ok":false,"error":"timeout"}`))
       == `{"ok":false,"error":"outcome_unknown","service_error":"timeout"}`
   }))
+}
+
+test "the time to wait begins at a request's first failure, and its read and write share it" {
+  with_daemon("--retry-for 3", _ => {
+    Registry.store("k", `{}`)
+    Registry.set_delay(2s)
+    for _ in 0..3 { Registry.reply_next_with("") }
+    Registry.reply_next_with(empty_record)
+    for _ in 0..100 { Registry.reply_next_with("") }
+    var client = connect()
+    (reply, taken) = client.time(update(`{"olek":"A"}`))
+    expect reply == outcome_unknown and 3s <= taken <= 3300ms
+  })
+}
+
+test "a slow read doesn't use up the time that its write may wait" {
+  with_daemon("--retry-for 1", _ => {
+    Registry.store("k", `{}`)
+    Registry.set_delay(4s)
+    Registry.reply_next_with(empty_record)
+    Registry.reply_next_with("")
+    expect has_record(ask(update(`{"olek":"A"}`)), `{"olek":"A"}`)
+  })
+}
+
+test "a hang-up on an update's read leaves no doubt that its write failed" {
+  with_daemon("--retry-for 3", _ => {
+    Registry.reply_next_with("")
+    expect ask(update(`{"olek":"A"}`)) == not_found and Registry.received() == "get get"
+  })
+}
+
+test "a write that only had to wait for the service has its rejection passed on" {
+  with_retries(_ => with_service(1s, () => {
+    expect ask(Op.delete.line(1)) == not_found and Registry.received() == "delete"
+  }))
+}
+
+test "rules reload while a request waits, and it keeps those that it began with" {
+  with_retries(daemon => {
+    var client = connect()
+    client.send(create(`{"olek":"A"}`) + "\n")
+    wait(500ms)
+    reload(daemon, `{"version":3,"fields":["status"],"upgrades":[]}`)
+    expect ask(get).contains("unknown_version")
+    with_service(() => {
+      expect has_record(client.receive(), `{"olek":"A"}`)
+      expect Registry.stored("k") == `{"country":"EE","status":"active"}`
+    })
+  })
+}
+
+test "a shutdown lets a request go on waiting, but ends a batch of them on time" {
+  with_retries("--retry-for 10", daemon => {
+    var client = connect()
+    client.send("{get}\n{get}\n{get}\n")
+    wait(500ms)
+    daemon.signal(:term)
+    began = Clock.monotonic()
+    if each(true, false) {
+      with_service(8s, () => {
+        for _ in 0..3 { expect client.receive() == not_found }
+      })
+    } else {
+      for _ in 0..2 { expect client.receive() == unavailable }
+    }
+
+    expect daemon.wait_for_exit(15s) == 0 and Clock.monotonic() - began <= 15s
+  })
+}
+
+test "clients that wait for the service together all succeed, and the new field survives" {
+  with_retries(_ => {
+    Registry.store("k", `{"email":"old@example.ee"}`)
+    Registry.spoil_next_write("")
+    requests = [
+      update(`{"olek":"A"}`),
+      update(`{"email":"new@example.ee"}`, version: 3),
+      update(`{"olek":"L"}`),
+    ]
+    sim.set_max_delay(20ms)  // Otherwise the service may start after the 3 s are up.
+    with_service(1s, () => {
+      replies = simulate(only: [], () => tasks.map(requests, request => ask(request)))
+      expect replies.all(reply => reply.starts_with(`{"ok":true`))
+    })
+
+    expect Registry.stored("k") is some(row) and row.starts_with(`{"email":"new@example.ee"`)
+    wait(6s)
+    expect saved_requests() == 2
+  })
 }

@@ -16,6 +16,7 @@ import ./tally { Tally }
 // The service is only asked by way of these functions, so their claims cover every request.
 claim never uses relay.carry_out except [session.answer]
 claim never uses service.ask except [relay.carry_out]
+claim never uses service.ask except [relay.Target.send]
 claim never uses net.connect_at except [service.ask]
 
 // The rules only change by a reload.

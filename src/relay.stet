@@ -51,10 +51,10 @@ pub fn carry_out(socket: Path, retry_for: Duration, book: Rules, request: Reques
   // An update names a revision that was read, and has what that revision had for the hidden fields,
   // and for those that were sent back as they read. It's only sent if every stored and new value of
   // the client's fields has a translation.
-  claim before service.ask(_, asked) {
+  claim before Target.send(_, asked) {
     if asked.action is :update(written, revision) {
       revision is not none
-        and last service.ask returned :done(current)
+        and last Target.send returned :done(current)
         and current.revision == revision
         and current.record is some(stored)
         and book.versions[request.version].keeps_hidden(stored, written)
@@ -65,10 +65,13 @@ pub fn carry_out(socket: Path, retry_for: Duration, book: Rules, request: Reques
     }
   }
 
-  // Only an update asks more than once: after its read, and after a conflict over a revision that
-  // the client didn't choose.
+  // With no time to retry for, nothing is sent after a failure.
+  claim before service.ask(_, _) { retry_for > 0s or service.ask never failed }
+
+  // Only an update asks again after a reply: after its read, and after a conflict over a revision
+  // that the client didn't choose. Nothing follows silence, or a reply that can't be used.
   claim before service.ask(_, _) {
-    service.ask never failed and every service.ask(_, asked) returned reply {
+    service.ask never failed :unusable and every service.ask(_, asked) returned reply {
       request.action is :update(_, expected) and match reply {
         :done(_) => asked.action is :get
         :rejected(rejection) => rejection.error == "conflict" and expected is none
@@ -76,7 +79,8 @@ pub fn carry_out(socket: Path, retry_for: Duration, book: Rules, request: Reques
     }
   }
 
-  // A write that the service accepted gets `ok`, and one that it didn't answer `outcome_unknown`.
+  // A write that the service accepted gets `ok`. Otherwise, if it didn't answer any one try of a
+  // write, that's `outcome_unknown`.
   claim if fails {
     every service.ask(_, asked) returned reply { asked.action is :get or reply is :rejected(_) }
   }
@@ -153,17 +157,21 @@ spec fn has_cause(why: Problem, wanted: Action, spoken: Version, book: Rules) ->
   match why {
     :bad_request(_) | :unknown_version(_) => false
     :refused(refusal) => is_at_fault(refusal.field, wanted, spoken)
-    :unavailable(_) => service.ask failed _
-    :outcome_unknown(:unanswered) => any service.ask(_, asked) failed :hung_up | :unusable {
-      asked.action is not :get
-    }
-    :outcome_unknown(:then_refused(refusal)) => is_at_fault(refusal.field, wanted, spoken)
+    :unavailable(_) => Target.send failed _
+    :outcome_unknown(:unanswered) => left_write_unanswered()
+      and (Target.send failed _ or last service.ask returned :rejected(_) or is_stale(wanted))
+    :outcome_unknown(:then_refused(refusal)) =>
+      left_write_unanswered() and is_at_fault(refusal.field, wanted, spoken)
     :outcome_unknown(:service_error(told)) => is_passed_on(told, spoken)
       and not changed_nothing(told.error, book)
       and last service.ask(_, asked) returned _
       and asked.action is not :get
     :rejected(told) => is_passed_on(told, spoken) or (told.error == "conflict" and is_stale(wanted))
   }
+}
+
+spec fn left_write_unanswered() -> Bool {
+  any service.ask(_, asked) failed failure { asked.action is not :get and failure is not :not_sent }
 }
 
 spec fn is_at_fault(field: Str, wanted: Action, spoken: Version) -> Bool {
@@ -213,6 +221,16 @@ fn perform(edit target: Target, spoken: Version, action: Action) -> Outcome {
 fn update(edit target: Target, spoken: Version, sent: Record, expected: Int?) -> Outcome {
   var retries = backoff.Backoff.new(max_update_attempts, first_delay: 2ms, max_delay: 200ms)
   loop {
+    invariant every service.ask(_, asked) returned reply {
+      asked.action is :get or (reply is :rejected(given) and given.error == "conflict")
+    }
+
+    invariant target.has_unanswered_write
+      == (old target.has_unanswered_write or left_write_unanswered())
+    invariant if old target.patience.is_zero() {
+      service.ask never failed and target.patience.is_zero()
+    }
+
     return update_once(edit target, spoken, sent, expected) catch Rejection(rejection) {
       if rejection.error == "conflict" and expected is none and retries.wait() { continue }
       fail rejection
@@ -240,7 +258,32 @@ fn Target.ask(edit self, action: Action) -> Outcome fails Problem | Rejection {
 
 // Sends the same thing again while the service is away, for as long as the request may wait.
 fn Target.send(edit self, request: Request) -> Reply fails Problem {
+  // Every try is of the same request, and the first reply ends them.
+  claim before service.ask(_, asked) { identical(asked, request) and service.ask never returned _ }
+  claim if succeeds {
+    last service.ask(_, latest) returned reply
+      and identical(latest, request)
+      and identical(reply, result)
+      and service.fits(result, request)
+      and service.ask never failed :unusable
+      and every service.ask(_, asked) returned given {
+        identical(asked, request) and identical(given, result)
+      }
+  }
+
+  claim @has_unanswered_write == (old @has_unanswered_write or left_write_unanswered())
+  claim if succeeds and old @patience.is_zero() { service.ask never failed and @patience.is_zero() }
+
+  // It only gives up on a service that's away when the request's patience has ended.
+  claim if fails {
+    service.ask never returned _
+      and (service.ask failed :unusable or (service.ask failed _ and Patience.wait returned false))
+  }
+
   loop {
+    invariant @has_unanswered_write == (old @has_unanswered_write or left_write_unanswered())
+    invariant if old @patience.is_zero() { service.ask never failed and @patience.is_zero() }
+
     return service.ask(@socket, request) catch e {
       if e is not :not_sent and request.action is not :get { @has_unanswered_write = true }
       if e is :not_sent | :hung_up and @patience.wait() { continue }

@@ -84,7 +84,7 @@ spec fn reached_itself() -> Bool {
     and peer.process == own
 }
 
-spec fn fits(reply: Reply, request: Request) -> Bool {
+pub spec fn fits(reply: Reply, request: Request) -> Bool {
   :done(outcome) = reply else return true
   outcome.version == request.version
     and (request.action is not :get

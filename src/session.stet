@@ -73,8 +73,9 @@ fn answer(line: [u8], service_socket: Path, retry_for: Duration, user: Int?) -> 
   // The line's request is carried out once, by the rules that were in force when it was read.
   claim Live.current.calls.size <= 1
   claim relay.carry_out.calls.size <= 1
-  claim before relay.carry_out(_, _, book, request) {
-    last protocol.parse_request(line) returned parsed
+  claim before relay.carry_out(_, limit, book, request) {
+    limit == retry_for
+      and last protocol.parse_request(line) returned parsed
       and identical(parsed, request)
       and last Live.current returned current
       and identical(current.value, book)

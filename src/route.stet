@@ -147,7 +147,7 @@ pub proof fn a_cut_is_never_a_guess(
   spec later = max(parts.0.size, other.0.size)
   prove cut.separators_in(text, earlier + 1) >= 1
   prove if later > earlier { cut.separators_in(text, later + 1) >= 2 }
-  prove earlier == later
+  prove earlier == later  // There's only one separator, so both cuts are at it.
 }
 
 // Whether the stored record means anything for the old field, if only that it's missing.

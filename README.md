@@ -41,6 +41,25 @@ Stop both, see what was used, and check a rules file.
   They all reach the service as the daemon's user.
 - **Stopping.** SIGTERM or SIGINT gives the requests that have fully arrived up to 15 seconds to finish.
 
+### Riding out a restart of the service
+With `--retry-for SECONDS`, a whole number from 0 to 10, a request waits for a service that's away. If
+the daemon can't connect, or the service closes the connection without replying, it pauses for 200 ms
+and sends the same thing again. It goes on until the service answers, or until that many seconds have
+passed since the request's first such failure. The default is 0, which never waits.
+
+- Each request has its own time, so while the service stays away, every line of a batch takes that
+  long to fail. Meanwhile other clients are answered, and rules reload.
+- Nothing is sent again after an error from the service (besides an update's `conflict`), a reply
+  that's cut short or can't be used, or 5 seconds of silence.
+- The client gets one reply, which is the last try's. **But once the service has hung up on a write,
+  any reply but `ok` is `outcome_unknown`.** That write may have been made, and a create would then
+  be told `exists` of its own record. An update with no `revision` starts again, and normally gets `ok`.
+
+**Warning: a write that the service makes and then hangs up on can be made twice.** If someone else
+changes that key between the tries, a create can bring back a record that they deleted, and a delete
+with no `revision` can remove one that they created. An update with no `revision` can overwrite their
+change to a field that it can see, but never to a hidden one.
+
 ## Rules
 A rules file, such as [demo/rules.json](demo/rules.json), lists the oldest version's fields, and then
 the steps of each upgrade in order. The last version is the one that the service speaks.
@@ -115,13 +134,13 @@ delete, or `{"ok":false,"error":"…"}`, which may have a `field` and a `message
 | `refused` | `field` has no faithful translation. Nothing was changed. |
 | `bad_request`, `unknown_version` | The request wasn't passed on. |
 | `unavailable` | The service didn't answer, or the daemon is full. Nothing was changed. |
-| `outcome_unknown` | A write may have been made, and isn't tried again. The service didn't answer it, or gave the error in `service_error`, which isn't a known rejection. |
+| `outcome_unknown` | A write may have been made, and won't be tried any more. The service didn't answer one of its tries, or gave the error in `service_error`, which isn't a known rejection. A `field` with no `service_error` is one for which an update's next try was refused. |
 | any other | It's the service's own: a rejection of a write, or any error in answer to a `get` or to the read before an update. Nothing was changed. |
 
 For an update, the daemon reads the stored record, merges the client's fields into it, and writes it
 at the revision that it read. **So the service has to answer `conflict` to a write that names any
-revision but the current one, never use a key's revision twice, and reject a `create` of a key that
-exists.**
+revision but the current one, never use a key's revision twice, even after a restart, and reject a
+`create` of a key that exists.**
 
 ## What's proved, and what's tested
 The numbers are those of the rules in NOTES.md. These are proved for any loaded rules and any replies
@@ -147,9 +166,13 @@ from the service:
 - **Reloads (4, 5).** A request takes the rules once, and it and its reply are translated by that set.
   Only rules that loaded from the file without a mistake are put in force.
 - **Writes (6).** A write that the service accepted gets `ok`. After any error but `outcome_unknown`,
-  each write either got one of the four rejections or one that the request's rules list, or not one
-  byte of it was sent. A write's rejection, or a read's error, never becomes `outcome_unknown`. A line
-  is carried out once at most, and the only retry is of an update with no `revision`, after `conflict`.
+  each try of a write either got one of the four rejections or one that the request's rules list, or
+  not one byte of it was sent. A write's rejection, or a read's error, only becomes `outcome_unknown`
+  if an earlier try of a write went unanswered.
+- **Retries (10, 11).** A line is relayed as one request, however many tries that takes. After a reply,
+  the only retry is of an update with no `revision`, after `conflict`. Otherwise, the same thing is only
+  sent again if none of it was sent, or the connection ended before any of a reply came, and never
+  when the time to retry for is 0.
 - **Counts (7).** A request that's answered adds one to its version, its user, and each declared
   field that it sent, got back or was refused for, and to the refusals if the daemon refused a field
   or the version. No other count changes. A line that doesn't parse, or whose version is neither
@@ -177,6 +200,8 @@ These are only tested:
   to its client.
 - That a conflict is retried at all, and 20 times at most, and the limits on time and size.
 - That a batch is carried out in order.
+- Reading `--retry-for`, that every hang-up is recognized as one, how long a request pauses and goes on
+  trying, and that other clients are answered meanwhile.
 - That a file within the limits loads and serves requests (8), that its lists of codes and its long
   texts aren't copied for each version, and that a file that's too large for the process's memory
   limit fails only its reload.
@@ -187,4 +212,4 @@ These are only tested:
 
 test/ runs the built program with the largest lines and batch, 500 clients at once, and updates that
 race with each other and with reloads, and then checks the report's counts. It also runs rules files
-at the limits and far past them.
+at the limits and far past them, and the largest batch across a restart of the service.

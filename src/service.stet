@@ -75,6 +75,7 @@ pub fn ask(socket: Path, request: Request) -> Reply fails Failure {
 
 spec fn has_hung_up() -> Bool {
   net.Conn.next never returned some(_)
+    and net.Conn.next_line never called
     and (net.Conn.next returned none or any net.Conn.next failed why { why.cause is :gone })
 }
 

@@ -143,47 +143,53 @@ revision but the current one, never use a key's revision twice, even after a res
 `create` of a key that exists.**
 
 ## What's proved, and what's tested
-The numbers are those of the rules in NOTES.md. These are proved for any loaded rules and any replies
-from the service:
-- **Hidden fields (1).** An update names the revision that was just read, and has that revision's
-  value for every stored field that the client's version doesn't lead to. A new record has just the
-  loaded defaults there.
+The numbers are those of the rules in NOTES.md, and each item says how much of its rules is proved.
+The proofs hold for any loaded rules and any replies from the service:
+- **Hidden fields (1).** An update is written at the revision that the daemon has just read, and keeps
+  that revision's value for every field that the client can't see. A new record has just the loaded
+  defaults in those fields.
 - **Meaning (2).** A record that's created or updated translates back to exactly what the client
   sent, so a retired field is only accepted with the value that it reads as. What a client changes is
   stored by a remap's `values`, never as a finer code, and each cut is at the earliest or the latest
   separator, as the loaded rules say. With no `surplus`, a new value that's cut at its one separator
   couldn't have been cut in another way.
-- **Values that are sent back (9).** If a field, or one part of a split, is sent back as it reads in the
-  revision that the update names, the update has what that revision stored for it, even a finer code.
-  Sending back a whole record as it was read is never refused by the translation.
+- **Values that are sent back (9).** If an update sends a field, or one part of a split, just as it
+  reads now, what's stored for it stays, even a finer code. Sending back a whole record as it reads
+  now is never refused by the translation. "Now" is when the daemon reads the record for that update.
+  So if someone has changed how a field reads since the client's own `get`, an update with no
+  `revision` puts the earlier value back.
 - **Refusals (3).** The translation refuses a record if and only if a field is undeclared or has no
   translation, and it names such a field. Such a record is never sent as a write.
-- **Replies.** `ok` means that the service accepted the translation of this very request, and it has
-  that reply's revision and record, or names the field that can't be read. Every error has its cause:
-  a line that didn't parse, an unknown version, a field at fault, a stale `revision`, a service that
-  couldn't be reached or gave no usable reply, or the service's own error. So a request with none of
-  these is passed on and gets `ok`.
+- **Replies.** `ok` means that the service accepted the translation of this very request. It has the
+  revision and record that the service replied with, or names the field that can't be read. A request
+  only fails for one of these reasons: its line didn't parse, its version is unknown, a field is at
+  fault, its `revision` is stale, the service couldn't be reached or gave no usable reply, or the
+  service replied with an error.
 - **Reloads (4, 5).** A request takes the rules once, and it and its reply are translated by that set.
   Only rules that loaded from the file without a mistake are put in force.
-- **Writes (6).** A write that the service accepted gets `ok`. After any error but `outcome_unknown`,
-  each try of a write either got one of the four rejections or one that the request's rules list, or
-  not one byte of it was sent. A write's rejection, or a read's error, only becomes `outcome_unknown`
-  if an earlier try of a write went unanswered.
-- **Retries (10, 11).** A line is relayed as one request, however many tries that takes. After a reply,
-  the only retry is of an update with no `revision`, after `conflict`. Otherwise, the same thing is only
-  sent again if none of it was sent, or the connection ended before any of a reply came, and never
-  when the time to retry for is 0.
+- **Writes (6).** If the service's `ok` to a write arrives in time and can be used, the client gets
+  `ok`. Without that, even a write that was made gets `outcome_unknown`. Any other error means that
+  each try of the write was either rejected or never sent. A rejection, or an error in the read before
+  an update, only becomes `outcome_unknown` if an earlier try of the write went unanswered.
+- **Retries (10, 11).** Once the service has replied, the only thing that's tried again is an update
+  with no `revision`, after `conflict`. With no reply, a request is only sent again if none of it was
+  sent or the service hung up, and never when the time to retry for is 0. However many tries it takes,
+  it's counted once. But a write can still be made twice, as the warning above says.
 - **Counts (7).** A request that's answered adds one to its version, its user, and each declared
-  field that it sent, got back or was refused for, and to the refusals if the daemon refused a field
-  or the version. No other count changes. A line that doesn't parse, or whose version is neither
-  served nor counted yet, adds one to the bad lines instead.
+  field that it sent, got back or was refused for, and to the refusals if the daemon answered
+  `refused` or `unknown_version`. No other count changes. A line that doesn't parse, or whose version
+  is neither served nor counted yet, adds one to the bad lines instead.
 
 The proofs stop here:
 - They begin at the parsed request and reply, and end at the call that writes each as JSON.
+- They don't say that every line gets an answer. A daemon that's full turns clients away, and the rest
+  of a batch is dropped if its client hangs up or doesn't read for 60 seconds. A panic, or running out
+  of memory, closes that connection with no reply, and may leave the request uncounted.
 - They take the service at its word: that it rejects a stale revision and a `create` of a key that
-  exists, that it stores what it's sent, and that a rejection means that it changed nothing.
-- They don't say that a request ends. A panic, or running out of memory, closes that connection with
-  no reply, and may leave the request uncounted.
+  exists, never uses a key's revision twice, and stores what it's sent, and that a rejection means that
+  it changed nothing.
+- They don't say in what order writes take effect. A write that times out may still be made later,
+  after the next lines of its batch, and undo them. REVIEWS.md lists that as a bug.
 
 These are checked as the program runs: that a rules file is within the limits and its steps fit its
 fields, and that the service's reply is in the version that was asked for, with a record and a
@@ -196,10 +202,10 @@ These are only tested:
 - That the cuts of a split into three parts or more add up to the rule above, including when stored
   parts don't fit its `surplus`. The proofs take one cut at a time. Splits into two to four parts are
   tried on every short string of two letters, with the surplus in each part and in none.
-- Reading and writing JSON, refusing a null `revision`, the wording of errors, and getting each reply
-  to its client.
+- Reading and writing JSON, including an error's word, `field` and `message`, and refusing a null
+  `revision`.
 - That a conflict is retried at all, and 20 times at most, and the limits on time and size.
-- That a batch is carried out in order.
+- That a batch is passed on in order, with no line skipped, and that each line gets one reply (10).
 - Reading `--retry-for`, that every hang-up is recognized as one, how long a request pauses and goes on
   trying, and that other clients are answered meanwhile.
 - That a file within the limits loads and serves requests (8), that its lists of codes and its long

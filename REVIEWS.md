@@ -74,3 +74,56 @@ README.md or NOTES.md allows each of these. I tried them, and they could hurt a 
 | A script read `"olek":"A"`, someone then set `deceased`, and the script changed the surname and sent `A` back with no `revision`. The person became `active` again. Rule 9 goes by what's stored when the update runs, not by what the script read. | Have scripts send `revision`. |
 | A script that reads its replies steadily can still hit the 60 s limit for not reading. One sent 1,000 creates, and took one reply a second through an 8 KB buffer, as Python's `makefile` has. It got 381 replies and then the end of the file, and 382 records were made. | As for the client that didn't read, above. |
 | With `STET_MEMORY=32M`, two of three batches of 8 MB that were sent at once were cut off after about 280 of 8,000 creates. All three finished at 64M. | Say how much memory the daemon needs. |
+
+## Third review, 2027-01-07
+The code is the same as at the second review, so that one's bug is still open. I looked where it
+didn't: at services that are built differently from the demo's, at how the daemon is started, and at
+long runs.
+
+These showed no bug: negative revisions and ones past 2^53; requests that resemble HTTP; Latin-1, line
+separators, and damage over 100 levels deep; odd paths, and a file or a live service at `--listen`; a
+rules file that's bad or gone for 70 s, or becomes a pipe or a device; 600 reloads and 200,000
+connections, with no leak; 9,000 creates whose clients closed at once; a 6 s freeze of the daemon while
+replies arrived; SIGTERM during a batch of 8 MB; a new daemon starting while the old one stops; and a
+flood of bad lines beside a quiet client.
+
+### Bugs, not yet fixed
+1. **When the service is busy, some requests never get a turn, and fail while later ones succeed.**
+   - **Input.** Use the demo's rules. The service is Python's `socketserver.UnixStreamServer` with its
+     default listen queue of 5, and takes 20 ms for each request. Twenty scripts each make 50 creates
+     of different keys, one at a time, with a connection for each.
+   - **The right answer.** All 1,000 get `ok`, as they do when the scripts go straight to that service,
+     where none takes over 0.7 s. The service never stops, and at most 19 requests, or 0.4 s of work,
+     are ahead of any one. Old scripts don't try again, so each failure is a write that's never made.
+   - **What happened.** Nine got `unavailable` after 5 s, though the service answered about 250 others
+     in that time. With a service that has an event loop, three runs had 8, 15 and 17 failures, and
+     with `--retry-for 3`, two runs had 2 and 3. A few of those were `outcome_unknown`. Ten scripts are
+     enough if a request takes 50 ms. With a queue of 128, twenty scripts had no failures, but 200 had
+     141 in 2,400 requests of 10 ms, none of which took over 2.9 s without the daemon.
+2. **A rejection of a long write is reported as `outcome_unknown`, and its word is lost.**
+   - **Input.** Add `"rejections":["too_large"]` to the demo's rules. The service reads at most 64 KiB
+     of a line. If there's more, it replies `{"ok":false,"error":"too_large"}` and closes the
+     connection. Create a record whose `nimi` has 300 KB. Or send a short update, in version 1, of a
+     record that has a hidden field of 500 KB.
+   - **The right answer.** `too_large`, which is what a create of 200 KB gets. README.md says, under
+     "Writes (6)", that a rejection only becomes `outcome_unknown` if an earlier try went unanswered.
+   - **What happened.** Both got `outcome_unknown`, "the change may or may not have been made", with no
+     `service_error`. The update did so in 20 tries of 20, with or without `--retry-for`.
+3. **A service is taken for the daemon itself if one launcher starts both.** This setup is rare.
+   - **Input.** A launcher binds the service's socket and listens on it, forks the service with that
+     socket, and then becomes `serve` by `exec`. A client sends a `get`.
+   - **The right answer.** The service's reply, which a client that goes straight to it gets.
+   - **What happened.** It got `unavailable`, and the log said "the service's socket is this daemon's
+     own".
+
+### For the owner to decide
+I tried each of these. An owner could accept them, but they could hurt a user.
+
+| What happens | The alternative |
+|-|-|
+| While the counts can't be saved, `report` shows the old ones with no warning. It said "Version 1 (old): not used" 12 s after 100 requests in that version. Only the daemon's log would tell. | Save regularly even when nothing has changed, and print when that last worked. |
+| With a `surplus` of `first_name`, a trailing space moves the surname. An update to `"Mari Tamm "` got `ok`, and stored `"Mari Tamm"` with an empty `last_name`. Without a `surplus`, it's refused. | Let a split refuse empty parts, as in the first review. |
+| A hidden field of 5 MiB, such as a scan, shuts old clients out of its record. Each `get` and update is told that "the service didn't answer". | Say that the record is too large, or make the limit an option. |
+| The daemon connects anew for each read and write. With a service that takes 20 ms to set up a connection, 1,000 updates took 42 s, against 0.06 s on one connection of the script's own. README.md doesn't mention this. | Keep a connection to the service for each client. |
+| With a limit of 1,024 open files, one caller that left 448 used connections open shut everyone else out until it closed them. | Limit each user's connections, or close idle ones when the daemon is full. |
+| A rules file that's overwritten in place, and keeps its size and modification time, isn't reloaded until SIGHUP. | Have README.md say to rename the new file over the old. |

@@ -1531,3 +1531,43 @@ test "clients that wait for the service together all succeed, and the new field 
     expect saved_requests() == 2
   })
 }
+
+fn demo_with_surplus(part: Str) -> Text {
+  demo_rules.utf8_lossy()
+    .replace(`"separator": " "`, `"separator":" ","surplus":` + json.quote(part))
+}
+
+fn named(name: Str, olek: Str = "A") -> Text {
+  json.object().text("nimi", name).text("olek", olek).finish()
+}
+
+fn for_key(key: Str, request: Str) -> Text { request.replace_first(`"k"`, json.quote(key)) }
+
+test "a stray space doesn't move a name into the surplus" {
+  with_daemon(daemon => {
+    Registry.store("k", mari_with("Tamm", "active"))
+    reload(daemon, demo_with_surplus("first_name"))
+    expect refuses(ask(update(named("Mari Tamm "))), "nimi")
+    expect refuses(ask(for_key("2", create(named("Mari Liis Tamm ")))), "nimi")
+    reload(daemon, demo_with_surplus("last_name"))
+    expect refuses(ask(for_key("2", create(named(" Mari Tamm")))), "nimi")
+    expect Registry.received() == "get"
+  })
+}
+
+test "a part may be empty if the value needs no surplus, or is sent back unchanged" {
+  with_daemon(daemon => {
+    reload(daemon, demo_with_surplus("first_name"))
+    _ = ask(create(`{"nimi":"Mari "}`))
+    expect Registry.stored("k") == `{"country":"EE","first_name":"Mari","last_name":""}`
+
+    Registry.store("k", `{"first_name":"Mari Tamm","last_name":""}`)
+    expect has_record(ask(get), `{"nimi":"Mari Tamm "}`)
+    expect has_record(ask(update(named("Mari Tamm ", "L"))), named("Mari Tamm ", "L"))
+    expect Registry.stored("k") == `{"first_name":"Mari Tamm","last_name":"","status":"closed"}`
+
+    // Those parts still fit the surplus.
+    _ = ask(update(`{"nimi":"Mari Liis Tamm"}`))
+    expect Registry.stored("k") == `{"first_name":"Mari Liis","last_name":"Tamm"}`
+  })
+}

@@ -217,6 +217,19 @@ fn parts_of(value: Str, separator: Str, count: Int, surplus: Int? = none) -> Lis
   if words.size == count and places == count - 1 { words } else { List.filled(count, lost) }
 }
 
+// The same for a new value, which can only have an empty part if it does without the surplus.
+fn new_parts_of(value: Str, separator: Str, count: Int, surplus: Int?) -> List<Text> {
+  parts = parts_of(value, separator, count, surplus)
+  if parts.has(`""`) { parts_of(value, separator, count) } else { parts }
+}
+
+// Whether cutting the join of a split's stored parts gives them back.
+fn Step.fits(self, before: Model, after: Model) -> Bool {
+  :split(field, parts, separator, surplus) = self else panic("only a split has parts")
+  joined = before.get(field) else return true
+  parts_of(joined, separator, parts.size, surplus) == parts.filter_map(part => after.get(part))
+}
+
 // `fields` are those that the sender speaks for, whether it sent them or left them out.
 fn upgraded(sent: Model, fields: [Text], steps: [Step]) -> Model {
   var model = sent, spoken_for = copy fields
@@ -228,7 +241,8 @@ fn upgraded(sent: Model, fields: [Text], steps: [Step]) -> Model {
         model[field] = codes.pairs().first_where(pair => pair.0 == value)?.1 else lost
       }
       :split(field, parts, separator, surplus) => if model.swap_remove(field) is some(value) {
-        for at, word in parts_of(value, separator, parts.size, surplus) { model[parts[at]] = word }
+        words = new_parts_of(value, separator, parts.size, surplus)
+        for at, word in words { model[parts[at]] = word }
       }
       :retire(field, value) => {
         given = model.swap_remove(field)
@@ -286,7 +300,7 @@ fn Era.updated(self, stored: Model, sent: Model) -> Model {
         model.swap_remove(field)
         for part in parts { model[part] = after.get(part) else lost }
       }
-      :split(field, parts, separator, _) if upgraded(before, spoken_for, [step]) != after =>
+      :split(field, parts, separator, _) if not step.fits(before, after) =>
         model = upgraded(model, spoken_for, [:split(field, parts, separator, none)])
       else => model = upgraded(model, spoken_for, [step])
     }
@@ -488,10 +502,33 @@ test "an update only has a surplus if the stored parts fit, whichever part is od
       joined.replace("x", ""),
       exact + separator,
       "-" + exact,
+      "y{separator}{joined}",
+      "{joined}{separator}y",
+      "y{separator}{exact}",
     ]
     for text in [joined, exact] + edits {
       updated: Record? = spoken.update(real(stored), real(with_a(text))) catch _ { none }
       expect updated == real_unless_lost(era.updated(stored, with_a(text)))
     }
+  }
+}
+
+test "a separator that's added to either end of a value never moves text to another part" {
+  (era, parts, spoken) = each_surplus_split()
+  :split(_, _, separator, _) = era.steps[0] else panic("its step is a split")
+  text = List.filled(parts.size + each(0..3), "y").join(separator)
+  stored = spoken.create(real(with_a(text)))
+  sent = real(with_a(each(text + separator, separator + text)))
+  written = (if each(false, true) {
+    spoken.update(stored, sent)
+  } else {
+    spoken.create(sent)
+  }) catch Refusal(refusal) {
+    expect refusal.field == "a"
+    return
+  }
+
+  for part in parts {
+    expect written[part].json().count("y") == stored[part].json().count("y")
   }
 }

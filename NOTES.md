@@ -51,7 +51,10 @@
 - A part that an update doesn't change keeps its finer code, even if the other parts change.
 - Separators that overlap each count, so with `--`, the value `a----b` has three. With a `surplus`,
   what's left of an overlap goes to that part's side, so `a---b` may be cut into `a-` and `b`.
-- Whether stored parts fit a split's `surplus` goes by how they read just after that step.
+- Whether stored parts fit a split's `surplus` goes by how they read just after that step. They may
+  fit though one is empty.
+- A changed value that needs a `surplus` is refused for an empty part even if that part is already
+  stored as empty, or is retired as `""`.
 - A missing field stays missing through every step but a `retire` that has a `value`. A split turns
   null into null parts, and a remap takes null only if it's listed. Parts are joined only if all are
   strings, all null or all missing. That goes for a retired part too, so if it reads as a string, a

@@ -93,7 +93,9 @@ stays. Any other write goes by `values` alone, so its `L` is stored as `closed`.
 
 `surplus` names the part that may hold separators, so "Mari Liis Tamm" is stored as "Mari Liis" and
 "Tamm". The parts before it are cut off from the left, each at the earliest separator, and then those
-after it from the right, each at the latest. A value with too few separators is refused.
+after it from the right, each at the latest. A value with too few separators is refused. So is a
+new one that needs the surplus and would have an empty part, such as "Mari Tamm ". "Mari " doesn't
+need it, and is stored as "Mari" and "".
 
 Some people don't fit the pattern, such as "Jaan" and "van Dijk". If cutting the stored record's joined
 value wouldn't give back its parts, an update is treated as if there were no `surplus`. So it keeps

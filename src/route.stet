@@ -99,9 +99,26 @@ spec fn Cut.falls_at(self, text: [u8], place: Int) -> Bool {
   }
 }
 
-spec fn Route.allows_surplus(self, purpose: Purpose, stored: Record) -> Bool {
+spec fn Route.allows_surplus(self, purpose: Purpose, stored: Record, value: Value?) -> Bool {
   :split(cut, _, _) = self else return false
-  if purpose is :update { @gives_parts_back(stored) } else { cut.surplus is not none }
+  (if purpose is :update { @gives_parts_back(stored) } else { cut.surplus is not none })
+    and not (value is some(:text(text)) and @has_empty_part(text))
+}
+
+// Whether this is a split, and one of its cuts would leave nothing on one side.
+spec fn Route.has_empty_part(self, text: Str) -> Bool {
+  :split(cut, first, rest) = self else return false
+  any head: Text, tail: Text {
+    cut.divides(Value.text(text), Value.text(head), Value.text(tail), true)
+      and (head.is_empty()
+        or tail.is_empty()
+        or (cut.count > 1
+          and if cut.surplus is some(:first) {
+            first.has_empty_part(head)
+          } else {
+            rest.has_empty_part(tail)
+          }))
+  }
 }
 
 // Whether this is a split with a surplus, and cutting the join of its stored parts gives them back.
@@ -166,7 +183,7 @@ pub spec fn Route.translates(self, purpose: Purpose, stored: Record, value: Valu
         values.to_new.get(older) is some(newer) and inner.translates(purpose, stored, newer)
     }
     :split(cut, first, rest) => any head: Value?, tail: Value? {
-      cut.divides(value, head, tail, @allows_surplus(purpose, stored))
+      cut.divides(value, head, tail, @allows_surplus(purpose, stored, value))
         and first.translates(purpose, stored, head)
         and rest.translates(purpose, stored, tail)
     }
@@ -194,7 +211,7 @@ pub spec fn Route.stores(
         values.to_new.get(older) is some(newer) and inner.stores(purpose, before, newer, after)
     }
     :split(cut, first, rest) => any head: Value?, tail: Value? {
-      cut.divides(value, head, tail, @allows_surplus(purpose, before))
+      cut.divides(value, head, tail, @allows_surplus(purpose, before, value))
         and first.stores(purpose, before, head, after)
         and rest.stores(purpose, before, tail, after)
     }
@@ -358,12 +375,10 @@ pub fn Route.write(self, purpose: Purpose, take value: Value?, edit stored: Reco
       inner.write(purpose, newer, edit stored)
     }
     :split(cut, first, rest) => {
-      allows_surplus = if purpose is :update {
-        @fits_surplus(stored)
-      } else {
-        cut.surplus is not none
-      }
+      has_surplus = if purpose is :update { @fits_surplus(stored) } else { cut.surplus is not none }
 
+      // Otherwise the space at the end of "Mari Tamm " would move the surname to the first name.
+      allows_surplus = has_surplus and not (value is some(:text(text)) and @leaves_part_empty(text))
       (head, tail) = cut.split(value, allows_surplus)
       spec start = stored
       spec first_value = head
@@ -387,6 +402,22 @@ pub fn Route.write(self, purpose: Purpose, take value: Value?, edit stored: Reco
 
     // No client sent a default, so dropping it loses nothing.
     :retired(fixed) => if purpose is not :default and value != fixed.value { fail Reason.not_kept }
+  }
+}
+
+// Follows all of a split's cuts, since an inner one can't tell that the whole value has a surplus.
+fn Route.leaves_part_empty(self, text: Str) -> Bool {
+  claim result == @has_empty_part(text)
+
+  :split(cut, first, rest) = self else return false
+  (head, tail) = cut.halves(text) else return false
+  prove cut.divides(Value.text(text), Value.text(head), Value.text(tail), true)
+  if head.is_empty() or tail.is_empty() { return true }
+  if cut.count <= 1 { return false }
+  if cut.surplus is some(:first) {
+    first.leaves_part_empty(head)
+  } else {
+    rest.leaves_part_empty(tail)
   }
 }
 

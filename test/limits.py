@@ -149,9 +149,9 @@ def deepest_route():
             into = ["a"] + names(count) if is_first else names(count) + ["a"]
             return {**split("a", into), "surplus": "a"}
 
-        steps = [spread(999), *[retire(name, "") for name in names(999)],
-                 spread(998), *[retire(name, "") for name in names(998)], spread(999)]
-        before, after = ("", " " * 2996) if is_first else (" " * 2996, "")
+        steps = [spread(999), *[retire(name, "r") for name in names(999)],
+                 spread(998), *[retire(name, "r") for name in names(998)], spread(999)]
+        before, after = ("", " r" * 2996) if is_first else ("r " * 2996, "")
         records = [{"a": before + f"{letter} " * 500_000 + after} for letter in "xy"]
         serves(["a"], [[]] * 499 + [steps], *records)
 

@@ -1571,3 +1571,15 @@ test "a part may be empty if the value needs no surplus, or is sent back unchang
     expect Registry.stored("k") == `{"first_name":"Mari Liis","last_name":"Tamm"}`
   })
 }
+
+test "the rest of a batch that a stop drops isn't counted as a bad line" {
+  with_daemon(daemon => {
+    Registry.set_delay(2s)
+    client = connect()
+    client.send("{get}\n".repeat(20))
+    wait(500ms)
+    daemon.signal(:term)
+    expect daemon.wait_for_exit(15s) == 0
+    expect not read_report().contains("Bad lines")
+  })
+}

@@ -1583,3 +1583,28 @@ test "the rest of a batch that a stop drops isn't counted as a bad line" {
     expect not read_report().contains("Bad lines")
   })
 }
+
+// The daemon may have read all of a batch when it's cut off, or have stopped partway through a
+// line.
+test "however a batch is cut off, just the requests that were begun are counted" {
+  set_time_limit(120s)
+  with_daemon(daemon => {
+    Registry.set_delay(2s)
+    client = connect()
+    batch = "{padded(get, each(30, 3000, 40_000, 150_000))}\n".repeat(12) + each("", get)
+    tasks.cancel_when(
+      () => {
+        wait(each(500ms, 3s))
+        if each(true, false) { daemon.signal(:term) } else { Net.close(client.socket) }
+        wait(30s)
+      },
+      () => {
+        _ = Net.write(client.socket, batch)
+        _ = tasks.sleep(forever)
+      },
+    )
+
+    begun = Registry.received().count("get")
+    expect 0 < begun < 12 and saved_requests() == begun and tally.load("state").unrecognized == 0
+  })
+}

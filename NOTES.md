@@ -90,7 +90,8 @@
 - A record can't have a field whose name has half a surrogate pair. Values may.
 - Only declared fields are counted by name. A version that's dropped from the rules goes on being
   counted if it had been used, and any other unknown version counts with the bad lines.
-- A line that's never finished counts as a bad line, whatever ended its connection.
+- A line that's never finished counts as a bad line, whatever ended its connection. But the
+  dropped rest of a batch isn't counted at all, even if it ends in such a line.
 - A crash loses up to 5 seconds of counts. A failed save is logged and tried again, but damaged counts
   stop the daemon from starting. To count afresh, stop it and remove usage.json from its state folder.
 - Only one daemon at a time can use a state folder.

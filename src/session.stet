@@ -48,7 +48,7 @@ pub fn serve(edit connection: listener.Connection, service_socket: Path, retry_f
         continue
       }
 
-      if connection.buffered_size() > 0 {
+      if has_unfinished_line(connection) {
         reply = reject_line(:bad_request("the line has no newline"))
         if e is :closed { return send(edit connection, reply) }
       }
@@ -58,6 +58,15 @@ pub fn serve(edit connection: listener.Connection, service_socket: Path, retry_f
 
     send(edit connection, answer(line, service_socket, retry_for, user))
   }
+}
+
+// Call this once a read has failed. What's left may instead be the rest of a batch that a stop has
+// cut off, of which the daemon may have read just part of a line.
+fn has_unfinished_line(connection: listener.Connection) -> Bool {
+  if connection.buffered_size() == 0 or connection.buffered().has('\n') { return false }
+  var unread = List<u8>()
+  _ = Net.read_some(connection.socket, edit unread, 1)
+  unread.is_empty()
 }
 
 fn user_of(socket: net.Conn) -> Int? {

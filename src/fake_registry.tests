@@ -15,6 +15,7 @@ pub shared type FakeRegistry {
   canned: List<Text> = [],
   spoiled: Text? = none,
   ops: List<Text> = [],
+  long_line_reply: Text? = none,
 }
 
 pub shared port Registry = FakeRegistry {
@@ -27,6 +28,8 @@ pub shared port Registry = FakeRegistry {
   reply_next_with,
   spoil_next_write,
   received,
+  reply_to_long_lines_with,
+  get_long_line_reply,
 }
 
 pub fn FakeRegistry.new() -> FakeRegistry { FakeRegistry {} }
@@ -58,6 +61,11 @@ pub fn FakeRegistry.reply_next_with(edit self, line: Str) { @canned.push(line) }
 
 // Carries out the next write, but answers it with this line. An empty one hangs up.
 pub fn FakeRegistry.spoil_next_write(edit self, line: Str) { @spoiled = line }
+
+// From now on, it reads only 64 KiB of a line. If there's more, it answers with this and hangs up.
+pub fn FakeRegistry.reply_to_long_lines_with(edit self, line: Str) { @long_line_reply = line }
+
+pub fn FakeRegistry.get_long_line_reply(self) -> Text? { @long_line_reply }
 
 // Lists the op of each request so far, as in "get update".
 pub fn FakeRegistry.received(self) -> Text { @ops.join(" ") }
@@ -101,8 +109,16 @@ pub fn serve() {
 }
 
 fn talk(client: net.Conn) {
-  var lines = streams.LineReader.new(8 << 20)
-  while client.next_line(edit lines) {
+  long_line_reply = Registry.get_long_line_reply()
+  var lines =
+    streams.LineReader.new_fail_fast(if long_line_reply is none { 8 << 20 } else { 64 << 10 })
+  loop {
+    has_line = client.next_line(edit lines) catch e {
+      if e.cause is :long_line(..) and long_line_reply is some(reply) { client.add("{reply}\n") }
+      return
+    }
+
+    if not has_line { return }
     if sim.should_fail("the service drops a request") { return }
     if sim.should_fail("the service carries out a request late") { _ = tasks.sleep(10s) }
     reply = Registry.respond(lines.line())

@@ -1608,3 +1608,28 @@ test "however a batch is cut off, just the requests that were begun are counted"
     expect 0 < begun < 12 and saved_requests() == begun and tally.load("state").unrecognized == 0
   })
 }
+
+test "a long write gets the word of a service that reads only the start of it" {
+  with_daemon(each("", "--retry-for 3"), daemon => {
+    reload(daemon, demo_with_rejections(`["too_large"]`))
+    Registry.store("k", json.object().text("email", "m".repeat(500_000)).finish())
+    long_create = for_key("2", create(named("a " + "b".repeat(300_000))))
+    too_large = `{"ok":false,"error":"too_large"}`
+    Registry.reply_to_long_lines_with(too_large)
+    expect ask(long_create) == too_large
+    expect ask(update(named("Mari Kask"))) == too_large
+    Registry.reply_to_long_lines_with(`{"ok":false,"error":"busy"}`)
+    expect ask(long_create) == `{"ok":false,"error":"outcome_unknown","service_error":"busy"}`
+  })
+}
+
+test "an error's message or field is dropped if it isn't a string" {
+  with_daemon(_ => {
+    Registry.reply_next_with(`{"ok":false,"error":"exists","message":{"et":"olemas"}}`)
+    expect ask(create("\{}")) == `{"ok":false,"error":"exists"}`
+    Registry.reply_next_with(
+      `{"ok":false,"error":"not_found","field":["key"],"message":"no such key"}`
+    )
+    expect ask(get) == `{"ok":false,"error":"not_found","message":"no such key"}`
+  })
+}

@@ -42,6 +42,28 @@ test "the service's error is passed on as it is" (error: Text, field: Text?, mes
   expect not line.has('\n') and parse_reply(line) == :rejected(rejection)
 }
 
+test "an error keeps its word whatever else it has, and its field and message if they're strings" (
+  error: Text,
+  field: json.Sample,
+  message: json.Sample,
+  other: json.Sample,
+) {
+  line = json.object()
+    .put("ok", false)
+    .text("error", error)
+    .raw("field", json.encode(field.tree()))
+    .raw("message", json.encode(message.tree()))
+    .raw(each("version", "revision", "record", "other"), json.encode(other.tree()))
+    .finish()
+  expect parse_reply(line)
+    == :rejected(Rejection { error, field: string_in(field), message: string_in(message) })
+}
+
+fn string_in(sample: json.Sample) -> Text? {
+  written = json.encode(sample.tree())
+  if written.starts_with(`"`) { json.decode<Text>(written) } else { none }
+}
+
 test "a request that would have to be guessed at is a bad one" {
   line = each(
     `{"op":"get","key":"k","revision":1}`,

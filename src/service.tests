@@ -56,3 +56,44 @@ test "a service that leaves the request unread has hung up, unless it began a re
     expect failure == if reply.is_empty() { Failure.hung_up } else { Failure.unusable }
   })
 }
+
+type Afterward = closes | falls_silent | reads_on
+
+// Reads up to this much of a request, and then replies in two pieces.
+fn reply_early(client: net.Conn, read_size: Int, reply: Str, afterward: Afterward) {
+  var came = List<u8>()
+  while came.size < read_size and not came.ends_with("\n") {
+    if Net.read(client, edit came, read_size - came.size) is not :ok(_) { return }
+  }
+
+  _ = Net.write(client, reply[..5])
+  _ = tasks.sleep(10ms)
+  _ = Net.write(client, "{reply[5..]}\n")
+  match afterward {
+    :closes => {}
+    :falls_silent => _ = tasks.sleep(10s)
+    :reads_on => while (client.next() catch _ { none }) is not none {}
+  }
+}
+
+test "an error that arrives whole counts, however much the service read and whatever it does next" {
+  scenarios.run(no_program, autostart: false, () => {
+    (read_size, afterward) = (each(0, 1, 64 << 10, 2 << 20), each(Afterward.all))
+    failure = failure_with(each(1, 100_000, 1 << 20), client => {
+      reply_early(client, read_size, busy, afterward)
+    })
+
+    expect failure is none
+  })
+}
+
+test "an ok only counts if the whole request went out" {
+  scenarios.run(no_program, autostart: false, () => {
+    afterward = each(Afterward.all)
+    failure = failure_with(1 << 20, client => {
+      reply_early(client, 1, `{"ok":true,"version":3}`, afterward)
+    })
+
+    expect failure == if afterward is :reads_on { none } else { some(Failure.unusable) }
+  })
+}

@@ -27,6 +27,7 @@
 10. However often my request is tried, I get one reply, my batch stays in order, and the report counts
     the request once.
 11. Without `--retry-for`, nothing is sent again, except an update after a `conflict`.
+12. If the service rejects every try of my write, I'm told its word.
 
 ## Other rules
 - Both sockets carry one JSON object on each line, with `get`, `create`, `update` and `delete` on one
@@ -77,8 +78,11 @@
 - If a write is made but the record in its reply has no translation, the reply is `ok`, with
   `unreadable_field` in place of `record`.
 - The `field` in a service's error gets the client's name for it, or becomes `newer_field` if the
-  client can't see it. Its `message` is passed on as it is, and any other member is dropped.
-  That goes for an error that becomes `outcome_unknown` too.
+  client can't see it. Its `message` is passed on as it is. Either is dropped if it isn't a string,
+  and so is any other member. That goes for an error that becomes `outcome_unknown` too.
+- An error that arrives whole, with its newline, counts even if the service didn't read the whole
+  request. An `ok` only counts if all of the request went out. A line that isn't JSON in UTF-8, or
+  that repeats a name in an object, is no reply.
 - A rejection's word has to match exactly, in its case too.
 - A request may have 1 MiB, and a reply from the service 4 MiB, besides the newline. The service gets
   5 seconds for each exchange. A client may be idle indefinitely, but silent for only 60 seconds

@@ -78,8 +78,8 @@ pub fn parse_reply(line: [u8]) -> Reply fails json.Error {
   if not doc.at("ok").bool() {
     return :rejected(Rejection {
       error: doc.at("error").text(),
-      field: doc.at("field").opt_text(),
-      message: doc.at("message").opt_text(),
+      field: doc.at("field").as_text(),
+      message: doc.at("message").as_text(),
     })
   }
 

@@ -29,12 +29,19 @@ pub fn ask(socket: Path, request: Request) -> Reply fails Failure {
   claim before net.Conn.add(_, line) { line == "{request.json()}\n" }
   claim if fails :not_sent { net.Conn.add never called }
 
-  // The reply is the service's own, and it's returned if and only if it fits the request.
+  // The reply is the service's own, and it's returned if and only if it fits the request. An `ok`
+  // also needs the whole request to have gone out, but an error doesn't.
   claim if succeeds {
     last protocol.parse_reply returned reply and identical(reply, result) and fits(result, request)
   }
 
+  claim if succeeds and result is :done(_) { net.Conn.add returned _ }
+
   claim if fails {
+    every protocol.parse_reply returned reply { reply is :done(_) }
+  }
+
+  claim if fails and net.Conn.add never failed {
     every protocol.parse_reply returned reply { not fits(reply, request) }
   }
 
@@ -42,8 +49,7 @@ pub fn ask(socket: Path, request: Request) -> Reply fails Failure {
   claim if fails :not_sent { net.connect_at failed _ or reached_itself() }
   claim if fails :hung_up { has_hung_up() }
   claim if fails :unusable {
-    net.Conn.add failed _
-      or net.Conn.next failed _
+    net.Conn.next failed _
       or net.Conn.next_line failed _
       or net.Conn.next_line returned false
       or protocol.parse_reply called
@@ -92,13 +98,29 @@ pub spec fn fits(reply: Reply, request: Request) -> Bool {
       or (outcome.record is not none and outcome.revision is not none))
 }
 
-// Returns none if the service hangs up without replying.
+// Returns none if the service hangs up without replying. It may reject a long request after reading
+// just the start, so its reply is read while the request goes out.
 fn exchange(connection: net.Conn, request: Request) -> Reply? {
-  connection.add("{request.json()}\n") catch e {
-    if e.cause is :gone and first_bytes(connection) is none { return none }
-    fail e
+  (reply, is_sent) = tasks.all(
+    () => {
+      heard = receive(connection, request)
+      if heard is not some(:done(_)) { tasks.cancel_siblings() }
+      heard
+    },
+    () => {
+      connection.add("{request.json()}\n") catch _ { return false }
+      true
+    },
+  )
+
+  if reply is some(:done(_)) and not is_sent {
+    fail error.other("it accepted a request without reading all of it")
   }
 
+  reply
+}
+
+fn receive(connection: net.Conn, request: Request) -> Reply? {
   var came = try first_bytes(connection)
   var lines = streams.LineReader.new_fail_fast(max_reply_bytes + 1)  // It counts the newline.
   is_whole = lines.next_from_buffer(edit came, ended: false) catch _ {

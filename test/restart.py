@@ -95,7 +95,8 @@ with daemon("--retry-for", "10", log=open("log", "w")) as process:
         for reads in [True, False]:
             assert hang_up(name_size, reads, b"") == (None, True)
             assert hang_up(name_size, reads, b'{"ok":') == ("outcome_unknown", False)
+            assert hang_up(name_size, reads, b'{"ok":false,"error":"exists"}\n') == ("exists", False)
 
     process.terminate()
     assert process.wait(20) == 0
-    assert f"Version 1 (old): {16 * 1024 + 500 + 8:,} requests, 0 refused" in report()
+    assert f"Version 1 (old): {16 * 1024 + 500 + 12:,} requests, 0 refused" in report()

@@ -16,6 +16,7 @@ pub shared type FakeRegistry {
   spoiled: Text? = none,
   ops: List<Text> = [],
   long_line_reply: Text? = none,
+  stalls: Map<Text, Deque<Duration>> = Map(),
 }
 
 pub shared port Registry = FakeRegistry {
@@ -30,6 +31,8 @@ pub shared port Registry = FakeRegistry {
   received,
   reply_to_long_lines_with,
   get_long_line_reply,
+  stall_next_write,
+  take_stall,
 }
 
 pub fn FakeRegistry.new() -> FakeRegistry { FakeRegistry {} }
@@ -66,6 +69,18 @@ pub fn FakeRegistry.spoil_next_write(edit self, line: Str) { @spoiled = line }
 pub fn FakeRegistry.reply_to_long_lines_with(edit self, line: Str) { @long_line_reply = line }
 
 pub fn FakeRegistry.get_long_line_reply(self) -> Text? { @long_line_reply }
+
+// Waits this long before it carries out the next write to the key, even if its caller hangs up.
+pub fn FakeRegistry.stall_next_write(edit self, key: Str, stall: Duration) {
+  @stalls.get_or_insert(key, Deque()).push_back(stall)
+}
+
+pub fn FakeRegistry.take_stall(edit self, line: [u8]) -> Duration? {
+  request = json.parse(line) catch e { panic("the daemon sent a bad request: {e}") }
+  if request.at("op").as_text() == "get" { return none }
+  edit waiting = @stalls.get(try request.at("key").as_text()) else return none
+  waiting.pop_front()
+}
 
 // Lists the op of each request so far, as in "get update".
 pub fn FakeRegistry.received(self) -> Text { @ops.join(" ") }
@@ -121,6 +136,10 @@ fn talk(client: net.Conn) {
     if not has_line { return }
     if sim.should_fail("the service drops a request") { return }
     if sim.should_fail("the service carries out a request late") { _ = tasks.sleep(10s) }
+    if Registry.take_stall(lines.line()) is some(stall) and tasks.sleep(stall) is not :woke {
+      return
+    }
+
     reply = Registry.respond(lines.line())
     if reply.is_empty() or sim.should_fail("the service drops its reply") { return }
     if sim.should_fail("the service cuts its reply short") { return client.add(reply) }

@@ -1633,3 +1633,86 @@ test "an error's message or field is dropped if it isn't a string" {
     expect ask(get) == `{"ok":false,"error":"not_found","message":"no such key"}`
   })
 }
+
+const delete = `{"op":"delete","key":"k"}`
+
+const no_turn = `{"ok":false,"error":"unavailable","message":"an earlier write to this key hasn't finished, and nothing was changed"}`
+
+// Whether this much time has passed, to within what the simulator adds.
+fn has_been(time: Duration, since: MonotonicTime) -> Bool {
+  time <= Clock.monotonic() - since <= time + 200ms
+}
+
+test "a write that the service stalls on can't undo the next one, on any connection" {
+  with_daemon(_ => {
+    Registry.stall_next_write("k", 6s)
+    is_batch = each(true, false)
+    next = create(named("Jaan Kask")) + "\n"
+    began = Clock.monotonic()
+    var client = connect()
+    client.send("{delete}\n" + if is_batch { next } else { "" })
+    expect client.receive() == outcome_unknown and has_been(5s, since: began)
+    if not is_batch {
+      client = connect()
+      client.send(next)
+    }
+
+    expect has_record(client.receive(), named("Jaan Kask"))
+    expect has_been(6s, since: began)
+    wait(2s)
+    expect has_record(ask(get), named("Jaan Kask"))
+  })
+}
+
+test "a write that's never answered holds up just its own key's writes, for 30 seconds" {
+  with_daemon(_ => {
+    Registry.store("1", mari_with("Tamm", "active"))
+    Registry.stall_next_write("k", forever)
+    began = Clock.monotonic()
+    var client = connect(), other = connect()
+    client.send("{delete}\n{create(named("Jaan Kask"))}\n")
+    expect client.receive() == outcome_unknown and has_been(5s, since: began)
+    expect other.ask(get) == not_found
+    expect has_record(other.ask(for_key("1", update(named("Mari Kask")))), named("Mari Kask"))
+    expect refuses(other.ask(create(named("Jaan"))), "nimi") and has_been(5s, since: began)
+    expect client.receive() == no_turn and has_been(10s, since: began)
+
+    delay = each(17s, 22s)
+    wait(delay)
+    expect Registry.received() == "get get update"
+    expect has_record(client.ask(create(named("Jaan Kask"))), named("Jaan Kask"))
+    expect has_been(max(10s + delay, 30s), since: began)
+  })
+}
+
+test "an update whose client has gone can't undo a newer one when the service is back" {
+  with_retries(_ => {
+    Registry.store("k", mari_with("Tamm", "active"))
+    client = connect()
+    client.send(update(named("Mari Kask", "L")) + "\n")
+    wait(1100ms)
+    _ = take client
+    with_service(() => {
+      expect has_record(ask(update(named("Mari Saar"))), named("Mari Saar"))
+      wait(1s)
+      expect Registry.stored("k") == mari_with("Saar", "active")
+    })
+  })
+}
+
+test "updates that wait for the service are made in the order that they came" {
+  with_retries(_ => with_service(1s, () => {
+    Registry.store("k", mari_with("Tamm", "active"))
+    replies = tasks.map_index(10, i => {
+      _ = tasks.sleep(70ms * i)
+      ask(update(named("Mari N{i}")))
+    })
+
+    for i, reply in replies {
+      expect reply
+        == "\{\"ok\":true,\"version\":1,\"revision\":{i + 2},\"record\":{named("Mari N{i}")}}"
+    }
+
+    expect Registry.stored("k") == mari_with("N9", "active")
+  }))
+}

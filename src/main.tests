@@ -1716,3 +1716,89 @@ test "updates that wait for the service are made in the order that they came" {
     expect Registry.stored("k") == mari_with("N9", "active")
   }))
 }
+
+type WriteOp = create | update | delete
+type Gap = Int where 0 <= it <= 12
+
+// A write comes `gap` seconds after the last. The service stalls on it, or else never answers.
+data Write { op: WriteOp, is_other_key: Bool, gap: Gap, stall: Stall? }
+
+type Stall = Int where 0 <= it <= 29
+type Writes = List<Write> where it.size <= 6
+
+fn Write.key(self) -> Text {
+  if @is_other_key { "other" } else { "k" }
+}
+
+// Each has a name of its own, which shows which was made last.
+fn Write.line(self, index: Int) -> Text {
+  fields = "\{\"last_name\":\"{index}\"}"
+  for_key(@key(), match @op {
+    :create => create(fields, version: 3)
+    :update => update(fields, version: 3)
+    :delete => delete
+  })
+}
+
+// The 70 ms keep a write from coming just as a turn ends.
+fn start_of(writes: [Write], index: Int) -> Duration {
+  1s * writes[..index + 1].sum(write => write.gap) + 70ms * index
+}
+
+// Carries out one key's writes one at a time, as the rule says, and sets the service's stalls for
+// those that it's to get. Returns each write's word, and what's stored in the end.
+fn plan_writes(writes: [Write], key: Str, longest_wait: Duration) -> (Map<Int, Text>, Text?) {
+  var words = Map<Int, Text>(), stored: Text? = none, free_at = 0s
+  for index, write in writes {
+    if write.key() != key { continue }
+    start = start_of(writes, index)
+    if free_at - start > longest_wait {
+      words[index] = "unavailable"
+      continue
+    }
+
+    rejection: Text? = match (write.op, stored) {
+      (:create, some(_)) => "exists"
+      (:update | :delete, none) => "not_found"
+      else => none
+    }
+
+    words[index] = rejection else "ok"
+    if write.op is :update and stored is none { continue }  // Its read has failed.
+    Registry.stall_next_write(
+      key,
+      if write.stall is some(stall) { 1s * stall - 1ms } else { forever },
+    )
+    free_at = max(free_at, start) + 1s * (write.stall else 30)
+    if (write.stall else 30) > 5 { words[index] = "outcome_unknown" }
+    if rejection is none and write.stall is not none {
+      stored = if write.op is :delete { none } else { "\{\"last_name\":\"{index}\"}" }
+    }
+  }
+
+  (words, stored)
+}
+
+test "a key's writes are made one at a time in the order that they came, however slow each is" (
+  writes: Writes,
+) {
+  retry_for = each(0, 3)
+  with_daemon("--retry-for {retry_for}", _ => {
+    sim.set_max_delay(0ms)
+    keys: List<Text> = ["k", "other"]
+    plans = keys.map(key => plan_writes(writes, key, 1s * (5 + retry_for)))
+    replies = tasks.map_index(writes.size, index => {
+      _ = tasks.sleep(start_of(writes, index))
+      ask(writes[index].line(index))
+    })
+
+    wait(30s)
+    for at, (words, stored) in plans {
+      for index, word in words {
+        expect (json.parse(replies[index]).at("error").opt_text() else "ok") == word
+      }
+
+      expect Registry.stored(keys[at]) == stored
+    }
+  })
+}

@@ -28,6 +28,8 @@
     the request once.
 11. Without `--retry-for`, nothing is sent again, except an update after a `conflict`.
 12. If the service rejects every try of my write, I'm told its word.
+13. Once my write gets `ok`, no earlier write to that key through the daemon undoes it, within
+    README.md's limit.
 
 ## Other rules
 - Both sockets carry one JSON object on each line, with `get`, `create`, `update` and `delete` on one
@@ -71,8 +73,14 @@
   socket that's the daemon's own. A hang-up counts only if not one byte of a reply came before it.
 - An update's reads, writes and tries after a `conflict` all share its `--retry-for` time. The last
   try may begin one pause after that time is up, and still gets its 5 seconds.
-- A request that's waiting for the service keeps the rules that it began with, and goes on waiting
-  if its client hangs up, or within the time that a shutdown allows.
+- An update's turn covers its reads too. A create that the rules refuse is told so without waiting for
+  a turn. Waiting for one doesn't use up the time to wait for the service.
+- Keys take turns together only if they have the same characters, in their case too.
+- Any whole line from the service ends a turn, even one that can't be used, and so does a reply that
+  passes 4 MiB. A late one isn't passed on. Until then, an unanswered write keeps its connection open.
+  If only part of it had gone out when its time was up, the service sees the end of its input there.
+- A request that's waiting for its turn or for the service keeps the rules that it began with, and
+  goes on waiting if its client hangs up, or within the time that a shutdown allows.
 - If an update is refused after a write of its own that got no reply, its `outcome_unknown` names the
   `field`. The report doesn't count that as a refusal.
 - If a write is made but the record in its reply has no translation, the reply is `ok`, with

@@ -41,6 +41,16 @@ Stop both, see what was used, and check a rules file.
   They all reach the service as the daemon's user.
 - **Stopping.** SIGTERM or SIGINT gives the requests that have fully arrived up to 15 seconds to finish.
 
+### Writes to one key take turns
+They go in the order in which the daemon starts on them, whatever their connection. A turn lasts until
+the daemon has stopped trying that write and the service has answered it or hung up, even if its client
+has gone or been told `outcome_unknown`. A `get`, or a write to another key, doesn't wait for it.
+
+A write that has waited for its turn for 5 seconds plus `--retry-for` gets `unavailable`, and is never sent.
+
+**An unanswered write loses its turn 30 seconds after it was sent, or when the daemon stops.** If the
+service makes it after that, or after hanging up on it, it can still undo a later write.
+
 ### Riding out a restart of the service
 With `--retry-for SECONDS`, a whole number from 0 to 10, a request waits for a service that's away. If
 the daemon can't connect, or the service closes the connection without replying, it pauses for 200 ms
@@ -135,7 +145,7 @@ delete, or `{"ok":false,"error":"…"}`, which may have a `field` and a `message
 |-|-|
 | `refused` | `field` has no faithful translation. Nothing was changed. |
 | `bad_request`, `unknown_version` | The request wasn't passed on. |
-| `unavailable` | The service didn't answer, or the daemon is full. Nothing was changed. |
+| `unavailable` | The service didn't answer, the write's turn didn't come, or the daemon is full. Nothing was changed. |
 | `outcome_unknown` | A write may have been made, and won't be tried any more. The service didn't answer one of its tries, or gave the error in `service_error`, which isn't a known rejection. A `field` with no `service_error` is one for which an update's next try was refused. |
 | any other | It's the service's own: a rejection of a write, or any error in answer to a `get` or to the read before an update. Nothing was changed. |
 

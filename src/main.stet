@@ -12,6 +12,8 @@ import ./rules
 import ./service
 import ./session
 import ./tally { Tally }
+import ./turn { Queues }
+import ./unanswered { Unanswered }
 
 // The service is only asked by way of these functions, so their claims cover every request.
 claim never uses relay.carry_out except [session.answer]
@@ -99,7 +101,10 @@ fn serve(options: Serve) -> u8 {
     fail error.other("another daemon is using {state}")
   }
 
-  with Live = live.Holder.new(book), Tally = tally.resume(state) {
+  with Live = live.Holder.new(book),
+      Tally = tally.resume(state),
+      Queues = turn.Tickets.new(),
+      Unanswered = unanswered.Backlog.new() {
     socket = old_socket.open(options.listen.path(), options.allow)
     listener.serve_on(
       socket,
@@ -109,7 +114,11 @@ fn serve(options: Serve) -> u8 {
       session.send_goodbye,
       background: () => {
         Console.line("listening on {options.listen}")
-        _ = tasks.all(() => live.follow(rules_file), () => tally.keep_saving(state))
+        _ = tasks.all(
+          () => live.follow(rules_file),
+          () => tally.keep_saving(state),
+          unanswered.watch,
+        )
       },
     )
     tally.save(state)

@@ -1740,7 +1740,7 @@ fn Write.line(self, index: Int) -> Text {
   })
 }
 
-// The 70 ms keep a write from coming just as a turn ends.
+// With these 70 ms, and stalls that are 10 ms short, nothing happens just as a time limit ends.
 fn start_of(writes: [Write], index: Int) -> Duration {
   1s * writes[..index + 1].sum(write => write.gap) + 70ms * index
 }
@@ -1767,7 +1767,7 @@ fn plan_writes(writes: [Write], key: Str, longest_wait: Duration) -> (Map<Int, T
     if write.op is :update and stored is none { continue }  // Its read has failed.
     Registry.stall_next_write(
       key,
-      if write.stall is some(stall) { 1s * stall - 1ms } else { forever },
+      if write.stall is some(stall) { 1s * stall - 10ms } else { forever },
     )
     free_at = max(free_at, start) + 1s * (write.stall else 30)
     if (write.stall else 30) > 5 { words[index] = "outcome_unknown" }

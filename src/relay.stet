@@ -7,9 +7,11 @@ import ./protocol { Action, Outcome, Reply, Request }
 import ./record { Record }
 import ./rules { Rules }
 import ./service
+import ./turn { Queues, Ticket }
 import ./version { FieldName, Refusal, Version }
 
 const max_update_attempts = 20
+const turn_time_limit = 5s  // A write may wait for its time to retry for as well.
 
 // The record that a request is about, where to ask about it and by which rules, and what has come
 // of asking so far.
@@ -17,6 +19,7 @@ data Target {
   socket: Path,
   book: read Rules,
   key: Text,
+  ticket: Ticket,
   patience: Patience,
   has_unanswered_write: Bool = false,
 }
@@ -65,6 +68,17 @@ pub fn carry_out(socket: Path, retry_for: Duration, book: Rules, request: Reques
     }
   }
 
+  // All of a write's tries, and an update's reads, come within one turn at its key. A get takes
+  // none.
+  claim before service.ask(_, _) {
+    request.action is :get
+      or (last turn.Place.wait(place, _) returned true
+        and place.key == request.key
+        and Queues.leave never called)
+  }
+
+  claim if request.action is :get { turn.Place.new never called }
+
   // With no time to retry for, nothing is sent after a failure.
   claim before service.ask(_, _) { retry_for > 0s or service.ask never failed }
 
@@ -97,7 +111,14 @@ pub fn carry_out(socket: Path, retry_for: Duration, book: Rules, request: Reques
   }
 
   spoken = book.versions.get(request.version) else fail Problem.unknown_version(request.version)
-  var target = Target { socket, book, key: request.key, patience: Patience(retry_for) }
+  var target = Target {
+    socket,
+    book,
+    key: request.key,
+    ticket: Queues.issue(),
+    patience: Patience(retry_for),
+  }
+
   outcome = perform(edit target, spoken, request.action) catch e {
     why = match e {
       Refusal(refusal) => Problem.refused(refusal)
@@ -157,7 +178,7 @@ spec fn has_cause(why: Problem, wanted: Action, spoken: Version, book: Rules) ->
   match why {
     :bad_request(_) | :unknown_version(_) => false
     :refused(refusal) => is_at_fault(refusal.field, wanted, spoken)
-    :unavailable(_) => Target.send failed _
+    :unavailable(_) => Target.send failed _ or turn.Place.wait returned false
     :outcome_unknown(:unanswered) => left_write_unanswered()
       and (Target.send failed _ or last service.ask returned :rejected(_) or is_stale(wanted))
     :outcome_unknown(:then_refused(refusal)) =>
@@ -210,10 +231,32 @@ spec fn is_stale(wanted: Action) -> Bool {
 fn perform(edit target: Target, spoken: Version, action: Action) -> Outcome {
   match action {
     :get => target.ask(:get)
-    :create(sent) => target.ask(:create(spoken.create(sent)))
-    :update(sent, revision) => update(edit target, spoken, sent, revision)
-    :delete(revision) => target.ask(:delete(revision))
+    :create(sent) => {
+      created = spoken.create(sent)  // A refusal needn't wait.
+      _turn = target.wait_for_turn()
+      target.ask(:create(created))
+    }
+    :update(sent, revision) => {
+      _turn = target.wait_for_turn()
+      update(edit target, spoken, sent, revision)
+    }
+    :delete(revision) => {
+      _turn = target.wait_for_turn()
+      target.ask(:delete(revision))
+    }
   }
+}
+
+// No other write to the key begins until the result is dropped.
+fn Target.wait_for_turn(self) -> turn.Place fails Problem {
+  place = turn.Place(@key, @ticket)
+  if not place.wait(turn_time_limit + @patience.limit) {
+    fail Problem.unavailable(
+      "an earlier write to this key hasn't finished, and nothing was changed"
+    )
+  }
+
+  place
 }
 
 // Starts again whenever another writer gets in between the read and the write. That may be this

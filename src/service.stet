@@ -6,6 +6,7 @@ import streams
 import tasks
 import unix
 import ./protocol { Reply, Request }
+import ./unanswered
 
 pub const max_reply_bytes = 4 << 20
 pub const time_limit = 5s
@@ -23,6 +24,9 @@ pub fn ask(socket: Path, request: Request) -> Reply fails Failure {
     net.Conn.add,
     net.Conn.next,
     net.Conn.next_line,
+    Net.close,
+    Net.keep_open,
+    Net.shutdown,
     Sockets.peer_credentials,
   ]
   claim net.Conn.add.calls.size <= 1
@@ -43,6 +47,18 @@ pub fn ask(socket: Path, request: Request) -> Reply fails Failure {
 
   claim if fails and net.Conn.add never failed {
     every protocol.parse_reply returned reply { not fits(reply, request) }
+  }
+
+  // A call is under way before anything is sent, and silence doesn't end it.
+  claim before net.Conn.add(_, _) {
+    last unanswered.Call.new(_, asked) returned _
+      and identical(asked, request)
+      and unanswered.Call.end never called
+  }
+
+  claim before unanswered.Call.end(_) {
+    (every net.Conn.next failed why { why.cause is not :timed_out | :stopped })
+      and every net.Conn.next_line failed why { why.cause is not :timed_out | :stopped }
   }
 
   // It only gives up for a reason, so a service that works is asked and heard.
@@ -67,11 +83,14 @@ pub fn ask(socket: Path, request: Request) -> Reply fails Failure {
       fail Failure.not_sent
     }
 
-    reply = exchange(connection, request) catch e {
+    call = unanswered.Call(connection, request)
+    reply = exchange(call.connection, request) catch e {
       Log.line("no usable reply from the service: {e}")
+      if e is not error.Error { cause: :timed_out | :stopped, .. } { call.end() }
       fail Failure.unusable
     }
 
+    call.end()
     reply else {
       Log.line("no usable reply from the service: it closed the connection")
       fail Failure.hung_up
@@ -108,7 +127,12 @@ fn exchange(connection: net.Conn, request: Request) -> Reply? {
       heard
     },
     () => {
-      connection.add("{request.json()}\n") catch _ { return false }
+      connection.add("{request.json()}\n") catch e {
+        // Otherwise a service that's only slow would wait for the rest, and keep the key's turn.
+        if e.cause is not :gone { Net.shutdown(connection) }
+        return false
+      }
+
       true
     },
   )

@@ -1,6 +1,7 @@
 import server/scenarios
+import ./turn
 
-with scenarios
+with scenarios, turn.Queues = turn.Tickets.new(), unanswered.Unanswered = unanswered.Backlog.new()
 
 fn no_program() -> u8 { 0 }
 
@@ -95,5 +96,11 @@ test "an ok only counts if the whole request went out" {
     })
 
     expect failure == if afterward is :reads_on { none } else { some(Failure.unusable) }
+  })
+}
+
+test "a service that's too slow to read a long request hasn't hung up" {
+  scenarios.run(no_program, autostart: false, () => {
+    expect simulate(only: [], () => failure_with(1 << 20, _ => _ = tasks.sleep(1m))) == :unusable
   })
 }

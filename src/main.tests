@@ -1802,3 +1802,41 @@ test "a key's writes are made one at a time in the order that they came, however
     }
   })
 }
+
+test "a write keeps its turn through the pause after a hang-up" {
+  with_daemon("--retry-for 3", _ => {
+    Registry.store("k", mari)
+    Registry.spoil_next_write("")
+    client = connect()
+    client.send("{delete}\n")
+    wait(50ms)
+    expect has_record(ask(create(named("Jaan Kask"))), named("Jaan Kask"))
+    expect Registry.received() == "delete delete create"
+  })
+}
+
+test "an update whose read goes unanswered leaves its key free" {
+  with_daemon(_ => {
+    Registry.set_delay(1m)
+    expect ask(update(named("Mari Kask"))) == unavailable
+    Registry.set_delay(0s)
+    var client = connect()
+    (reply, taken) = client.time(delete)
+    expect reply == not_found and taken < 100ms
+  })
+}
+
+test "a shutdown lets a write wait for its turn, but doesn't wait for one that's been given up on" {
+  with_daemon(daemon => {
+    is_answered = each(true, false)
+    Registry.stall_next_write("k", if is_answered { 7s } else { forever })
+    var client = connect()
+    client.send("{delete}\n{create(named("Jaan Kask"))}\n")
+    wait(1s)
+    daemon.signal(:term)
+    expect client.receive() == outcome_unknown
+    reply = client.receive()
+    expect if is_answered { has_record(reply, named("Jaan Kask")) } else { reply == no_turn }
+    expect daemon.wait_for_exit(3s) == 0 and saved_requests() == 2
+  })
+}

@@ -1,3 +1,4 @@
+import sim
 import server/scenarios
 import ./turn
 
@@ -102,5 +103,68 @@ test "an ok only counts if the whole request went out" {
 test "a service that's too slow to read a long request hasn't hung up" {
   scenarios.run(no_program, autostart: false, () => {
     expect simulate(only: [], () => failure_with(1 << 20, _ => _ = tasks.sleep(1m))) == :unusable
+  })
+}
+
+// Returns how long the key's turn is kept once `call` begins, if the service does as `talk` does.
+fn turn_kept_by(call: fn(), talk: concurrent fn(net.Conn)) -> Duration {
+  listener = net.listen_at("new.sock")
+  began = Clock.monotonic()
+  tasks.cancel_when(
+    () => {
+      call()
+      expect turn.Place("k", turn.Queues.issue()).wait(1m)
+      Clock.monotonic() - began
+    },
+    () => _ = tasks.all(unanswered.watch, () => {
+      if Net.accept(listener) is :ok(client) { talk(client) }
+    }),
+  )
+}
+
+fn delete_k() {
+  _ = ask("new.sock", Request { version: 3, key: "k", action: :delete(none) }) catch _ { return }
+}
+
+test "a write keeps its turn until a whole line comes, the service hangs up or 30 seconds pass" {
+  scenarios.run(no_program, autostart: false, () => {
+    (at_once, after_8s, closes_after, expected): (Text, Text, Duration, Duration) = each(
+      ("oops\n", "", 1m, 0s),
+      ("", "{busy}\n", 1m, 8s),
+      ("", "oops\n", 1m, 8s),
+      ("\{", "}\n", 1m, 8s),
+      ("", "", 4s, 12s),
+      ("\{", "\"ok\"", 4s, 12s),
+      ("\{", "\"ok\"", 1m, 30s),
+      ("", "", 1m, 30s),
+    )
+    kept = turn_kept_by(delete_k, client => {
+      _ = Net.write(client, at_once)
+      _ = tasks.sleep(8s)
+      _ = Net.write(client, after_8s)
+      _ = tasks.sleep(closes_after)
+    })
+
+    expect expected <= kept < expected + 100ms
+  })
+}
+
+test "a write keeps its turn even if its task panics while the service has it" {
+  scenarios.run(no_program, autostart: false, () => {
+    sim.allow_panics(1)
+    kept = turn_kept_by(
+      () => {
+        tasks.isolated(() => tasks.cancel_when(delete_k, () => {
+          _ = tasks.sleep(1s)
+          panic("it stands for running out of memory")
+        })) catch tasks.StopReport(_) {}
+      },
+      client => {
+        _ = tasks.sleep(8s)
+        _ = Net.write(client, "{busy}\n")
+      },
+    )
+
+    expect 8s <= kept < 8100ms
   })
 }

@@ -4,6 +4,7 @@ import concurrent.futures
 import contextlib
 import json
 import os
+import random
 import socket
 import threading
 import time
@@ -43,4 +44,47 @@ def twenty_scripts():
     assert not errors, errors
 
 
+def in_order(seed, queue, pause, *options):
+    """Requests pile up while the service pauses, and have to reach it in the order that they came."""
+    ops = random.Random(seed).choices(["get", "create", "update", "delete"], k=30)
+    seen, resumed = [], threading.Event()
+
+    def before_reply(request):
+        resumed.wait()
+        seen.append((int(request["key"]), request["op"]))
+        time.sleep(0.02)
+
+    with daemon(*options, log=open("log", "w")), busy_service(queue, before_reply):
+        other, *clients = [Client() for _ in range(len(ops) + 1)]
+        for client in clients:
+            client.ask_line("nonsense")
+        for at, (client, op) in enumerate(zip(clients, ops)):
+            record = {"record": {}} if op in ["create", "update"] else {}
+            client.socket.sendall(json.dumps({"op": op, "key": str(at), **record}).encode() + b"\n")
+            other.ask_line("nonsense")  # By this reply, the daemon has started on that request.
+            if at == len(ops) // 2:
+                time.sleep(pause / 2)
+        time.sleep(pause / 2)
+        resumed.set()
+        replies = [json.loads(client.replies.readline()) for client in clients]
+
+    # Those that the service had taken, or had in its queue, time out if it pauses for too long.
+    assert all(reply["ok"] for reply in replies[queue + 2 if pause > 5 else 0:]), (seed, replies)
+
+    # One later request may begin to connect while the first half are pausing before their next try.
+    order = [at for at, op in seen if op != "update"]
+    assert sorted(order) == list(range(len(ops))), (seed, seen)
+    for place, at in enumerate(order):
+        assert sum(each > at for each in order[:place]) <= (1 if pause > 5 else 0), (seed, at, seen)
+
+    # An update's write only follows what was in the queue, or about to be, when its read ended.
+    for place, (at, op) in enumerate(seen):
+        if op == "update":
+            later = [each for each, _ in seen[seen.index((at, "get")):place] if each > at]
+            assert len(later) <= queue + 4, (seed, at, seen)
+
+
+for seed, queue in enumerate([0, 1, 5]):
+    in_order(seed, queue, 0.5)
+in_order(3, 1, 6, "--retry-for", "3")
 twenty_scripts()

@@ -8,6 +8,9 @@
 2. **Should a create, or a delete with no `revision`, be sent again after a hang-up?** They are, as
    asked. But if the first was made, and someone else deletes or creates that key during the pause, the
    second undoes their change. Ruling that out needs a service that can recognize a repeated request.
+3. **Does rule 14 cover clients that go straight to the service?** It's taken to be about requests
+   through the daemon. The daemon can only poll a full listen queue, so clients that wait in the kernel
+   get in first, and enough of them can keep it out.
 
 ## Rules that must always hold
 1. My update never erases or changes a field that my version can't see, even if someone else
@@ -30,6 +33,7 @@
 12. If the service rejects every try of my write, I'm told its word.
 13. Once my write gets `ok`, no earlier write to that key through the daemon undoes it, within
     README.md's limit.
+14. While the service is busy, later requests never keep mine from reaching it.
 
 ## Other rules
 - Both sockets carry one JSON object on each line, with `get`, `create`, `update` and `delete` on one
@@ -73,9 +77,13 @@
   socket that's the daemon's own. A hang-up counts only if not one byte of a reply came before it.
 - An update's reads, writes and tries after a `conflict` all share its `--retry-for` time. The last
   try may begin one pause after that time is up, and still gets its 5 seconds.
+- Requests connect to the service in the order in which the daemon started on them. That goes for an
+  update's write and for a later try too, but one that has begun to connect is left to finish.
+- A try waits up to 5 seconds for a connection, including its time behind earlier requests. That time
+  isn't taken from the 5 seconds that the service gets.
 - An update's turn covers its reads too. A create that the rules refuse is told so without waiting for
   a turn. Waiting for one doesn't use up the time to wait for the service.
-- Keys take turns together only if they have the same characters, in their case too.
+- Two keys are the same only if they match exactly, in their case too.
 - Any whole line from the service ends a turn, even one that can't be used, and so does a reply that
   passes 4 MiB. A late one isn't passed on. Until then, an unanswered write keeps its connection open.
   If only part of it had gone out when its time was up, the service sees the end of its input there.

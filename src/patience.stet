@@ -17,6 +17,7 @@ pub fn Patience.wait(edit self) -> Bool {
     and @first_failure == (old @first_failure else now)
     and @first_failure is some(since)
     and result == (now - since < @limit and pause_once returned true)
+  claim if old @is_zero() { not result }
 
   now = Clock.monotonic()
   since = @first_failure else now

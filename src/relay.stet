@@ -72,12 +72,16 @@ pub fn carry_out(socket: Path, retry_for: Duration, book: Rules, request: Reques
   // none.
   claim before service.ask(_, _) {
     request.action is :get
-      or (last turn.Place.wait(place, _) returned true
-        and place.key == request.key
-        and Queues.leave never called)
+      or ((any turn.Place.wait(place, _) returned true { place.goal == :write(request.key) })
+        and every Queues.leave(goal, _) returned _ { goal is :connect })
   }
 
-  claim if request.action is :get { turn.Place.new never called }
+  claim before turn.Place.new(goal, _) { goal is :connect or request.action is not :get }
+
+  // The request keeps the ticket that it began with, so later ones never get ahead of it in a
+  // queue.
+  claim Queues.issue.calls.size <= 1
+  claim before turn.Place.new(_, ticket) { last Queues.issue returned issued and issued == ticket }
 
   // With no time to retry for, nothing is sent after a failure.
   claim before service.ask(_, _) { retry_for > 0s or service.ask never failed }
@@ -178,7 +182,8 @@ spec fn has_cause(why: Problem, wanted: Action, spoken: Version, book: Rules) ->
   match why {
     :bad_request(_) | :unknown_version(_) => false
     :refused(refusal) => is_at_fault(refusal.field, wanted, spoken)
-    :unavailable(_) => Target.send failed _ or turn.Place.wait returned false
+    :unavailable(_) => Target.send failed _
+      or any turn.Place.wait(place, _) returned false { place.goal is :write(_) }
     :outcome_unknown(:unanswered) => left_write_unanswered()
       and (Target.send failed _ or last service.ask returned :rejected(_) or is_stale(wanted))
     :outcome_unknown(:then_refused(refusal)) =>
@@ -249,7 +254,7 @@ fn perform(edit target: Target, spoken: Version, action: Action) -> Outcome {
 
 // No other write to the key begins until the result is dropped.
 fn Target.wait_for_turn(self) -> turn.Place fails Problem {
-  place = turn.Place(@key, @ticket)
+  place = turn.Place(:write(@key), @ticket)
   if not place.wait(turn_time_limit + @patience.limit) {
     fail Problem.unavailable(
       "an earlier write to this key hasn't finished, and nothing was changed"
@@ -327,7 +332,7 @@ fn Target.send(edit self, request: Request) -> Reply fails Problem {
     invariant @has_unanswered_write == (old @has_unanswered_write or left_write_unanswered())
     invariant if old @patience.is_zero() { service.ask never failed and @patience.is_zero() }
 
-    return service.ask(@socket, request) catch e {
+    return service.ask(@socket, request, @ticket) catch e {
       if e is not :not_sent and request.action is not :get { @has_unanswered_write = true }
       if e is :not_sent | :hung_up and @patience.wait() { continue }
       if @has_unanswered_write { fail Problem.outcome_unknown(:unanswered) }

@@ -6,6 +6,7 @@ import streams
 import tasks
 import unix
 import ./protocol { Reply, Request }
+import ./turn { Ticket }
 import ./unanswered
 
 pub const max_reply_bytes = 4 << 20
@@ -18,7 +19,7 @@ pub type Failure =
 
 // Each exchange has a connection of its own. So a late reply can't be taken for the next one, and
 // the service can restart without the clients noticing.
-pub fn ask(socket: Path, request: Request) -> Reply fails Failure {
+pub fn ask(socket: Path, request: Request, ticket: Ticket) -> Reply fails Failure {
   // The request goes out once at most, as it was given, and `not_sent` means that none of it did.
   claim never uses network.io except [
     net.Conn.add,
@@ -49,6 +50,17 @@ pub fn ask(socket: Path, request: Request) -> Reply fails Failure {
     every protocol.parse_reply returned reply { not fits(reply, request) }
   }
 
+  // It only tries to connect once no earlier request is waiting to.
+  claim before net.connect_at(_) {
+    last turn.Place.wait(place, _) returned true
+      and place.goal is :connect
+      and place.ticket == ticket
+  }
+
+  // It leaves its caller's turn at the key alone.
+  claim if succeeds { has_kept_key() }
+  claim if fails { has_kept_key() }
+
   // A call is under way before anything is sent, and silence doesn't end it.
   claim before net.Conn.add(_, _) {
     last unanswered.Call.new(_, asked) returned _
@@ -62,7 +74,10 @@ pub fn ask(socket: Path, request: Request) -> Reply fails Failure {
   }
 
   // It only gives up for a reason, so a service that works is asked and heard.
-  claim if fails :not_sent { net.connect_at failed _ or reached_itself() }
+  claim if fails :not_sent {
+    turn.Place.wait returned false or net.connect_at failed _ or reached_itself()
+  }
+
   claim if fails :hung_up { has_hung_up() }
   claim if fails :unusable {
     net.Conn.next failed _
@@ -71,31 +86,51 @@ pub fn ask(socket: Path, request: Request) -> Reply fails Failure {
       or protocol.parse_reply called
   }
 
-  tasks.limit_waits(time_limit, () => {
-    connection = net.connect_at(socket) catch e {
-      Log.line("can't reach the service: {e}")
-      fail Failure.not_sent
-    }
+  (connection, began) = tasks.limit_waits(time_limit, () => connect(socket, ticket))
 
-    // The daemon would relay the request to itself again and again, until it ran out of sockets.
-    if Sockets.peer_credentials(connection) is :known(peer) and peer.process == Process.pid() {
-      Log.line("the service's socket is this daemon's own")
-      fail Failure.not_sent
-    }
+  // The wait behind other requests isn't the service's time. If it were, a long queue would have
+  // each write sent just too late to be answered.
+  time_left = began + time_limit - Clock.monotonic()
+  call = unanswered.Call(connection, request)
+  reply = tasks.limit_waits(time_left, () => exchange(call.connection, request)) catch e {
+    Log.line("no usable reply from the service: {e}")
+    if e is not error.Error { cause: :timed_out | :stopped, .. } { call.end() }
+    fail Failure.unusable
+  }
 
-    call = unanswered.Call(connection, request)
-    reply = exchange(call.connection, request) catch e {
-      Log.line("no usable reply from the service: {e}")
-      if e is not error.Error { cause: :timed_out | :stopped, .. } { call.end() }
-      fail Failure.unusable
-    }
+  call.end()
+  reply else {
+    Log.line("no usable reply from the service: it closed the connection")
+    fail Failure.hung_up
+  }
+}
 
-    call.end()
-    reply else {
-      Log.line("no usable reply from the service: it closed the connection")
-      fail Failure.hung_up
-    }
-  })
+// Returns the connection, and when this request's turn to connect came. The system keeps no order
+// among those who find the service's listen queue full, so they'd keep each other out.
+fn connect(socket: Path, ticket: Ticket) -> (net.Conn, MonotonicTime) fails Failure {
+  place = turn.Place(:connect, ticket)
+  if not place.wait(forever) {
+    Log.line("can't reach the service: earlier requests are still waiting for it")
+    fail Failure.not_sent
+  }
+
+  began = Clock.monotonic()
+  connection = net.connect_at(socket) catch e {
+    Log.line("can't reach the service: {e}")
+    fail Failure.not_sent
+  }
+
+  // The daemon would relay the request to itself again and again, until it ran out of sockets.
+  if Sockets.peer_credentials(connection) is :known(peer) and peer.process == Process.pid() {
+    Log.line("the service's socket is this daemon's own")
+    fail Failure.not_sent
+  }
+
+  (connection, began)
+}
+
+spec fn has_kept_key() -> Bool {
+  every turn.Queues.leave(goal, _) returned _ { goal is :connect }
 }
 
 spec fn has_hung_up() -> Bool {

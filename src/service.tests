@@ -1,6 +1,5 @@
 import sim
 import server/scenarios
-import ./turn
 
 with scenarios, turn.Queues = turn.Tickets.new(), unanswered.Unanswered = unanswered.Backlog.new()
 
@@ -13,7 +12,7 @@ fn failure_with(key_size: Int, talk: concurrent fn(net.Conn)) -> Failure? {
   request = Request { version: 3, key: "k".repeat(key_size), action: :delete(none) }
   (failure, _) = tasks.all(
     () => {
-      _ = ask("new.sock", request) catch e { return some(e) }
+      _ = ask("new.sock", request, turn.Queues.issue()) catch e { return some(e) }
       none
     },
     () => {
@@ -113,7 +112,7 @@ fn turn_kept_by(call: fn(), talk: concurrent fn(net.Conn)) -> Duration {
   tasks.cancel_when(
     () => {
       call()
-      expect turn.Place("k", turn.Queues.issue()).wait(1m)
+      expect turn.Place(:write("k"), turn.Queues.issue()).wait(1m)
       Clock.monotonic() - began
     },
     () => _ = tasks.all(unanswered.watch, () => {
@@ -123,7 +122,8 @@ fn turn_kept_by(call: fn(), talk: concurrent fn(net.Conn)) -> Duration {
 }
 
 fn delete_k() {
-  _ = ask("new.sock", Request { version: 3, key: "k", action: :delete(none) }) catch _ { return }
+  request = Request { version: 3, key: "k", action: :delete(none) }
+  _ = ask("new.sock", request, turn.Queues.issue()) catch _ { return }
 }
 
 test "a write keeps its turn until a whole line comes, the service hangs up or 30 seconds pass" {

@@ -49,7 +49,7 @@ pub fn Call.end(take self) {
 
 fn give_up(connection: net.ConnId, written_key: Text?, sent_at: MonotonicTime) {
   key = written_key else return Net.close(connection)
-  Queues.join(key, stand_in)
+  Queues.join(:write(key), stand_in)
   Unanswered.add(Write { connection, key, sent_at })
 }
 
@@ -59,7 +59,7 @@ pub fn watch() {
     max_tasks: tasks.unlimited,
     () => added.wait_for_item(() => Unanswered.next()),
     write => {
-      _place = turn.Place(write.key, stand_in)
+      _place = turn.Place(:write(write.key), stand_in)
       connection = write.connection.into_owner()
       tasks.limit_waits(
         write.sent_at + time_limit - Clock.monotonic(),

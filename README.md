@@ -51,6 +51,10 @@ A write that has waited for its turn for 5 seconds plus `--retry-for` gets `unav
 **An unanswered write loses its turn 30 seconds after it was sent, or when the daemon stops.** If the
 service makes it after that, or after hanging up on it, it can still undo a later write.
 
+### A busy service
+If the service's listen queue is full, requests wait for room in the order that they came, for up to
+5 seconds. Clients that go straight to the service aren't in that order, and can keep the daemon out.
+
 ### Riding out a restart of the service
 With `--retry-for SECONDS`, a whole number from 0 to 10, a request waits for a service that's away. If
 the daemon can't connect, or the service closes the connection without replying, it pauses for 200 ms
@@ -164,7 +168,7 @@ The proofs hold for any loaded rules and any replies from the service:
   sent, so a retired field is only accepted with the value that it reads as. What a client changes is
   stored by a remap's `values`, never as a finer code, and each cut is at the earliest or the latest
   separator, as the loaded rules say. With no `surplus`, a new value that's cut at its one separator
-  couldn't have been cut in another way.
+  couldn't have been cut in another way. A cut only uses a `surplus` if no part would be empty.
 - **Values that are sent back (9).** If an update sends a field, or one part of a split, just as it
   reads now, what's stored for it stays, even a finer code. Sending back a whole record as it reads
   now is never refused by the translation. "Now" is when the daemon reads the record for that update.
@@ -175,14 +179,19 @@ The proofs hold for any loaded rules and any replies from the service:
 - **Replies.** `ok` means that the service accepted the translation of this very request. It has the
   revision and record that the service replied with, or names the field that can't be read. A request
   only fails for one of these reasons: its line didn't parse, its version is unknown, a field is at
-  fault, its `revision` is stale, the service couldn't be reached or gave no usable reply, or the
-  service replied with an error.
+  fault, its `revision` is stale, its turn didn't come, the service couldn't be reached or gave no
+  usable reply, or the service replied with an error.
 - **Reloads (4, 5).** A request takes the rules once, and it and its reply are translated by that set.
   Only rules that loaded from the file without a mistake are put in force.
-- **Writes (6).** If the service's `ok` to a write arrives in time and can be used, the client gets
+- **Writes (6, 12).** If the service's `ok` to a write arrives in time and can be used, the client gets
   `ok`. Without that, even a write that was made gets `outcome_unknown`. Any other error means that
   each try of the write was either rejected or never sent. A rejection, or an error in the read before
-  an update, only becomes `outcome_unknown` if an earlier try of the write went unanswered.
+  an update, only becomes `outcome_unknown` if an earlier try of the write went unanswered. An error
+  that has been read and parsed counts, even if the request didn't all go out.
+- **Turns (13, 14).** A write's tries, and an update's reads, only begin once its wait for its key's
+  turn has succeeded, and before it gives that turn up. A `get` joins no key's queue. A request only
+  connects once its wait to connect has succeeded, and has one number in all its queues. The first
+  in a queue is the one with the lowest number. The rest of these two rules is only tested.
 - **Retries (10, 11).** Once the service has replied, the only thing that's tried again is an update
   with no `revision`, after `conflict`. With no reply, a request is only sent again if none of it was
   sent or the service hung up, and never when the time to retry for is 0. However many tries it takes,
@@ -200,8 +209,7 @@ The proofs stop here:
 - They take the service at its word: that it rejects a stale revision and a `create` of a key that
   exists, never uses a key's revision twice, and stores what it's sent, and that a rejection means that
   it changed nothing.
-- They don't say in what order writes take effect. A write that times out may still be made later,
-  after the next lines of its batch, and undo them. REVIEWS.md lists that as a bug.
+- They're about one request at a time, so they don't say in what order writes take effect.
 
 These are checked as the program runs: that a rules file is within the limits and its steps fit its
 fields, and that the service's reply is in the version that was asked for, with a record and a
@@ -214,6 +222,10 @@ These are only tested:
 - That the cuts of a split into three parts or more add up to the rule above, including when stored
   parts don't fit its `surplus`. The proofs take one cut at a time. Splits into two to four parts are
   tried on every short string of two letters, with the surplus in each part and in none.
+- That a wait for a turn ends when it should, and how long an unanswered write keeps its turn (13).
+  Generated writes, stalls and silences are compared with a model that makes one write at a time.
+- That requests reach a busy service in order (14), which takes real sockets.
+- That an error is read whatever the service does with the rest of the request (12).
 - Reading and writing JSON, including an error's word, `field` and `message`, and refusing a null
   `revision`.
 - That a conflict is retried at all, and 20 times at most, and the limits on time and size.
@@ -224,10 +236,12 @@ These are only tested:
   texts aren't copied for each version, and that a file that's too large for the process's memory
   limit fails only its reload.
 - That a reload happens, and that connections stay open through it.
-- The report's text and times, saving the counts, and counting a line that's too long or unfinished.
-  The report is compared with what clients sent and got in generated runs with reloads and restarts.
+- The report's text and times, saving the counts, and counting a line that's too long or unfinished,
+  but not the dropped rest of a batch. The report is compared with what clients sent and got in
+  generated runs with reloads and restarts.
 - Shutting down, and the socket's permissions.
 
 test/ runs the built program with the largest lines and batch, 500 clients at once, and updates that
 race with each other and with reloads, and then checks the report's counts. It also runs rules files
-at the limits and far past them, and the largest batch across a restart of the service.
+at the limits and far past them, the largest batch across a restart of the service, 500 writes to one
+key at once, and twenty scripts with a busy service.

@@ -47,7 +47,7 @@ and the counts checked; odd lines, rules and option values; reloads at the limit
 of 2 million lines; the service's, the rules' and the state's folders replaced while in use; counts
 cut short; two daemons relaying to each other; and SIGTERM while a batch waits for the service.
 
-### Bug, not yet fixed
+### Bug, since fixed
 1. **A slow write is overtaken by the rest of its batch, and can erase a write that got `ok`.**
    - **Input.** Use the demo's rules, with or without `--retry-for`. The service has a thread for each
      connection, carries out each connection's lines in order, and stalls for 6 s before a delete. Key
@@ -67,7 +67,7 @@ README.md or NOTES.md allows each of these. I tried them, and they could hurt a 
 
 | What happens | The alternative |
 |-|-|
-| With `--retry-for`, a request goes on waiting after its client has hung up. A script gave up on an update, reconnected once the service was back, and got `ok` for a newer one. The abandoned update then overwrote it, in 4 tries of 4. Ten updates that were each sent on a connection of their own, without waiting for replies, ended with the third one stored. | Stop waiting when the client has gone, or keep waiting writes to one key in order. README.md doesn't warn of this. |
+| With `--retry-for`, a request goes on waiting after its client has hung up. A script gave up on an update, reconnected once the service was back, and got `ok` for a newer one. The abandoned update then overwrote it, in 4 tries of 4. Ten updates that were each sent on a connection of their own, without waiting for replies, ended with the third one stored. | Stop waiting when the client has gone, or keep waiting writes to one key in order. Since fixed: writes to one key take turns. |
 | With `--retry-for`, a write that's made and hung up on is made again. A create brought back a record that someone had just deleted, a delete removed one that they had just created, and an update undid their change of status. All three got `ok`. | Don't send a write again after a hang-up. See question 2 in NOTES.md. |
 | A create, or an update with a `revision`, that's made and hung up on gets `outcome_unknown`, even though the service answers the next try. An old script still sees an error for a write that was made. | None is safe unless the service recognizes a repeat. See question 1 in NOTES.md. |
 | If the restart is an upgrade, a waiting request gets `wrong_version`, even though the new rules were loaded before the service came back. | Start it again under the new rules, if nothing of it has been sent. |
@@ -76,7 +76,7 @@ README.md or NOTES.md allows each of these. I tried them, and they could hurt a 
 | With `STET_MEMORY=32M`, two of three batches of 8 MB that were sent at once were cut off after about 280 of 8,000 creates. All three finished at 64M. | Say how much memory the daemon needs. |
 
 ## Third review, 2027-01-07
-The code is the same as at the second review, so that one's bug is still open. I looked where it
+The code is the same as at the second review, so that one's bug was still open. I looked where it
 didn't: at services that are built differently from the demo's, at how the daemon is started, and at
 long runs.
 
@@ -87,7 +87,7 @@ connections, with no leak; 9,000 creates whose clients closed at once; a 6 s fre
 replies arrived; SIGTERM during a batch of 8 MB; a new daemon starting while the old one stops; and a
 flood of bad lines beside a quiet client.
 
-### Bugs, not yet fixed
+### Bugs, of which the first two have since been fixed
 1. **When the service is busy, some requests never get a turn, and fail while later ones succeed.**
    - **Input.** Use the demo's rules. The service is Python's `socketserver.UnixStreamServer` with its
      default listen queue of 5, and takes 20 ms for each request. Twenty scripts each make 50 creates
@@ -122,7 +122,7 @@ I tried each of these. An owner could accept them, but they could hurt a user.
 | What happens | The alternative |
 |-|-|
 | While the counts can't be saved, `report` shows the old ones with no warning. It said "Version 1 (old): not used" 12 s after 100 requests in that version. Only the daemon's log would tell. | Save regularly even when nothing has changed, and print when that last worked. |
-| With a `surplus` of `first_name`, a trailing space moves the surname. An update to `"Mari Tamm "` got `ok`, and stored `"Mari Tamm"` with an empty `last_name`. Without a `surplus`, it's refused. | Let a split refuse empty parts, as in the first review. |
+| With a `surplus` of `first_name`, a trailing space moves the surname. An update to `"Mari Tamm "` got `ok`, and stored `"Mari Tamm"` with an empty `last_name`. Without a `surplus`, it's refused. | Since fixed: a value that needs the `surplus` can't have an empty part. |
 | A hidden field of 5 MiB, such as a scan, shuts old clients out of its record. Each `get` and update is told that "the service didn't answer". | Say that the record is too large, or make the limit an option. |
 | The daemon connects anew for each read and write. With a service that takes 20 ms to set up a connection, 1,000 updates took 42 s, against 0.06 s on one connection of the script's own. README.md doesn't mention this. | Keep a connection to the service for each client. |
 | With a limit of 1,024 open files, one caller that left 448 used connections open shut everyone else out until it closed them. | Limit each user's connections, or close idle ones when the daemon is full. |

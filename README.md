@@ -59,7 +59,8 @@ If the service's listen queue is full, requests wait for room in the order that 
 With `--retry-for SECONDS`, a whole number from 0 to 10, a request waits for a service that's away. If
 the daemon can't connect, or the service closes the connection without replying, it pauses for 200 ms
 and sends the same thing again. It goes on until the service answers, or until that many seconds have
-passed since the request's first such failure. The default is 0, which never waits.
+passed since the request's first such failure. The default is 0, with which nothing is sent again,
+except an update after a `conflict`.
 
 - Each request has its own time, so while the service stays away, every line of a batch takes that
   long to fail. Meanwhile other clients are answered, and rules reload.
@@ -140,10 +141,13 @@ Both sockets carry one JSON object on each line. A request has `version`, `op` a
 | `update` | `record`, which replaces all that the client's version can see, and optionally `revision` |
 | `delete` | optionally `revision` |
 
+A delete takes the whole record in any version, with the fields that its client can't see.
+
 A `revision` makes the write conditional. It can be left out, but can't be null.
 
 A reply is `{"ok":true,"version":1,"revision":2,"record":{…}}`, with no revision or record after a
-delete, or `{"ok":false,"error":"…"}`, which may have a `field` and a `message`.
+delete, or `{"ok":false,"error":"…"}`, which may have a `field` and a `message`. Any other member of
+a service's error is dropped.
 
 | `"error"` | What it means |
 |-|-|
@@ -159,44 +163,43 @@ revision but the current one, never use a key's revision twice, even after a res
 `create` of a key that exists.**
 
 ## What's proved, and what's tested
-The numbers are those of the rules in NOTES.md, and each item says how much of its rules is proved.
 The proofs hold for any loaded rules and any replies from the service:
-- **Hidden fields (1).** An update is written at the revision that the daemon has just read, and keeps
+- **Hidden fields.** An update is written at the revision that the daemon has just read, and keeps
   that revision's value for every field that the client can't see. A new record has just the loaded
   defaults in those fields.
-- **Meaning (2).** A record that's created or updated translates back to exactly what the client
+- **Meaning.** A record that's created or updated translates back to exactly what the client
   sent, so a retired field is only accepted with the value that it reads as. What a client changes is
   stored by a remap's `values`, never as a finer code, and each cut is at the earliest or the latest
   separator, as the loaded rules say. With no `surplus`, a new value that's cut at its one separator
   couldn't have been cut in another way. A cut only uses a `surplus` if no part would be empty.
-- **Values that are sent back (9).** If an update sends a field, or one part of a split, just as it
+- **Values that are sent back.** If an update sends a field, or one part of a split, just as it
   reads now, what's stored for it stays, even a finer code. Sending back a whole record as it reads
   now is never refused by the translation. "Now" is when the daemon reads the record for that update.
   So if someone has changed how a field reads since the client's own `get`, an update with no
   `revision` puts the earlier value back.
-- **Refusals (3).** The translation refuses a record if and only if a field is undeclared or has no
+- **Refusals.** The translation refuses a record if and only if a field is undeclared or has no
   translation, and it names such a field. Such a record is never sent as a write.
 - **Replies.** `ok` means that the service accepted the translation of this very request. It has the
   revision and record that the service replied with, or names the field that can't be read. A request
   only fails for one of these reasons: its line didn't parse, its version is unknown, a field is at
   fault, its `revision` is stale, its turn didn't come, the service couldn't be reached or gave no
   usable reply, or the service replied with an error.
-- **Reloads (4, 5).** A request takes the rules once, and it and its reply are translated by that set.
+- **Reloads.** A request takes the rules once, and it and its reply are translated by that set.
   Only rules that loaded from the file without a mistake are put in force.
-- **Writes (6, 12).** If the service's `ok` to a write arrives in time and can be used, the client gets
+- **Writes.** If the service's `ok` to a write arrives in time and can be used, the client gets
   `ok`. Without that, even a write that was made gets `outcome_unknown`. Any other error means that
   each try of the write was either rejected or never sent. A rejection, or an error in the read before
   an update, only becomes `outcome_unknown` if an earlier try of the write went unanswered. An error
   that has been read and parsed counts, even if the request didn't all go out.
-- **Turns (13, 14).** A write's tries, and an update's reads, only begin once its wait for its key's
+- **Turns.** A write's tries, and an update's reads, only begin once its wait for its key's
   turn has succeeded, and before it gives that turn up. A `get` joins no key's queue. A request only
   connects once its wait to connect has succeeded, and has one number in all its queues. The first
-  in a queue is the one with the lowest number. The rest of these two rules is only tested.
-- **Retries (10, 11).** Once the service has replied, the only thing that's tried again is an update
+  in a queue is the one with the lowest number. The rest is only tested.
+- **Retries.** Once the service has replied, the only thing that's tried again is an update
   with no `revision`, after `conflict`. With no reply, a request is only sent again if none of it was
   sent or the service hung up, and never when the time to retry for is 0. However many tries it takes,
   it's counted once. But a write can still be made twice, as the warning above says.
-- **Counts (7).** A request that's answered adds one to its version, its user, and each declared
+- **Counts.** A request that's answered adds one to its version, its user, and each declared
   field that it sent, got back or was refused for, and to the refusals if the daemon answered
   `refused` or `unknown_version`. No other count changes. A line that doesn't parse, or whose version
   is neither served nor counted yet, adds one to the bad lines instead.
@@ -222,17 +225,17 @@ These are only tested:
 - That the cuts of a split into three parts or more add up to the rule above, including when stored
   parts don't fit its `surplus`. The proofs take one cut at a time. Splits into two to four parts are
   tried on every short string of two letters, with the surplus in each part and in none.
-- That a wait for a turn ends when it should, and how long an unanswered write keeps its turn (13).
+- That a wait for a turn ends when it should, and how long an unanswered write keeps its turn.
   Generated writes, stalls and silences are compared with a model that makes one write at a time.
-- That requests reach a busy service in order (14), which takes real sockets.
-- That an error is read whatever the service does with the rest of the request (12).
+- That requests reach a busy service in order, which takes real sockets.
+- That an error is read whatever the service does with the rest of the request.
 - Reading and writing JSON, including an error's word, `field` and `message`, and refusing a null
   `revision`.
 - That a conflict is retried at all, and 20 times at most, and the limits on time and size.
-- That a batch is passed on in order, with no line skipped, and that each line gets one reply (10).
+- That a batch is passed on in order, with no line skipped, and that each line gets one reply.
 - Reading `--retry-for`, that every hang-up is recognized as one, how long a request pauses and goes on
   trying, and that other clients are answered meanwhile.
-- That a file within the limits loads and serves requests (8), that its lists of codes and its long
+- That a file within the limits loads and serves requests, that its lists of codes and its long
   texts aren't copied for each version, and that a file that's too large for the process's memory
   limit fails only its reload.
 - That a reload happens, and that connections stay open through it.

@@ -1,13 +1,13 @@
 // These run the real main on a simulated machine, beside a fake of the upgraded service.
 import json
 import sim
-import streams
 import tasks
 import server/scenarios {
   CommandResult, HostProcess, becomes_true, run_command, start_command, wait, write_file,
 }
 import ./fake_registry { FakeRegistry, Registry }
 import ./report_model { Declared, Ledger }
+import ./scenes/client { Client, ask, connect, create, delete, get, request_line, update }
 
 with scenarios, Registry = FakeRegistry.new()
 
@@ -37,33 +37,6 @@ fn reload(daemon: HostProcess, file: Str) {
   wait(100ms)
 }
 
-type Client { socket: net.Conn, lines: streams.LineReader }
-
-fn connect() -> Client {
-  socket = net.connect_at("old.sock") catch e { panic("can't connect: {e}") }
-  Client { socket, lines: streams.LineReader.new(8 << 20) }
-}
-
-fn Client.send(self, text: Str) {
-  @socket.add(text) catch e { panic("can't send: {e}") }
-}
-
-fn Client.receive(edit self) -> Text {
-  has_line = @socket.next_line(edit @lines) catch _ { false }
-  if has_line { @lines.line().utf8_lossy() } else { "closed" }
-}
-
-fn Client.ask(edit self, request: Str) -> Text {
-  @send("{request}\n")
-  @receive()
-}
-
-fn ask(request: Str) -> Text {
-  var client = connect()
-  client.ask(request)
-}
-
-const get = `{"op":"get","key":"k"}`
 const not_found = `{"ok":false,"error":"not_found"}`
 const unavailable = `{"ok":false,"error":"unavailable","message":"the service didn't answer, and nothing was changed"}`
 
@@ -71,7 +44,7 @@ test "requests are relayed, and answered in order" {
   with_daemon(_ => {
     Registry.store("k", `{"first_name":"Mari","last_name":"Tamm"}`)
     var client = connect()
-    client.send("{get}\n{get.replace(`"k"`, `"other"`)}\n")
+    client.send([get(), get("other")])
     expect client.receive() == `{"ok":true,"version":1,"revision":1,"record":{"nimi":"Mari Tamm"}}`
     expect client.receive() == not_found
   })
@@ -82,15 +55,15 @@ test "a bad line gets an error, and the connection goes on" {
     var client = connect()
     line = each("", "hello", `{"op":"get"}`, `{"op":"get","key":"k","as_of":3}`, `{"op":"purge"}`)
     expect client.ask(line).starts_with(`{"ok":false,"error":"bad_request"`)
-    expect client.ask(get) == not_found
+    expect client.ask(get()) == not_found
   })
 }
 
 test "a line that's too long or unfinished is refused" {
   with_daemon(_ => {
     var client = connect()
-    expect client.ask(" ".repeat(1 << 20) + get).contains("the line is over 1 MiB")
-    client.send(get)
+    expect client.ask(" ".repeat(1 << 20) + get()).contains("the line is over 1 MiB")
+    client.send_raw(get())
     _ = Net.shutdown(client.socket)
     expect client.receive().contains("the line has no newline")
   })
@@ -100,10 +73,10 @@ test "a late reply from the service isn't taken for the next one" {
   with_daemon(_ => {
     var client = connect()
     Registry.set_delay(6s)
-    expect client.ask(get) == unavailable
+    expect client.ask(get()) == unavailable
     Registry.set_delay(0s)
     Registry.store("k", "\{}")
-    expect client.ask(get) == `{"ok":true,"version":1,"revision":1,"record":{}}`
+    expect client.ask(get()) == `{"ok":true,"version":1,"revision":1,"record":{}}`
   })
 }
 
@@ -116,17 +89,17 @@ test "a reply that's damaged, or in another version, isn't passed on" {
         `{"ok":true,"version":9,"revision":1,"record":{}}`,
       )
     )
-    expect ask(get) == unavailable
+    expect ask(get()) == unavailable
   })
 }
 
 test "each version sees its own fields" {
   with_daemon(_ => {
     Registry.store("k", `{"email":"mari@example.ee","first_name":"Mari","last_name":"Tamm"}`)
-    expect ask(get).ends_with(`"record":{"nimi":"Mari Tamm"}}`)
-    expect ask(`{"version":2,"op":"get","key":"k"}`)
+    expect ask(get()).ends_with(`"record":{"nimi":"Mari Tamm"}}`)
+    expect ask(get(version: 2))
       .ends_with(`"record":{"name":"Mari Tamm","email":"mari@example.ee"}}`)
-    expect ask(`{"version":9,"op":"get","key":"k"}`)
+    expect ask(get(version: 9))
       == `{"ok":false,"error":"unknown_version","message":"version 9 isn't served"}`
   })
 }
@@ -143,10 +116,6 @@ test "check lists the fields, or says what's wrong" {
   })
 }
 
-fn create(fields: Str, version: Int = 1) -> Text {
-  "\{\"version\":{version},\"op\":\"create\",\"key\":\"k\",\"record\":{fields}}"
-}
-
 test "a new record gets defaults only for the fields that its client can't see" {
   with_daemon(_ => {
     expect ask(create(`{"nimi":"Mari Tamm"}`))
@@ -154,8 +123,8 @@ test "a new record gets defaults only for the fields that its client can't see" 
     expect Registry.stored("k") == `{"country":"EE","first_name":"Mari","last_name":"Tamm"}`
     expect ask(create("\{}")) == `{"ok":false,"error":"exists"}`
 
-    expect ask(`{"op":"delete","key":"k","revision":7}`) == `{"ok":false,"error":"conflict"}`
-    expect ask(`{"op":"delete","key":"k"}`) == `{"ok":true,"version":1}`
+    expect ask(delete(revision: 7)) == `{"ok":false,"error":"conflict"}`
+    expect ask(delete()) == `{"ok":true,"version":1}`
     _ = ask(create("\{}", version: 2))
     expect Registry.stored("k") == "\{}"
   })
@@ -206,9 +175,9 @@ test "values are remapped both ways, and one with no partner is refused" {
     expect Registry.stored("k") == `{"country":"EE","status":"active"}`
 
     Registry.store("k", `{"status":"suspended"}`)
-    expect refuses(ask(get), "olek") and ask(get).contains("no equivalent of the stored value")
-    expect refuses(ask(`{"version":2,"op":"get","key":"k"}`), "status")
-    expect ask(`{"version":3,"op":"get","key":"k"}`).ends_with(`"record":{"status":"suspended"}}`)
+    expect refuses(ask(get()), "olek") and ask(get()).contains("no equivalent of the stored value")
+    expect refuses(ask(get(version: 2)), "status")
+    expect ask(get(version: 3)).ends_with(`"record":{"status":"suspended"}}`)
   })
 }
 
@@ -225,12 +194,8 @@ test "a name that could be split in two ways is refused, though it can be read" 
     expect refuses(ask(create(`{"nimi":"Mari Liis Tamm"}`)), "nimi")
     expect Registry.stored("k") is none
     Registry.store("k", `{"first_name":"Mari Liis","last_name":"Tamm"}`)
-    expect ask(get).ends_with(`"record":{"nimi":"Mari Liis Tamm"}}`)
+    expect ask(get()).ends_with(`"record":{"nimi":"Mari Liis Tamm"}}`)
   })
-}
-
-fn update(fields: Str, version: Int = 1) -> Text {
-  create(fields, version).replace_first("create", "update")
 }
 
 test "an update keeps the fields that its client can't see, declared or not" {
@@ -263,11 +228,11 @@ test "an update can't overwrite a value that its client couldn't read" {
 
 test "an update needs its record to exist, at the revision that it names" {
   with_daemon(_ => {
-    at_first = `{"op":"update","key":"k","revision":1,"record":{"olek":"A"}}`
+    at_first = update(`{"olek":"A"}`, revision: 1)
     expect ask(at_first) == not_found
     Registry.store("k", `{}`)
     expect ask(at_first).starts_with(`{"ok":true`)
-    expect ask(at_first.replace("A", "L")) == `{"ok":false,"error":"conflict"}`
+    expect ask(update(`{"olek":"L"}`, revision: 1)) == `{"ok":false,"error":"conflict"}`
     expect Registry.stored("k") == `{"status":"active"}`
   })
 }
@@ -277,7 +242,7 @@ test "a newer field that changes between the daemon's read and its write is kept
     Registry.store("k", `{"email":"old@example.ee"}`)
     Registry.set_delay(1s)
     var client = connect()
-    client.send(update(`{"olek":"A"}`) + "\n")
+    client.send([update(`{"olek":"A"}`)])
     wait(500ms)
     Registry.store("k", `{"email":"new@example.ee"}`)
     expect client.receive().starts_with(`{"ok":true`)
@@ -327,7 +292,7 @@ test "new rules apply to a connection that's already open" {
   with_daemon(daemon => {
     Registry.store("k", `{"status":"active"}`)
     var client = connect()
-    expect client.ask(get).ends_with(`{"olek":"A"}}`)
+    expect client.ask(get()).ends_with(`{"olek":"A"}}`)
     write_file("rules.json", swapped_rules())
     if each(true, false) {
       daemon.signal(:hup)
@@ -336,7 +301,7 @@ test "new rules apply to a connection that's already open" {
       wait(3s)
     }
 
-    expect client.ask(get).ends_with(`{"olek":"L"}}`)
+    expect client.ask(get()).ends_with(`{"olek":"L"}}`)
   })
 }
 
@@ -348,7 +313,7 @@ test "a bad rules file is logged, and the good rules stay" {
     daemon.signal(:hup)
     wait(3s)
     expect daemon.stderr().contains("rules.json")
-    expect client.ask(get).ends_with(`{"olek":"A"}}`)
+    expect client.ask(get()).ends_with(`{"olek":"A"}}`)
   })
 }
 
@@ -357,13 +322,13 @@ test "a request and its reply use the same rules, wherever a reload falls" {
     Registry.store("k", `{}`)
     Registry.set_delay(1s)
     var client = connect()
-    client.send(update(`{"olek":"A"}`) + "\n")
+    client.send([update(`{"olek":"A"}`)])
     wait(each(500ms, 1500ms))  // These are during the daemon's read, and during its write.
     write_file("rules.json", swapped_rules())
     daemon.signal(:hup)
     expect client.receive().ends_with(`{"olek":"A"}}`)
     expect Registry.stored("k") == `{"status":"active"}`
-    expect client.ask(get).ends_with(`{"olek":"L"}}`)
+    expect client.ask(get()).ends_with(`{"olek":"L"}}`)
   })
 }
 
@@ -371,9 +336,9 @@ test "a shutdown finishes the requests that have begun, and doesn't wait for idl
   with_daemon(daemon => {
     Registry.store("k", `{}`)
     var idle = connect(), busy = connect()
-    _ = idle.ask(get)
+    _ = idle.ask(get())
     Registry.set_delay(1s)
-    busy.send(update(`{"olek":"A"}`) + "\n")
+    busy.send([update(`{"olek":"A"}`)])
     wait(500ms)
     daemon.signal(:term)
     expect busy.receive().starts_with(`{"ok":true`)
@@ -386,17 +351,17 @@ fn saved_requests() -> Int { tally.load("state").versions.get(1)?.requests else 
 
 test "the counts outlast a shutdown, and a kill once they've been saved" {
   with_daemon(first => {
-    _ = ask(get)
+    _ = ask(get())
     first.signal(:term)
     expect first.wait_for_exit(3s) == 0
 
     second = start_daemon()
-    _ = ask(get)
+    _ = ask(get())
     wait(6s)
     second.signal(:kill)
 
     _ = start_daemon()
-    _ = ask(get)
+    _ = ask(get())
     wait(6s)
     expect saved_requests() == 3
   })
@@ -405,10 +370,10 @@ test "the counts outlast a shutdown, and a kill once they've been saved" {
 test "a full disk doesn't stop the relaying, and the counts are saved later" {
   with_daemon(daemon => {
     scenarios.set_disk_fault(:full)
-    expect ask(get) == not_found
+    expect ask(get()) == not_found
     wait(6s)
     expect daemon.stderr().contains("can't save the counts")
-    expect ask(get) == not_found
+    expect ask(get()) == not_found
     scenarios.set_disk_fault(:ok)
     wait(6s)
     expect saved_requests() == 2
@@ -419,7 +384,7 @@ test "a second daemon can't take the first one's socket or its counts" {
   with_daemon(_ => {
     places = each("--listen other.sock --state state", "--listen old.sock --state other")
     expect run_command("serve --service new.sock --rules rules.json {places}").exit_code == 1
-    expect ask(get) == not_found
+    expect ask(get()) == not_found
   })
 }
 
@@ -433,7 +398,7 @@ test "the report shows what's in use, and what isn't" {
     _ = ask(create(`{"nimi":"Mari Tamm"}`))
     _ = ask(update(`{"nimi":"Mari"}`))
     wait(1m)
-    _ = ask(`{"version":2,"op":"get","key":"k"}`)
+    _ = ask(get(version: 2))
     _ = ask("hello")
     expect read_report() == """
       Counted since 2027-03-01T09:00:00Z
@@ -462,19 +427,19 @@ test "the report shows what's in use, and what isn't" {
 
 test "the report shows that a retired version is still being called" {
   with_daemon(_ => {
-    _ = ask(get)
+    _ = ask(get())
     write_file("rules.json", `{"version":3,"fields":["status"],"upgrades":[]}`)
     wait(3s)
-    expect ask(get).contains("unknown_version")
+    expect ask(get()).contains("unknown_version")
     expect read_report().contains("Version 1 (not served): 2 requests, 1 refused")
   })
 }
 
 test "whatever happens to the daemon as it saves, the earlier counts are still there" {
   with_daemon(first => {
-    _ = ask(get)
+    _ = ask(get())
     wait(6s)
-    _ = ask(get)
+    _ = ask(get())
     simulate(() => {
       first.signal(:term)
       _ = first.wait_for_exit(20s)
@@ -509,7 +474,7 @@ const outcome_unknown =
 
 // Prepares the service for one kind of write. Returns its request, the ops that the service gets
 // for it, and what's stored once it's made.
-fn each_write() -> (Text, Text, Text?) {
+fn each_write(update_revision: Int? = none) -> (Text, Text, Text?) {
   op = each("create", "update", "delete")
   if op == "create" {
     return (create(`{"olek":"A"}`), op, `{"country":"EE","status":"active"}`)
@@ -517,10 +482,10 @@ fn each_write() -> (Text, Text, Text?) {
 
   Registry.store("k", `{}`)
   if op == "update" {
-    return (update(`{"olek":"A"}`), "get update", `{"status":"active"}`)
+    return (update(`{"olek":"A"}`, revision: update_revision), "get update", `{"status":"active"}`)
   }
 
-  (`{"op":"delete","key":"k"}`, op, none)
+  (delete(), op, none)
 }
 
 test "a write whose reply can't be used isn't reported as failed, or sent again" {
@@ -607,10 +572,10 @@ test "an update isn't written if its read fails" {
 
 test "a conflict isn't retried unless it's over a revision that the daemon chose" {
   with_daemon(_ => {
-    (request, ops, _) = each_write()
+    (request, ops, _) = each_write(update_revision: 1)
     if ops == "get update" { Registry.reply_next_with(empty_record) }
     Registry.reply_next_with(conflict)
-    expect ask(request.replace(`"update"`, `"update","revision":1`)) == conflict
+    expect ask(request) == conflict
     expect Registry.received() == ops
   })
 }
@@ -652,7 +617,7 @@ test "a connection outlasts any bad rules file, even in the middle of a line" {
   with_daemon(daemon => {
     Registry.store("k", `{"status":"active"}`)
     var client = connect()
-    client.send(get[..10])
+    client.send_raw(get()[..10])
     swapped = swapped_rules()
     bad: Text? = each(
       none,
@@ -665,13 +630,13 @@ test "a connection outlasts any bad rules file, even in the middle of a line" {
     if bad is some(text) { write_file("rules.json", text) } else { io.remove("rules.json") }
     daemon.signal(:hup)
     wait(3s)
-    expect client.ask(get[10..]).ends_with(`{"olek":"A"}}`)
+    expect client.ask(get()[10..]).ends_with(`{"olek":"A"}}`)
 
     // The file is still watched, and the rules that count are those at the end of the line.
-    client.send(get[..10])
+    client.send_raw(get()[..10])
     write_file("rules.json", swapped)
     wait(10s)
-    expect client.ask(get[10..]).ends_with(`{"olek":"L"}}`)
+    expect client.ask(get()[10..]).ends_with(`{"olek":"L"}}`)
   })
 }
 
@@ -680,7 +645,7 @@ test "an update keeps its rules through its retries, even if a reload retires it
     Registry.store("k", `{}`)
     Registry.set_delay(1s)
     var client = connect()
-    client.send(update(`{"olek":"A"}`) + "\n")
+    client.send([update(`{"olek":"A"}`)])
     wait(500ms)
     Registry.store("k", `{"email":"new@example.ee"}`)
     write_file("rules.json", `{"version":3,"fields":["status"],"upgrades":[]}`)
@@ -688,7 +653,7 @@ test "an update keeps its rules through its retries, even if a reload retires it
     expect client.receive() == `{"ok":true,"version":1,"revision":3,"record":{"olek":"A"}}`
     expect Registry.received() == "get update get update"
     expect Registry.stored("k") == `{"email":"new@example.ee","status":"active"}`
-    expect client.ask(get).contains("unknown_version")
+    expect client.ask(get()).contains("unknown_version")
     expect read_report().contains("olek      1         1        0")
   })
 }
@@ -696,12 +661,12 @@ test "an update keeps its rules through its retries, even if a reload retires it
 test "a client may be idle for days, but silent for only a minute within a line" {
   with_daemon(_ => {
     var client = connect()
-    if each(false, true) { _ = client.ask(get) }
+    if each(false, true) { _ = client.ask(get()) }
     wait(72h)
-    client.send(get)
+    client.send_raw(get())
     wait(59s)
     expect client.ask("") == not_found
-    client.send(get)
+    client.send_raw(get())
     expect tasks.limit_waits(62s, () => client.socket.next_line(edit client.lines)) == false
   })
 }
@@ -716,7 +681,7 @@ test "the service has 5 seconds and 4 MiB for a reply" {
     )
     Registry.set_delay(delay)
     Registry.reply_next_with(not_found + " ".repeat(size - not_found.size))
-    expect ask(get) == if is_in_limits { not_found } else { unavailable }
+    expect ask(get()) == if is_in_limits { not_found } else { unavailable }
   })
 }
 
@@ -735,11 +700,11 @@ table Fields | written: Str {
 
 fn Op.line(self, version: Int) -> Text {
   match self {
-    :create(fields) => create(fields.written, version)
-    :update(fields) => update(fields.written, version)
-    :get => "\{\"version\":{version},\"op\":\"get\",\"key\":\"k\"}"
-    :delete => "\{\"version\":{version},\"op\":\"delete\",\"key\":\"k\"}"
-    :misspelled => "\{\"version\":{version},\"op\":\"gte\",\"key\":\"k\"}"
+    :get => get(version: version)
+    :create(fields) => create(fields.written, version: version)
+    :update(fields) => update(fields.written, version: version)
+    :delete => delete(version: version)
+    :misspelled => request_line("gte", "k", version)
   }
 }
 
@@ -803,7 +768,7 @@ test "each kind of bad line is counted, even if it's all that has changed since 
   with_daemon(_ => {
     wait(6s)
     var client = connect()
-    client.send(each("hello\n", " ".repeat(1 << 20) + get + "\n", get))
+    client.send_raw(each("hello\n", " ".repeat(1 << 20) + get() + "\n", get()))
     _ = Net.shutdown(client.socket)
     expect client.receive().contains("bad_request")
     report = read_report()
@@ -816,7 +781,7 @@ test "a request is counted though its client hangs up, or the daemon stops befor
   with_daemon(daemon => {
     Registry.store("k", `{}`)
     Registry.set_delay(1s)
-    connect().send(update(`{"olek":"A"}`) + "\n")
+    connect().send([update(`{"olek":"A"}`)])
     wait(500ms)
     if each(false, true) { daemon.signal(:term) }
     wait(2s)
@@ -829,7 +794,7 @@ test "a reply isn't held back while the next request waits for the service" {
   with_daemon(_ => {
     Registry.set_delay(2s)
     var client = connect()
-    client.send("{get}\n{get}\n")
+    client.send([get(), get()])
     expect tasks.limit_waits(3s, () => client.receive()) == not_found
   })
 }
@@ -840,7 +805,7 @@ test "a shutdown waits for a slow update, and never says that a write it cuts of
     is_in_time = each(true, false)
     Registry.set_delay(if is_in_time { 3400ms } else { 4500ms })
     var client = connect()
-    client.send(update(`{"olek":"A"}`) + "\n")
+    client.send([update(`{"olek":"A"}`)])
     wait(100ms)
     Registry.store("k", `{}`)  // With the conflict, there are four exchanges.
     daemon.signal(:term)
@@ -857,7 +822,7 @@ test "a client may send a whole batch before it reads any reply" {
     name = "Mari " + "x".repeat(20_000)
     fields = "\{\"nimi\":\"{name}\"}"
     var client = connect()
-    client.send(List.filled_by(50, i => create(fields).replace(`"k"`, "\"{i}\"") + "\n").join(""))
+    client.send(List.filled_by(50, i => create(fields, key: "{i}")))
     for revision in 1..=50 {
       expect client.receive()
         == "\{\"ok\":true,\"version\":1,\"revision\":{revision},\"record\":{fields}}"
@@ -868,7 +833,7 @@ test "a client may send a whole batch before it reads any reply" {
 test "a script that forgets its newline, and waits for a reply, shows in the report" {
   with_daemon(_ => {
     client = connect()
-    client.send(get)
+    client.send_raw(get())
     wait(2m)
     expect read_report().ends_with("Bad lines and unknown versions: 1\n")
   })
@@ -877,7 +842,7 @@ test "a script that forgets its newline, and waits for a reply, shows in the rep
 test "a line that's both too long and unfinished is refused and counted" {
   with_daemon(_ => {
     var client = connect()
-    client.send(" ".repeat(2 << 20))
+    client.send_raw(" ".repeat(2 << 20))
     _ = Net.shutdown(client.socket)
     expect client.receive().contains("the line is over 1 MiB")
     expect read_report().ends_with("Bad lines and unknown versions: 1\n")
@@ -889,9 +854,9 @@ type LineKinds = List<LineKind> where it.size <= 2
 
 fn LineKind.written(self) -> Text {
   match self {
-    :request => get
+    :request => get()
     :garbage => "hello"
-    :too_long => " ".repeat(1 << 20) + get
+    :too_long => " ".repeat(1 << 20) + get()
   }
 }
 
@@ -907,7 +872,7 @@ test "every line that a client begins is counted once, however its connection en
     }
 
     unfinished: LineKind? = each(none, :request, :too_long)
-    if unfinished is some(kind) { client.send(kind.written()) }
+    if unfinished is some(kind) { client.send_raw(kind.written()) }
     wait(1s)
     match each("stops sending", "hangs up", "the daemon stops", "falls silent") {
       "stops sending" => _ = Net.shutdown(client.socket)
@@ -943,7 +908,7 @@ test "a create that the service saves and then calls a timeout isn't reported as
     expect ask(create(`{"nimi":"Jaan Kask"}`))
       == `{"ok":false,"error":"outcome_unknown","service_error":"timeout","message":"db slow"}`
     expect Registry.received() == "create"
-    expect ask(get).ends_with(`"record":{"nimi":"Jaan Kask"}}`)
+    expect ask(get()).ends_with(`"record":{"nimi":"Jaan Kask"}}`)
   })
 }
 
@@ -968,10 +933,9 @@ test "a timeout is passed on after a read, but not after a delete" {
     Registry.store("k", mari)
     timeout = `{"ok":false,"error":"timeout"}`
     for _ in 0..3 { Registry.reply_next_with(timeout) }
-    expect ask(get) == timeout and ask(update(`{"olek":"L"}`)) == timeout
+    expect ask(get()) == timeout and ask(update(`{"olek":"L"}`)) == timeout
     expect Registry.received() == "get get"
-    expect ask(`{"op":"delete","key":"k"}`)
-      == `{"ok":false,"error":"outcome_unknown","service_error":"timeout"}`
+    expect ask(delete()) == `{"ok":false,"error":"outcome_unknown","service_error":"timeout"}`
   })
 }
 
@@ -979,8 +943,8 @@ test "a service that works has its rejections passed on" {
   with_daemon(_ => {
     Registry.store("k", mari)
     expect ask(create("\{}")) == `{"ok":false,"error":"exists"}`
-    expect ask(`{"op":"delete","key":"9"}`) == not_found
-    expect ask(`{"op":"delete","key":"k","revision":0}`) == conflict
+    expect ask(delete("9")) == not_found
+    expect ask(delete(revision: 0)) == conflict
   })
 }
 
@@ -1003,7 +967,7 @@ test "a write keeps the rejections that it began with, across a reload" {
     Registry.spoil_next_write(`{"ok":false,"error":"invalid"}`)
     Registry.set_delay(1s)
     var client = connect()
-    client.send(create("\{}") + "\n")
+    client.send([create("\{}")])
     wait(500ms)
     reload(daemon, demo_with_rejections(`["invalid"]`))
     expect client.receive() == `{"ok":false,"error":"outcome_unknown","service_error":"invalid"}`
@@ -1036,9 +1000,9 @@ test "a rules file of 8 MiB is loaded, and one with a byte more leaves the good 
     var client = connect()
     reload(daemon, padded(swapped_rules(), (8 << 20) + 1))
     expect daemon.stderr().contains("more than 8 MiB")
-    expect client.ask(get).ends_with(`{"olek":"A"}}`)
+    expect client.ask(get()).ends_with(`{"olek":"A"}}`)
     reload(daemon, padded(swapped_rules(), 8 << 20))
-    expect client.ask(get).ends_with(`{"olek":"L"}}`)
+    expect client.ask(get()).ends_with(`{"olek":"L"}}`)
   })
 }
 
@@ -1081,18 +1045,18 @@ fn has_record(reply: Str, fields: Str) -> Bool {
 
 test "earlier versions read a finer code as theirs, and a retired field as its value" {
   with_fourth_version(_ => {
-    expect has_record(ask(get), `{"nimi":"Mari Tamm","olek":"L"}`)
+    expect has_record(ask(get()), `{"nimi":"Mari Tamm","olek":"L"}`)
     expect has_record(
-      ask(Op.get.line(3)),
+      ask(get(version: 3)),
       `{"first_name":"Mari","last_name":"Tamm","status":"closed","email":"m@example.ee","country":"EE"}`,
     )
     expect has_record(
-      ask(Op.get.line(4)),
+      ask(get(version: 4)),
       `{"first_name":"Mari","last_name":"Tamm","status":"emigrated","email":"m@example.ee"}`,
     )
 
     Registry.store("k", mari_with("Tamm", "missing"))
-    expect refuses(ask(get), "olek")
+    expect refuses(ask(get()), "olek")
   })
 }
 
@@ -1113,7 +1077,7 @@ test "a finer code that's set between the daemon's read and its write is kept" {
     Registry.store("k", mari_with("Tamm", "closed"))
     Registry.set_delay(1s)
     var client = connect()
-    client.send(update(`{"nimi":"Mari Kuusk","olek":"L"}`) + "\n")
+    client.send([update(`{"nimi":"Mari Kuusk","olek":"L"}`)])
     wait(500ms)
     Registry.store("k", mari_with("Tamm", "deceased"))
     expect has_record(client.receive(), `{"nimi":"Mari Kuusk","olek":"L"}`)
@@ -1140,7 +1104,7 @@ test "a finer code survives old clients that update at the same time as it's set
 
 test "a person with two first names can be registered, and can change their surname" {
   with_fourth_version(_ => {
-    _ = ask(Op.delete.line(1))
+    _ = ask(delete())
     expect refuses(ask(create(`{"nimi":"Mari"}`)), "nimi")
     _ = ask(create(`{"nimi":"Mari Liis Tamm","olek":"A"}`))
     expect Registry.stored("k") == `{"first_name":"Mari Liis","last_name":"Tamm","status":"active"}`
@@ -1164,11 +1128,15 @@ test "a name that doesn't fit the surplus is updated as if there were none" {
 test "a retired field has to be sent as it reads, isn't stored, and is counted like any other" {
   with_fourth_version(_ => {
     sent = `{"name":"Jaan Kask","status":"A","country":"EE"}`
-    request = create(sent, version: 2).replace(`"k"`, `"2"`)
-    expect has_record(ask(request), sent)
+    expect has_record(ask(create(sent, key: "2", version: 2)), sent)
     expect Registry.stored("2") == `{"first_name":"Jaan","last_name":"Kask","status":"active"}`
-    expect refuses(ask(request.replace("EE", "LV")), "country")
-    expect refuses(ask(request.replace(`,"country":"EE"`, "")), "country")
+    for other in [
+      `{"name":"Jaan Kask","status":"A","country":"LV"}`,
+      `{"name":"Jaan Kask","status":"A"}`,
+    ] {
+      expect refuses(ask(create(other, key: "2", version: 2)), "country")
+    }
+
     expect Registry.received() == "create"
     expect report_model.facts_in(read_report()).has("2: country 2 1 2 2027-03-01T09")
   })
@@ -1192,7 +1160,7 @@ test "a part can be retired, and a retired name can go to an unrelated field" {
     expect Registry.stored("k") == `{"street":"Pikk 1","town":"Kesklinn,Tartu"}`
 
     Registry.store("k", `{"street":"Pikk 1","town":"Kesklinn,Tartu","fax":"7"}`)
-    expect has_record(ask(get), `{"place":"Pikk 1,Kesklinn,Tartu,EE"}`)
+    expect has_record(ask(get()), `{"place":"Pikk 1,Kesklinn,Tartu,EE"}`)
     _ = ask(update(`{"place":"Lai 2,Tartu,EE"}`))
     expect Registry.stored("k") == `{"fax":"7","street":"Lai 2","town":"Tartu"}`
   })
@@ -1261,7 +1229,7 @@ test "a get waits for a service that's stopped, whether or not its socket file i
     if each(false, true) { with_service(() => wait(1s)) }
     with_service(1s, () => {
       var client = connect()
-      (reply, taken) = client.time(get)
+      (reply, taken) = client.time(get())
       expect has_record(reply, `{"nimi":"Mari Tamm","olek":"A"}`) and 1s <= taken <= 1300ms
     })
   })
@@ -1272,7 +1240,7 @@ test "a batch that waits for the service stays in order, and is counted once" {
     (first, second) = (`{"nimi":"Jaan Kask","olek":"A"}`, `{"nimi":"Jaan Kask","olek":"L"}`)
     with_service(1s, () => {
       var client = connect()
-      client.send("{create(first)}\n{update(second)}\n{get}\n")
+      client.send([create(first), update(second), get()])
       for fields in [first, second, second] { expect has_record(client.receive(), fields) }
     })
 
@@ -1288,7 +1256,7 @@ test "a get is sent again after each hang-up and a pause, and gets one reply" {
     Registry.store("k", mari_with("Tamm", "active"))
     for _ in 0..2 { Registry.reply_next_with("") }
     var client = connect()
-    (reply, taken) = client.time(get)
+    (reply, taken) = client.time(get())
     expect has_record(reply, `{"nimi":"Mari Tamm","olek":"A"}`) and 200ms <= taken <= 600ms
     _ = Net.shutdown(client.socket)
     expect client.receive() == "closed" and Registry.received() == "get get get"
@@ -1313,7 +1281,7 @@ test "each request has its own time to wait, and others are answered meanwhile" 
     _ = tasks.all(
       () => {
         var client = connect()
-        for request in [get, create("\{}")] {
+        for request in [get(), create("\{}")] {
           (reply, taken) = client.time(request)
           expect reply == unavailable and 3s <= taken <= 3300ms
         }
@@ -1334,11 +1302,11 @@ test "nothing is sent again after an error, a reply that can't be used, or silen
     expect ask(create("\{}")) == `{"ok":false,"error":"exists"}`
     busy = `{"ok":false,"error":"busy"}`
     Registry.reply_next_with(busy)
-    expect ask(get) == busy
+    expect ask(get()) == busy
     Registry.reply_next_with("nonsense")
-    expect ask(get) == unavailable
+    expect ask(get()) == unavailable
     Registry.set_delay(6s)
-    expect ask(get) == unavailable and ask(Op.delete.line(1)) == outcome_unknown
+    expect ask(get()) == unavailable and ask(delete()) == outcome_unknown
     expect Registry.received() == "create get get get delete"
   }))
 }
@@ -1346,7 +1314,7 @@ test "nothing is sent again after an error, a reply that can't be used, or silen
 test "with no time to retry for, a request fails at once, and is sent once" {
   with_retries(each("", "--retry-for 0"), _ => {
     var client = connect()
-    (reply, taken) = client.time(get)
+    (reply, taken) = client.time(get())
     expect reply == unavailable and taken < 100ms
     with_service(() => {
       Registry.reply_next_with("")
@@ -1364,9 +1332,9 @@ test "--retry-for takes a whole number from 0 to 10" {
 
 test "a write that's made and hung up on isn't reported as failed for finding its own work" {
   with_retries(_ => with_service(() => {
-    (request, ops, written) = each_write()
+    (request, ops, written) = each_write(update_revision: 1)
     Registry.spoil_next_write("")
-    expect ask(request.replace(`"update"`, `"update","revision":1`)) == outcome_unknown
+    expect ask(request) == outcome_unknown
     expect Registry.stored("k") == written
     expect Registry.received() == "{ops} {ops.trim_prefix("get ")}"
   }))
@@ -1378,7 +1346,7 @@ test "a write that's hung up on isn't reported as failed when the service stays 
     Registry.spoil_next_write("")
     var client = connect()
     with_service(() => {
-      client.send("{request}\n")
+      client.send([request])
       wait(50ms)
     })
 
@@ -1394,7 +1362,7 @@ fn update_across_hang_up(meanwhile: fn()) -> Text {
   Registry.store("k", mari_with("Tamm", "active"))
   Registry.spoil_next_write("")
   var client = connect()
-  client.send(update(`{"nimi":"Mari Kask","olek":"L"}`) + "\n")
+  client.send([update(`{"nimi":"Mari Kask","olek":"L"}`)])
   wait(50ms)
   expect Registry.stored("k") == mari_with("Kask", "closed")
   meanwhile()
@@ -1474,17 +1442,17 @@ test "a hang-up on an update's read leaves no doubt that its write failed" {
 
 test "a write that only had to wait for the service has its rejection passed on" {
   with_retries(_ => with_service(1s, () => {
-    expect ask(Op.delete.line(1)) == not_found and Registry.received() == "delete"
+    expect ask(delete()) == not_found and Registry.received() == "delete"
   }))
 }
 
 test "rules reload while a request waits, and it keeps those that it began with" {
   with_retries(daemon => {
     var client = connect()
-    client.send(create(`{"olek":"A"}`) + "\n")
+    client.send([create(`{"olek":"A"}`)])
     wait(500ms)
     reload(daemon, `{"version":3,"fields":["status"],"upgrades":[]}`)
-    expect ask(get).contains("unknown_version")
+    expect ask(get()).contains("unknown_version")
     with_service(() => {
       expect has_record(client.receive(), `{"olek":"A"}`)
       expect Registry.stored("k") == `{"country":"EE","status":"active"}`
@@ -1495,7 +1463,7 @@ test "rules reload while a request waits, and it keeps those that it began with"
 test "a shutdown lets a request go on waiting, but ends a batch of them on time" {
   with_retries("--retry-for 10", daemon => {
     var client = connect()
-    client.send("{get}\n{get}\n{get}\n")
+    client.send([get(), get(), get()])
     wait(500ms)
     daemon.signal(:term)
     began = Clock.monotonic()
@@ -1541,16 +1509,14 @@ fn named(name: Str, olek: Str = "A") -> Text {
   json.object().text("nimi", name).text("olek", olek).finish()
 }
 
-fn for_key(key: Str, request: Str) -> Text { request.replace_first(`"k"`, json.quote(key)) }
-
 test "a stray space doesn't move a name into the surplus" {
   with_daemon(daemon => {
     Registry.store("k", mari_with("Tamm", "active"))
     reload(daemon, demo_with_surplus("first_name"))
     expect refuses(ask(update(named("Mari Tamm "))), "nimi")
-    expect refuses(ask(for_key("2", create(named("Mari Liis Tamm ")))), "nimi")
+    expect refuses(ask(create(named("Mari Liis Tamm "), key: "2")), "nimi")
     reload(daemon, demo_with_surplus("last_name"))
-    expect refuses(ask(for_key("2", create(named(" Mari Tamm")))), "nimi")
+    expect refuses(ask(create(named(" Mari Tamm"), key: "2")), "nimi")
     expect Registry.received() == "get"
   })
 }
@@ -1562,7 +1528,7 @@ test "a part may be empty if the value needs no surplus, or is sent back unchang
     expect Registry.stored("k") == `{"country":"EE","first_name":"Mari","last_name":""}`
 
     Registry.store("k", `{"first_name":"Mari Tamm","last_name":""}`)
-    expect has_record(ask(get), `{"nimi":"Mari Tamm "}`)
+    expect has_record(ask(get()), `{"nimi":"Mari Tamm "}`)
     expect has_record(ask(update(named("Mari Tamm ", "L"))), named("Mari Tamm ", "L"))
     expect Registry.stored("k") == `{"first_name":"Mari Tamm","last_name":"","status":"closed"}`
 
@@ -1576,7 +1542,7 @@ test "the rest of a batch that a stop drops isn't counted as a bad line" {
   with_daemon(daemon => {
     Registry.set_delay(2s)
     client = connect()
-    client.send("{get}\n".repeat(20))
+    client.send(List.filled(20, get()))
     wait(500ms)
     daemon.signal(:term)
     expect daemon.wait_for_exit(15s) == 0
@@ -1591,7 +1557,7 @@ test "however a batch is cut off, just the requests that were begun are counted"
   with_daemon(daemon => {
     Registry.set_delay(2s)
     client = connect()
-    batch = "{padded(get, each(30, 3000, 40_000, 150_000))}\n".repeat(12) + each("", get)
+    batch = "{padded(get(), each(30, 3000, 40_000, 150_000))}\n".repeat(12) + each("", get())
     tasks.cancel_when(
       () => {
         wait(each(500ms, 3s))
@@ -1613,7 +1579,7 @@ test "a long write gets the word of a service that reads only the start of it" {
   with_daemon(each("", "--retry-for 3"), daemon => {
     reload(daemon, demo_with_rejections(`["too_large"]`))
     Registry.store("k", json.object().text("email", "m".repeat(500_000)).finish())
-    long_create = for_key("2", create(named("a " + "b".repeat(300_000))))
+    long_create = create(named("a " + "b".repeat(300_000)), key: "2")
     too_large = `{"ok":false,"error":"too_large"}`
     Registry.reply_to_long_lines_with(too_large)
     expect ask(long_create) == too_large
@@ -1630,11 +1596,9 @@ test "an error's message or field is dropped if it isn't a string" {
     Registry.reply_next_with(
       `{"ok":false,"error":"not_found","field":["key"],"message":"no such key"}`
     )
-    expect ask(get) == `{"ok":false,"error":"not_found","message":"no such key"}`
+    expect ask(get()) == `{"ok":false,"error":"not_found","message":"no such key"}`
   })
 }
-
-const delete = `{"op":"delete","key":"k"}`
 
 const no_turn = `{"ok":false,"error":"unavailable","message":"an earlier write to this key hasn't finished, and nothing was changed"}`
 
@@ -1647,20 +1611,20 @@ test "a write that the service stalls on can't undo the next one, on any connect
   with_daemon(_ => {
     Registry.stall_next_write("k", 6s)
     is_batch = each(true, false)
-    next = create(named("Jaan Kask")) + "\n"
+    next = create(named("Jaan Kask"))
     began = Clock.monotonic()
     var client = connect()
-    client.send("{delete}\n" + if is_batch { next } else { "" })
+    if is_batch { client.send([delete(), next]) } else { client.send([delete()]) }
     expect client.receive() == outcome_unknown and has_been(5s, since: began)
     if not is_batch {
       client = connect()
-      client.send(next)
+      client.send([next])
     }
 
     expect has_record(client.receive(), named("Jaan Kask"))
     expect has_been(6s, since: began)
     wait(2s)
-    expect has_record(ask(get), named("Jaan Kask"))
+    expect has_record(ask(get()), named("Jaan Kask"))
   })
 }
 
@@ -1670,10 +1634,10 @@ test "a write that's never answered holds up just its own key's writes, for 30 s
     Registry.stall_next_write("k", forever)
     began = Clock.monotonic()
     var client = connect(), other = connect()
-    client.send("{delete}\n{create(named("Jaan Kask"))}\n")
+    client.send([delete(), create(named("Jaan Kask"))])
     expect client.receive() == outcome_unknown and has_been(5s, since: began)
-    expect other.ask(get) == not_found
-    expect has_record(other.ask(for_key("1", update(named("Mari Kask")))), named("Mari Kask"))
+    expect other.ask(get()) == not_found
+    expect has_record(other.ask(update(named("Mari Kask"), key: "1")), named("Mari Kask"))
     expect refuses(other.ask(create(named("Jaan"))), "nimi") and has_been(5s, since: began)
     expect client.receive() == no_turn and has_been(10s, since: began)
 
@@ -1689,7 +1653,7 @@ test "an update whose client has gone can't undo a newer one when the service is
   with_retries(_ => {
     Registry.store("k", mari_with("Tamm", "active"))
     client = connect()
-    client.send(update(named("Mari Kask", "L")) + "\n")
+    client.send([update(named("Mari Kask", "L"))])
     wait(1100ms)
     _ = take client
     with_service(() => {
@@ -1733,11 +1697,11 @@ fn Write.key(self) -> Text {
 // Each has a name of its own, which shows which was made last.
 fn Write.line(self, index: Int) -> Text {
   fields = "\{\"last_name\":\"{index}\"}"
-  for_key(@key(), match @op {
-    :create => create(fields, version: 3)
-    :update => update(fields, version: 3)
-    :delete => delete
-  })
+  match @op {
+    :create => create(fields, key: @key(), version: 3)
+    :update => update(fields, key: @key(), version: 3)
+    :delete => delete(@key())
+  }
 }
 
 // With these 70 ms, and stalls that are 10 ms short, nothing happens just as a time limit ends.
@@ -1808,7 +1772,7 @@ test "a write keeps its turn through the pause after a hang-up" {
     Registry.store("k", mari)
     Registry.spoil_next_write("")
     client = connect()
-    client.send("{delete}\n")
+    client.send([delete()])
     wait(50ms)
     expect has_record(ask(create(named("Jaan Kask"))), named("Jaan Kask"))
     expect Registry.received() == "delete delete create"
@@ -1821,7 +1785,7 @@ test "an update whose read goes unanswered leaves its key free" {
     expect ask(update(named("Mari Kask"))) == unavailable
     Registry.set_delay(0s)
     var client = connect()
-    (reply, taken) = client.time(delete)
+    (reply, taken) = client.time(delete())
     expect reply == not_found and taken < 100ms
   })
 }
@@ -1831,7 +1795,7 @@ test "a shutdown lets a write wait for its turn, but doesn't wait for one that's
     is_answered = each(true, false)
     Registry.stall_next_write("k", if is_answered { 7s } else { forever })
     var client = connect()
-    client.send("{delete}\n{create(named("Jaan Kask"))}\n")
+    client.send([delete(), create(named("Jaan Kask"))])
     wait(1s)
     daemon.signal(:term)
     expect client.receive() == outcome_unknown

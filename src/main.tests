@@ -21,6 +21,7 @@ fn start_daemon(options: Str = "") -> HostProcess {
   daemon
 }
 
+// The daemon has the demo's rules, and the service is running.
 fn with_daemon(options: Str = "", scene: fn(HostProcess)) {
   scenarios.run(
     main,
@@ -31,10 +32,50 @@ fn with_daemon(options: Str = "", scene: fn(HostProcess)) {
   )
 }
 
-fn reload(daemon: HostProcess, file: Str) {
-  write_file("rules.json", file)
+// The same, but the service only runs inside `with_service`.
+fn with_service_stopped(options: Str = "", scene: fn(HostProcess)) {
+  scenarios.run(main, autostart: false, files: [("rules.json", demo_rules)], () => {
+    scene(start_daemon(options))
+  })
+}
+
+// Starts the service after a delay, and stops it when `work` ends. That leaves its socket file.
+fn with_service(delay: Duration = 0s, work: fn()) {
+  tasks.cancel_when(work, () => {
+    if delay == 0s or tasks.sleep(delay) is :woke { fake_registry.serve() }
+  })
+}
+
+// Replaces the rules file, or removes it if that's none, and sends SIGHUP.
+fn reload(daemon: HostProcess, file: Str?) {
+  if file is some(text) { write_file("rules.json", text) } else { io.remove("rules.json") }
   daemon.signal(:hup)
   wait(100ms)
+}
+
+// Replaces the rules file with no signal, and gives the daemon time to notice.
+fn edit_rules(file: Str) {
+  write_file("rules.json", file)
+  wait(3s)
+}
+
+fn check_file(file: Str) -> CommandResult {
+  write_file("other.json", file)
+  run_command("check --rules other.json")
+}
+
+// Waits for the counts to be saved first.
+fn read_report() -> Text {
+  wait(6s)
+  run_command("report --rules rules.json --state state").stdout
+}
+
+// Returns how many requests in version 1 the saved counts have.
+fn saved_requests() -> Int { tally.load("state").versions.get(1)?.requests else 0 }
+
+// Whether this much time has passed, and less than `slack` more.
+fn has_been(time: Duration, since: MonotonicTime, slack: Duration = 200ms) -> Bool {
+  time <= Clock.monotonic() - since < time + slack
 }
 
 const not_found = `{"ok":false,"error":"not_found"}`
@@ -108,10 +149,9 @@ test "check lists the fields, or says what's wrong" {
   with_daemon(_ => {
     expect run_command("check --rules rules.json").stdout
       .starts_with("version 1: nimi, olek\nversion 2: ")
-    write_file("bad.json", `{"version":1,"fields":["a","a"],"upgrades":[]}`)
-    expect run_command("check --rules bad.json") == CommandResult {
+    expect check_file(`{"version":1,"fields":["a","a"],"upgrades":[]}`) == CommandResult {
       exit_code: 1,
-      stderr: "interpreter: \"bad.json\": there's already a field \"a\"\n",
+      stderr: "interpreter: \"other.json\": there's already a field \"a\"\n",
     }
   })
 }
@@ -157,10 +197,7 @@ test "a write that gets no reply isn't reported as failed" {
 }
 
 test "a write that can't reach the service is reported as not made" {
-  scenarios.run(main, autostart: false, files: [("rules.json", demo_rules)], () => {
-    _ = start_daemon()
-    expect ask(create("\{}")) == unavailable
-  })
+  with_service_stopped(_ => { expect ask(create("\{}")) == unavailable })
 }
 
 fn refuses(reply: Str, field: Str) -> Bool {
@@ -293,14 +330,7 @@ test "new rules apply to a connection that's already open" {
     Registry.store("k", `{"status":"active"}`)
     var client = connect()
     expect client.ask(get()).ends_with(`{"olek":"A"}}`)
-    write_file("rules.json", swapped_rules())
-    if each(true, false) {
-      daemon.signal(:hup)
-      wait(100ms)
-    } else {
-      wait(3s)
-    }
-
+    if each(true, false) { reload(daemon, swapped_rules()) } else { edit_rules(swapped_rules()) }
     expect client.ask(get()).ends_with(`{"olek":"L"}}`)
   })
 }
@@ -309,8 +339,7 @@ test "a bad rules file is logged, and the good rules stay" {
   with_daemon(daemon => {
     Registry.store("k", `{"status":"active"}`)
     var client = connect()
-    write_file("rules.json", each("\{", swapped_rules().replace(`"L"`, `"A"`)))
-    daemon.signal(:hup)
+    reload(daemon, each("\{", swapped_rules().replace(`"L"`, `"A"`)))
     wait(3s)
     expect daemon.stderr().contains("rules.json")
     expect client.ask(get()).ends_with(`{"olek":"A"}}`)
@@ -324,8 +353,7 @@ test "a request and its reply use the same rules, wherever a reload falls" {
     var client = connect()
     client.send([update(`{"olek":"A"}`)])
     wait(each(500ms, 1500ms))  // These are during the daemon's read, and during its write.
-    write_file("rules.json", swapped_rules())
-    daemon.signal(:hup)
+    reload(daemon, swapped_rules())
     expect client.receive().ends_with(`{"olek":"A"}}`)
     expect Registry.stored("k") == `{"status":"active"}`
     expect client.ask(get()).ends_with(`{"olek":"L"}}`)
@@ -346,8 +374,6 @@ test "a shutdown finishes the requests that have begun, and doesn't wait for idl
     expect idle.receive() == "closed"
   })
 }
-
-fn saved_requests() -> Int { tally.load("state").versions.get(1)?.requests else 0 }
 
 test "the counts outlast a shutdown, and a kill once they've been saved" {
   with_daemon(first => {
@@ -388,11 +414,6 @@ test "a second daemon can't take the first one's socket or its counts" {
   })
 }
 
-fn read_report() -> Text {
-  wait(6s)
-  run_command("report --rules rules.json --state state").stdout
-}
-
 test "the report shows what's in use, and what isn't" {
   with_daemon(_ => {
     _ = ask(create(`{"nimi":"Mari Tamm"}`))
@@ -428,8 +449,7 @@ test "the report shows what's in use, and what isn't" {
 test "the report shows that a retired version is still being called" {
   with_daemon(_ => {
     _ = ask(get())
-    write_file("rules.json", `{"version":3,"fields":["status"],"upgrades":[]}`)
-    wait(3s)
+    edit_rules(`{"version":3,"fields":["status"],"upgrades":[]}`)
     expect ask(get()).contains("unknown_version")
     expect read_report().contains("Version 1 (not served): 2 requests, 1 refused")
   })
@@ -462,8 +482,7 @@ test "a write isn't sent again after the service hangs up on it" {
 test "damaged counts stop the start, and aren't overwritten" {
   files: [(Str, [u8])] = [("rules.json", demo_rules), ("state/usage.json", "\{")]
   scenarios.run(main, autostart: false, files: files, () => {
-    result =
-      run_command("serve --listen old.sock --service new.sock --rules rules.json --state state")
+    result = run_command(serve_command)
     expect result.exit_code == 1 and result.stderr.contains("usage.json")
     expect scenarios.read_file("state/usage.json") == "\{"
   })
@@ -627,15 +646,13 @@ test "a connection outlasts any bad rules file, even in the middle of a line" {
       swapped.replace(`"field": "name"`, `"field": "nimi"`),
       swapped.replace(`"EE"`, `{"x":1,"x":2}`),
     )
-    if bad is some(text) { write_file("rules.json", text) } else { io.remove("rules.json") }
-    daemon.signal(:hup)
+    reload(daemon, bad)
     wait(3s)
     expect client.ask(get()[10..]).ends_with(`{"olek":"A"}}`)
 
     // The file is still watched, and the rules that count are those at the end of the line.
     client.send_raw(get()[..10])
-    write_file("rules.json", swapped)
-    wait(10s)
+    edit_rules(swapped)
     expect client.ask(get()[10..]).ends_with(`{"olek":"L"}}`)
   })
 }
@@ -648,8 +665,7 @@ test "an update keeps its rules through its retries, even if a reload retires it
     client.send([update(`{"olek":"A"}`)])
     wait(500ms)
     Registry.store("k", `{"email":"new@example.ee"}`)
-    write_file("rules.json", `{"version":3,"fields":["status"],"upgrades":[]}`)
-    daemon.signal(:hup)
+    reload(daemon, `{"version":3,"fields":["status"],"upgrades":[]}`)
     expect client.receive() == `{"ok":true,"version":1,"revision":3,"record":{"olek":"A"}}`
     expect Registry.received() == "get update get update"
     expect Registry.stored("k") == `{"email":"new@example.ee","status":"active"}`
@@ -729,39 +745,32 @@ fn rules_with_fields(is_demo: Bool) -> (Text, Declared) {
 
 test "the report agrees with what the clients sent and got" (turns: Turns) {
   options = each("", "--retry-for 3")
-  scenarios.run(
-    main,
-    autostart: false,
-    files: [("rules.json", demo_rules)],
-    beside: fake_registry.serve,
-    () => {
-      var daemon = start_daemon(options), ledger = Ledger.new(), is_demo = true
-      for (event, version, op) in turns {
-        scenarios.move_clock(1h)
-        match event {
-          :nothing => {}
-          :new_record => Registry.store("k", `{"country":"FI","status":"active"}`)
-          :service_hangs_up => Registry.reply_next_with("")
-          :conflict => Registry.spoil_next_write(conflict)
-          :swap_rules => {
-            is_demo = not is_demo
-            write_file("rules.json", rules_with_fields(is_demo).0)
-            wait(3s)
-          }
-          :restart | :crash => {
-            if event is :crash { wait(5100ms) }
-            daemon.signal(if event is :crash { :kill } else { :term })
-            _ = daemon.wait_for_exit(3s)
-            daemon = start_daemon(options)
-          }
+  with_daemon(options, first => {
+    var daemon = first, ledger = Ledger.new(), is_demo = true
+    for (event, version, op) in turns {
+      scenarios.move_clock(1h)
+      match event {
+        :nothing => {}
+        :new_record => Registry.store("k", `{"country":"FI","status":"active"}`)
+        :service_hangs_up => Registry.reply_next_with("")
+        :conflict => Registry.spoil_next_write(conflict)
+        :swap_rules => {
+          is_demo = not is_demo
+          edit_rules(rules_with_fields(is_demo).0)
         }
-
-        ledger.note(rules_with_fields(is_demo).1, op.line(version), ask(op.line(version)))
+        :restart | :crash => {
+          if event is :crash { wait(5100ms) }
+          daemon.signal(if event is :crash { :kill } else { :term })
+          _ = daemon.wait_for_exit(3s)
+          daemon = start_daemon(options)
+        }
       }
 
-      expect report_model.facts_in(read_report()) == ledger.facts(rules_with_fields(is_demo).1)
-    },
-  )
+      ledger.note(rules_with_fields(is_demo).1, op.line(version), ask(op.line(version)))
+    }
+
+    expect report_model.facts_in(read_report()) == ledger.facts(rules_with_fields(is_demo).1)
+  })
 }
 
 test "each kind of bad line is counted, even if it's all that has changed since the last save" {
@@ -895,8 +904,7 @@ fn demo_with_rejections(written: Str) -> Text {
 test "check takes a list of strings as rejections, and nothing else" {
   with_daemon(_ => {
     (written, exit_code) = each(("[]", 0), (`"invalid"`, 1), ("[7]", 1))
-    write_file("other.json", demo_with_rejections(written))
-    expect run_command("check --rules other.json").exit_code == exit_code
+    expect check_file(demo_with_rejections(written)).exit_code == exit_code
   })
 }
 
@@ -1166,11 +1174,6 @@ test "a part can be retired, and a retired name can go to an unrelated field" {
   })
 }
 
-fn check_file(file: Str) -> CommandResult {
-  write_file("other.json", file)
-  run_command("check --rules other.json")
-}
-
 fn with_separator(file: Str, size: Int) -> Text {
   file.replace(`"separator":" "`, `"separator":` + json.quote("-".repeat(size)))
 }
@@ -1202,41 +1205,22 @@ test "check says what's wrong with finer codes, a surplus, a retired field or a 
   })
 }
 
-// The service is stopped, except inside `with_service`.
-fn with_retries(options: Str = "--retry-for 3", scene: fn(HostProcess)) {
-  scenarios.run(main, autostart: false, files: [("rules.json", demo_rules)], () => {
-    scene(start_daemon(options))
-  })
-}
-
-// Starts the service after a delay, and stops it when `work` ends. That leaves its socket file.
-fn with_service(delay: Duration = 0s, work: fn()) {
-  tasks.cancel_when(work, () => {
-    if delay == 0s or tasks.sleep(delay) is :woke { fake_registry.serve() }
-  })
-}
-
-// Returns the reply, and how long it took.
-fn Client.time(edit self, request: Str) -> (Text, Duration) {
-  began = Clock.monotonic()
-  reply = @ask(request)
-  (reply, Clock.monotonic() - began)
-}
-
 test "a get waits for a service that's stopped, whether or not its socket file is left" {
-  with_retries(_ => {
+  with_service_stopped("--retry-for 3", _ => {
     Registry.store("k", mari_with("Tamm", "active"))
     if each(false, true) { with_service(() => wait(1s)) }
     with_service(1s, () => {
       var client = connect()
-      (reply, taken) = client.time(get())
-      expect has_record(reply, `{"nimi":"Mari Tamm","olek":"A"}`) and 1s <= taken <= 1300ms
+      began = Clock.monotonic()
+      reply = client.ask(get())
+      expect has_record(reply, `{"nimi":"Mari Tamm","olek":"A"}`)
+      expect has_been(1s, since: began, slack: 300ms)
     })
   })
 }
 
 test "a batch that waits for the service stays in order, and is counted once" {
-  with_retries(_ => {
+  with_service_stopped("--retry-for 3", _ => {
     (first, second) = (`{"nimi":"Jaan Kask","olek":"A"}`, `{"nimi":"Jaan Kask","olek":"L"}`)
     with_service(1s, () => {
       var client = connect()
@@ -1252,19 +1236,21 @@ test "a batch that waits for the service stays in order, and is counted once" {
 }
 
 test "a get is sent again after each hang-up and a pause, and gets one reply" {
-  with_retries(_ => with_service(() => {
+  with_daemon("--retry-for 3", _ => {
     Registry.store("k", mari_with("Tamm", "active"))
     for _ in 0..2 { Registry.reply_next_with("") }
     var client = connect()
-    (reply, taken) = client.time(get())
-    expect has_record(reply, `{"nimi":"Mari Tamm","olek":"A"}`) and 200ms <= taken <= 600ms
+    began = Clock.monotonic()
+    reply = client.ask(get())
+    expect has_record(reply, `{"nimi":"Mari Tamm","olek":"A"}`)
+    expect has_been(200ms, since: began, slack: 400ms)
     _ = Net.shutdown(client.socket)
     expect client.receive() == "closed" and Registry.received() == "get get get"
-  }))
+  })
 }
 
 test "an update's write is sent again after a hang-up, and keeps the hidden fields" {
-  with_retries(_ => with_service(() => {
+  with_daemon("--retry-for 3", _ => {
     stored = mari_with("Tamm", "active")
     Registry.store("k", stored)
     Registry.reply_next_with(empty_record.replace("\{}", stored))
@@ -1273,31 +1259,34 @@ test "an update's write is sent again after a hang-up, and keeps the hidden fiel
     expect has_record(ask(update(sent)), sent)
     expect Registry.stored("k") == mari_with("Kask", "closed")
     expect Registry.received() == "get update update"
-  }))
+  })
 }
 
 test "each request has its own time to wait, and others are answered meanwhile" {
-  with_retries(_ => {
+  with_service_stopped("--retry-for 3", _ => {
     _ = tasks.all(
       () => {
         var client = connect()
         for request in [get(), create("\{}")] {
-          (reply, taken) = client.time(request)
-          expect reply == unavailable and 3s <= taken <= 3300ms
+          began = Clock.monotonic()
+          reply = client.ask(request)
+          expect reply == unavailable and has_been(3s, since: began, slack: 300ms)
         }
       },
       () => {
         _ = tasks.sleep(1s)
         var other = connect()
-        (reply, taken) = other.time("nonsense")
-        expect reply.starts_with(`{"ok":false,"error":"bad_request"`) and taken < 100ms
+        began = Clock.monotonic()
+        reply = other.ask("nonsense")
+        expect reply.starts_with(`{"ok":false,"error":"bad_request"`)
+        expect has_been(0s, since: began, slack: 100ms)
       },
     )
   })
 }
 
 test "nothing is sent again after an error, a reply that can't be used, or silence" {
-  with_retries("--retry-for 10", _ => with_service(() => {
+  with_daemon("--retry-for 10", _ => {
     Registry.store("k", mari_with("Tamm", "active"))
     expect ask(create("\{}")) == `{"ok":false,"error":"exists"}`
     busy = `{"ok":false,"error":"busy"}`
@@ -1308,14 +1297,15 @@ test "nothing is sent again after an error, a reply that can't be used, or silen
     Registry.set_delay(6s)
     expect ask(get()) == unavailable and ask(delete()) == outcome_unknown
     expect Registry.received() == "create get get get delete"
-  }))
+  })
 }
 
 test "with no time to retry for, a request fails at once, and is sent once" {
-  with_retries(each("", "--retry-for 0"), _ => {
+  with_service_stopped(each("", "--retry-for 0"), _ => {
     var client = connect()
-    (reply, taken) = client.time(get())
-    expect reply == unavailable and taken < 100ms
+    began = Clock.monotonic()
+    reply = client.ask(get())
+    expect reply == unavailable and has_been(0s, since: began, slack: 100ms)
     with_service(() => {
       Registry.reply_next_with("")
       expect client.ask(create("\{}")) == outcome_unknown and Registry.received() == "create"
@@ -1324,24 +1314,24 @@ test "with no time to retry for, a request fails at once, and is sent once" {
 }
 
 test "--retry-for takes a whole number from 0 to 10" {
-  with_retries("--retry-for 10", _ => {
+  with_service_stopped("--retry-for 10", _ => {
     result = run_command("{serve_command} --retry-for {each("11", "-1", "1.5", "3s")}")
     expect result.exit_code == 2 and result.stderr.contains("--retry-for")
   })
 }
 
 test "a write that's made and hung up on isn't reported as failed for finding its own work" {
-  with_retries(_ => with_service(() => {
+  with_daemon("--retry-for 3", _ => {
     (request, ops, written) = each_write(update_revision: 1)
     Registry.spoil_next_write("")
     expect ask(request) == outcome_unknown
     expect Registry.stored("k") == written
     expect Registry.received() == "{ops} {ops.trim_prefix("get ")}"
-  }))
+  })
 }
 
 test "a write that's hung up on isn't reported as failed when the service stays away" {
-  with_retries(_ => {
+  with_service_stopped("--retry-for 3", _ => {
     (request, _, written) = each_write()
     Registry.spoil_next_write("")
     var client = connect()
@@ -1370,25 +1360,25 @@ fn update_across_hang_up(meanwhile: fn()) -> Text {
 }
 
 test "an update that conflicts with its own write starts again, and keeps a newer hidden field" {
-  with_retries(_ => with_service(() => {
+  with_daemon("--retry-for 3", _ => {
     newer = mari_with("Kask", "closed").replace("m@", "new@")
     reply = update_across_hang_up(() => Registry.store("k", newer))
     expect has_record(reply, `{"nimi":"Mari Kask","olek":"L"}`) and Registry.stored("k") == newer
     expect Registry.received() == "get update update get update"
-  }))
+  })
 }
 
 test "an update that's refused after a hang-up names the field, and isn't reported as failed" {
-  with_retries(_ => with_service(() => {
+  with_daemon("--retry-for 3", _ => {
     reply = update_across_hang_up(() => Registry.store("k", mari_with("Kask", "suspended")))
     expect reply.starts_with(`{"ok":false,"error":"outcome_unknown","field":"olek",`)
     expect Registry.stored("k") == mari_with("Kask", "suspended")
     expect read_report().contains("Version 1 (old): 1 request, 0 refused")
-  }))
+  })
 }
 
 test "an update's doubt outlasts its next read, and its last conflict" {
-  with_retries(_ => with_service(() => {
+  with_daemon("--retry-for 3", _ => {
     replies: List<Text> = each(
       [conflict, not_found],
       [conflict, `{"ok":false,"error":"busy"}`],
@@ -1400,14 +1390,14 @@ test "an update's doubt outlasts its next read, and its last conflict" {
     })
 
     expect reply == outcome_unknown
-  }))
+  })
 }
 
 test "an error that isn't a rejection is still named after a hang-up" {
-  with_retries(_ => with_service(() => {
+  with_daemon("--retry-for 3", _ => {
     expect update_across_hang_up(() => Registry.reply_next_with(`{"ok":false,"error":"timeout"}`))
       == `{"ok":false,"error":"outcome_unknown","service_error":"timeout"}`
-  }))
+  })
 }
 
 test "the time to wait begins at a request's first failure, and its read and write share it" {
@@ -1418,8 +1408,9 @@ test "the time to wait begins at a request's first failure, and its read and wri
     Registry.reply_next_with(empty_record)
     for _ in 0..100 { Registry.reply_next_with("") }
     var client = connect()
-    (reply, taken) = client.time(update(`{"olek":"A"}`))
-    expect reply == outcome_unknown and 3s <= taken <= 3300ms
+    began = Clock.monotonic()
+    reply = client.ask(update(`{"olek":"A"}`))
+    expect reply == outcome_unknown and has_been(3s, since: began, slack: 300ms)
   })
 }
 
@@ -1441,13 +1432,13 @@ test "a hang-up on an update's read leaves no doubt that its write failed" {
 }
 
 test "a write that only had to wait for the service has its rejection passed on" {
-  with_retries(_ => with_service(1s, () => {
+  with_service_stopped("--retry-for 3", _ => with_service(1s, () => {
     expect ask(delete()) == not_found and Registry.received() == "delete"
   }))
 }
 
 test "rules reload while a request waits, and it keeps those that it began with" {
-  with_retries(daemon => {
+  with_service_stopped("--retry-for 3", daemon => {
     var client = connect()
     client.send([create(`{"olek":"A"}`)])
     wait(500ms)
@@ -1461,7 +1452,7 @@ test "rules reload while a request waits, and it keeps those that it began with"
 }
 
 test "a shutdown lets a request go on waiting, but ends a batch of them on time" {
-  with_retries("--retry-for 10", daemon => {
+  with_service_stopped("--retry-for 10", daemon => {
     var client = connect()
     client.send([get(), get(), get()])
     wait(500ms)
@@ -1480,7 +1471,7 @@ test "a shutdown lets a request go on waiting, but ends a batch of them on time"
 }
 
 test "clients that wait for the service together all succeed, and the new field survives" {
-  with_retries(_ => {
+  with_service_stopped("--retry-for 3", _ => {
     Registry.store("k", `{"email":"old@example.ee"}`)
     Registry.spoil_next_write("")
     requests = [
@@ -1602,11 +1593,6 @@ test "an error's message or field is dropped if it isn't a string" {
 
 const no_turn = `{"ok":false,"error":"unavailable","message":"an earlier write to this key hasn't finished, and nothing was changed"}`
 
-// Whether this much time has passed, to within what the simulator adds.
-fn has_been(time: Duration, since: MonotonicTime) -> Bool {
-  time <= Clock.monotonic() - since <= time + 200ms
-}
-
 test "a write that the service stalls on can't undo the next one, on any connection" {
   with_daemon(_ => {
     Registry.stall_next_write("k", 6s)
@@ -1650,7 +1636,7 @@ test "a write that's never answered holds up just its own key's writes, for 30 s
 }
 
 test "an update whose client has gone can't undo a newer one when the service is back" {
-  with_retries(_ => {
+  with_service_stopped("--retry-for 3", _ => {
     Registry.store("k", mari_with("Tamm", "active"))
     client = connect()
     client.send([update(named("Mari Kask", "L"))])
@@ -1665,7 +1651,7 @@ test "an update whose client has gone can't undo a newer one when the service is
 }
 
 test "updates that wait for the service are made in the order that they came" {
-  with_retries(_ => with_service(1s, () => {
+  with_service_stopped("--retry-for 3", _ => with_service(1s, () => {
     Registry.store("k", mari_with("Tamm", "active"))
     replies = tasks.map_index(10, i => {
       _ = tasks.sleep(70ms * i)
@@ -1785,8 +1771,9 @@ test "an update whose read goes unanswered leaves its key free" {
     expect ask(update(named("Mari Kask"))) == unavailable
     Registry.set_delay(0s)
     var client = connect()
-    (reply, taken) = client.time(delete())
-    expect reply == not_found and taken < 100ms
+    began = Clock.monotonic()
+    reply = client.ask(delete())
+    expect reply == not_found and has_been(0s, since: began, slack: 100ms)
   })
 }
 

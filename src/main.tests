@@ -8,10 +8,16 @@ import server/scenarios {
 import ./fake_registry { FakeRegistry, Registry }
 import ./report_model { Declared, Ledger }
 import ./scenes/client { Client, ask, connect, create, delete, get, request_line, update }
+import ./scenes/replies {
+  busy, conflict, exists, found, has_record, no_turn, not_found, outcome_unknown, refuses,
+  unavailable,
+}
+import ./scenes/samples {
+  demo_rules, each_write, finer_statuses, fourth_rules, mari, named, newest_only_rules, padded,
+  rules_with_rejections, rules_with_surplus, swapped_rules,
+}
 
 with scenarios, Registry = FakeRegistry.new()
-
-const demo_rules: [u8] = embed "../demo/rules.json"
 
 const serve_command = "serve --listen old.sock --service new.sock --rules rules.json --state state"
 
@@ -77,9 +83,6 @@ fn saved_requests() -> Int { tally.load("state").versions.get(1)?.requests else 
 fn has_been(time: Duration, since: MonotonicTime, slack: Duration = 200ms) -> Bool {
   time <= Clock.monotonic() - since < time + slack
 }
-
-const not_found = `{"ok":false,"error":"not_found"}`
-const unavailable = `{"ok":false,"error":"unavailable","message":"the service didn't answer, and nothing was changed"}`
 
 test "requests are relayed, and answered in order" {
   with_daemon(_ => {
@@ -161,9 +164,9 @@ test "a new record gets defaults only for the fields that its client can't see" 
     expect ask(create(`{"nimi":"Mari Tamm"}`))
       == `{"ok":true,"version":1,"revision":1,"record":{"nimi":"Mari Tamm"}}`
     expect Registry.stored("k") == `{"country":"EE","first_name":"Mari","last_name":"Tamm"}`
-    expect ask(create("\{}")) == `{"ok":false,"error":"exists"}`
+    expect ask(create("\{}")) == exists
 
-    expect ask(delete(revision: 7)) == `{"ok":false,"error":"conflict"}`
+    expect ask(delete(revision: 7)) == conflict
     expect ask(delete()) == `{"ok":true,"version":1}`
     _ = ask(create("\{}", version: 2))
     expect Registry.stored("k") == "\{}"
@@ -180,7 +183,7 @@ test "a field that isn't in the client's version is refused by name" {
 
 test "the service's errors name the field as the client knows it" {
   with_daemon(daemon => {
-    reload(daemon, demo_with_rejections(`["invalid"]`))
+    reload(daemon, rules_with_rejections(`["invalid"]`))
     Registry.reply_next_with(`{"ok":false,"error":"invalid","field":"status","message":"needed"}`)
     expect ask(create("\{}")) == `{"ok":false,"error":"invalid","field":"olek","message":"needed"}`
     Registry.reply_next_with(`{"ok":false,"error":"invalid","field":"email"}`)
@@ -200,10 +203,6 @@ test "a write that can't reach the service is reported as not made" {
   with_service_stopped(_ => { expect ask(create("\{}")) == unavailable })
 }
 
-fn refuses(reply: Str, field: Str) -> Bool {
-  reply.starts_with("\{\"ok\":false,\"error\":\"refused\",\"field\":\"{field}\",")
-}
-
 test "values are remapped both ways, and one with no partner is refused" {
   with_daemon(_ => {
     expect refuses(ask(create(`{"olek":"X"}`)), "olek")
@@ -220,7 +219,7 @@ test "values are remapped both ways, and one with no partner is refused" {
 
 test "a write that was made isn't refused for what the service then stored" {
   with_daemon(_ => {
-    Registry.reply_next_with(`{"ok":true,"version":3,"revision":1,"record":{"status":"pending"}}`)
+    Registry.reply_next_with(found(`{"status":"pending"}`))
     expect ask(create(`{"olek":"A"}`))
       == `{"ok":true,"version":1,"revision":1,"unreadable_field":"olek"}`
   })
@@ -269,7 +268,7 @@ test "an update needs its record to exist, at the revision that it names" {
     expect ask(at_first) == not_found
     Registry.store("k", `{}`)
     expect ask(at_first).starts_with(`{"ok":true`)
-    expect ask(update(`{"olek":"L"}`, revision: 1)) == `{"ok":false,"error":"conflict"}`
+    expect ask(update(`{"olek":"L"}`, revision: 1)) == conflict
     expect Registry.stored("k") == `{"status":"active"}`
   })
 }
@@ -298,7 +297,7 @@ test "an update that keeps losing the race gives up, and changes nothing" {
       },
     )
 
-    expect reply == `{"ok":false,"error":"conflict"}`
+    expect reply == conflict
     expect Registry.stored("k") == `{}`
   })
 }
@@ -317,12 +316,6 @@ test "old and new clients that update at once all succeed, and the new field sur
     wait(6s)
     expect saved_requests() == 2
   })
-}
-
-// The same rules, but with the two status codes the other way round.
-fn swapped_rules() -> Text {
-  demo_rules.utf8_lossy()
-    .replace(`["A", "active"], ["L", "closed"]`, `["L", "active"], ["A", "closed"]`)
 }
 
 test "new rules apply to a connection that's already open" {
@@ -363,13 +356,13 @@ test "a request and its reply use the same rules, wherever a reload falls" {
 test "a shutdown finishes the requests that have begun, and doesn't wait for idle clients" {
   with_daemon(daemon => {
     Registry.store("k", `{}`)
-    var idle = connect(), busy = connect()
+    var idle = connect(), working = connect()
     _ = idle.ask(get())
     Registry.set_delay(1s)
-    busy.send([update(`{"olek":"A"}`)])
+    working.send([update(`{"olek":"A"}`)])
     wait(500ms)
     daemon.signal(:term)
-    expect busy.receive().starts_with(`{"ok":true`)
+    expect working.receive().starts_with(`{"ok":true`)
     expect daemon.wait_for_exit(3s) == 0
     expect idle.receive() == "closed"
   })
@@ -449,7 +442,7 @@ test "the report shows what's in use, and what isn't" {
 test "the report shows that a retired version is still being called" {
   with_daemon(_ => {
     _ = ask(get())
-    edit_rules(`{"version":3,"fields":["status"],"upgrades":[]}`)
+    edit_rules(newest_only_rules)
     expect ask(get()).contains("unknown_version")
     expect read_report().contains("Version 1 (not served): 2 requests, 1 refused")
   })
@@ -472,7 +465,7 @@ test "whatever happens to the daemon as it saves, the earlier counts are still t
 test "a write isn't sent again after the service hangs up on it" {
   with_daemon(_ => {
     Registry.store("k", `{}`)
-    Registry.reply_next_with(`{"ok":true,"version":3,"revision":1,"record":{}}`)
+    Registry.reply_next_with(found(`{}`))
     Registry.reply_next_with("")
     expect ask(update(`{"olek":"A"}`)).starts_with(`{"ok":false,"error":"outcome_unknown"`)
     expect Registry.stored("k") == `{}`
@@ -486,25 +479,6 @@ test "damaged counts stop the start, and aren't overwritten" {
     expect result.exit_code == 1 and result.stderr.contains("usage.json")
     expect scenarios.read_file("state/usage.json") == "\{"
   })
-}
-
-const outcome_unknown =
-  `{"ok":false,"error":"outcome_unknown","message":"the change may or may not have been made"}`
-
-// Prepares the service for one kind of write. Returns its request, the ops that the service gets
-// for it, and what's stored once it's made.
-fn each_write(update_revision: Int? = none) -> (Text, Text, Text?) {
-  op = each("create", "update", "delete")
-  if op == "create" {
-    return (create(`{"olek":"A"}`), op, `{"country":"EE","status":"active"}`)
-  }
-
-  Registry.store("k", `{}`)
-  if op == "update" {
-    return (update(`{"olek":"A"}`, revision: update_revision), "get update", `{"status":"active"}`)
-  }
-
-  (delete(), op, none)
 }
 
 test "a write whose reply can't be used isn't reported as failed, or sent again" {
@@ -554,19 +528,14 @@ test "whatever fails, a write is made if it's reported as ok, and isn't if it's 
   })
 }
 
-const empty_record = `{"ok":true,"version":3,"revision":1,"record":{}}`
-const conflict = `{"ok":false,"error":"conflict"}`
-
 test "a rejection of the service's is passed on, and nothing is sent again" {
   with_daemon(daemon => {
-    reload(daemon, demo_with_rejections(`["invalid","busy","Conflict"]`))
+    reload(daemon, rules_with_rejections(`["invalid","busy","Conflict"]`))
     (request, ops, _) = each_write()
     earlier = Registry.stored("k")
-    rejection = conflict.replace(
-      "conflict",
-      each("invalid", "busy", "not_found", "Conflict", "exists", "wrong_version"),
-    )
-    if ops == "get update" { Registry.reply_next_with(empty_record) }
+    word = each("invalid", "busy", "not_found", "Conflict", "exists", "wrong_version")
+    rejection = json.object().put("ok", false).text("error", word).finish()
+    if ops == "get update" { Registry.reply_next_with(found(`{}`)) }
     Registry.reply_next_with(rejection)
     expect ask(request) == rejection
     expect Registry.stored("k") == earlier and Registry.received() == ops
@@ -577,7 +546,7 @@ test "an update isn't written if its read fails" {
   with_daemon(_ => {
     Registry.store("k", `{"email":"mari@example.ee"}`)
     (from_service, reply) = each(
-      (`{"ok":false,"error":"busy"}`, `{"ok":false,"error":"busy"}`),
+      (busy, busy),
       ("", unavailable),
       (`{"ok":true,"version":3,"revision":1}`, unavailable),
       (`{"ok":true,"version":3,"record":{}}`, unavailable),
@@ -592,7 +561,7 @@ test "an update isn't written if its read fails" {
 test "a conflict isn't retried unless it's over a revision that the daemon chose" {
   with_daemon(_ => {
     (request, ops, _) = each_write(update_revision: 1)
-    if ops == "get update" { Registry.reply_next_with(empty_record) }
+    if ops == "get update" { Registry.reply_next_with(found(`{}`)) }
     Registry.reply_next_with(conflict)
     expect ask(request) == conflict
     expect Registry.received() == ops
@@ -604,7 +573,7 @@ test "an update is tried 20 times, and no more" {
     Registry.store("k", `{}`)
     conflicts = each(19, 20)
     for _ in 0..conflicts {
-      Registry.reply_next_with(empty_record)
+      Registry.reply_next_with(found(`{}`))
       Registry.reply_next_with(conflict)
     }
 
@@ -665,7 +634,7 @@ test "an update keeps its rules through its retries, even if a reload retires it
     client.send([update(`{"olek":"A"}`)])
     wait(500ms)
     Registry.store("k", `{"email":"new@example.ee"}`)
-    reload(daemon, `{"version":3,"fields":["status"],"upgrades":[]}`)
+    reload(daemon, newest_only_rules)
     expect client.receive() == `{"ok":true,"version":1,"revision":3,"record":{"olek":"A"}}`
     expect Registry.received() == "get update get update"
     expect Registry.stored("k") == `{"email":"new@example.ee","status":"active"}`
@@ -897,18 +866,12 @@ test "every line that a client begins is counted once, however its connection en
   })
 }
 
-fn demo_with_rejections(written: Str) -> Text {
-  demo_rules.utf8_lossy().replace_first(`"fields"`, `"rejections":` + written + `,"fields"`)
-}
-
 test "check takes a list of strings as rejections, and nothing else" {
   with_daemon(_ => {
     (written, exit_code) = each(("[]", 0), (`"invalid"`, 1), ("[7]", 1))
-    expect check_file(demo_with_rejections(written)).exit_code == exit_code
+    expect check_file(rules_with_rejections(written)).exit_code == exit_code
   })
 }
-
-const mari = `{"first_name":"Mari","last_name":"Tamm","status":"active"}`
 
 test "a create that the service saves and then calls a timeout isn't reported as failed" {
   with_daemon(_ => {
@@ -922,7 +885,7 @@ test "a create that the service saves and then calls a timeout isn't reported as
 
 test "an error is a plain failure once the rules list it, even on an open connection" {
   with_daemon(daemon => {
-    Registry.store("k", mari)
+    Registry.store("k", mari())
     var client = connect()
     invalid = `{"ok":false,"error":"invalid","field":"last_name"}`
     request = update(`{"nimi":"Mari Kask","olek":"A"}`)
@@ -930,7 +893,7 @@ test "an error is a plain failure once the rules list it, even on an open connec
     expect client.ask(request)
       == `{"ok":false,"error":"outcome_unknown","service_error":"invalid","field":"nimi"}`
 
-    reload(daemon, demo_with_rejections(`["invalid"]`))
+    reload(daemon, rules_with_rejections(`["invalid"]`))
     Registry.spoil_next_write(invalid)
     expect client.ask(request) == `{"ok":false,"error":"invalid","field":"nimi"}`
   })
@@ -938,7 +901,7 @@ test "an error is a plain failure once the rules list it, even on an open connec
 
 test "a timeout is passed on after a read, but not after a delete" {
   with_daemon(_ => {
-    Registry.store("k", mari)
+    Registry.store("k", mari())
     timeout = `{"ok":false,"error":"timeout"}`
     for _ in 0..3 { Registry.reply_next_with(timeout) }
     expect ask(get()) == timeout and ask(update(`{"olek":"L"}`)) == timeout
@@ -949,8 +912,8 @@ test "a timeout is passed on after a read, but not after a delete" {
 
 test "a service that works has its rejections passed on" {
   with_daemon(_ => {
-    Registry.store("k", mari)
-    expect ask(create("\{}")) == `{"ok":false,"error":"exists"}`
+    Registry.store("k", mari())
+    expect ask(create("\{}")) == exists
     expect ask(delete("9")) == not_found
     expect ask(delete(revision: 0)) == conflict
   })
@@ -958,7 +921,7 @@ test "a service that works has its rejections passed on" {
 
 test "any other error leaves a write's outcome unknown, even one that the daemon uses too" {
   with_daemon(daemon => {
-    reload(daemon, demo_with_rejections(`["invalid"]`))
+    reload(daemon, rules_with_rejections(`["invalid"]`))
     (request, ops, written) = each_write()
     word = each("unavailable", "refused", "bad_request", "outcome_unknown", "Conflict", "inval", "")
     Registry.spoil_next_write("\{\"ok\":false,\"error\":\"{word}\",\"field\":\"email\"}")
@@ -977,14 +940,14 @@ test "a write keeps the rejections that it began with, across a reload" {
     var client = connect()
     client.send([create("\{}")])
     wait(500ms)
-    reload(daemon, demo_with_rejections(`["invalid"]`))
+    reload(daemon, rules_with_rejections(`["invalid"]`))
     expect client.receive() == `{"ok":false,"error":"outcome_unknown","service_error":"invalid"}`
   })
 }
 
 test "a null revision is a bad request, but a null version is version 1" {
   with_daemon(_ => {
-    Registry.store("k", mari)
+    Registry.store("k", mari())
     for request in [
       `{"op":"update","key":"k","revision":null,"record":{"nimi":"Mari Kask","olek":"A"}}`,
       `{"op":"delete","key":"k","revision":null}`,
@@ -1000,8 +963,6 @@ test "a null revision is a bad request, but a null version is version 1" {
   })
 }
 
-fn padded(file: Str, size: Int) -> Text { file + " ".repeat(size - file.size) }
-
 test "a rules file of 8 MiB is loaded, and one with a byte more leaves the good rules in force" {
   with_daemon(daemon => {
     Registry.store("k", `{"status":"active"}`)
@@ -1014,41 +975,13 @@ test "a rules file of 8 MiB is loaded, and one with a byte more leaves the good 
   })
 }
 
-const finer_statuses = `[["closed","emigrated"],["closed","deceased"]]`
-
-// The demo's rules with a surplus, and a version 4 that has finer statuses and no country.
-fn fourth_rules() -> Text {
-  remap = `{"step":"remap","field":"status","values":[["active","active"],["closed","closed"]],`
-    + `"finer":`
-    + finer_statuses
-    + "}"
-  retire = `{"step":"retire","field":"country","value":"EE"}`
-  (third, _) = demo_rules.utf8_lossy().cut_last(']')
-  third.replace(`"separator": " "`, `"separator":" ","surplus":"first_name"`)
-    + `,{"version":4,"steps":[`
-    + "{remap},{retire}]}]}"
-}
-
-fn mari_with(last_name: Str, status: Str) -> Text {
-  json.object()
-    .text("email", "m@example.ee")
-    .text("first_name", "Mari")
-    .text("last_name", last_name)
-    .text("status", status)
-    .finish()
-}
-
 fn with_fourth_version(scene: fn(HostProcess)) {
   with_daemon(daemon => {
     reload(daemon, fourth_rules())
     Registry.set_version(4)
-    Registry.store("k", mari_with("Tamm", "emigrated"))
+    Registry.store("k", mari(status: "emigrated"))
     scene(daemon)
   })
-}
-
-fn has_record(reply: Str, fields: Str) -> Bool {
-  reply.starts_with(`{"ok":true`) and reply.ends_with("\"record\":{fields}}")
 }
 
 test "earlier versions read a finer code as theirs, and a retired field as its value" {
@@ -1063,7 +996,7 @@ test "earlier versions read a finer code as theirs, and a retired field as its v
       `{"first_name":"Mari","last_name":"Tamm","status":"emigrated","email":"m@example.ee"}`,
     )
 
-    Registry.store("k", mari_with("Tamm", "missing"))
+    Registry.store("k", mari(status: "missing"))
     expect refuses(ask(get()), "olek")
   })
 }
@@ -1073,7 +1006,7 @@ test "an update keeps a finer code until it changes the status, and can't set on
     for (olek, status) in [("L", "emigrated"), ("A", "active"), ("L", "closed")] {
       sent = "\{\"nimi\":\"Mari Kask\",\"olek\":\"{olek}\"}"
       expect has_record(ask(update(sent)), sent)
-      expect Registry.stored("k") == mari_with("Kask", status)
+      expect Registry.stored("k") == mari("Kask", status)
     }
 
     expect refuses(ask(update(`{"status":"emigrated","country":"EE"}`, version: 3)), "status")
@@ -1082,23 +1015,23 @@ test "an update keeps a finer code until it changes the status, and can't set on
 
 test "a finer code that's set between the daemon's read and its write is kept" {
   with_fourth_version(_ => {
-    Registry.store("k", mari_with("Tamm", "closed"))
+    Registry.store("k", mari(status: "closed"))
     Registry.set_delay(1s)
     var client = connect()
     client.send([update(`{"nimi":"Mari Kuusk","olek":"L"}`)])
     wait(500ms)
-    Registry.store("k", mari_with("Tamm", "deceased"))
+    Registry.store("k", mari(status: "deceased"))
     expect has_record(client.receive(), `{"nimi":"Mari Kuusk","olek":"L"}`)
-    expect Registry.stored("k") == mari_with("Kuusk", "deceased")
+    expect Registry.stored("k") == mari("Kuusk", "deceased")
   })
 }
 
 test "a finer code survives old clients that update at the same time as it's set" {
   with_fourth_version(_ => {
-    Registry.store("k", mari_with("Tamm", "closed"))
+    Registry.store("k", mari(status: "closed"))
     requests = [
       update(`{"nimi":"Mari Kuusk","olek":"L"}`),
-      update(mari_with("Kuusk", "deceased"), version: 4),
+      update(mari("Kuusk", "deceased"), version: 4),
       update(
         `{"name":"Mari Kuusk","status":"L","email":"m@example.ee","country":"EE"}`,
         version: 2,
@@ -1106,7 +1039,7 @@ test "a finer code survives old clients that update at the same time as it's set
     ]
     replies = simulate(only: [], () => tasks.map(requests, request => ask(request)))
     expect replies.all(reply => reply.starts_with(`{"ok":true`))
-    expect Registry.stored("k") == mari_with("Kuusk", "deceased")
+    expect Registry.stored("k") == mari("Kuusk", "deceased")
   })
 }
 
@@ -1207,7 +1140,7 @@ test "check says what's wrong with finer codes, a surplus, a retired field or a 
 
 test "a get waits for a service that's stopped, whether or not its socket file is left" {
   with_service_stopped("--retry-for 3", _ => {
-    Registry.store("k", mari_with("Tamm", "active"))
+    Registry.store("k", mari())
     if each(false, true) { with_service(() => wait(1s)) }
     with_service(1s, () => {
       var client = connect()
@@ -1237,7 +1170,7 @@ test "a batch that waits for the service stays in order, and is counted once" {
 
 test "a get is sent again after each hang-up and a pause, and gets one reply" {
   with_daemon("--retry-for 3", _ => {
-    Registry.store("k", mari_with("Tamm", "active"))
+    Registry.store("k", mari())
     for _ in 0..2 { Registry.reply_next_with("") }
     var client = connect()
     began = Clock.monotonic()
@@ -1251,13 +1184,12 @@ test "a get is sent again after each hang-up and a pause, and gets one reply" {
 
 test "an update's write is sent again after a hang-up, and keeps the hidden fields" {
   with_daemon("--retry-for 3", _ => {
-    stored = mari_with("Tamm", "active")
-    Registry.store("k", stored)
-    Registry.reply_next_with(empty_record.replace("\{}", stored))
+    Registry.store("k", mari())
+    Registry.reply_next_with(found(mari()))
     Registry.reply_next_with("")
     sent = `{"nimi":"Mari Kask","olek":"L"}`
     expect has_record(ask(update(sent)), sent)
-    expect Registry.stored("k") == mari_with("Kask", "closed")
+    expect Registry.stored("k") == mari("Kask", "closed")
     expect Registry.received() == "get update update"
   })
 }
@@ -1287,9 +1219,8 @@ test "each request has its own time to wait, and others are answered meanwhile" 
 
 test "nothing is sent again after an error, a reply that can't be used, or silence" {
   with_daemon("--retry-for 10", _ => {
-    Registry.store("k", mari_with("Tamm", "active"))
-    expect ask(create("\{}")) == `{"ok":false,"error":"exists"}`
-    busy = `{"ok":false,"error":"busy"}`
+    Registry.store("k", mari())
+    expect ask(create("\{}")) == exists
     Registry.reply_next_with(busy)
     expect ask(get()) == busy
     Registry.reply_next_with("nonsense")
@@ -1349,19 +1280,19 @@ test "a write that's hung up on isn't reported as failed when the service stays 
 
 // Sends an update whose write is made and hung up on, runs `meanwhile`, and returns the reply.
 fn update_across_hang_up(meanwhile: fn()) -> Text {
-  Registry.store("k", mari_with("Tamm", "active"))
+  Registry.store("k", mari())
   Registry.spoil_next_write("")
   var client = connect()
   client.send([update(`{"nimi":"Mari Kask","olek":"L"}`)])
   wait(50ms)
-  expect Registry.stored("k") == mari_with("Kask", "closed")
+  expect Registry.stored("k") == mari("Kask", "closed")
   meanwhile()
   client.receive()
 }
 
 test "an update that conflicts with its own write starts again, and keeps a newer hidden field" {
   with_daemon("--retry-for 3", _ => {
-    newer = mari_with("Kask", "closed").replace("m@", "new@")
+    newer = mari("Kask", "closed", email: "new@example.ee")
     reply = update_across_hang_up(() => Registry.store("k", newer))
     expect has_record(reply, `{"nimi":"Mari Kask","olek":"L"}`) and Registry.stored("k") == newer
     expect Registry.received() == "get update update get update"
@@ -1370,9 +1301,9 @@ test "an update that conflicts with its own write starts again, and keeps a newe
 
 test "an update that's refused after a hang-up names the field, and isn't reported as failed" {
   with_daemon("--retry-for 3", _ => {
-    reply = update_across_hang_up(() => Registry.store("k", mari_with("Kask", "suspended")))
+    reply = update_across_hang_up(() => Registry.store("k", mari("Kask", "suspended")))
     expect reply.starts_with(`{"ok":false,"error":"outcome_unknown","field":"olek",`)
-    expect Registry.stored("k") == mari_with("Kask", "suspended")
+    expect Registry.stored("k") == mari("Kask", "suspended")
     expect read_report().contains("Version 1 (old): 1 request, 0 refused")
   })
 }
@@ -1381,9 +1312,9 @@ test "an update's doubt outlasts its next read, and its last conflict" {
   with_daemon("--retry-for 3", _ => {
     replies: List<Text> = each(
       [conflict, not_found],
-      [conflict, `{"ok":false,"error":"busy"}`],
+      [conflict, busy],
       [conflict, "nonsense"],
-      [conflict] + List.filled_by(38, i => if i % 2 == 0 { empty_record } else { conflict }),
+      [conflict] + List.filled_by(38, i => if i % 2 == 0 { found(`{}`) } else { conflict }),
     )
     reply = update_across_hang_up(() => {
       for line in replies { Registry.reply_next_with(line) }
@@ -1405,7 +1336,7 @@ test "the time to wait begins at a request's first failure, and its read and wri
     Registry.store("k", `{}`)
     Registry.set_delay(2s)
     for _ in 0..3 { Registry.reply_next_with("") }
-    Registry.reply_next_with(empty_record)
+    Registry.reply_next_with(found(`{}`))
     for _ in 0..100 { Registry.reply_next_with("") }
     var client = connect()
     began = Clock.monotonic()
@@ -1418,7 +1349,7 @@ test "a slow read doesn't use up the time that its write may wait" {
   with_daemon("--retry-for 1", _ => {
     Registry.store("k", `{}`)
     Registry.set_delay(4s)
-    Registry.reply_next_with(empty_record)
+    Registry.reply_next_with(found(`{}`))
     Registry.reply_next_with("")
     expect has_record(ask(update(`{"olek":"A"}`)), `{"olek":"A"}`)
   })
@@ -1442,7 +1373,7 @@ test "rules reload while a request waits, and it keeps those that it began with"
     var client = connect()
     client.send([create(`{"olek":"A"}`)])
     wait(500ms)
-    reload(daemon, `{"version":3,"fields":["status"],"upgrades":[]}`)
+    reload(daemon, newest_only_rules)
     expect ask(get()).contains("unknown_version")
     with_service(() => {
       expect has_record(client.receive(), `{"olek":"A"}`)
@@ -1491,22 +1422,13 @@ test "clients that wait for the service together all succeed, and the new field 
   })
 }
 
-fn demo_with_surplus(part: Str) -> Text {
-  demo_rules.utf8_lossy()
-    .replace(`"separator": " "`, `"separator":" ","surplus":` + json.quote(part))
-}
-
-fn named(name: Str, olek: Str = "A") -> Text {
-  json.object().text("nimi", name).text("olek", olek).finish()
-}
-
 test "a stray space doesn't move a name into the surplus" {
   with_daemon(daemon => {
-    Registry.store("k", mari_with("Tamm", "active"))
-    reload(daemon, demo_with_surplus("first_name"))
+    Registry.store("k", mari())
+    reload(daemon, rules_with_surplus("first_name"))
     expect refuses(ask(update(named("Mari Tamm "))), "nimi")
     expect refuses(ask(create(named("Mari Liis Tamm "), key: "2")), "nimi")
-    reload(daemon, demo_with_surplus("last_name"))
+    reload(daemon, rules_with_surplus("last_name"))
     expect refuses(ask(create(named(" Mari Tamm"), key: "2")), "nimi")
     expect Registry.received() == "get"
   })
@@ -1514,7 +1436,7 @@ test "a stray space doesn't move a name into the surplus" {
 
 test "a part may be empty if the value needs no surplus, or is sent back unchanged" {
   with_daemon(daemon => {
-    reload(daemon, demo_with_surplus("first_name"))
+    reload(daemon, rules_with_surplus("first_name"))
     _ = ask(create(`{"nimi":"Mari "}`))
     expect Registry.stored("k") == `{"country":"EE","first_name":"Mari","last_name":""}`
 
@@ -1568,14 +1490,14 @@ test "however a batch is cut off, just the requests that were begun are counted"
 
 test "a long write gets the word of a service that reads only the start of it" {
   with_daemon(each("", "--retry-for 3"), daemon => {
-    reload(daemon, demo_with_rejections(`["too_large"]`))
+    reload(daemon, rules_with_rejections(`["too_large"]`))
     Registry.store("k", json.object().text("email", "m".repeat(500_000)).finish())
     long_create = create(named("a " + "b".repeat(300_000)), key: "2")
     too_large = `{"ok":false,"error":"too_large"}`
     Registry.reply_to_long_lines_with(too_large)
     expect ask(long_create) == too_large
     expect ask(update(named("Mari Kask"))) == too_large
-    Registry.reply_to_long_lines_with(`{"ok":false,"error":"busy"}`)
+    Registry.reply_to_long_lines_with(busy)
     expect ask(long_create) == `{"ok":false,"error":"outcome_unknown","service_error":"busy"}`
   })
 }
@@ -1583,15 +1505,13 @@ test "a long write gets the word of a service that reads only the start of it" {
 test "an error's message or field is dropped if it isn't a string" {
   with_daemon(_ => {
     Registry.reply_next_with(`{"ok":false,"error":"exists","message":{"et":"olemas"}}`)
-    expect ask(create("\{}")) == `{"ok":false,"error":"exists"}`
+    expect ask(create("\{}")) == exists
     Registry.reply_next_with(
       `{"ok":false,"error":"not_found","field":["key"],"message":"no such key"}`
     )
     expect ask(get()) == `{"ok":false,"error":"not_found","message":"no such key"}`
   })
 }
-
-const no_turn = `{"ok":false,"error":"unavailable","message":"an earlier write to this key hasn't finished, and nothing was changed"}`
 
 test "a write that the service stalls on can't undo the next one, on any connection" {
   with_daemon(_ => {
@@ -1616,7 +1536,7 @@ test "a write that the service stalls on can't undo the next one, on any connect
 
 test "a write that's never answered holds up just its own key's writes, for 30 seconds" {
   with_daemon(_ => {
-    Registry.store("1", mari_with("Tamm", "active"))
+    Registry.store("1", mari())
     Registry.stall_next_write("k", forever)
     began = Clock.monotonic()
     var client = connect(), other = connect()
@@ -1637,7 +1557,7 @@ test "a write that's never answered holds up just its own key's writes, for 30 s
 
 test "an update whose client has gone can't undo a newer one when the service is back" {
   with_service_stopped("--retry-for 3", _ => {
-    Registry.store("k", mari_with("Tamm", "active"))
+    Registry.store("k", mari())
     client = connect()
     client.send([update(named("Mari Kask", "L"))])
     wait(1100ms)
@@ -1645,14 +1565,14 @@ test "an update whose client has gone can't undo a newer one when the service is
     with_service(() => {
       expect has_record(ask(update(named("Mari Saar"))), named("Mari Saar"))
       wait(1s)
-      expect Registry.stored("k") == mari_with("Saar", "active")
+      expect Registry.stored("k") == mari("Saar")
     })
   })
 }
 
 test "updates that wait for the service are made in the order that they came" {
   with_service_stopped("--retry-for 3", _ => with_service(1s, () => {
-    Registry.store("k", mari_with("Tamm", "active"))
+    Registry.store("k", mari())
     replies = tasks.map_index(10, i => {
       _ = tasks.sleep(70ms * i)
       ask(update(named("Mari N{i}")))
@@ -1663,7 +1583,7 @@ test "updates that wait for the service are made in the order that they came" {
         == "\{\"ok\":true,\"version\":1,\"revision\":{i + 2},\"record\":{named("Mari N{i}")}}"
     }
 
-    expect Registry.stored("k") == mari_with("N9", "active")
+    expect Registry.stored("k") == mari("N9")
   }))
 }
 
@@ -1755,7 +1675,7 @@ test "a key's writes are made one at a time in the order that they came, however
 
 test "a write keeps its turn through the pause after a hang-up" {
   with_daemon("--retry-for 3", _ => {
-    Registry.store("k", mari)
+    Registry.store("k", mari())
     Registry.spoil_next_write("")
     client = connect()
     client.send([delete()])

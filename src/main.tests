@@ -1,20 +1,19 @@
 // These run the real main on a simulated machine, beside a fake of the upgraded service.
 import json
 import sim
-import tasks
 import server/scenarios {
   CommandResult, HostProcess, becomes_true, run_command, start_command, wait, write_file,
 }
 import ./fake_registry { FakeRegistry, Registry }
 import ./report_model { Declared, Ledger }
-import ./scenes/client { Client, ask, connect, create, delete, get, request_line, update }
+import ./scenes/client { ask, connect, create, delete, get, request_line, update }
 import ./scenes/replies {
   busy, conflict, exists, found, has_record, no_turn, not_found, outcome_unknown, refuses,
   unavailable,
 }
 import ./scenes/samples {
   demo_rules, each_write, finer_statuses, fourth_rules, mari, named, newest_only_rules, padded,
-  rules_with_rejections, rules_with_surplus, swapped_rules,
+  rules_with_rejections, rules_with_surplus,
 }
 
 with scenarios, Registry = FakeRegistry.new()
@@ -28,7 +27,7 @@ fn start_daemon(options: Str = "") -> HostProcess {
 }
 
 // The daemon has the demo's rules, and the service is running.
-fn with_daemon(options: Str = "", scene: fn(HostProcess)) {
+pub fn with_daemon(options: Str = "", scene: fn(HostProcess)) {
   scenarios.run(
     main,
     autostart: false,
@@ -39,28 +38,28 @@ fn with_daemon(options: Str = "", scene: fn(HostProcess)) {
 }
 
 // The same, but the service only runs inside `with_service`.
-fn with_service_stopped(options: Str = "", scene: fn(HostProcess)) {
+pub fn with_service_stopped(options: Str = "", scene: fn(HostProcess)) {
   scenarios.run(main, autostart: false, files: [("rules.json", demo_rules)], () => {
     scene(start_daemon(options))
   })
 }
 
 // Starts the service after a delay, and stops it when `work` ends. That leaves its socket file.
-fn with_service(delay: Duration = 0s, work: fn()) {
+pub fn with_service(delay: Duration = 0s, work: fn()) {
   tasks.cancel_when(work, () => {
     if delay == 0s or tasks.sleep(delay) is :woke { fake_registry.serve() }
   })
 }
 
 // Replaces the rules file, or removes it if that's none, and sends SIGHUP.
-fn reload(daemon: HostProcess, file: Str?) {
+pub fn reload(daemon: HostProcess, file: Str?) {
   if file is some(text) { write_file("rules.json", text) } else { io.remove("rules.json") }
   daemon.signal(:hup)
   wait(100ms)
 }
 
 // Replaces the rules file with no signal, and gives the daemon time to notice.
-fn edit_rules(file: Str) {
+pub fn edit_rules(file: Str) {
   write_file("rules.json", file)
   wait(3s)
 }
@@ -71,13 +70,13 @@ fn check_file(file: Str) -> CommandResult {
 }
 
 // Waits for the counts to be saved first.
-fn read_report() -> Text {
+pub fn read_report() -> Text {
   wait(6s)
   run_command("report --rules rules.json --state state").stdout
 }
 
 // Returns how many requests in version 1 the saved counts have.
-fn saved_requests() -> Int { tally.load("state").versions.get(1)?.requests else 0 }
+pub fn saved_requests() -> Int { tally.load("state").versions.get(1)?.requests else 0 }
 
 // Whether this much time has passed, and less than `slack` more.
 fn has_been(time: Duration, since: MonotonicTime, slack: Duration = 200ms) -> Bool {
@@ -318,56 +317,6 @@ test "old and new clients that update at once all succeed, and the new field sur
   })
 }
 
-test "new rules apply to a connection that's already open" {
-  with_daemon(daemon => {
-    Registry.store("k", `{"status":"active"}`)
-    var client = connect()
-    expect client.ask(get()).ends_with(`{"olek":"A"}}`)
-    if each(true, false) { reload(daemon, swapped_rules()) } else { edit_rules(swapped_rules()) }
-    expect client.ask(get()).ends_with(`{"olek":"L"}}`)
-  })
-}
-
-test "a bad rules file is logged, and the good rules stay" {
-  with_daemon(daemon => {
-    Registry.store("k", `{"status":"active"}`)
-    var client = connect()
-    reload(daemon, each("\{", swapped_rules().replace(`"L"`, `"A"`)))
-    wait(3s)
-    expect daemon.stderr().contains("rules.json")
-    expect client.ask(get()).ends_with(`{"olek":"A"}}`)
-  })
-}
-
-test "a request and its reply use the same rules, wherever a reload falls" {
-  with_daemon(daemon => {
-    Registry.store("k", `{}`)
-    Registry.set_delay(1s)
-    var client = connect()
-    client.send([update(`{"olek":"A"}`)])
-    wait(each(500ms, 1500ms))  // These are during the daemon's read, and during its write.
-    reload(daemon, swapped_rules())
-    expect client.receive().ends_with(`{"olek":"A"}}`)
-    expect Registry.stored("k") == `{"status":"active"}`
-    expect client.ask(get()).ends_with(`{"olek":"L"}}`)
-  })
-}
-
-test "a shutdown finishes the requests that have begun, and doesn't wait for idle clients" {
-  with_daemon(daemon => {
-    Registry.store("k", `{}`)
-    var idle = connect(), working = connect()
-    _ = idle.ask(get())
-    Registry.set_delay(1s)
-    working.send([update(`{"olek":"A"}`)])
-    wait(500ms)
-    daemon.signal(:term)
-    expect working.receive().starts_with(`{"ok":true`)
-    expect daemon.wait_for_exit(3s) == 0
-    expect idle.receive() == "closed"
-  })
-}
-
 test "the counts outlast a shutdown, and a kill once they've been saved" {
   with_daemon(first => {
     _ = ask(get())
@@ -601,48 +550,6 @@ test "a refusal names the field that's at fault and says why, and nothing is wri
   })
 }
 
-test "a connection outlasts any bad rules file, even in the middle of a line" {
-  with_daemon(daemon => {
-    Registry.store("k", `{"status":"active"}`)
-    var client = connect()
-    client.send_raw(get()[..10])
-    swapped = swapped_rules()
-    bad: Text? = each(
-      none,
-      "",
-      swapped.trim().trim_suffix("}"),
-      swapped.replace(`"version": 3`, `"version": 4`),
-      swapped.replace(`"field": "name"`, `"field": "nimi"`),
-      swapped.replace(`"EE"`, `{"x":1,"x":2}`),
-    )
-    reload(daemon, bad)
-    wait(3s)
-    expect client.ask(get()[10..]).ends_with(`{"olek":"A"}}`)
-
-    // The file is still watched, and the rules that count are those at the end of the line.
-    client.send_raw(get()[..10])
-    edit_rules(swapped)
-    expect client.ask(get()[10..]).ends_with(`{"olek":"L"}}`)
-  })
-}
-
-test "an update keeps its rules through its retries, even if a reload retires its version" {
-  with_daemon(daemon => {
-    Registry.store("k", `{}`)
-    Registry.set_delay(1s)
-    var client = connect()
-    client.send([update(`{"olek":"A"}`)])
-    wait(500ms)
-    Registry.store("k", `{"email":"new@example.ee"}`)
-    reload(daemon, newest_only_rules)
-    expect client.receive() == `{"ok":true,"version":1,"revision":3,"record":{"olek":"A"}}`
-    expect Registry.received() == "get update get update"
-    expect Registry.stored("k") == `{"email":"new@example.ee","status":"active"}`
-    expect client.ask(get()).contains("unknown_version")
-    expect read_report().contains("olek      1         1        0")
-  })
-}
-
 test "a client may be idle for days, but silent for only a minute within a line" {
   with_daemon(_ => {
     var client = connect()
@@ -774,24 +681,6 @@ test "a reply isn't held back while the next request waits for the service" {
     var client = connect()
     client.send([get(), get()])
     expect tasks.limit_waits(3s, () => client.receive()) == not_found
-  })
-}
-
-test "a shutdown waits for a slow update, and never says that a write it cuts off has failed" {
-  with_daemon(daemon => {
-    Registry.store("k", `{}`)
-    is_in_time = each(true, false)
-    Registry.set_delay(if is_in_time { 3400ms } else { 4500ms })
-    var client = connect()
-    client.send([update(`{"olek":"A"}`)])
-    wait(100ms)
-    Registry.store("k", `{}`)  // With the conflict, there are four exchanges.
-    daemon.signal(:term)
-    reply = client.receive()
-    expect Registry.stored("k") == `{"status":"active"}`
-    expect if is_in_time { reply.starts_with(`{"ok":true`) } else { reply == outcome_unknown }
-    expect daemon.wait_for_exit(2s) == 0
-    expect saved_requests() == 1
   })
 }
 
@@ -933,18 +822,6 @@ test "any other error leaves a write's outcome unknown, even one that the daemon
   })
 }
 
-test "a write keeps the rejections that it began with, across a reload" {
-  with_daemon(daemon => {
-    Registry.spoil_next_write(`{"ok":false,"error":"invalid"}`)
-    Registry.set_delay(1s)
-    var client = connect()
-    client.send([create("\{}")])
-    wait(500ms)
-    reload(daemon, rules_with_rejections(`["invalid"]`))
-    expect client.receive() == `{"ok":false,"error":"outcome_unknown","service_error":"invalid"}`
-  })
-}
-
 test "a null revision is a bad request, but a null version is version 1" {
   with_daemon(_ => {
     Registry.store("k", mari())
@@ -960,18 +837,6 @@ test "a null revision is a bad request, but a null version is version 1" {
     expect read_report().ends_with("Bad lines and unknown versions: 2\n")
     expect ask(`{"version":null,"op":"get","key":"k"}`)
       == `{"ok":true,"version":1,"revision":1,"record":{"nimi":"Mari Tamm","olek":"A"}}`
-  })
-}
-
-test "a rules file of 8 MiB is loaded, and one with a byte more leaves the good rules in force" {
-  with_daemon(daemon => {
-    Registry.store("k", `{"status":"active"}`)
-    var client = connect()
-    reload(daemon, padded(swapped_rules(), (8 << 20) + 1))
-    expect daemon.stderr().contains("more than 8 MiB")
-    expect client.ask(get()).ends_with(`{"olek":"A"}}`)
-    reload(daemon, padded(swapped_rules(), 8 << 20))
-    expect client.ask(get()).ends_with(`{"olek":"L"}}`)
   })
 }
 
@@ -1368,39 +1233,6 @@ test "a write that only had to wait for the service has its rejection passed on"
   }))
 }
 
-test "rules reload while a request waits, and it keeps those that it began with" {
-  with_service_stopped("--retry-for 3", daemon => {
-    var client = connect()
-    client.send([create(`{"olek":"A"}`)])
-    wait(500ms)
-    reload(daemon, newest_only_rules)
-    expect ask(get()).contains("unknown_version")
-    with_service(() => {
-      expect has_record(client.receive(), `{"olek":"A"}`)
-      expect Registry.stored("k") == `{"country":"EE","status":"active"}`
-    })
-  })
-}
-
-test "a shutdown lets a request go on waiting, but ends a batch of them on time" {
-  with_service_stopped("--retry-for 10", daemon => {
-    var client = connect()
-    client.send([get(), get(), get()])
-    wait(500ms)
-    daemon.signal(:term)
-    began = Clock.monotonic()
-    if each(true, false) {
-      with_service(8s, () => {
-        for _ in 0..3 { expect client.receive() == not_found }
-      })
-    } else {
-      for _ in 0..2 { expect client.receive() == unavailable }
-    }
-
-    expect daemon.wait_for_exit(15s) == 0 and Clock.monotonic() - began <= 15s
-  })
-}
-
 test "clients that wait for the service together all succeed, and the new field survives" {
   with_service_stopped("--retry-for 3", _ => {
     Registry.store("k", `{"email":"old@example.ee"}`)
@@ -1694,20 +1526,5 @@ test "an update whose read goes unanswered leaves its key free" {
     began = Clock.monotonic()
     reply = client.ask(delete())
     expect reply == not_found and has_been(0s, since: began, slack: 100ms)
-  })
-}
-
-test "a shutdown lets a write wait for its turn, but doesn't wait for one that's been given up on" {
-  with_daemon(daemon => {
-    is_answered = each(true, false)
-    Registry.stall_next_write("k", if is_answered { 7s } else { forever })
-    var client = connect()
-    client.send([delete(), create(named("Jaan Kask"))])
-    wait(1s)
-    daemon.signal(:term)
-    expect client.receive() == outcome_unknown
-    reply = client.receive()
-    expect if is_answered { has_record(reply, named("Jaan Kask")) } else { reply == no_turn }
-    expect daemon.wait_for_exit(3s) == 0 and saved_requests() == 2
   })
 }

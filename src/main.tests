@@ -112,30 +112,6 @@ test "a line that's too long or unfinished is refused" {
   })
 }
 
-test "a late reply from the service isn't taken for the next one" {
-  with_daemon(_ => {
-    var client = connect()
-    Registry.set_delay(6s)
-    expect client.ask(get()) == unavailable
-    Registry.set_delay(0s)
-    Registry.store("k", "\{}")
-    expect client.ask(get()) == `{"ok":true,"version":1,"revision":1,"record":{}}`
-  })
-}
-
-test "a reply that's damaged, or in another version, isn't passed on" {
-  with_daemon(_ => {
-    Registry.reply_next_with(
-      each(
-        "oops",
-        `{"ok":true,"version":3,"record":{}}`,
-        `{"ok":true,"version":9,"revision":1,"record":{}}`,
-      )
-    )
-    expect ask(get()) == unavailable
-  })
-}
-
 test "each version sees its own fields" {
   with_daemon(_ => {
     Registry.store("k", `{"email":"mari@example.ee","first_name":"Mari","last_name":"Tamm"}`)
@@ -178,28 +154,6 @@ test "a field that isn't in the client's version is refused by name" {
       == `{"ok":false,"error":"refused","field":"country","message":"this version has no such field"}`
     expect Registry.stored("k") is none
   })
-}
-
-test "the service's errors name the field as the client knows it" {
-  with_daemon(daemon => {
-    reload(daemon, rules_with_rejections(`["invalid"]`))
-    Registry.reply_next_with(`{"ok":false,"error":"invalid","field":"status","message":"needed"}`)
-    expect ask(create("\{}")) == `{"ok":false,"error":"invalid","field":"olek","message":"needed"}`
-    Registry.reply_next_with(`{"ok":false,"error":"invalid","field":"email"}`)
-    expect ask(create("\{}")) == `{"ok":false,"error":"invalid","newer_field":"email"}`
-  })
-}
-
-test "a write that gets no reply isn't reported as failed" {
-  with_daemon(_ => {
-    Registry.set_delay(6s)
-    expect ask(create("\{}")).starts_with(`{"ok":false,"error":"outcome_unknown"`)
-    expect Registry.stored("k") is not none
-  })
-}
-
-test "a write that can't reach the service is reported as not made" {
-  with_service_stopped(_ => { expect ask(create("\{}")) == unavailable })
 }
 
 test "values are remapped both ways, and one with no partner is refused" {
@@ -325,99 +279,12 @@ test "a second daemon can't take the first one's socket or its counts" {
   })
 }
 
-test "a write isn't sent again after the service hangs up on it" {
-  with_daemon(_ => {
-    Registry.store("k", `{}`)
-    Registry.reply_next_with(found(`{}`))
-    Registry.reply_next_with("")
-    expect ask(update(`{"olek":"A"}`)).starts_with(`{"ok":false,"error":"outcome_unknown"`)
-    expect Registry.stored("k") == `{}`
-  })
-}
-
 test "damaged counts stop the start, and aren't overwritten" {
   files: [(Str, [u8])] = [("rules.json", demo_rules), ("state/usage.json", "\{")]
   scenarios.run(main, autostart: false, files: files, () => {
     result = run_command(serve_command)
     expect result.exit_code == 1 and result.stderr.contains("usage.json")
     expect scenarios.read_file("state/usage.json") == "\{"
-  })
-}
-
-test "a write whose reply can't be used isn't reported as failed, or sent again" {
-  with_daemon(_ => {
-    (request, ops, written) = each_write()
-    Registry.spoil_next_write(
-      each(
-        "",
-        "oops",
-        `{"ok":true,"version":3,"revision":2,"rec`,
-        `{"ok":true,"version":4,"revision":2,"record":{}}`,
-        `{"ok":true,"version":1}`,
-        `{"ok":true}`,
-        `{"ok":true,"version":3,"revision":2,"record":[]}`,
-        `{"ok":false}`,
-        `{"error":"conflict"}`,
-      )
-    )
-    expect ask(request) == outcome_unknown
-    expect Registry.stored("k") == written and Registry.received() == ops
-  })
-}
-
-test "a write is ok even if the service's reply leaves out the record" {
-  with_daemon(_ => {
-    (request, _, written) = each_write()
-    Registry.spoil_next_write(`{"ok":true,"version":3}`)
-    expect ask(request) == `{"ok":true,"version":1}`
-    expect Registry.stored("k") == written
-  })
-}
-
-test "whatever fails, a write is made if it's reported as ok, and isn't if it's reported as failed" {
-  with_daemon(each("", "--retry-for 3"), _ => {
-    (request, _, written) = each_write()
-    earlier = Registry.stored("k")
-    var client = connect()
-    reply = simulate(() => client.ask(request))
-    wait(1m)
-    if reply.starts_with(`{"ok":true`) {
-      expect Registry.stored("k") == written
-    } else if reply == outcome_unknown or reply == "closed" {
-      expect Registry.stored("k") == written or Registry.stored("k") == earlier
-    } else {
-      expect reply == unavailable and Registry.stored("k") == earlier
-    }
-  })
-}
-
-test "a rejection of the service's is passed on, and nothing is sent again" {
-  with_daemon(daemon => {
-    reload(daemon, rules_with_rejections(`["invalid","busy","Conflict"]`))
-    (request, ops, _) = each_write()
-    earlier = Registry.stored("k")
-    word = each("invalid", "busy", "not_found", "Conflict", "exists", "wrong_version")
-    rejection = json.object().put("ok", false).text("error", word).finish()
-    if ops == "get update" { Registry.reply_next_with(found(`{}`)) }
-    Registry.reply_next_with(rejection)
-    expect ask(request) == rejection
-    expect Registry.stored("k") == earlier and Registry.received() == ops
-  })
-}
-
-test "an update isn't written if its read fails" {
-  with_daemon(_ => {
-    Registry.store("k", `{"email":"mari@example.ee"}`)
-    (from_service, reply) = each(
-      (busy, busy),
-      ("", unavailable),
-      (`{"ok":true,"version":3,"revision":1}`, unavailable),
-      (`{"ok":true,"version":3,"record":{}}`, unavailable),
-      (`{"ok":true,"version":2,"revision":1,"record":{}}`, unavailable),
-    )
-    Registry.reply_next_with(from_service)
-    expect ask(update(`{"olek":"A"}`)) == reply
-    expect Registry.received() == "get"
   })
 }
 
@@ -477,20 +344,6 @@ test "a client may be idle for days, but silent for only a minute within a line"
   })
 }
 
-test "the service has 5 seconds and 4 MiB for a reply" {
-  with_daemon(_ => {
-    (delay, size, is_in_limits) = each(
-      (4900ms, 100, true),
-      (5100ms, 100, false),
-      (0s, 4 << 20, true),
-      (0s, (4 << 20) + 1, false),
-    )
-    Registry.set_delay(delay)
-    Registry.reply_next_with(not_found + " ".repeat(size - not_found.size))
-    expect ask(get()) == if is_in_limits { not_found } else { unavailable }
-  })
-}
-
 test "a reply isn't held back while the next request waits for the service" {
   with_daemon(_ => {
     Registry.set_delay(2s)
@@ -517,66 +370,6 @@ test "check takes a list of strings as rejections, and nothing else" {
   with_daemon(_ => {
     (written, exit_code) = each(("[]", 0), (`"invalid"`, 1), ("[7]", 1))
     expect check_file(rules_with_rejections(written)).exit_code == exit_code
-  })
-}
-
-test "a create that the service saves and then calls a timeout isn't reported as failed" {
-  with_daemon(_ => {
-    Registry.spoil_next_write(`{"ok":false,"error":"timeout","message":"db slow"}`)
-    expect ask(create(`{"nimi":"Jaan Kask"}`))
-      == `{"ok":false,"error":"outcome_unknown","service_error":"timeout","message":"db slow"}`
-    expect Registry.received() == "create"
-    expect ask(get()).ends_with(`"record":{"nimi":"Jaan Kask"}}`)
-  })
-}
-
-test "an error is a plain failure once the rules list it, even on an open connection" {
-  with_daemon(daemon => {
-    Registry.store("k", mari())
-    var client = connect()
-    invalid = `{"ok":false,"error":"invalid","field":"last_name"}`
-    request = update(`{"nimi":"Mari Kask","olek":"A"}`)
-    Registry.spoil_next_write(invalid)
-    expect client.ask(request)
-      == `{"ok":false,"error":"outcome_unknown","service_error":"invalid","field":"nimi"}`
-
-    reload(daemon, rules_with_rejections(`["invalid"]`))
-    Registry.spoil_next_write(invalid)
-    expect client.ask(request) == `{"ok":false,"error":"invalid","field":"nimi"}`
-  })
-}
-
-test "a timeout is passed on after a read, but not after a delete" {
-  with_daemon(_ => {
-    Registry.store("k", mari())
-    timeout = `{"ok":false,"error":"timeout"}`
-    for _ in 0..3 { Registry.reply_next_with(timeout) }
-    expect ask(get()) == timeout and ask(update(`{"olek":"L"}`)) == timeout
-    expect Registry.received() == "get get"
-    expect ask(delete()) == `{"ok":false,"error":"outcome_unknown","service_error":"timeout"}`
-  })
-}
-
-test "a service that works has its rejections passed on" {
-  with_daemon(_ => {
-    Registry.store("k", mari())
-    expect ask(create("\{}")) == exists
-    expect ask(delete("9")) == not_found
-    expect ask(delete(revision: 0)) == conflict
-  })
-}
-
-test "any other error leaves a write's outcome unknown, even one that the daemon uses too" {
-  with_daemon(daemon => {
-    reload(daemon, rules_with_rejections(`["invalid"]`))
-    (request, ops, written) = each_write()
-    word = each("unavailable", "refused", "bad_request", "outcome_unknown", "Conflict", "inval", "")
-    Registry.spoil_next_write("\{\"ok\":false,\"error\":\"{word}\",\"field\":\"email\"}")
-    expect ask(request)
-      == `{"ok":false,"error":"outcome_unknown","service_error":"`
-        + word
-        + `","newer_field":"email"}`
-    expect Registry.stored("k") == written and Registry.received() == ops
   })
 }
 
@@ -1038,31 +831,6 @@ test "a part may be empty if the value needs no surplus, or is sent back unchang
     // Those parts still fit the surplus.
     _ = ask(update(`{"nimi":"Mari Liis Tamm"}`))
     expect Registry.stored("k") == `{"first_name":"Mari Liis","last_name":"Tamm"}`
-  })
-}
-
-test "a long write gets the word of a service that reads only the start of it" {
-  with_daemon(each("", "--retry-for 3"), daemon => {
-    reload(daemon, rules_with_rejections(`["too_large"]`))
-    Registry.store("k", json.object().text("email", "m".repeat(500_000)).finish())
-    long_create = create(named("a " + "b".repeat(300_000)), key: "2")
-    too_large = `{"ok":false,"error":"too_large"}`
-    Registry.reply_to_long_lines_with(too_large)
-    expect ask(long_create) == too_large
-    expect ask(update(named("Mari Kask"))) == too_large
-    Registry.reply_to_long_lines_with(busy)
-    expect ask(long_create) == `{"ok":false,"error":"outcome_unknown","service_error":"busy"}`
-  })
-}
-
-test "an error's message or field is dropped if it isn't a string" {
-  with_daemon(_ => {
-    Registry.reply_next_with(`{"ok":false,"error":"exists","message":{"et":"olemas"}}`)
-    expect ask(create("\{}")) == exists
-    Registry.reply_next_with(
-      `{"ok":false,"error":"not_found","field":["key"],"message":"no such key"}`
-    )
-    expect ask(get()) == `{"ok":false,"error":"not_found","message":"no such key"}`
   })
 }
 

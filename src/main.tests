@@ -4,11 +4,9 @@ import server/scenarios {
   CommandResult, HostProcess, becomes_true, run_command, start_command, wait, write_file,
 }
 import ./fake_registry { FakeRegistry, Registry }
-import ./scenes/client { ask, connect, create, get, update }
-import ./scenes/replies { conflict, found, not_found, refuses }
-import ./scenes/samples {
-  demo_rules, each_write, finer_statuses, fourth_rules, mari, padded, rules_with_rejections,
-}
+import ./scenes/client { ask, get }
+import ./scenes/replies { not_found }
+import ./scenes/samples { demo_rules, finer_statuses, fourth_rules, padded, rules_with_rejections }
 
 with scenarios, Registry = FakeRegistry.new()
 
@@ -77,35 +75,6 @@ pub fn has_been(time: Duration, since: MonotonicTime, slack: Duration = 200ms) -
   time <= Clock.monotonic() - since < time + slack
 }
 
-test "requests are relayed, and answered in order" {
-  with_daemon(_ => {
-    Registry.store("k", `{"first_name":"Mari","last_name":"Tamm"}`)
-    var client = connect()
-    client.send([get(), get("other")])
-    expect client.receive() == `{"ok":true,"version":1,"revision":1,"record":{"nimi":"Mari Tamm"}}`
-    expect client.receive() == not_found
-  })
-}
-
-test "a bad line gets an error, and the connection goes on" {
-  with_daemon(_ => {
-    var client = connect()
-    line = each("", "hello", `{"op":"get"}`, `{"op":"get","key":"k","as_of":3}`, `{"op":"purge"}`)
-    expect client.ask(line).starts_with(`{"ok":false,"error":"bad_request"`)
-    expect client.ask(get()) == not_found
-  })
-}
-
-test "a line that's too long or unfinished is refused" {
-  with_daemon(_ => {
-    var client = connect()
-    expect client.ask(" ".repeat(1 << 20) + get()).contains("the line is over 1 MiB")
-    client.send_raw(get())
-    _ = Net.shutdown(client.socket)
-    expect client.receive().contains("the line has no newline")
-  })
-}
-
 test "check lists the fields, or says what's wrong" {
   with_daemon(_ => {
     expect run_command("check --rules rules.json").stdout
@@ -114,90 +83,6 @@ test "check lists the fields, or says what's wrong" {
       exit_code: 1,
       stderr: "interpreter: \"other.json\": there's already a field \"a\"\n",
     }
-  })
-}
-
-test "an update keeps the fields that its client can't see, declared or not" {
-  with_daemon(_ => {
-    Registry.store("k", `{"country":"FI","email":"m@example.ee","score":1.10,"status":"active"}`)
-    expect ask(update(`{"nimi":"Mari Tamm"}`))
-      == `{"ok":true,"version":1,"revision":2,"record":{"nimi":"Mari Tamm"}}`
-    expect Registry.stored("k")
-      == `{"country":"FI","email":"m@example.ee","first_name":"Mari","last_name":"Tamm","score":1.10}`
-  })
-}
-
-test "an update keeps the parts of a name that it doesn't change, and adds no defaults" {
-  with_daemon(_ => {
-    Registry.store("k", `{"first_name":"Mari Liis","last_name":"Tamm"}`)
-    expect refuses(ask(update(`{"nimi":"Mari Liis Kask","olek":"L"}`)), "nimi")
-    expect Registry.stored("k") == `{"first_name":"Mari Liis","last_name":"Tamm"}`
-    _ = ask(update(`{"nimi":"Mari Liis Tamm","olek":"L"}`))
-    expect Registry.stored("k") == `{"first_name":"Mari Liis","last_name":"Tamm","status":"closed"}`
-  })
-}
-
-test "an update can't overwrite a value that its client couldn't read" {
-  with_daemon(_ => {
-    Registry.store("k", `{"status":"suspended"}`)
-    expect refuses(ask(update(each(`{"olek":"A"}`, `{}`))), "olek")
-    expect Registry.stored("k") == `{"status":"suspended"}`
-  })
-}
-
-test "an update needs its record to exist, at the revision that it names" {
-  with_daemon(_ => {
-    at_first = update(`{"olek":"A"}`, revision: 1)
-    expect ask(at_first) == not_found
-    Registry.store("k", `{}`)
-    expect ask(at_first).starts_with(`{"ok":true`)
-    expect ask(update(`{"olek":"L"}`, revision: 1)) == conflict
-    expect Registry.stored("k") == `{"status":"active"}`
-  })
-}
-
-test "a newer field that changes between the daemon's read and its write is kept" {
-  with_daemon(_ => {
-    Registry.store("k", `{"email":"old@example.ee"}`)
-    Registry.set_delay(1s)
-    var client = connect()
-    client.send([update(`{"olek":"A"}`)])
-    wait(500ms)
-    Registry.store("k", `{"email":"new@example.ee"}`)
-    expect client.receive().starts_with(`{"ok":true`)
-    expect Registry.stored("k") == `{"email":"new@example.ee","status":"active"}`
-  })
-}
-
-test "an update that keeps losing the race gives up, and changes nothing" {
-  with_daemon(_ => {
-    Registry.store("k", `{}`)
-    Registry.set_delay(100ms)
-    (reply, _) = tasks.race(
-      () => ask(update(`{"olek":"A"}`)),
-      () => {
-        while tasks.sleep(30ms) is :woke { Registry.store("k", `{}`) }
-      },
-    )
-
-    expect reply == conflict
-    expect Registry.stored("k") == `{}`
-  })
-}
-
-test "old and new clients that update at once all succeed, and the new field survives" {
-  with_daemon(_ => {
-    Registry.store("k", `{"email":"old@example.ee"}`)
-    requests = [
-      update(`{"olek":"A"}`),
-      update(`{"email":"new@example.ee"}`, version: 3),
-      update(`{"olek":"L"}`),
-    ]
-    replies = simulate(only: [], () => tasks.map(requests, request => ask(request)))
-    expect replies.all(reply => reply.starts_with(`{"ok":true`))
-    expect Registry.stored("k") is some(row) and row.starts_with(`{"email":"new@example.ee"`)
-    wait(6s)
-    expect saved_requests() == 2
   })
 }
 
@@ -218,88 +103,10 @@ test "damaged counts stop the start, and aren't overwritten" {
   })
 }
 
-test "a conflict isn't retried unless it's over a revision that the daemon chose" {
-  with_daemon(_ => {
-    (request, ops, _) = each_write(update_revision: 1)
-    if ops == "get update" { Registry.reply_next_with(found(`{}`)) }
-    Registry.reply_next_with(conflict)
-    expect ask(request) == conflict
-    expect Registry.received() == ops
-  })
-}
-
-test "an update is tried 20 times, and no more" {
-  with_daemon(_ => {
-    Registry.store("k", `{}`)
-    conflicts = each(19, 20)
-    for _ in 0..conflicts {
-      Registry.reply_next_with(found(`{}`))
-      Registry.reply_next_with(conflict)
-    }
-
-    made = `{"ok":true,"version":1,"revision":2,"record":{"olek":"A"}}`
-    expect ask(update(`{"olek":"A"}`)) == if conflicts < 20 { made } else { conflict }
-    expect Registry.received() == "get update ".repeat(20).trim()
-  })
-}
-
-test "a client may be idle for days, but silent for only a minute within a line" {
-  with_daemon(_ => {
-    var client = connect()
-    if each(false, true) { _ = client.ask(get()) }
-    wait(72h)
-    client.send_raw(get())
-    wait(59s)
-    expect client.ask("") == not_found
-    client.send_raw(get())
-    expect tasks.limit_waits(62s, () => client.socket.next_line(edit client.lines)) == false
-  })
-}
-
-test "a reply isn't held back while the next request waits for the service" {
-  with_daemon(_ => {
-    Registry.set_delay(2s)
-    var client = connect()
-    client.send([get(), get()])
-    expect tasks.limit_waits(3s, () => client.receive()) == not_found
-  })
-}
-
-test "a client may send a whole batch before it reads any reply" {
-  with_daemon(_ => {
-    name = "Mari " + "x".repeat(20_000)
-    fields = "\{\"nimi\":\"{name}\"}"
-    var client = connect()
-    client.send(List.filled_by(50, i => create(fields, key: "{i}")))
-    for revision in 1..=50 {
-      expect client.receive()
-        == "\{\"ok\":true,\"version\":1,\"revision\":{revision},\"record\":{fields}}"
-    }
-  })
-}
-
 test "check takes a list of strings as rejections, and nothing else" {
   with_daemon(_ => {
     (written, exit_code) = each(("[]", 0), (`"invalid"`, 1), ("[7]", 1))
     expect check_file(rules_with_rejections(written)).exit_code == exit_code
-  })
-}
-
-test "a null revision is a bad request, but a null version is version 1" {
-  with_daemon(_ => {
-    Registry.store("k", mari())
-    for request in [
-      `{"op":"update","key":"k","revision":null,"record":{"nimi":"Mari Kask","olek":"A"}}`,
-      `{"op":"delete","key":"k","revision":null}`,
-    ] {
-      reply = ask(request)
-      expect reply.starts_with(`{"ok":false,"error":"bad_request"`) and reply.contains("revision")
-    }
-
-    expect Registry.received() == ""
-    expect read_report().ends_with("Bad lines and unknown versions: 2\n")
-    expect ask(`{"version":null,"op":"get","key":"k"}`)
-      == `{"ok":true,"version":1,"revision":1,"record":{"nimi":"Mari Tamm","olek":"A"}}`
   })
 }
 

@@ -1,5 +1,8 @@
-// These run the real main on a simulated machine, beside a fake of the upgraded service.
+// A scene runs the real main on a simulated machine, beside a fake of the upgraded service. This
+// file has the helpers that run it, and the tests of the command line. The others are in scenes/.
+import io
 import json
+import tasks
 import server/scenarios {
   CommandResult, HostProcess, becomes_true, run_command, start_command, wait, write_file,
 }
@@ -56,11 +59,6 @@ pub fn edit_rules(file: Str) {
   wait(3s)
 }
 
-fn check_file(file: Str) -> CommandResult {
-  write_file("other.json", file)
-  run_command("check --rules other.json")
-}
-
 // Waits for the counts to be saved first.
 pub fn read_report() -> Text {
   wait(6s)
@@ -75,6 +73,11 @@ pub fn has_been(time: Duration, since: MonotonicTime, slack: Duration = 200ms) -
   time <= Clock.monotonic() - since < time + slack
 }
 
+fn check_file(file: Str) -> CommandResult {
+  write_file("other.json", file)
+  run_command("check --rules other.json")
+}
+
 test "check lists the fields, or says what's wrong" {
   with_daemon(_ => {
     expect run_command("check --rules rules.json").stdout
@@ -83,23 +86,6 @@ test "check lists the fields, or says what's wrong" {
       exit_code: 1,
       stderr: "interpreter: \"other.json\": there's already a field \"a\"\n",
     }
-  })
-}
-
-test "a second daemon can't take the first one's socket or its counts" {
-  with_daemon(_ => {
-    places = each("--listen other.sock --state state", "--listen old.sock --state other")
-    expect run_command("serve --service new.sock --rules rules.json {places}").exit_code == 1
-    expect ask(get()) == not_found
-  })
-}
-
-test "damaged counts stop the start, and aren't overwritten" {
-  files: [(Str, [u8])] = [("rules.json", demo_rules), ("state/usage.json", "\{")]
-  scenarios.run(main, autostart: false, files: files, () => {
-    result = run_command(serve_command)
-    expect result.exit_code == 1 and result.stderr.contains("usage.json")
-    expect scenarios.read_file("state/usage.json") == "\{"
   })
 }
 
@@ -138,6 +124,23 @@ test "check says what's wrong with finer codes, a surplus, a retired field or a 
     )
     checked = check_file(file)
     expect checked.exit_code == 1 and checked.stderr.contains(why)
+  })
+}
+
+test "a second daemon can't take the first one's socket or its counts" {
+  with_daemon(_ => {
+    places = each("--listen other.sock --state state", "--listen old.sock --state other")
+    expect run_command("serve --service new.sock --rules rules.json {places}").exit_code == 1
+    expect ask(get()) == not_found
+  })
+}
+
+test "damaged counts stop the start, and aren't overwritten" {
+  files: [(Str, [u8])] = [("rules.json", demo_rules), ("state/usage.json", "\{")]
+  scenarios.run(main, autostart: false, files: files, () => {
+    result = run_command(serve_command)
+    expect result.exit_code == 1 and result.stderr.contains("usage.json")
+    expect scenarios.read_file("state/usage.json") == "\{"
   })
 }
 

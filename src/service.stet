@@ -9,8 +9,8 @@ import ./protocol { Reply, Request }
 import ./turn { Ticket }
 import ./unanswered
 
-pub const max_reply_bytes = 4 << 20
-pub const time_limit = 5s
+const max_reply_bytes = 4 << 20
+const time_limit = 5s
 
 pub type Failure =
   | not_sent  // The service didn't get the request. After the others, it may have carried it out.

@@ -133,7 +133,7 @@ pub fn Visit.of(book: Rules, request: Request, answer: Answer, user: Int?) -> Vi
   }
 }
 
-// A version that has been retired goes on being counted, to show who still calls it.
+// A version that's no longer served goes on being counted, to show who still calls it.
 pub fn Usage.count(edit self, visit: Visit, now: Moment) {
   claim @adds(old self, visit)
 

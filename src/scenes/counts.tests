@@ -43,7 +43,7 @@ test "the report shows what's in use, and what isn't" {
   })
 }
 
-test "the report shows that a retired version is still being called" {
+test "the report shows that a version that's no longer served is still being called" {
   with_daemon(_ => {
     _ = ask(get())
     edit_rules(newest_only_rules)
@@ -77,7 +77,7 @@ fn Op.line(self, version: Int) -> Text {
 
 // What happens just before a request.
 type Event = nothing | new_record | service_hangs_up | conflict | swap_rules | restart | crash
-type Turns = List<(Event, Number, Op)> where it.size <= 12
+type Rounds = List<(Event, Number, Op)> where it.size <= 12
 
 // Returns a rules file and its versions' fields. The second drops two versions and three fields.
 fn rules_with_fields(is_demo: Bool) -> (Text, Declared) {
@@ -94,11 +94,11 @@ fn rules_with_fields(is_demo: Bool) -> (Text, Declared) {
   (demo_rules.utf8_lossy(), declared)
 }
 
-test "the report agrees with what the clients sent and got" (turns: Turns) {
+test "the report agrees with what the clients sent and got" (rounds: Rounds) {
   options = each("", "--retry-for 3")
   with_daemon(options, first => {
     var daemon = first, ledger = Ledger.new(), is_demo = true
-    for (event, version, op) in turns {
+    for (event, version, op) in rounds {
       scenarios.move_clock(1h)
       match event {
         :nothing => {}

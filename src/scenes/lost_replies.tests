@@ -58,7 +58,7 @@ test "a write that gets no reply isn't reported as failed" {
   })
 }
 
-test "a write isn't sent again after the service hangs up on it" {
+test "without --retry-for, a write isn't sent again after the service hangs up on it" {
   with_daemon(_ => {
     Registry.store("k", `{}`)
     Registry.reply_next_with(found(`{}`))
@@ -68,7 +68,7 @@ test "a write isn't sent again after the service hangs up on it" {
   })
 }
 
-test "a write whose reply can't be used isn't reported as failed, or sent again" {
+test "without --retry-for, a write with no usable reply isn't reported as failed, or sent again" {
   with_daemon(_ => {
     (request, ops, written) = each_write()
     Registry.spoil_next_write(

@@ -80,7 +80,7 @@ test "a request and its reply use the same rules, wherever a reload falls" {
   })
 }
 
-test "an update keeps its rules through its retries, even if a reload retires its version" {
+test "an update keeps its rules through its retries, even if a reload drops its version" {
   with_daemon(daemon => {
     Registry.store("k", `{}`)
     Registry.set_delay(1s)

@@ -127,6 +127,31 @@ test "check says what's wrong with finer codes, a surplus, a retired field or a 
   })
 }
 
+test "check refuses a default that needs a surplus and would have an empty part" {
+  with_daemon(_ => {
+    (name, is_good) = each(("Mari Liis Tamm", true), ("Mari ", true), ("Mari Tamm ", false))
+    checked = check_file("""
+      \{"version":1,"fields":[],"upgrades":[\{"version":2,"steps":[
+        \{"step":"default","field":"name","value":"{name}"},
+        \{"step":"split","field":"name","into":["first","last"],"separator":" ","surplus":"first"}]}]}
+      """)
+    if is_good {
+      expect checked.exit_code == 0
+    } else {
+      expect checked.exit_code == 1 and checked.stderr.contains("version 2, step 1")
+    }
+  })
+}
+
+test "report names the counts that it can't find, and leaves their folder empty" {
+  with_daemon(_ => {
+    io.make_folders("empty")
+    result = run_command("report --rules rules.json --state empty")
+    expect result.exit_code == 1 and result.stdout == "" and result.stderr.contains("usage.json")
+    expect io.list_names("empty").is_empty()
+  })
+}
+
 test "a second daemon can't take the first one's socket or its counts" {
   with_daemon(_ => {
     places = each("--listen other.sock --state state", "--listen old.sock --state other")

@@ -2,9 +2,9 @@
 import server/scenarios { wait }
 import ../fake_registry { FakeRegistry, Registry }
 import ../main { edit_rules, read_report, reload, with_daemon, with_service, with_service_stopped }
-import ./client { ask, connect, create, get, update }
-import ./replies { has_record }
-import ./samples { newest_only_rules, padded, rules_with_rejections, swapped_rules }
+import ./client { ask, connect, create, delete, get, update }
+import ./replies { has_record, not_found }
+import ./samples { named, newest_only_rules, padded, rules_with_rejections, swapped_rules }
 
 with scenarios, Registry = FakeRegistry.new()
 
@@ -120,5 +120,22 @@ test "rules reload while a request waits, and it keeps those that it began with"
       expect has_record(client.receive(), `{"olek":"A"}`)
       expect Registry.stored("k") == `{"country":"EE","status":"active"}`
     })
+  })
+}
+
+test "a write that's waiting for its turn keeps the rules that it began with" {
+  with_daemon(daemon => {
+    Registry.stall_next_write("k", 3s)
+    var first = connect(), second = connect()
+    first.send([delete()])
+    wait(500ms)
+    second.send([create(named("Jaan Kask"))])
+    wait(500ms)
+    reload(daemon, swapped_rules())
+    expect first.receive() == not_found
+    expect has_record(second.receive(), named("Jaan Kask", "A"))
+    expect Registry.stored("k")
+      == `{"country":"EE","first_name":"Jaan","last_name":"Kask","status":"active"}`
+    expect has_record(second.ask(get()), named("Jaan Kask", "L"))
   })
 }

@@ -11,7 +11,7 @@ import ./client { ask, connect, create, delete, get, update }
 import ./replies {
   busy, conflict, exists, found, has_record, not_found, outcome_unknown, unavailable,
 }
-import ./samples { each_write, mari }
+import ./samples { each_write, mari, named }
 
 with scenarios, Registry = FakeRegistry.new()
 
@@ -103,6 +103,19 @@ test "nothing is sent again after an error, a reply that can't be used, or silen
     Registry.set_delay(6s)
     expect ask(get()) == unavailable and ask(delete()) == outcome_unknown
     expect Registry.received() == "create get get get delete"
+  })
+}
+
+test "an error that repeats a name is a reply that can't be used, and nothing is sent again" {
+  with_daemon("--retry-for 3", _ => {
+    Registry.store("1", mari())
+    for _ in 0..2 {
+      Registry.reply_next_with(`{"ok":false,"error":"exists","error":"busy"}`)
+    }
+
+    expect ask(create(named("Jaan Kask"), key: "2")) == outcome_unknown
+    expect ask(get("1")) == unavailable
+    expect Registry.received() == "create get"
   })
 }
 

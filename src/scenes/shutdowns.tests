@@ -1,10 +1,10 @@
 // What becomes of requests when the daemon is told to stop.
 import server/scenarios { wait }
 import ../fake_registry { FakeRegistry, Registry }
-import ../main { saved_requests, with_daemon, with_service, with_service_stopped }
+import ../main { read_report, saved_requests, with_daemon, with_service, with_service_stopped }
 import ./client { connect, create, delete, get, update }
 import ./replies { has_record, no_turn, not_found, outcome_unknown, unavailable }
-import ./samples { named }
+import ./samples { mari, named }
 
 with scenarios, Registry = FakeRegistry.new()
 
@@ -20,6 +20,20 @@ test "a shutdown finishes the requests that have begun, and doesn't wait for idl
     expect working.receive().starts_with(`{"ok":true`)
     expect daemon.wait_for_exit(3s) == 0
     expect idle.receive() == "closed"
+  })
+}
+
+test "SIGINT also lets an update finish and be counted" {
+  with_daemon(daemon => {
+    Registry.store("k", mari())
+    Registry.set_delay(1s)
+    var client = connect()
+    client.send([update(named("Mari Kask", "L"))])
+    wait(500ms)
+    daemon.signal(:int)
+    expect has_record(client.receive(), named("Mari Kask", "L"))
+    expect daemon.wait_for_exit(3s) == 0
+    expect read_report().contains("Version 1 (old): 1 request, 0 refused")
   })
 }
 

@@ -4,7 +4,7 @@ import sim
 import tasks
 import server/scenarios { wait }
 import ../fake_registry { FakeRegistry, Registry }
-import ../main { has_been, with_daemon, with_service, with_service_stopped }
+import ../main { has_been, read_report, with_daemon, with_service, with_service_stopped }
 import ./client { ask, connect, create, delete, get, update }
 import ./replies { has_record, no_turn, not_found, outcome_unknown, refuses, unavailable }
 import ./samples { mari, named }
@@ -50,6 +50,37 @@ test "a write that's never answered holds up just its own key's writes, for 30 s
     expect Registry.received() == "get get update"
     expect has_record(client.ask(create(named("Jaan Kask"))), named("Jaan Kask"))
     expect has_been(max(10s + delay, 30s), since: began)
+  })
+}
+
+test "keys that differ only in their case don't wait for each other" {
+  with_daemon(_ => {
+    Registry.stall_next_write("a", 3s)
+    client = connect()
+    client.send([delete("a")])
+    wait(500ms)
+    began = Clock.monotonic()
+    expect has_record(ask(create(named("Jaan Kask"), key: "A")), named("Jaan Kask"))
+    expect has_been(0s, since: began)
+  })
+}
+
+test "a write is made and counted though its client hangs up while it waits for its turn" {
+  with_daemon(daemon => {
+    Registry.stall_next_write("k", 3s)
+    var first = connect()
+    first.send([delete()])
+    wait(500ms)
+    second = connect()
+    second.send([create(named("Jaan Kask"))])
+    wait(500ms)
+    _ = take second
+    expect first.receive() == not_found
+    wait(500ms)
+    expect has_record(ask(get()), named("Jaan Kask"))
+    daemon.signal(:term)
+    expect daemon.wait_for_exit(3s) == 0
+    expect read_report().contains("Version 1 (old): 3 requests, 0 refused")
   })
 }
 

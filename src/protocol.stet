@@ -1,7 +1,7 @@
 // The lines that cross the two sockets. The envelope is the same in every version, and only the
 // record inside it differs.
 import json
-import ./problem { Problem, Rejection }
+import ./problem { Problem, ServiceError }
 import ./record { Record }
 
 pub data Request { version: Int, key: Text, action: Action }
@@ -14,7 +14,7 @@ pub type Action = get | create(Record) | update(Record, revision: Int?) | delete
 pub type Answer = done(Outcome) | failed(Problem)
 
 // What the service says.
-pub type Reply = done(Outcome) | rejected(Rejection)
+pub type Reply = done(Outcome) | error(ServiceError)
 
 pub data Outcome {
   version: Int,
@@ -76,8 +76,8 @@ pub fn Request.json(self) -> Text {
 pub fn parse_reply(line: [u8]) -> Reply fails json.Error {
   doc = json.parse(line)
   if not doc.at("ok").bool() {
-    return :rejected(Rejection {
-      error: doc.at("error").text(),
+    return :error(ServiceError {
+      word: doc.at("error").text(),
       field: doc.at("field").as_text(),
       message: doc.at("message").as_text(),
     })

@@ -36,27 +36,27 @@ test "a reply is written as one line, which reads back the same" (
   expect not outcome.json().has('\n') and parse_reply(outcome.json()) == :done(outcome)
 }
 
-test "the service's error is passed on as it is" (error: Text, field: Text?, message: Text?) {
-  rejection = Rejection { error, field, message }
-  line = Problem.rejected(rejection).json()
-  expect not line.has('\n') and parse_reply(line) == :rejected(rejection)
+test "the service's error is passed on as it is" (word: Text, field: Text?, message: Text?) {
+  given = ServiceError { word, field, message }
+  line = Problem.service_error(given).json()
+  expect not line.has('\n') and parse_reply(line) == :error(given)
 }
 
 test "an error keeps its word whatever else it has, and its field and message if they're strings" (
-  error: Text,
+  word: Text,
   field: json.Sample,
   message: json.Sample,
   other: json.Sample,
 ) {
   line = json.object()
     .put("ok", false)
-    .text("error", error)
+    .text("error", word)
     .raw("field", json.encode(field.tree()))
     .raw("message", json.encode(message.tree()))
     .raw(each("version", "revision", "record", "other"), json.encode(other.tree()))
     .finish()
   expect parse_reply(line)
-    == :rejected(Rejection { error, field: string_in(field), message: string_in(message) })
+    == :error(ServiceError { word, field: string_in(field), message: string_in(message) })
 }
 
 fn string_in(sample: json.Sample) -> Text? {

@@ -2,7 +2,7 @@
 import backoff
 import ./live { Live }
 import ./patience { Patience }
-import ./problem { Problem, Rejection }
+import ./problem { Problem, ServiceError }
 import ./protocol { Action, Outcome, Reply, Request }
 import ./record { Record }
 import ./rules { Rules }
@@ -92,7 +92,7 @@ pub fn carry_out(socket: Path, retry_for: Duration, book: Rules, request: Reques
     service.ask never failed :unusable and every service.ask(_, asked) returned reply {
       request.action is :update(_, expected) and match reply {
         :done(_) => asked.action is :get
-        :rejected(rejection) => rejection.error == "conflict" and expected is none
+        :error(given) => given.word == "conflict" and expected is none
       }
     }
   }
@@ -100,7 +100,7 @@ pub fn carry_out(socket: Path, retry_for: Duration, book: Rules, request: Reques
   // A write that the service accepted gets `ok`. Otherwise, if it didn't answer any one try of a
   // write, that's `outcome_unknown`.
   claim if fails {
-    every service.ask(_, asked) returned reply { asked.action is :get or reply is :rejected(_) }
+    every service.ask(_, asked) returned reply { asked.action is :get or reply is :error(_) }
   }
 
   claim if fails why and why is not :outcome_unknown(_) {
@@ -110,7 +110,7 @@ pub fn carry_out(socket: Path, retry_for: Duration, book: Rules, request: Reques
   // Whatever the service says, a write is only reported as failed if it's known not to be made.
   claim if fails why and why is not :outcome_unknown(_) {
     every service.ask(_, asked) returned reply {
-      asked.action is :get or (reply is :rejected(given) and changed_nothing(given.error, book))
+      asked.action is :get or (reply is :error(given) and changed_nothing(given.word, book))
     }
   }
 
@@ -126,7 +126,7 @@ pub fn carry_out(socket: Path, retry_for: Duration, book: Rules, request: Reques
   outcome = perform(edit target, spoken, request.action) catch e {
     why = match e {
       Refusal(refusal) => Problem.refused(refusal)
-      Rejection(rejection) => Problem.rejected(in_old_terms(rejection, spoken))
+      ServiceError(given) => Problem.service_error(in_old_terms(given, spoken))
       Problem(:outcome_unknown(:service_error(given))) => {
         Problem.outcome_unknown(:service_error(in_old_terms(given, spoken)))
       }
@@ -146,8 +146,8 @@ pub fn carry_out(socket: Path, retry_for: Duration, book: Rules, request: Reques
   }
 }
 
-spec fn changed_nothing(error: Str, book: Rules) -> Bool {
-  error is "not_found" | "exists" | "conflict" | "wrong_version" or book.rejections.has(error)
+spec fn changed_nothing(word: Str, book: Rules) -> Bool {
+  word is "not_found" | "exists" | "conflict" | "wrong_version" or book.rejections.has(word)
 }
 
 spec fn is_translation(asked: Action, wanted: Action, spoken: Version) -> Bool {
@@ -185,14 +185,15 @@ spec fn has_cause(why: Problem, wanted: Action, spoken: Version, book: Rules) ->
     :unavailable(_) => Target.send failed _
       or any turn.Place.wait(place, _) returned false { place.goal is :write(_) }
     :outcome_unknown(:unanswered) => left_write_unanswered()
-      and (Target.send failed _ or last service.ask returned :rejected(_) or is_stale(wanted))
+      and (Target.send failed _ or last service.ask returned :error(_) or is_stale(wanted))
     :outcome_unknown(:then_refused(refusal)) =>
       left_write_unanswered() and is_at_fault(refusal.field, wanted, spoken)
     :outcome_unknown(:service_error(told)) => is_passed_on(told, spoken)
-      and not changed_nothing(told.error, book)
+      and not changed_nothing(told.word, book)
       and last service.ask(_, asked) returned _
       and asked.action is not :get
-    :rejected(told) => is_passed_on(told, spoken) or (told.error == "conflict" and is_stale(wanted))
+    :service_error(told) => is_passed_on(told, spoken)
+    :stale_revision => is_stale(wanted)
   }
 }
 
@@ -214,9 +215,9 @@ spec fn is_at_fault(field: Str, wanted: Action, spoken: Version) -> Bool {
 }
 
 // Whether `told` is the service's latest error, with its field as the client knows it.
-spec fn is_passed_on(told: Rejection, spoken: Version) -> Bool {
-  last service.ask returned :rejected(given)
-    and told.error == given.error
+spec fn is_passed_on(told: ServiceError, spoken: Version) -> Bool {
+  last service.ask returned :error(given)
+    and told.word == given.word
     and told.message == given.message
     and match (given.field, told.field) {
       (some(name), some(field)) =>
@@ -270,7 +271,7 @@ fn update(edit target: Target, spoken: Version, sent: Record, expected: Int?) ->
   var retries = backoff.Backoff.new(max_update_attempts, first_delay: 2ms, max_delay: 200ms)
   loop {
     invariant every service.ask(_, asked) returned reply {
-      asked.action is :get or (reply is :rejected(given) and given.error == "conflict")
+      asked.action is :get or (reply is :error(given) and given.word == "conflict")
     }
 
     invariant target.has_unanswered_write
@@ -279,9 +280,9 @@ fn update(edit target: Target, spoken: Version, sent: Record, expected: Int?) ->
       service.ask never failed and target.patience.is_zero()
     }
 
-    return update_once(edit target, spoken, sent, expected) catch Rejection(rejection) {
-      if rejection.error == "conflict" and expected is none and retries.wait() { continue }
-      fail rejection
+    return update_once(edit target, spoken, sent, expected) catch ServiceError(given) {
+      if given.word == "conflict" and expected is none and retries.wait() { continue }
+      fail given
     }
   }
 }
@@ -290,16 +291,16 @@ fn update_once(edit target: Target, spoken: Version, sent: Record, expected: Int
   current = target.ask(:get)
   stored = current.record else panic("service.ask checks that a get has its record")
   revision = current.revision else panic("service.ask checks that a get has its revision")
-  if expected is some(wanted) and wanted != revision { fail Rejection { error: "conflict" } }
+  if expected is some(wanted) and wanted != revision { fail Problem.stale_revision }
   target.ask(:update(spoken.update(stored, sent), revision))
 }
 
-fn Target.ask(edit self, action: Action) -> Outcome fails Problem | Rejection {
+fn Target.ask(edit self, action: Action) -> Outcome fails Problem | ServiceError {
   match @send(Request { version: @book.newest, key: @key, action }) {
     :done(outcome) => outcome
-    :rejected(rejection) => {
-      if action is :get or @book.is_rejection(rejection.error) { fail rejection }
-      fail Problem.outcome_unknown(:service_error(rejection))
+    :error(given) => {
+      if action is :get or @book.is_rejection(given.word) { fail given }
+      fail Problem.outcome_unknown(:service_error(given))
     }
   }
 }
@@ -351,8 +352,8 @@ fn in_doubt(why: Problem) -> Problem {
   })
 }
 
-fn in_old_terms(rejection: Rejection, spoken: Version) -> Rejection {
-  stored_name = rejection.field else return rejection
+fn in_old_terms(given: ServiceError, spoken: Version) -> ServiceError {
+  stored_name = given.field else return given
   field = spoken.field_for(stored_name)
-  Rejection { ..rejection, field, newer_field: if field is none { stored_name } else { none } }
+  ServiceError { ..given, field, newer_field: if field is none { stored_name } else { none } }
 }

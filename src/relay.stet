@@ -1,4 +1,5 @@
-// Carries out one client's request by asking the service in the newest version.
+// Carries out one client's request by asking the service in the newest version. Each step fails
+// with a Problem, and `Target.allow_for_doubt` has the last word on what the client is told.
 import backoff
 import ./live { Live }
 import ./patience { Patience }
@@ -8,7 +9,7 @@ import ./record { Record }
 import ./rules { Rules }
 import ./service
 import ./turn { Queues, Ticket }
-import ./version { FieldName, Refusal, Version }
+import ./version { FieldName, Version }
 
 const max_update_attempts = 20
 const turn_time_limit = 5s  // A write may wait for its time to retry for as well.
@@ -18,10 +19,12 @@ const turn_time_limit = 5s  // A write may wait for its time to retry for as wel
 data Target {
   socket: Path,
   book: read Rules,
+  spoken: read Version,  // The client's version, in `book`.
   key: Text,
   ticket: Ticket,
   patience: Patience,
-  has_unanswered_write: Bool = false,
+  last_asked_to_write: Bool = false,
+  has_unanswered_write: Bool = false,  // One may have reached the service, and got no usable reply.
 }
 
 pub fn carry_out(socket: Path, retry_for: Duration, book: Rules, request: Request) -> Outcome
@@ -118,24 +121,13 @@ pub fn carry_out(socket: Path, retry_for: Duration, book: Rules, request: Reques
   var target = Target {
     socket,
     book,
+    spoken,
     key: request.key,
     ticket: Queues.issue(),
     patience: Patience(retry_for),
   }
 
-  outcome = perform(edit target, spoken, request.action) catch e {
-    why = match e {
-      Refusal(refusal) => Problem.refused(refusal)
-      ServiceError(given) => Problem.service_error(in_old_terms(given, spoken))
-      Problem(:outcome_unknown(:service_error(given))) => {
-        Problem.outcome_unknown(:service_error(in_old_terms(given, spoken)))
-      }
-      Problem(other) => other
-    }
-
-    fail if target.has_unanswered_write { in_doubt(why) } else { why }
-  }
-
+  outcome = target.perform(request.action) catch why { fail target.allow_for_doubt(why) }
   bare = Outcome { version: request.version, revision: outcome.revision }
   stored = outcome.record else return bare
   (Outcome { ..bare, record: spoken.view(stored) }) catch refusal {
@@ -182,8 +174,7 @@ spec fn has_cause(why: Problem, wanted: Action, spoken: Version, book: Rules) ->
   match why {
     :bad_request(_) | :unknown_version(_) => false
     :refused(refusal) => is_at_fault(refusal.field, wanted, spoken)
-    :unavailable(_) => Target.send failed _
-      or any turn.Place.wait(place, _) returned false { place.goal is :write(_) }
+    :unavailable(_) => Target.send failed _ or missed_its_turn()
     :outcome_unknown(:unanswered) => left_write_unanswered()
       and (Target.send failed _ or last service.ask returned :error(_) or is_stale(wanted))
     :outcome_unknown(:then_refused(refusal)) =>
@@ -195,6 +186,10 @@ spec fn has_cause(why: Problem, wanted: Action, spoken: Version, book: Rules) ->
     :service_error(told) => is_passed_on(told, spoken)
     :stale_revision => is_stale(wanted)
   }
+}
+
+spec fn missed_its_turn() -> Bool {
+  any turn.Place.wait(place, _) returned false { place.goal is :write(_) }
 }
 
 spec fn left_write_unanswered() -> Bool {
@@ -234,27 +229,48 @@ spec fn is_stale(wanted: Action) -> Bool {
     and current.revision != expected
 }
 
-fn perform(edit target: Target, spoken: Version, action: Action) -> Outcome {
+fn Target.perform(edit self, action: Action) -> Outcome fails Problem {
+  // It only says how the last try ended, and leaves it to `allow_for_doubt` to weigh the others.
+  claim if fails why {
+    why is not :outcome_unknown(_) and has_cause(why, action, @spoken, @book)
+  }
+
   match action {
-    :get => target.ask(:get)
+    :get => @ask(:get)
     :create(sent) => {
-      created = spoken.create(sent)  // A refusal needn't wait.
-      _turn = target.wait_for_turn()
-      target.ask(:create(created))
+      // A refusal needn't wait for a turn.
+      created = @spoken.create(sent) catch refusal { fail Problem.refused(refusal) }
+      _turn = @wait_for_turn()
+      @ask(:create(created))
     }
     :update(sent, revision) => {
-      _turn = target.wait_for_turn()
-      update(edit target, spoken, sent, revision)
+      _turn = @wait_for_turn()
+      @update(sent, revision)
     }
     :delete(revision) => {
-      _turn = target.wait_for_turn()
-      target.ask(:delete(revision))
+      _turn = @wait_for_turn()
+      @ask(:delete(revision))
     }
+  }
+}
+
+// A client is never told that a write failed unless it's known that nothing changed, and that's
+// decided here alone. `why` is how the last try ended, which says nothing of earlier ones. A write
+// that got no reply may even be the cause of a later try's `exists`, `not_found` or `conflict`.
+fn Target.allow_for_doubt(self, why: Problem) -> Problem {
+  match why {
+    :service_error(given) if @last_asked_to_write and not @book.is_rejection(given.word) =>
+      :outcome_unknown(:service_error(given))
+    :refused(refusal) if @has_unanswered_write => :outcome_unknown(:then_refused(refusal))
+    _ if @has_unanswered_write => :outcome_unknown(:unanswered)
+    else => why
   }
 }
 
 // No other write to the key begins until the result is dropped.
 fn Target.wait_for_turn(self) -> turn.Place fails Problem {
+  claim if fails { missed_its_turn() }
+
   place = turn.Place(:write(@key), @ticket)
   if not place.wait(turn_time_limit + @patience.limit) {
     fail Problem.unavailable(
@@ -267,41 +283,38 @@ fn Target.wait_for_turn(self) -> turn.Place fails Problem {
 
 // Starts again whenever another writer gets in between the read and the write. That may be this
 // update itself, if the service made a write and hung up on it.
-fn update(edit target: Target, spoken: Version, sent: Record, expected: Int?) -> Outcome {
+fn Target.update(edit self, sent: Record, expected: Int?) -> Outcome fails Problem {
   var retries = backoff.Backoff.new(max_update_attempts, first_delay: 2ms, max_delay: 200ms)
   loop {
     invariant every service.ask(_, asked) returned reply {
       asked.action is :get or (reply is :error(given) and given.word == "conflict")
     }
 
-    invariant target.has_unanswered_write
-      == (old target.has_unanswered_write or left_write_unanswered())
-    invariant if old target.patience.is_zero() {
-      service.ask never failed and target.patience.is_zero()
-    }
+    invariant @has_unanswered_write == (old @has_unanswered_write or left_write_unanswered())
+    invariant if old @patience.is_zero() { service.ask never failed and @patience.is_zero() }
 
-    return update_once(edit target, spoken, sent, expected) catch ServiceError(given) {
-      if given.word == "conflict" and expected is none and retries.wait() { continue }
-      fail given
+    return @update_once(sent, expected) catch why {
+      is_conflict = why is :service_error(given) and given.word == "conflict"
+      if is_conflict and expected is none and retries.wait() { continue }
+      fail why
     }
   }
 }
 
-fn update_once(edit target: Target, spoken: Version, sent: Record, expected: Int?) -> Outcome {
-  current = target.ask(:get)
+fn Target.update_once(edit self, sent: Record, expected: Int?) -> Outcome fails Problem {
+  current = @ask(:get)
   stored = current.record else panic("service.ask checks that a get has its record")
   revision = current.revision else panic("service.ask checks that a get has its revision")
   if expected is some(wanted) and wanted != revision { fail Problem.stale_revision }
-  target.ask(:update(spoken.update(stored, sent), revision))
+  updated = @spoken.update(stored, sent) catch refusal { fail Problem.refused(refusal) }
+  @ask(:update(updated, revision))
 }
 
-fn Target.ask(edit self, action: Action) -> Outcome fails Problem | ServiceError {
+fn Target.ask(edit self, action: Action) -> Outcome fails Problem {
+  @last_asked_to_write = action is not :get
   match @send(Request { version: @book.newest, key: @key, action }) {
     :done(outcome) => outcome
-    :error(given) => {
-      if action is :get or @book.is_rejection(given.word) { fail given }
-      fail Problem.outcome_unknown(:service_error(given))
-    }
+    :error(given) => fail Problem.service_error(in_old_terms(given, @spoken))
   }
 }
 
@@ -336,20 +349,9 @@ fn Target.send(edit self, request: Request) -> Reply fails Problem {
     return service.ask(@socket, request, @ticket) catch e {
       if e is not :not_sent and request.action is not :get { @has_unanswered_write = true }
       if e is :not_sent | :hung_up and @patience.wait() { continue }
-      if @has_unanswered_write { fail Problem.outcome_unknown(:unanswered) }
       fail Problem.unavailable("the service didn't answer, and nothing was changed")
     }
   }
-}
-
-// A write that got no reply may have been made, however the later tries end. It may even be the
-// cause of their `exists`, `not_found` or `conflict`.
-fn in_doubt(why: Problem) -> Problem {
-  :outcome_unknown(match why {
-    :outcome_unknown(doubt) => doubt
-    :refused(refusal) => :then_refused(refusal)
-    else => :unanswered
-  })
 }
 
 fn in_old_terms(given: ServiceError, spoken: Version) -> ServiceError {

@@ -1,5 +1,6 @@
 // A route leads from one field of an old version to the place where the service stores it. It's
 // what remains of the declared steps, once those about other fields are left out.
+import ./cut { Cut }
 import ./pairing { Pairing }
 import ./record { Record, Value }
 
@@ -9,13 +10,6 @@ pub type Route =
   | remapped(values: Frozen<Pairing>, inner: Route)
   | split(cut: Cut, first: Route, rest: Route)
   | retired(fixed: Frozen<Value?>)  // Nothing is stored, and it always reads as this.
-
-// Takes one part off a string that has `count` separators between its parts. It's cut at the last
-// if the surplus is in `first`, and otherwise at the first. With three parts or more, what remains
-// is split again.
-pub data Cut { separator: Frozen<Text>, count: Int, surplus: Side? }
-
-pub type Side = first | rest
 
 // Why a value is written. Only an update has stored values to go by.
 pub type Purpose = update | create | default
@@ -70,35 +64,6 @@ pub spec fn Route.means(self, stored: Record, value: Value?) -> Bool {
   }
 }
 
-spec fn Cut.joins(self, head: Value?, tail: Value?, whole: Value?) -> Bool {
-  match whole {
-    none => head is none and tail is none
-    some(:null) => head is some(:null) and tail is some(:null)
-    some(:text(text)) => head is some(:text(before))
-      and tail is some(:text(after))
-      and text == before + @separator.value + after
-    some(:other(_)) => false
-  }
-}
-
-// Whether a new value can be stored as these two parts. Unless a surplus is allowed, a string needs
-// just as many separators as the cut expects.
-spec fn Cut.divides(self, whole: Value?, head: Value?, tail: Value?, allows_surplus: Bool) -> Bool {
-  @joins(head, tail, whole)
-    and if whole is some(:text(text)) and head is some(:text(before)) {
-      (allows_surplus or @separators_in(text, text.size) == @count) and @falls_at(text, before.size)
-    }
-}
-
-// Whether no separator comes between this place and the end that the cut works from.
-spec fn Cut.falls_at(self, text: [u8], place: Int) -> Bool {
-  if @surplus is some(:first) {
-    every at in place + 1..text.size + 1 { not appears_at(text, @separator, at) }
-  } else {
-    every at in 0..place { not appears_at(text, @separator, at) }
-  }
-}
-
 spec fn Route.allows_surplus(self, purpose: Purpose, stored: Record, value: Value?) -> Bool {
   :split(cut, _, _) = self else return false
   (if purpose is :update { @gives_parts_back(stored) } else { cut.surplus is not none })
@@ -112,7 +77,7 @@ spec fn Route.has_empty_part(self, text: Str) -> Bool {
     cut.divides(Value.text(text), Value.text(head), Value.text(tail), true)
       and (head.is_empty()
         or tail.is_empty()
-        or (cut.count > 1
+        or (not cut.is_last
           and if cut.surplus is some(:first) {
             first.has_empty_part(head)
           } else {
@@ -130,41 +95,12 @@ spec fn Route.gives_parts_back(self, stored: Record) -> Bool {
         cut.falls_at(head + cut.separator.value + tail, head.size)
       }
     })
-    and (cut.count == 1
+    and (cut.is_last
       or if cut.surplus is some(:first) {
         first.gives_parts_back(stored)
       } else {
         rest.gives_parts_back(stored)
       })
-}
-
-// Counts the separators that begin before `end`.
-spec fn Cut.separators_in(self, text: [u8], end: Int) -> Int {
-  range_list(0, end).count(at => appears_at(text, @separator, at))
-}
-
-// The daemon never guesses: if it cuts a new value in two with no surplus to go by, no other two
-// parts join to that value.
-pub proof fn a_cut_is_never_a_guess(
-  cut: Cut,
-  text: Text,
-  parts: (Text, Text),
-  other: (Text, Text),
-) {
-  require cut.count == 1 and not cut.separator.is_empty()
-  require cut.divides(Value.text(text), Value.text(parts.0), Value.text(parts.1), false)
-  require text == other.0 + cut.separator.value + other.1
-
-  claim other == parts
-
-  // The other cut is at a separator too. If it were at another one, there would be two.
-  prove appears_at(text, cut.separator, other.0.size)
-
-  spec earlier = min(parts.0.size, other.0.size)
-  spec later = max(parts.0.size, other.0.size)
-  prove cut.separators_in(text, earlier + 1) >= 1
-  prove if later > earlier { cut.separators_in(text, later + 1) >= 2 }
-  prove earlier == later  // There's only one separator, so both cuts are at it.
 }
 
 // Whether the stored record means anything for the old field, if only that it's missing.
@@ -379,7 +315,7 @@ pub fn Route.write(self, purpose: Purpose, take value: Value?, edit stored: Reco
 
       // Otherwise the space at the end of "Mari Tamm " would move the surname to the first name.
       allows_surplus = has_surplus and not (value is some(:text(text)) and @leaves_part_empty(text))
-      (head, tail) = cut.split(value, allows_surplus)
+      (head, tail) = cut.split(value, allows_surplus) else fail Reason.cannot_split
       spec start = stored
       spec first_value = head
       spec rest_value = tail
@@ -413,7 +349,7 @@ fn Route.leaves_part_empty(self, text: Str) -> Bool {
   (head, tail) = cut.halves(text) else return false
   prove cut.divides(Value.text(text), Value.text(head), Value.text(tail), true)
   if head.is_empty() or tail.is_empty() { return true }
-  if cut.count <= 1 { return false }
+  if cut.is_last { return false }
   if cut.surplus is some(:first) {
     first.leaves_part_empty(head)
   } else {
@@ -441,122 +377,8 @@ fn Route.fits_surplus(self, stored: Record) -> Bool fails Reason {
   match cut.surplus {
     none => false
     some(:first) =>
-      cut.comes_off_whole(rest.read(stored)) and (cut.count == 1 or first.fits_surplus(stored))
+      cut.comes_off_whole(rest.read(stored)) and (cut.is_last or first.fits_surplus(stored))
     some(:rest) =>
-      cut.comes_off_whole(first.read(stored)) and (cut.count == 1 or rest.fits_surplus(stored))
+      cut.comes_off_whole(first.read(stored)) and (cut.is_last or rest.fits_surplus(stored))
   }
-}
-
-// Whether the cut would take off just this part. The separator is added since the part may hold
-// one that overlaps it.
-fn Cut.comes_off_whole(self, part: Value?) -> Bool {
-  claim match part {
-    some(:text(text)) => if @surplus is some(:first) {
-      every head: Text {
-        result == @falls_at(head + @separator.value + text, head.size)
-      }
-    } else {
-      every tail: Text {
-        result == @falls_at(text + @separator.value + tail, text.size)
-      }
-    }
-    else => result
-  }
-
-  some(:text(text)) = part else return true
-  if @surplus is some(:first) {
-    ending = @separator.value + text
-    prove every head: Text {
-      @falls_at(head + @separator.value + text, head.size) == @falls_at(ending, 0)
-    } by {
-      ignores_the_head(self, head, text)
-    }
-
-    ending.bytes.find_last_bytes(@separator) == 0
-  } else {
-    beginning = text + @separator.value
-    prove appears_at(beginning, @separator, text.size)
-    prove every tail: Text {
-      @falls_at(text + @separator.value + tail, text.size) == @falls_at(beginning, text.size)
-    }
-
-    beginning.bytes.find_bytes(@separator) == text.size
-  }
-}
-
-// Where a cut falls doesn't depend on what lies beyond its separator.
-proof fn ignores_the_head(cut: Cut, head: [u8], tail: [u8]) {
-  require cut.surplus is some(:first)
-
-  spec whole = head + cut.separator.value + tail
-  spec ending = cut.separator.value + tail
-  claim cut.falls_at(whole, head.size) == cut.falls_at(ending, 0)
-
-  prove every at in 1..ending.size + 1 {
-    appears_at(ending, cut.separator, at) == appears_at(whole, cut.separator, head.size + at)
-  }
-}
-
-// If the whole is missing or null, so is each part. It's taken, so that a write doesn't hold a copy
-// for each split that it's inside.
-fn Cut.split(self, take whole: Value?, allows_surplus: Bool) -> (Value?, Value?) fails Reason {
-  claim if succeeds { @divides(whole, result.0, result.1, allows_surplus) }
-  claim every head: Value?, tail: Value? {
-    if @divides(whole, head, tail, allows_surplus) { succeeds and result == (head, tail) }
-  }
-
-  match whole {
-    none => (none, none)
-    some(:null) => (Value.null, Value.null)
-    some(:text(text)) if allows_surplus or @is_unambiguous(text) => {
-      (head, tail) = @halves(text) else fail Reason.cannot_split
-      (Value.text(head), Value.text(tail))
-    }
-    some(_) => fail Reason.cannot_split
-  }
-}
-
-// Returns what comes before and after the separator that the cut falls at, if there's any.
-fn Cut.halves(self, text: Str) -> (Str, Str)? {
-  claim if result is some((head, tail)) {
-    text == head + @separator.value + tail and @falls_at(text, head.size)
-  }
-
-  claim every before: Text, after: Text {
-    if text == before + @separator.value + after and @falls_at(text, before.size) {
-      result is some((head, tail)) and head == before and tail == after
-    }
-  }
-
-  // Any two parts that join to the text are at a place where `cut_text` can cut.
-  prove every before: Text, after: Text {
-    if text == before + @separator.value + after {
-      appears_at(text, @separator, before.size)
-        and text.is_boundary(before.size)
-        and text.is_boundary(before.size + @separator.size)
-    }
-  }
-
-  (head, rest) = if @surplus is some(:first) {
-    text.cut_last_text(@separator)
-  } else {
-    text.cut_text(@separator)
-  }
-
-  (head, try rest)
-}
-
-// Separators that overlap count too, since "a - - b" could be cut at either " - ".
-fn Cut.is_unambiguous(self, text: [u8]) -> Bool {
-  claim result == (@separators_in(text, text.size) == @count)
-
-  var found = 0, from = 0
-  while found <= @count and from < text.size {
-    invariant 0 <= from <= text.size and found == @separators_in(text, from)
-
-    from += (text[from..].find_bytes(@separator) else break) + 1
-    found += 1
-  }
-
-  found == @count
 }

@@ -1,7 +1,8 @@
 // Translates whole records between one version and the service's.
+import ./cut { Cut, Side }
 import ./pairing { Pairing }
 import ./record { Record, Value }
-import ./route { Cut, Purpose, Reason, Route, Side }
+import ./route { Purpose, Reason, Route }
 
 // Names and defaults may be of any length, so hundreds of versions share one copy of each.
 pub type FieldName = Frozen<Text>
@@ -298,7 +299,7 @@ pub fn Version.undo_split(
   shared_separator: Frozen<Text> = Frozen.of(separator)
   var path = @take_route(into[innermost])
   for at in innermost + 1..into.size {
-    cut = Cut { separator: shared_separator, count: at - innermost, surplus: :first }
+    cut = Cut(shared_separator, separator_count: at - innermost, surplus: :first)
     path = :split(cut, path, @take_route(into[at]))
   }
 
@@ -306,7 +307,7 @@ pub fn Version.undo_split(
   for at in reverse 0..innermost {
     invariant path.is_sound() and every _, other in @routes { path.is_apart_from(other) }
 
-    cut = Cut { separator: shared_separator, count: last - at, surplus: side }
+    cut = Cut(shared_separator, separator_count: last - at, surplus: side)
     path = :split(cut, @take_route(into[at]), path)
   }
 

@@ -1,5 +1,10 @@
 // A route leads from one field of an old version to the place where the service stores it. It's
 // what remains of the declared steps, once those about other fields are left out.
+//
+// Where the code has to work out what a spec function defines, `check_x` is proved to agree with
+// the spec function `x`. The two are kept apart, so that one slip can't change both.
+part surplus
+
 import ./cut { Cut }
 import ./pairing { Pairing }
 import ./record { Record, Value }
@@ -62,45 +67,6 @@ pub spec fn Route.means(self, stored: Record, value: Value?) -> Bool {
     }
     :retired(fixed) => value == fixed.value
   }
-}
-
-spec fn Route.allows_surplus(self, purpose: Purpose, stored: Record, value: Value?) -> Bool {
-  :split(cut, _, _) = self else return false
-  (if purpose is :update { @gives_parts_back(stored) } else { cut.surplus is not none })
-    and not (value is some(:text(text)) and @has_empty_part(text))
-}
-
-// Whether this is a split, and one of its cuts would leave nothing on one side.
-spec fn Route.has_empty_part(self, text: Str) -> Bool {
-  :split(cut, first, rest) = self else return false
-  any head: Text, tail: Text {
-    cut.divides(Value.text(text), Value.text(head), Value.text(tail), true)
-      and (head.is_empty()
-        or tail.is_empty()
-        or (not cut.is_last
-          and if cut.surplus is some(:first) {
-            first.has_empty_part(head)
-          } else {
-            rest.has_empty_part(tail)
-          }))
-  }
-}
-
-// Whether this is a split with a surplus, and cutting the join of its stored parts gives them back.
-spec fn Route.gives_parts_back(self, stored: Record) -> Bool {
-  :split(cut, first, rest) = self else return false
-  cut.surplus is not none
-    and (every head: Text, tail: Text {
-      if first.means(stored, Value.text(head)) and rest.means(stored, Value.text(tail)) {
-        cut.falls_at(head + cut.separator.value + tail, head.size)
-      }
-    })
-    and (cut.is_last
-      or if cut.surplus is some(:first) {
-        first.gives_parts_back(stored)
-      } else {
-        rest.gives_parts_back(stored)
-      })
 }
 
 // Whether the stored record means anything for the old field, if only that it's missing.
@@ -166,7 +132,7 @@ pub proof fn keeps_meaning(path: Route, before: Record, after: Record) {
   require path.is_same_in(before, after)
 
   claim every value: Value? { path.means(after, value) == path.means(before, value) }
-  claim path.gives_parts_back(after) == path.gives_parts_back(before)
+  claim path.fits_surplus(after) == path.fits_surplus(before)
   claim every purpose: Purpose, value: Value? {
     path.translates(purpose, after, value) == path.translates(purpose, before, value)
   }
@@ -206,13 +172,13 @@ pub proof fn keeps_what_is_stored(
   }
 }
 
-pub fn Route.reaches(self, stored_name: Str) -> Bool {
+pub fn Route.check_covers(self, stored_name: Str) -> Bool {
   claim result == @covers(stored_name)
 
   match self {
     :stored(name) => name.value == stored_name
-    :remapped(_, inner) => inner.reaches(stored_name)
-    :split(_, first, rest) => first.reaches(stored_name) or rest.reaches(stored_name)
+    :remapped(_, inner) => inner.check_covers(stored_name)
+    :split(_, first, rest) => first.check_covers(stored_name) or rest.check_covers(stored_name)
     :retired(_) => false
   }
 }
@@ -311,10 +277,7 @@ pub fn Route.write(self, purpose: Purpose, take value: Value?, edit stored: Reco
       inner.write(purpose, newer, edit stored)
     }
     :split(cut, first, rest) => {
-      has_surplus = if purpose is :update { @fits_surplus(stored) } else { cut.surplus is not none }
-
-      // Otherwise the space at the end of "Mari Tamm " would move the surname to the first name.
-      allows_surplus = has_surplus and not (value is some(:text(text)) and @leaves_part_empty(text))
+      allows_surplus = @check_allows_surplus(purpose, stored, value)
       (head, tail) = cut.split(value, allows_surplus) else fail Reason.cannot_split
       spec start = stored
       spec first_value = head
@@ -338,47 +301,5 @@ pub fn Route.write(self, purpose: Purpose, take value: Value?, edit stored: Reco
 
     // No client sent a default, so dropping it loses nothing.
     :retired(fixed) => if purpose is not :default and value != fixed.value { fail Reason.not_kept }
-  }
-}
-
-// Follows all of a split's cuts, since an inner one can't tell that the whole value has a surplus.
-fn Route.leaves_part_empty(self, text: Str) -> Bool {
-  claim result == @has_empty_part(text)
-
-  :split(cut, first, rest) = self else return false
-  (head, tail) = cut.halves(text) else return false
-  prove cut.divides(Value.text(text), Value.text(head), Value.text(tail), true)
-  if head.is_empty() or tail.is_empty() { return true }
-  if cut.is_last { return false }
-  if cut.surplus is some(:first) {
-    first.leaves_part_empty(head)
-  } else {
-    rest.leaves_part_empty(tail)
-  }
-}
-
-// A value is only cut with a surplus if the stored parts follow that pattern, as "Jaan" and
-// "van Dijk" don't. The inner cuts of a split may decide otherwise than the outermost, but if that
-// allowed no surplus, there's none left for them.
-fn Route.fits_surplus(self, stored: Record) -> Bool fails Reason {
-  claim if @is_readable(stored) { succeeds and result == @gives_parts_back(stored) }
-
-  :split(cut, first, rest) = self else return false
-
-  // A field that can be read has two parts that join.
-  prove if @is_readable(stored) {
-    (any head: Text, tail: Text {
-      first.means(stored, Value.text(head)) and rest.means(stored, Value.text(tail))
-    })
-      or (first.means(stored, none) and rest.means(stored, none))
-      or (first.means(stored, Value.null) and rest.means(stored, Value.null))
-  }
-
-  match cut.surplus {
-    none => false
-    some(:first) =>
-      cut.comes_off_whole(rest.read(stored)) and (cut.is_last or first.fits_surplus(stored))
-    some(:rest) =>
-      cut.comes_off_whole(first.read(stored)) and (cut.is_last or rest.fits_surplus(stored))
   }
 }

@@ -255,7 +255,7 @@ pub fn Version.field_for(self, stored_name: Str) -> Text? {
   }
 
   for field, path in @routes {
-    if path.reaches(stored_name) { return field }
+    if path.check_covers(stored_name) { return field }
   }
 
   none

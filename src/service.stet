@@ -10,12 +10,19 @@ import ./turn { Ticket }
 import ./unanswered
 
 const max_reply_bytes = 4 << 20
-const time_limit = 5s
+const exchange_time_limit = 5s  // Connecting gets this long, and then the service gets it afresh.
 
 pub type Failure =
   | not_sent  // The service didn't get the request. After the others, it may have carried it out.
   | hung_up   // It closed the connection before any of a reply came.
   | unusable  // It took too long, or its reply was cut short or can't be used.
+
+// The service closed the connection before any of a reply came.
+type HangUp {}
+
+HangUp is Shown {
+  fn text(self) -> LogLine { "it closed the connection" }
+}
 
 // Each exchange has a connection of its own. So a late reply can't be taken for the next one, and
 // the service can restart without the clients noticing.
@@ -86,23 +93,27 @@ pub fn ask(socket: Path, request: Request, ticket: Ticket) -> Reply fails Failur
       or protocol.parse_reply called
   }
 
-  (connection, began) = tasks.limit_waits(time_limit, () => connect(socket, ticket))
+  (connection, began) = tasks.limit_waits(exchange_time_limit, () => connect(socket, ticket))
 
   // The wait behind other requests isn't the service's time. If it were, a long queue would have
   // each write sent just too late to be answered.
-  time_left = began + time_limit - Clock.monotonic()
+  time_left = began + exchange_time_limit - Clock.monotonic()
   call = unanswered.Call(connection, request)
   reply = tasks.limit_waits(time_left, () => exchange(call.connection, request)) catch e {
     Log.line("no usable reply from the service: {e}")
-    if e is not error.Error { cause: :timed_out | :stopped, .. } { call.end() }
-    fail Failure.unusable
+    match e {
+      // The service may still be at work on the request, so the next write to the key has to wait.
+      error.Error { cause: :timed_out | :stopped, .. } => call.leave_unanswered()
+
+      // It has hung up or replied, however badly, so it's done.
+      else => call.end()
+    }
+
+    fail if e is HangUp(_) { Failure.hung_up } else { Failure.unusable }
   }
 
   call.end()
-  reply else {
-    Log.line("no usable reply from the service: it closed the connection")
-    fail Failure.hung_up
-  }
+  reply
 }
 
 // Returns the connection, and when this request's turn to connect came. The system keeps no order
@@ -152,13 +163,13 @@ pub spec fn fits(reply: Reply, request: Request) -> Bool {
       or (outcome.record is not none and outcome.revision is not none))
 }
 
-// Returns none if the service hangs up without replying. It may reject a long request after reading
-// just the start, so its reply is read while the request goes out.
-fn exchange(connection: net.Conn, request: Request) -> Reply? {
+// The service may reject a long request after reading just the start, so its reply is read while
+// the request goes out.
+fn exchange(connection: net.Conn, request: Request) -> Reply {
   (reply, is_sent) = tasks.all(
     () => {
       heard = receive(connection, request)
-      if heard is not some(:done(_)) { tasks.cancel_siblings() }
+      if heard is :error(_) { tasks.cancel_siblings() }
       heard
     },
     () => {
@@ -172,15 +183,15 @@ fn exchange(connection: net.Conn, request: Request) -> Reply? {
     },
   )
 
-  if reply is some(:done(_)) and not is_sent {
+  if reply is :done(_) and not is_sent {
     fail error.other("it accepted a request without reading all of it")
   }
 
   reply
 }
 
-fn receive(connection: net.Conn, request: Request) -> Reply? {
-  var came = try first_bytes(connection)
+fn receive(connection: net.Conn, request: Request) -> Reply {
+  var came = first_bytes(connection)
   var lines = streams.LineReader.new_fail_fast(max_reply_bytes + 1)  // It counts the newline.
   is_whole = lines.next_from_buffer(edit came, ended: false) catch _ {
     panic("one read is far shorter than the longest reply")
@@ -204,6 +215,7 @@ fn receive(connection: net.Conn, request: Request) -> Reply? {
 }
 
 // A service that ends with a request unread resets the connection, which is a hang-up too.
-fn first_bytes(connection: net.Conn) -> List<u8>? {
-  connection.next() catch error.Error { cause: :gone, .. } { none }
+fn first_bytes(connection: net.Conn) -> List<u8> {
+  came = connection.next() catch error.Error { cause: :gone, .. } { none }
+  came else fail HangUp {}
 }

@@ -5,7 +5,7 @@ import tasks
 import ./protocol { Request }
 import ./turn { Queues, Ticket }
 
-const time_limit = 30s
+const late_reply_time_limit = 30s  // It runs from when the write was sent.
 
 // The write's request has ended, and this ticket keeps its turn. It's lower than any request's.
 const stand_in: Ticket = 0
@@ -47,6 +47,9 @@ pub fn Call.end(take self) {
   @cancel_cleanup()
 }
 
+// Call this if the service is silent. Dropping the call runs its cleanup.
+pub fn Call.leave_unanswered(take self) { _ = take self }
+
 fn give_up(connection: net.ConnId, written_key: Text?, sent_at: MonotonicTime) {
   key = written_key else return Net.close(connection)
   Queues.join(:write(key), stand_in)
@@ -62,7 +65,7 @@ pub fn watch() {
       _place = turn.Place(:write(write.key), stand_in)
       connection = write.connection.into_owner()
       tasks.limit_waits(
-        write.sent_at + time_limit - Clock.monotonic(),
+        write.sent_at + late_reply_time_limit - Clock.monotonic(),
         () => skip_reply(connection),
       )
     },

@@ -267,7 +267,8 @@ fn Target.allow_for_doubt(self, why: Problem) -> Problem {
   }
 }
 
-// No other write to the key begins until the result is dropped.
+// No other write to the key begins until the result is dropped, or until later if the service is
+// silent. turn.stet has the whole life of a turn.
 fn Target.wait_for_turn(self) -> turn.Place fails Problem {
   claim if fails { missed_its_turn() }
 

@@ -149,13 +149,14 @@ test "a write keeps its turn until a whole line comes, the service hangs up or 3
   })
 }
 
-test "a write keeps its turn even if its task panics while the service has it" {
+test "a write keeps its turn even if its task panics, before or after it has been given up on" {
   scenarios.run(no_program, autostart: false, () => {
     sim.allow_panics(1)
+    delay = each(1s, 6s)
     kept = turn_kept_by(
       () => {
-        tasks.isolated(() => tasks.cancel_when(delete_k, () => {
-          _ = tasks.sleep(1s)
+        tasks.isolated(() => _ = tasks.all(delete_k, () => {
+          _ = tasks.sleep(delay)
           panic("it stands for running out of memory")
         })) catch tasks.StopReport(_) {}
       },

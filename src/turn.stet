@@ -1,9 +1,17 @@
 // Requests take turns at writing to a key, and at connecting to the service, in the order in which
-// the daemon started on them.
+// the daemon started on them. The turn belongs to the lowest ticket in a queue.
+//
+// A turn at a key goes like this:
+// 1. A write takes a Place in the key's queue, and waits until it's first (relay.stet).
+// 2. It makes all of its tries, and drops that Place when it has the answer for its client.
+// 3. If the service was silent on a try, a stand-in has joined the queue by then, and has the turn
+//    until the service is done with that write (unanswered.stet).
 import tasks
 
 // Each request has one, and an earlier request's is lower.
 pub type Ticket = Size
+
+const stand_in_ticket: Ticket = 0  // Requests' tickets begin at 1.
 
 pub type Goal = write(key: Text) | connect
 
@@ -64,6 +72,18 @@ pub unique type Place { pub readonly goal: Goal, pub readonly ticket: Ticket }
 pub fn Place.new(goal: Goal, ticket: Ticket) -> Place {
   Queues.join(goal, ticket)
   Place { goal, ticket }
+}
+
+// Returns a place that goes on holding a key's turn after the write that has it has left. Call this
+// while that write is still in the queue, so that the turn is never free in between. The stand-in's
+// ticket is lower than any request's, so nobody who's waiting gets ahead of it.
+//
+// All stand-ins can share that ticket because a key never has two. A write isn't tried again after
+// silence, and no other write begins until the stand-in has left.
+pub fn Place.stand_in(key: Str) -> Place {
+  goal = Goal.write(key)
+  Queues.join(goal, stand_in_ticket)
+  Place { goal, ticket: stand_in_ticket }
 }
 
 // Returns false if some earlier ticket is still in the queue when the time is up.

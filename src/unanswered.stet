@@ -3,18 +3,15 @@
 import net
 import tasks
 import ./protocol { Request }
-import ./turn { Queues, Ticket }
+import ./turn
 
 const late_reply_time_limit = 30s  // It runs from when the write was sent.
-
-// The write's request has ended, and this ticket keeps its turn. It's lower than any request's.
-const stand_in: Ticket = 0
 
 const added = tasks.Notify.new()
 
 pub shared port Unanswered = Backlog { add, next }
 
-pub data Write { connection: net.ConnId, key: Text, sent_at: MonotonicTime }
+pub data Write { connection: net.ConnId, stand_in: turn.Place, sent_at: MonotonicTime }
 
 pub type Backlog { writes: Deque<Write> = Deque() }
 
@@ -50,10 +47,11 @@ pub fn Call.end(take self) {
 // Call this if the service is silent. Dropping the call runs its cleanup.
 pub fn Call.leave_unanswered(take self) { _ = take self }
 
+// This runs inside `service.ask`, while the write's own place still has the turn. After a panic
+// it does too, since the newest cleanup runs first.
 fn give_up(connection: net.ConnId, written_key: Text?, sent_at: MonotonicTime) {
   key = written_key else return Net.close(connection)
-  Queues.join(:write(key), stand_in)
-  Unanswered.add(Write { connection, key, sent_at })
+  Unanswered.add(Write { connection, stand_in: turn.Place.stand_in(key), sent_at })
 }
 
 // Ends each unanswered write's turn when it's due. This runs until it's canceled.
@@ -62,7 +60,7 @@ pub fn watch() {
     max_tasks: tasks.unlimited,
     () => added.wait_for_item(() => Unanswered.next()),
     write => {
-      _place = turn.Place(:write(write.key), stand_in)
+      _stand_in = take write.stand_in  // The turn ends when this is dropped.
       connection = write.connection.into_owner()
       tasks.limit_waits(
         write.sent_at + late_reply_time_limit - Clock.monotonic(),

@@ -3,13 +3,12 @@
 import concurrent.futures
 import contextlib
 import json
-import os
 import random
 import socket
 import threading
 import time
 
-from harness import Client, daemon
+from harness import Client, accepted, daemon, listening, request_line
 
 OK = b'{"ok":true,"version":3,"revision":1,"record":{}}\n'
 
@@ -20,18 +19,15 @@ def busy_service(queue, before_reply):
     def serve():
         with contextlib.suppress(OSError):
             while True:
-                with listener.accept()[0] as peer, peer.makefile("rb") as lines:
+                with accepted(listener) as (peer, lines):
                     before_reply(json.loads(lines.readline()))
                     with contextlib.suppress(BrokenPipeError):
                         peer.sendall(OK)
 
-    with socket.socket(socket.AF_UNIX) as listener:
-        listener.bind("new.sock")
-        listener.listen(queue)
+    with listening(queue, timeout=None) as listener:
         threading.Thread(target=serve, daemon=True).start()
         yield
         listener.shutdown(socket.SHUT_RDWR)
-    os.remove("new.sock")
 
 
 def twenty_scripts():
@@ -60,13 +56,13 @@ def in_order(seed, queue, pause, *options):
             client.ask_line("nonsense")
         for at, (client, op) in enumerate(zip(clients, ops)):
             record = {"record": {}} if op in ["create", "update"] else {}
-            client.socket.sendall(json.dumps({"op": op, "key": str(at), **record}).encode() + b"\n")
+            client.send(request_line(op, str(at), **record))
             other.ask_line("nonsense")  # By this reply, the daemon has started on that request.
             if at == len(ops) // 2:
                 time.sleep(pause / 2)
         time.sleep(pause / 2)
         resumed.set()
-        replies = [json.loads(client.replies.readline()) for client in clients]
+        replies = [client.receive() for client in clients]
 
     # Those that the service had taken, or had in its queue, time out if it pauses for too long.
     assert all(reply["ok"] for reply in replies[queue + 2 if pause > 5 else 0:]), (seed, replies)

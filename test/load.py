@@ -1,16 +1,12 @@
 #!/usr/bin/env python3
 """The largest lines and batch, many connections, and updates that race with each other and with reloads."""
 import concurrent.futures
-import json
 import os
 import pathlib
 import signal
-import socket
 import time
 
-from harness import Client, daemon, report, service
-
-MIB = 1 << 20
+from harness import MIB, Client, daemon, report, request_line, service
 
 
 def largest_lines():
@@ -33,19 +29,16 @@ def largest_lines():
 
 def largest_batch():
     """All 16 MiB are sent before any reply is read. They're in version 2, to be counted apart."""
-    client, count = Client(), 16 * 1024
-    lines = [json.dumps({"version": 2, "op": "create", "key": f"b{i}", "record": {"email": i}})
-             for i in range(count)]
-    client.socket.sendall("".join(line.ljust(1023) + "\n" for line in lines).encode())
-    client.socket.shutdown(socket.SHUT_WR)
-    assert [json.loads(reply)["record"]["email"] for reply in client.replies] == list(range(count))
+    count = 16 * 1024
+    lines = [request_line("create", f"b{i}", version=2, record={"email": i}).ljust(1023) for i in range(count)]
+    assert [reply["record"]["email"] for reply in Client().ask_batch(lines)] == list(range(count))
 
 
 def many_connections():
     clients = [Client() for _ in range(500)]
     for client in clients:
-        client.socket.sendall(b'{"op":"get","key":"nobody"}\n')
-    assert all(json.loads(client.replies.readline())["error"] == "not_found" for client in clients)
+        client.send(request_line("get", "nobody"))
+    assert all(client.receive()["error"] == "not_found" for client in clients)
 
 
 def races(process):

@@ -6,20 +6,9 @@ import os
 import socket
 import time
 
-from harness import Client, daemon, report, service
+from harness import MIB, Client, accepted, daemon, listening, report, request_line, service
 
-MIB = 1 << 20
 pool = concurrent.futures.ThreadPoolExecutor()
-
-
-def listen():
-    if os.path.exists("new.sock"):
-        os.remove("new.sock")
-    listener = socket.socket(socket.AF_UNIX)
-    listener.bind("new.sock")
-    listener.listen()
-    listener.settimeout(30)
-    return listener
 
 
 def batch_across_restart():
@@ -27,9 +16,9 @@ def batch_across_restart():
     count, stored, written = 16 * 1024, {"revision": 1, "record": {"email": "m@example.ee"}}, []
 
     def serve_until(last_name):
-        with listen() as listener:
+        with listening() as listener:
             while True:
-                with listener.accept()[0] as peer, peer.makefile("rb") as lines:
+                with accepted(listener) as (peer, lines):
                     request = json.loads(lines.readline())
                     if request["op"] == "update":
                         if request["revision"] != stored["revision"]:
@@ -48,11 +37,10 @@ def batch_across_restart():
         time.sleep(2)
         serve_until(count - 1)
 
-    serving, client = pool.submit(serve), Client()
-    lines = [json.dumps({"op": "update", "key": "k", "record": {"nimi": f"Mari {i}"}}) for i in range(count)]
-    client.socket.sendall("".join(line.ljust(1023) + "\n" for line in lines).encode())
-    client.socket.shutdown(socket.SHUT_WR)
-    assert [json.loads(reply)["record"] for reply in client.replies] == [{"nimi": f"Mari {i}"} for i in range(count)]
+    serving = pool.submit(serve)
+    records = [{"nimi": f"Mari {i}"} for i in range(count)]
+    lines = [request_line("update", record=record).ljust(1023) for record in records]
+    assert [reply["record"] for reply in Client().ask_batch(lines)] == records
     serving.result()
     assert written == sorted([*range(count), 349]) and stored["record"]["email"] == "m@example.ee"
 
@@ -61,26 +49,26 @@ def many_waiting():
     os.remove("new.sock")
     clients = [Client() for _ in range(500)]
     for client in clients:
-        client.socket.sendall(b'{"op":"get","key":"nobody"}\n')
+        client.send(request_line("get", "nobody"))
     assert Client().ask_line("nonsense")["error"] == "bad_request"
     time.sleep(1)
     with service():
-        assert all(json.loads(client.replies.readline())["error"] == "not_found" for client in clients)
+        assert all(client.receive()["error"] == "not_found" for client in clients)
 
 
 def hang_up(name_size, reads, says):
     """Returns the client's reply, and whether its create was sent again, whole."""
     name = "x" * name_size
-    with listen() as listener:
+    with listening() as listener:
         reply = pool.submit(Client().ask, "create", record={"nimi": "A " + name})
-        with listener.accept()[0] as peer, peer.makefile("rb") as lines:
+        with accepted(listener) as (peer, lines):
             peer.recv(1, socket.MSG_PEEK)
             if reads:
                 lines.readline()
             peer.sendall(says)
         if says:
             return reply.result(4).get("error"), False
-        with listener.accept()[0] as peer, peer.makefile("rb") as lines:
+        with accepted(listener) as (peer, lines):
             is_whole = json.loads(lines.readline())["record"]["last_name"] == name
             peer.sendall(b'{"ok":true,"version":3}\n')
         return reply.result().get("error"), is_whole

@@ -2,26 +2,21 @@
 """Turns on real sockets: the longest write cut off as it's sent, and many writes to one key."""
 import concurrent.futures
 import json
-import os
-import socket
 import time
 
-from harness import Client, daemon, service
+from harness import MIB, Client, accepted, daemon, listening, request_line, service
 
-MIB = 1 << 20
 pool = concurrent.futures.ThreadPoolExecutor()
 
 
 def cut_off_write():
     """The service is too slow to read it. It then sees the end of its input, and hangs up."""
     key = "k" * (MIB - 100)
-    with socket.socket(socket.AF_UNIX) as listener:
-        listener.bind("new.sock")
-        listener.listen()
+    with listening() as listener:
         client = Client()
         assert client.ask("create", key, record={})["error"] == "outcome_unknown"
         reply = pool.submit(client.ask, "delete", key)
-        with listener.accept()[0] as peer, peer.makefile("rb") as lines:
+        with accepted(listener) as (peer, lines):
             peer.settimeout(3)
             assert not lines.readline().endswith(b"\n")
             time.sleep(0.5)
@@ -31,11 +26,10 @@ def cut_off_write():
                 assert False, "the delete didn't wait for its turn"
             except BlockingIOError:
                 listener.settimeout(30)
-        with listener.accept()[0] as peer, peer.makefile("rb") as lines:
+        with accepted(listener) as (peer, lines):
             assert json.loads(lines.readline())["op"] == "delete"
             peer.sendall(b'{"ok":true,"version":3}\n')
         assert reply.result()["ok"]
-    os.remove("new.sock")
 
 
 def many_writes():
@@ -44,9 +38,8 @@ def many_writes():
         Client().ask("create", record={})
         clients = [Client() for _ in range(500)]
         for at, client in enumerate(clients):
-            request = {"op": "update", "key": "k", "record": {"nimi": f"Mari {at}"}}
-            client.socket.sendall(json.dumps(request).encode() + b"\n")
-        replies = [json.loads(client.replies.readline()) for client in clients]
+            client.send(request_line("update", record={"nimi": f"Mari {at}"}))
+        replies = [client.receive() for client in clients]
         assert sorted(reply["revision"] for reply in replies) == list(range(2, 502))
         assert Client().ask("get") == max(replies, key=lambda reply: reply["revision"])
 

@@ -1,20 +1,38 @@
 import tasks
-import ./record
-
-// Returns a rules file whose version 1 has the fields a and b, and whose version 2 has these steps.
-fn with_steps(declared: Str) -> Text {
-  `{"version":1,"fields":["a","b"],"upgrades":[{"version":2,"steps":[` + declared + `]}]}`
+import ./record { Record }
+import ./written_rules {
+  add_step, default_step, file_dealt_out, file_with_rejections, file_with_steps, file_with_upgrades,
+  finer_step, rename_step, renumber_step, retire_step, split_step, surplus_step, three_way_step,
 }
 
-fn mistake_in(text: Str) -> Text {
-  _ = parse(text) catch e { return e.why }
+fn mistake_in(file: Str) -> Text {
+  _ = parse(file) catch e { return e.why }
   "none"
 }
 
-fn view(declared: Str, stored: Str) -> Text {
-  first = copy parse(with_steps(declared)).versions[1]
-  record.to_json(first.view(record.parse(json.parse(stored).root())))
+fn loads_within(memory: Int, file: Str) -> Bool {
+  tasks.isolated(limits: tasks.Limits { memory }, () => parse(file).newest > 0) catch _ { false }
 }
+
+fn first_version(declared: Str) -> Version { parse(file_with_steps(declared)).versions[1] }
+
+fn record_of(written: Str) -> Record { record.parse(json.parse(written).root()) }
+
+fn record_with_a(text: Str) -> Record { Map.of_pairs([("a", :text(text))]) }
+
+fn view(declared: Str, stored: Str) -> Text {
+  record.to_json(first_version(declared).view(record_of(stored)))
+}
+
+fn create(declared: Str, sent: Str) -> Text {
+  record.to_json(first_version(declared).create(record_of(sent)))
+}
+
+fn update(declared: Str, stored: Str, sent: Str) -> Text {
+  record.to_json(first_version(declared).update(record_of(stored), record_of(sent)))
+}
+
+fn names(count: Int) -> List<Text> { List.filled_by(count, at => "f{at}") }
 
 test "a name can be used again once it's free" {
   declared = `{"step":"rename","field":"a","to":"c"},{"step":"add","field":"a"}`
@@ -26,10 +44,11 @@ test "a stored field that the rules don't declare is hidden, even under an old n
 }
 
 test "a step that doesn't fit the fields is reported with its place" {
-  expect mistake_in(with_steps(`{"step":"rename","field":"x","to":"y"}`))
+  expect mistake_in(file_with_steps(`{"step":"rename","field":"x","to":"y"}`))
     == `version 2, step 1: there's no field "x"`
-  expect mistake_in(with_steps(`{"step":"add","field":"c"},{"step":"rename","field":"a","to":"c"}`))
-    == `version 2, step 2: there's already a field "c"`
+  expect mistake_in(
+    file_with_steps(`{"step":"add","field":"c"},{"step":"rename","field":"a","to":"c"}`)
+  ) == `version 2, step 2: there's already a field "c"`
 }
 
 test "versions are consecutive, and fields are listed once" {
@@ -41,25 +60,24 @@ test "versions are consecutive, and fields are listed once" {
 
 test "a misspelled step or setting isn't ignored" {
   step = each(`{"step":"renam","field":"a","to":"c"}`, `{"step":"add","field":"c","value":1}`)
-  expect mistake_in(with_steps(step)).contains("upgrades[0].steps[0]")
+  expect mistake_in(file_with_steps(step)).contains("upgrades[0].steps[0]")
 }
 
 test "a default follows the later steps" {
   declared =
     `{"step":"default","field":"c","value":[1.50, null]},{"step":"rename","field":"c","to":"d"}`
-  expect record.to_json(parse(with_steps(declared)).versions[1].create(Map()))
-    == `{"d":[1.50,null]}`
+  expect create(declared, `{}`) == `{"d":[1.50,null]}`
 }
 
 test "a remap that would merge two values is a mistake" {
   pairs = each(`[[1,"x"],[2,"x"]]`, `[[2,"y"],[2,"x"]]`)
-  expect mistake_in(with_steps(`{"step":"remap","field":"a","values":` + pairs + `}`))
+  expect mistake_in(file_with_steps(`{"step":"remap","field":"a","values":` + pairs + `}`))
     == `version 2, step 1: [2, "x"] repeats a value of an earlier pair`
 }
 
 test "a default that a later step can't translate is a mistake" {
   declared = `{"step":"default","field":"c","value":1},{"step":"remap","field":"c","values":[]}`
-  expect mistake_in(with_steps(declared)).starts_with("version 2, step 1: the default doesn't")
+  expect mistake_in(file_with_steps(declared)).starts_with("version 2, step 1: the default doesn't")
 }
 
 test "a value with no translation doesn't matter in a field that can't be seen" {
@@ -73,13 +91,6 @@ test "values can trade places" {
   expect view(declared, `{"a":null}`) == `{"a":0}`
 }
 
-const in_three = `{"step":"split","field":"a","into":["x","y","z"],"separator":" - "}`
-
-fn create(declared: Str, sent: Str) -> Text {
-  first = copy parse(with_steps(declared)).versions[1]
-  record.to_json(first.create(record.parse(json.parse(sent).root())))
-}
-
 test "a split is undone by a join" {
   (whole, parts) = each(
     (`{"a":"üks - kaks - kolm"}`, `{"x":"üks","y":"kaks","z":"kolm"}`),
@@ -87,14 +98,14 @@ test "a split is undone by a join" {
     (`{"a":null}`, `{"x":null,"y":null,"z":null}`),
     (`{}`, `{}`),
   )
-  expect create(in_three, whole) == parts
-  expect view(in_three, parts) == whole
+  expect create(three_way_step, whole) == parts
+  expect view(three_way_step, parts) == whole
 }
 
 test "a value with too few or too many parts, or that isn't a string, isn't split" {
   value =
     each(`""`, `"1 - 2"`, `"1 - 2 - 3 - 4"`, `"1 - - 2"`, `"1 - - 2 - 3"`, `7`, `["1","2","3"]`)
-  expect create(in_three, "\{\"a\":{value}}") fails version.Refusal {
+  expect create(three_way_step, "\{\"a\":{value}}") fails version.Refusal {
     field: "a",
     reason: :cannot_split,
   }
@@ -102,7 +113,7 @@ test "a value with too few or too many parts, or that isn't a string, isn't spli
 
 test "parts aren't joined unless all are strings" {
   stored = each(`{"x":"1","y":"2"}`, `{"x":null,"y":"2","z":"3"}`, `{"x":"1","y":2,"z":"3"}`)
-  expect view(in_three, stored) fails version.Refusal { field: "a", reason: :cannot_join }
+  expect view(three_way_step, stored) fails version.Refusal { field: "a", reason: :cannot_join }
 }
 
 test "a split needs a separator and two different fields" {
@@ -112,26 +123,11 @@ test "a split needs a separator and two different fields" {
     `{"step":"split","field":"a","into":["x","b"],"separator":" "}`,
     `{"step":"split","field":"a","into":["x","y"],"separator":""}`,
   )
-  expect parse(with_steps(step)) fails Mistake { .. }
-}
-
-fn update(declared: Str, stored: Str, sent: Str) -> Text {
-  first = copy parse(with_steps(declared)).versions[1]
-  before = record.parse(json.parse(stored).root())
-  record.to_json(first.update(before, record.parse(json.parse(sent).root())))
-}
-
-fn with_finer(field: Str, finer: Str) -> Text {
-  json.object()
-    .text("step", "remap")
-    .text("field", field)
-    .raw("values", `[["A","open"],["L","shut"]]`)
-    .raw("finer", finer)
-    .finish()
+  expect parse(file_with_steps(step)) fails Mistake { .. }
 }
 
 test "a finer code reads as its old value, and stays until that changes" {
-  declared = with_finer("a", `[["L","gone"],["L",null]]`)
+  declared = finer_step("a", `[["L","gone"],["L",null]]`)
   stored = each(`{"a":"gone"}`, `{"a":null}`)
   expect view(declared, stored) == `{"a":"L"}`
   expect update(declared, stored, `{"a":"L"}`) == stored
@@ -141,7 +137,7 @@ test "a finer code reads as its old value, and stays until that changes" {
 }
 
 test "a part keeps its finer code when another part changes" {
-  declared = "{in_three},{with_finer("y", `[["L","gone"]]`)}"
+  declared = "{three_way_step},{finer_step("y", `[["L","gone"]]`)}"
   expect update(declared, `{"x":"1","y":"gone","z":"3"}`, `{"a":"4 - L - 5"}`)
     == `{"x":"4","y":"gone","z":"5"}`
 }
@@ -155,15 +151,14 @@ test "a finer pair needs an old value that's listed, and a new one that isn't" {
     (`[["A",1],["L",1]]`, `["L", 1] repeats the new value of another pair`),
     (`[["L",1],["L",1]]`, `["L", 1] repeats the new value of another pair`),
   )
-  expect mistake_in(with_steps(with_finer("a", finer))) == "version 2, step 1: the finer pair {why}"
+  expect mistake_in(file_with_steps(finer_step("a", finer)))
+    == "version 2, step 1: the finer pair {why}"
 }
 
 test "finer codes that aren't a list of pairs are a mistake" {
   finer = each(`null`, `"gone"`, `["L","gone"]`, `[["L"]]`, `[["L","gone","dead"]]`)
-  expect mistake_in(with_steps(with_finer("a", finer))).contains("finer")
+  expect mistake_in(file_with_steps(finer_step("a", finer))).contains("finer")
 }
-
-fn with_surplus(written: Str) -> Text { in_three.trim_suffix("}") + `,"surplus":` + written + "}" }
 
 test "the surplus part gets the separators that the others don't need" {
   (surplus, parts) = each(
@@ -171,7 +166,7 @@ test "the surplus part gets the separators that the others don't need" {
     (`"y"`, `{"x":"1","y":"2 - 3","z":"4"}`),
     (`"z"`, `{"x":"1","y":"2","z":"3 - 4"}`),
   )
-  declared = with_surplus(surplus)
+  declared = surplus_step(surplus)
   expect create(declared, `{"a":"1 - 2 - 3 - 4"}`) == parts
   expect view(declared, parts) == `{"a":"1 - 2 - 3 - 4"}`
   expect create(declared, `{"a":null}`) == `{"x":null,"y":null,"z":null}`
@@ -184,24 +179,19 @@ test "the surplus part gets the separators that the others don't need" {
 
 test "stored parts that are null or missing fit a surplus" {
   stored = each(`{}`, `{"x":null,"y":null,"z":null}`)
-  expect update(with_surplus(`"y"`), stored, `{"a":"1 - 2 - 3 - 4"}`)
+  expect update(surplus_step(`"y"`), stored, `{"a":"1 - 2 - 3 - 4"}`)
     == `{"x":"1","y":"2 - 3","z":"4"}`
 }
 
 test "a surplus has to name one of the parts" {
   surplus = each(`"a"`, `"b"`, `""`, `null`, `0`, `["x"]`)
-  expect mistake_in(with_steps(with_surplus(surplus))).contains("surplus")
-}
-
-fn retire(field: Str, value: Str? = none) -> Text {
-  step = json.object().text("step", "retire").text("field", field)
-  (if value is some(written) { step.raw("value", written) } else { step }).finish()
+  expect mistake_in(file_with_steps(surplus_step(surplus))).contains("surplus")
 }
 
 test "a retired field reads as its value, and can be sent as that and as nothing else" {
   values: List<Str?> = [none, `null`, `"1"`, `1`, `1.0`, `{"x":1,"y":2}`, `{"y":2,"x":1}`]
   (fixed, given) = (each(values), each(values))
-  declared = retire("a", fixed)
+  declared = retire_step("a", fixed)
   sent = if given is some(value) { "\{\"a\":{value},\"b\":2}" } else { `{"b":2}` }
   if given == fixed {
     expect view(declared, `{"b":2}`) == sent
@@ -213,43 +203,43 @@ test "a retired field reads as its value, and can be sent as that and as nothing
 }
 
 test "what the service still has of a retired field is hidden, and isn't erased" {
-  declared = retire("a", `"EE"`)
+  declared = retire_step("a", `"EE"`)
   expect view(declared, `{"a":"LV"}`) == `{"a":"EE"}`
   expect update(declared, `{"a":"LV"}`, `{"a":"EE","b":2}`) == `{"a":"LV","b":2}`
 }
 
 test "a default is dropped where it's retired, and its other parts are stored" {
-  splitting = split_field("c", ["d", "e"])
-  declared = "{default_field("c", "1 2")},{splitting},{retire("e", each(none, `"2"`, `"3"`))}"
+  splitting = split_step("c", ["d", "e"])
+  declared = "{default_step("c", "1 2")},{splitting},{retire_step("e", each(none, `"2"`, `"3"`))}"
   expect create(declared, `{}`) == `{"d":"1"}`
 }
 
 test "a default has to get as far as the step that retires it" {
-  declared = "{default_field("c", "X")},{with_finer("c", "[]")},{retire("c")}"
-  expect mistake_in(with_steps(declared)).starts_with("version 2, step 1: the default doesn't")
+  declared = "{default_step("c", "X")},{finer_step("c", "[]")},{retire_step("c")}"
+  expect mistake_in(file_with_steps(declared)).starts_with("version 2, step 1: the default doesn't")
 }
 
 test "a record can be created with a retired part, though an empty one can't be read" {
-  declared = "{with_surplus(`"y"`)},{retire("z", `"EE"`)}"
+  declared = "{surplus_step(`"y"`)},{retire_step("z", `"EE"`)}"
   expect create(declared, `{"a":"1 - 2 - 3 - EE"}`) == `{"x":"1","y":"2 - 3"}`
   expect create(declared, `{}`) fails version.Refusal { field: "a", reason: :not_kept }
   expect view(declared, `{}`) fails version.Refusal { field: "a", reason: :cannot_join }
 }
 
 test "a field that's retired as a finer code can be sent back, but a create goes by the values" {
-  declared = "{with_finer("a", `[["L","gone"]]`)},{retire("a", `"gone"`)}"
+  declared = "{finer_step("a", `[["L","gone"]]`)},{retire_step("a", `"gone"`)}"
   expect view(declared, `{}`) == `{"a":"L"}` and update(declared, `{}`, `{"a":"L"}`) == `{}`
   expect create(declared, `{"a":"L"}`) fails version.Refusal { field: "a", reason: :not_kept }
 }
 
 test "a retire counts as a step, and doesn't make up for too many fields before it" {
-  expect mistake_in(dealt_out(names(1000), [retire("f0"), add_field(0)], 1)) == "none"
-  expect mistake_in(dealt_out(names(1000), [add_field(1000), retire("f0")], 1))
+  expect mistake_in(file_dealt_out(names(1000), [retire_step("f0"), add_step("f0")], 1)) == "none"
+  expect mistake_in(file_dealt_out(names(1000), [add_step("f1000"), retire_step("f0")], 1))
     == "version 2, step 1: there are more than 1,000 fields"
 
-  churn = List.filled_by(2001, at => if at % 2 == 0 { retire("f0") } else { add_field(0) })
-  expect mistake_in(dealt_out(["f0"], churn[..2000], 1)) == "none"
-  expect mistake_in(dealt_out(["f0"], churn, 1)) == "there are more than 2,000 steps in all"
+  churn = List.filled_by(2001, at => if at % 2 == 0 { retire_step("f0") } else { add_step("f0") })
+  expect mistake_in(file_dealt_out(["f0"], churn[..2000], 1)) == "none"
+  expect mistake_in(file_dealt_out(["f0"], churn, 1)) == "there are more than 2,000 steps in all"
 }
 
 // With so few names, generated steps often name a field that's missing, or one that's taken.
@@ -266,24 +256,19 @@ type Drafts = List<Draft> where it.size <= 5
 
 // Returns the step as it's written, the fields that it needs and the ones that it makes.
 fn Draft.written(self) -> (Text, List<Name>, List<Name>) {
-  (step, field, needs, makes): (json.Writer, Name, List<Name>, List<Name>) = match self {
-    :rename(from, to) =>
-      (json.object().text("step", "rename").text("to", to.name), from, [from], [to])
-    :add(added) => (json.object().text("step", "add"), added, [], [added])
-    :remap(same) => (json.object().text("step", "remap").raw("values", "[]"), same, [same], [same])
-    :split(whole, first, second) => {
-      cut = json.object().text("step", "split").text("separator", " ")
-      (cut.texts("into", [first.name, second.name]), whole, [whole], [first, second])
-    }
-    :retire(gone) => (json.object().text("step", "retire"), gone, [gone], [])
+  match self {
+    :rename(from, to) => (rename_step(from.name, to.name), [from], [to])
+    :add(added) => (add_step(added.name), [], [added])
+    :remap(same) => (renumber_step(same.name, 0), [same], [same])
+    :split(whole, first, second) =>
+      (split_step(whole.name, [first.name, second.name]), [whole], [first, second])
+    :retire(gone) => (retire_step(gone.name), [gone], [])
   }
-
-  (step.text("field", field.name).finish(), needs, makes)
 }
 
 // A panic here would end the daemon in a reload.
 test "any steps either load or are reported at the first that doesn't fit" (drafts: Drafts) {
-  file = with_steps(drafts.map(draft => draft.written().0).join(","))
+  file = file_with_steps(drafts.map(draft => draft.written().0).join(","))
   var fields = Set.of([Name.a, :b])
   for at, draft in drafts {
     (_, needs, makes) = draft.written()
@@ -297,7 +282,7 @@ test "any steps either load or are reported at the first that doesn't fit" (draf
 }
 
 test "a file that's cut off anywhere is a mistake" {
-  file = with_steps(in_three)
+  file = file_with_steps(three_way_step)
   for size in 0..file.size { expect parse(file[..size]) fails Mistake { .. } }
 }
 
@@ -306,34 +291,9 @@ test "version numbers start at 1 and can't overflow" {
   expect parse(`{"fields":[],"upgrades":[],"version":` + number + "}") fails Mistake { .. }
 }
 
-// Returns a rules file with the fields a and b, and an upgrade for each of these steps.
-fn with_upgrades(declared: [Text]) -> Text { dealt_out(["a", "b"], declared, declared.size) }
-
-// Returns a rules file whose steps are spread evenly over this many upgrades.
-fn dealt_out(fields: [Text], declared: [Text], count: Int) -> Text {
-  upgrades = List.filled_by(count, at => {
-    share = declared[at * declared.size / count..(at + 1) * declared.size / count]
-    json.object().put("version", at + 2).raw_list("steps", share).finish()
-  })
-
-  json.object().put("version", 1).texts("fields", fields).raw_list("upgrades", upgrades).finish()
-}
-
-fn renumber(field: Str, codes: Int) -> Text {
-  pairs = List.filled_by(codes, code => "[{code},{code + 1}]")
-  json.object().text("step", "remap").text("field", field).raw_list("values", pairs).finish()
-}
-
-fn add_field(number: Int) -> Text {
-  json.object().text("step", "add").text("field", "f{number}").finish()
-}
-
-fn loads_within(memory: Int, file: Str) -> Bool {
-  tasks.isolated(limits: tasks.Limits { memory }, () => parse(file).newest > 0) catch _ { false }
-}
-
 test "a long list of codes doesn't take its memory again for each earlier version" {
-  file = with_upgrades(List.filled_by(100, at => add_field(at)) + [renumber("a", 5000)])
+  file =
+    file_with_upgrades(List.filled_by(100, at => add_step("f{at}")) + [renumber_step("a", 5000)])
   expect loads_within(16 << 20, file)
 }
 
@@ -346,46 +306,27 @@ test "rules take memory in proportion to their file, wherever the codes are" (hi
   for stretch in history {
     for at in 0..20 {
       declared.push(match stretch {
-        :renumbers_a => renumber("a", 200)
-        :renumbers_b => renumber("b", 200)
-        :renumbers_a_once if at == 0 => renumber("a", 4000)
-        :adds | :renumbers_a_once => add_field(declared.size)
+        :renumbers_a => renumber_step("a", 200)
+        :renumbers_b => renumber_step("b", 200)
+        :renumbers_a_once if at == 0 => renumber_step("a", 4000)
+        :adds | :renumbers_a_once => add_step("f{declared.size}")
       })
     }
   }
 
-  file = with_upgrades(declared)
+  file = file_with_upgrades(declared)
   expect loads_within((2 << 20) + 100 * file.size, file)
 }
 
-fn with_rejections(written: Str) -> Text {
-  `{"version":1,"fields":["a"],"upgrades":[],"rejections":` + written + "}"
-}
-
 test "rejections are optional, and are loaded as they're written" (words: List<Text>) {
-  expect parse(with_steps("")).rejections.is_empty()
-  expect parse(with_rejections(json.encode(words))).rejections == Set.of(words)
+  expect parse(file_with_steps("")).rejections.is_empty()
+  expect parse(file_with_rejections(json.encode(words))).rejections == Set.of(words)
 }
 
 test "rejections that aren't a list of strings are a mistake" {
   written = each(`"invalid"`, `[7]`, `null`, `[null]`, `["invalid",["busy"]]`, `{"invalid":true}`)
-  expect mistake_in(with_rejections(written)).contains("rejections")
+  expect mistake_in(file_with_rejections(written)).contains("rejections")
 }
-
-fn split_field(field: Str, into: [Text], separator: Str = " ") -> Text {
-  json.object()
-    .text("step", "split")
-    .text("field", field)
-    .texts("into", into)
-    .text("separator", separator)
-    .finish()
-}
-
-fn default_field(field: Str, value: Str) -> Text {
-  json.object().text("step", "default").text("field", field).text("value", value).finish()
-}
-
-fn names(count: Int) -> List<Text> { List.filled_by(count, at => "f{at}") }
 
 // The ways in which a version can come to have many fields.
 type Growth = listed | added | defaulted | split_at_once | split_in_turn
@@ -394,10 +335,10 @@ type Growth = listed | added | defaulted | split_at_once | split_in_turn
 fn Growth.written(self, count: Int) -> (List<Text>, List<Text>) {
   match self {
     :listed => (["a"] + names(count), [])
-    :added => (["a"], List.filled_by(count, at => add_field(at)))
-    :defaulted => (["a"], names(count).map(name => default_field(name, "x")))
-    :split_at_once => (["a", "b"], [split_field("b", names(count))])
-    :split_in_turn => (["a"], names(count).map(name => split_field("a", [name, "a"])))
+    :added => (["a"], List.filled_by(count, at => add_step("f{at}")))
+    :defaulted => (["a"], names(count).map(name => default_step(name, "x")))
+    :split_at_once => (["a", "b"], [split_step("b", names(count))])
+    :split_in_turn => (["a"], names(count).map(name => split_step("a", [name, "a"])))
   }
 }
 
@@ -405,13 +346,13 @@ test "a file loads if it's within every limit, and otherwise one that it passed 
   set_time_limit(120s)
   (upgrades, step_count, field_count) = (each(1, 500, 501), each(2000, 2001), each(1000, 1001))
   (fields, growing) = each(Growth.all).written(field_count - 1)
-  declared = growing + List.filled(step_count - growing.size, renumber("a", 1))
+  declared = growing + List.filled(step_count - growing.size, renumber_step("a", 1))
   var passed = List<Text>()
   if upgrades > 500 { passed.push("more than 500 upgrades") }
   if step_count > 2000 { passed.push("more than 2,000 steps") }
   if field_count > 1000 { passed.push("more than 1,000 fields") }
 
-  why = mistake_in(dealt_out(fields, declared, upgrades))
+  why = mistake_in(file_dealt_out(fields, declared, upgrades))
   expect if passed.is_empty() { why == "none" } else { passed.any(limit => why.contains(limit)) }
 }
 
@@ -422,12 +363,12 @@ test "a value takes memory in proportion to its size, however it's split" (goes_
   var declared = List<Text>(), whole = "x".repeat(100_000)
   for at, name in names(200) {
     is_left = goes_left[at % goes_left.size]
-    declared.insert(0, split_field("a", if is_left { ["a", name] } else { [name, "a"] }, "<{at}>"))
+    declared.insert(0, split_step("a", if is_left { ["a", name] } else { [name, "a"] }, "<{at}>"))
     whole = if is_left { "{whole}<{at}>" } else { "<{at}>{whole}" }
   }
 
-  spoken = copy parse(with_steps(declared.join(","))).versions[1]
-  (first, second) = (with_a(whole), with_a(whole.replace("x", "y")))
+  spoken = first_version(declared.join(","))
+  (first, second) = (record_with_a(whole), record_with_a(whole.replace("x", "y")))
   seen = tasks.isolated(
     limits: tasks.Limits { memory: 2 << 20 },
     () => spoken.view(spoken.update(spoken.create(first), second)),
@@ -435,12 +376,10 @@ test "a value takes memory in proportion to its size, however it's split" (goes_
   expect seen == second
 }
 
-fn with_a(text: Str) -> record.Record { Map.of_pairs([("a", :text(text))]) }
-
 test "a separator may have 100 bytes, however few characters that is" {
   longest = each("-".repeat(100), "õ".repeat(50))
-  expect mistake_in(with_steps(split_field("a", ["c", "d"], longest))) == "none"
-  expect mistake_in(with_steps(split_field("a", ["c", "d"], longest + "-")))
+  expect mistake_in(file_with_steps(split_step("a", ["c", "d"], longest))) == "none"
+  expect mistake_in(file_with_steps(split_step("a", ["c", "d"], longest + "-")))
     .contains("more than 100 bytes")
 }
 
@@ -460,20 +399,20 @@ test "rules take memory in proportion to their file, whichever text is long" {
   long = "x".repeat(200_000)
   place = each(Place.all)
   step = match place {
-    :field => add_field(-1)
-    :new_name => json.object().text("step", "rename").text("field", "a").text("to", long).finish()
-    :added => json.object().text("step", "add").text("field", long).finish()
-    :default_name => default_field(long, "x")
-    :default_value => default_field("c", long)
-    :part => split_field("a", ["c", long])
-    :code => renumber("a", 1).replace("[0,", "[\"{long}\",")
-    :finer_code => with_finer("a", "[[\"L\",\"{long}\"]]")
-    :retired_value => retire("a", json.quote(long))
+    :field => add_step("c")
+    :new_name => rename_step("a", long)
+    :added => add_step(long)
+    :default_name => default_step(long, "x")
+    :default_value => default_step("c", long)
+    :part => split_step("a", ["c", long])
+    :code => renumber_step("a", 1).replace("[0,", "[\"{long}\",")
+    :finer_code => finer_step("a", "[[\"L\",\"{long}\"]]")
+    :retired_value => retire_step("a", json.quote(long))
   }
 
   // No two versions have the same fields or defaults.
-  var declared = names(100).map(name => default_field(name, "x"))
+  var declared = names(100).map(name => default_step(name, "x"))
   declared.insert(each(0, 100), step)
-  file = dealt_out([if place is :field { long } else { "b" }, "a"], declared, 101)
+  file = file_dealt_out([if place is :field { long } else { "b" }, "a"], declared, 101)
   expect loads_within((2 << 20) + 20 * file.size, file)
 }

@@ -141,13 +141,10 @@ Both sockets carry one JSON object on each line. A request has `version`, `op` a
 | `update` | `record`, which replaces all that the client's version can see, and optionally `revision` |
 | `delete` | optionally `revision` |
 
-A delete takes the whole record in any version, with the fields that its client can't see.
-
 A `revision` makes the write conditional. It can be left out, but can't be null.
 
 A reply is `{"ok":true,"version":1,"revision":2,"record":{…}}`, with no revision or record after a
-delete, or `{"ok":false,"error":"…"}`, which may have a `field` and a `message`. Any other member of
-a service's error is dropped.
+delete, or `{"ok":false,"error":"…"}`, which may have a `field` and a `message`.
 
 | `"error"` | What it means |
 |-|-|
@@ -161,6 +158,33 @@ For an update, the daemon reads the stored record, merges the client's fields in
 at the revision that it read. **So the service has to answer `conflict` to a write that names any
 revision but the current one, never use a key's revision twice, even after a restart, and reject a
 `create` of a key that exists.**
+
+## Known limits
+- **A version doesn't limit access.** Whoever may open the old socket can send the newest `version`, and
+  so read and change every field. Keep `--allow` narrow.
+- **A delete takes the whole record,** even one that its client can't read. So an old script that updates
+  by a delete and a create erases the newer fields.
+- **The rest of a batch is dropped** if its client hangs up, or leaves a full socket unread for 60 seconds.
+  A script that reads steadily but slowly, such as one reply a second, can meet that limit too.
+- **One caller can shut the others out** by leaving connections open. A limit of 1,024 open files has room
+  for about 450 clients.
+- **Each unanswered write holds an open file for up to 30 seconds,** on top of those that clients hold.
+- **Large batches and replies need memory.** Three batches of 8 MB at once finished with 64 MB but not with
+  32 MB, and 200 replies of 4 MiB at once took 1 GB. Running out closes a connection with no reply.
+- **A record of over 4 MiB can't be read or updated,** even if most of it is in a hidden field. The client
+  is only told that the service didn't answer.
+- **The daemon connects anew for each read and write,** so a service that's slow to set up a connection
+  slows every request.
+- **A waiting request keeps its rules.** If the service comes back in a newer version, that request gets
+  `wrong_version`, even if the new rules are already loaded.
+- **A service's error loses its other members,** such as `retry_after`, and one about the `key` arrives
+  with `"newer_field":"key"`.
+- **The report can be out of date with no warning** while the counts can't be saved. Only the daemon's
+  log says so.
+- **A rules file that's overwritten in place** isn't reloaded until SIGHUP if it keeps its size and
+  modification time. Rename the new file over the old one instead.
+- **The process that becomes the daemon mustn't open the service's socket.** If a launcher listens on it
+  and then runs the daemon by `exec`, the service is taken for the daemon, and requests get `unavailable`.
 
 ## What's proved, and what's tested
 The proofs hold for any loaded rules and any replies from the service:

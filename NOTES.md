@@ -36,7 +36,8 @@
   declare is left out of replies and kept by updates, even in the newest version.
 - An update is refused if the stored record can't be read in the client's version, since it would
   overwrite a value that the client never saw.
-- An update erases a visible field that it leaves out, and adds no defaults.
+- An update erases a visible field that it leaves out, and adds no defaults. A value that it sends back
+  as it reads is accepted, even if it wouldn't split.
 - An update with no `revision` is tried up to 20 times while others are writing, and then gets
   `conflict`. Among the fields that both can see, the last writer wins.
 - A missing field stays missing through every step but a `retire` that has a `value`. A split turns
@@ -88,7 +89,8 @@
 ### Counts
 - Only declared fields are counted by name. A version that's dropped from the rules goes on being
   counted if it had been used, and any other unknown version counts with the bad lines.
-- An `outcome_unknown` isn't counted as a refusal, even if it names a `field`.
+- The daemon's `refused` and `unknown_version` count as refusals. An `outcome_unknown` doesn't, even if
+  it names a `field`.
 - A line that's never finished counts as a bad line, whatever ended its connection. But the
   dropped rest of a batch isn't counted at all, even if it ends in such a line.
 - A crash loses up to 5 seconds of counts. A failed save is logged and tried again, but damaged counts

@@ -1,34 +1,88 @@
 # Old Client Interpreter
 
-A Linux daemon that lets old local clients keep using an upgraded registry service. It listens on
-the old Unix socket, translates each request by the steps in a rules file, and translates the reply
-back. If a value has no faithful translation, it refuses the request and names the field.
+This is a Linux daemon that lets old scripts keep using a registry service after it has been upgraded.
+It listens on the Unix socket that the scripts already use, translates each request for the new service,
+and translates the reply back. You describe each upgrade in a rules file, as steps that rename, split,
+remap, add or retire fields.
+
+If a value has no faithful translation, the daemon refuses the request and names the field. An old
+script's update never erases a newer field that it can't see. A report shows which versions and fields
+are still in use, so that you know when one can be dropped.
 
 ## Try it
-demo/ has rules for three versions, a stand-in for the service, and a small client.
+You need Stet and Python 3. The folder demo/ has a stand-in for the service, a small client, and rules for
+three versions. In version 1, a person has a `nimi` (name) and an `olek` (status). The service speaks
+version 3, which has a first and a last name, and an e-mail address.
 
-    stet build
-    mkdir -p run && cd run
-    ../demo/registry.py new.sock &
-    ../tmp/main serve --listen old.sock --service new.sock --rules ../demo/rules.json --state state &
-    sleep 1
+From the top of the project, build the daemon, and start the service and the daemon.
 
-A new client makes a record, and an old one closes it. The e-mail address, which version 1 can't
-see, is still there afterward.
+```sh
+stet build
+mkdir -p run && cd run
+../demo/registry.py new.sock &
+../tmp/main serve --listen old.sock --service new.sock --rules ../demo/rules.json --state state &
+sleep 1
+```
 
-    ../demo/ask.py new.sock '{"version":3,"op":"create","key":"1","record":{"first_name":"Mari","last_name":"Tamm","status":"active","email":"mari@example.ee"}}'
-    ../demo/ask.py old.sock '{"version":1,"op":"update","key":"1","record":{"nimi":"Mari Tamm","olek":"L"}}'
-    ../demo/ask.py new.sock '{"version":3,"op":"get","key":"1"}'
+A new client creates a record, straight at the service. An old client then closes it through the daemon,
+and the new client reads it again.
 
-This name could be split in two ways, so it's refused, with `"field":"nimi"`.
+```sh
+../demo/ask.py new.sock '{"version":3,"op":"create","key":"1","record":{"first_name":"Mari","last_name":"Tamm","status":"active","email":"mari@example.ee"}}'
+../demo/ask.py old.sock '{"version":1,"op":"update","key":"1","record":{"nimi":"Mari Tamm","olek":"L"}}'
+../demo/ask.py new.sock '{"version":3,"op":"get","key":"1"}'
+```
 
-    ../demo/ask.py old.sock '{"version":1,"op":"create","key":"2","record":{"nimi":"Jaan Peeter Kask"}}'
+The last reply shows that the status has changed, and that the address is still there.
 
-Stop both, see what was used, and check a rules file.
+```
+{"ok":true,"version":3,"revision":1,"record":{"first_name":"Mari","last_name":"Tamm","status":"active","email":"mari@example.ee"}}
+{"ok":true,"version":1,"revision":2,"record":{"nimi":"Mari Tamm","olek":"L"}}
+{"ok":true,"version":3,"revision":2,"record":{"first_name":"Mari","last_name":"Tamm","status":"closed","email":"mari@example.ee"}}
+```
 
-    kill $(jobs -p); wait
-    ../tmp/main report --rules ../demo/rules.json --state state
-    ../tmp/main check --rules ../demo/rules.json
+This name could be split in two ways, so the daemon refuses it.
+
+```sh
+../demo/ask.py old.sock '{"version":1,"op":"create","key":"2","record":{"nimi":"Jaan Peeter Kask"}}'
+```
+
+```
+{"ok":false,"error":"refused","field":"nimi","message":"the value doesn't split into the new fields in exactly one way"}
+```
+
+Stop both programs, and see what was used. Your times and user id will differ.
+
+```sh
+kill $(jobs -p); wait
+../tmp/main report --rules ../demo/rules.json --state state
+```
+
+```
+Counted since 2027-01-07T17:00:00Z
+
+Version 1 (old): 2 requests, 1 refused, last at 2027-01-07T17:00:01Z
+  uid 1000: 2 requests
+  field  sent  returned  refused  last used
+  nimi      2         1        1  2027-01-07T17:00:01Z
+  olek      1         1        0  2027-01-07T17:00:01Z
+
+Version 2 (old): not used
+
+Version 3 (current): not used
+```
+
+Before you put a rules file in force, `check` says what's wrong with it, or lists each version's fields.
+
+```sh
+../tmp/main check --rules ../demo/rules.json
+```
+
+```
+version 1: nimi, olek
+version 2: name, status, email, country
+version 3: first_name, last_name, status, email, country
+```
 
 ## Running it
 - **Reloading.** The rules are read again at SIGHUP, and within a few seconds of a change to the
@@ -42,7 +96,7 @@ Stop both, see what was used, and check a rules file.
 - **Stopping.** SIGTERM or SIGINT gives the requests that have fully arrived up to 15 seconds to finish.
 
 ### Writes to one key take turns
-They go in the order in which the daemon starts on them, whatever their connection. A turn lasts until
+Writes to one key go in the order in which the daemon starts on them, whatever their connection. A turn lasts until
 the daemon has stopped trying that write and the service has answered it or hung up, even if its client
 has gone or been told `outcome_unknown`. A `get`, or a write to another key, doesn't wait for it.
 
@@ -132,7 +186,8 @@ dropped. A later step may use the name again, for an unrelated field. If the ser
 field in a record, it's hidden, and updates leave it there.
 
 ## The protocol
-Both sockets carry one JSON object on each line. A request has `version`, `op` and `key`.
+Both sockets carry one JSON object on each line, and there's one kind of record. A request has `version`,
+`op` and `key`.
 
 | `"op"` | Its other members |
 |-|-|
@@ -142,6 +197,9 @@ Both sockets carry one JSON object on each line. A request has `version`, `op` a
 | `delete` | optionally `revision` |
 
 A `revision` makes the write conditional. It can be left out, but can't be null.
+
+**Warning: an update with no `revision` puts back every value that it sends,** even if someone has changed
+how that field reads since the client's own `get`. Have scripts send `revision` where they can.
 
 A reply is `{"ok":true,"version":1,"revision":2,"record":{…}}`, with no revision or record after a
 delete, or `{"ok":false,"error":"…"}`, which may have a `field` and a `message`.
@@ -154,10 +212,15 @@ delete, or `{"ok":false,"error":"…"}`, which may have a `field` and a `message
 | `outcome_unknown` | A write may have been made, and won't be tried any more. The service didn't answer one of its tries, or gave the error in `service_error`, which isn't a known rejection. A `field` with no `service_error` is one for which an update's next try was refused. |
 | any other | It's the service's own: a rejection of a write, or any error in answer to a `get` or to the read before an update. Nothing was changed. |
 
+## What the service has to do
 For an update, the daemon reads the stored record, merges the client's fields into it, and writes it
-at the revision that it read. **So the service has to answer `conflict` to a write that names any
-revision but the current one, never use a key's revision twice, even after a restart, and reject a
-`create` of a key that exists.**
+at the revision that it read. The daemon can't check the following, and hidden fields can be lost
+without it, so **check the real service before you go live.**
+
+- It answers `conflict` to a write that names any revision but the current one.
+- It never uses a key's revision twice, even after a delete or a restart.
+- It rejects a `create` of a key that exists.
+- It stores what it's sent, and changes nothing when it answers with a rejection.
 
 ## Known limits
 - **A version doesn't limit access.** Whoever may open the old socket can send the newest `version`, and
@@ -187,88 +250,41 @@ revision but the current one, never use a key's revision twice, even after a res
   and then runs the daemon by `exec`, the service is taken for the daemon, and requests get `unavailable`.
 
 ## What's proved, and what's tested
-The proofs hold for any loaded rules and any replies from the service:
-- **Hidden fields.** An update is written at the revision that the daemon has just read, and keeps
-  that revision's value for every field that the client can't see. A new record has just the loaded
-  defaults in those fields.
-- **Meaning.** A record that's created or updated translates back to exactly what the client
-  sent, so a retired field is only accepted with the value that it reads as. What a client changes is
-  stored by a remap's `values`, never as a finer code, and each cut is at the earliest or the latest
-  separator, as the loaded rules say. With no `surplus`, a new value that's cut at its one separator
-  couldn't have been cut in another way. A cut only uses a `surplus` if no part would be empty.
-- **Values that are sent back.** If an update sends a field, or one part of a split, just as it
-  reads now, what's stored for it stays, even a finer code. Sending back a whole record as it reads
-  now is never refused by the translation. "Now" is when the daemon reads the record for that update.
-  So if someone has changed how a field reads since the client's own `get`, an update with no
-  `revision` puts the earlier value back.
-- **Refusals.** The translation refuses a record if and only if a field is undeclared or has no
-  translation, and it names such a field. Such a record is never sent as a write.
-- **Replies.** `ok` means that the service accepted the translation of this very request. It has the
-  revision and record that the service replied with, or names the field that can't be read. A request
-  only fails for one of these reasons: its line didn't parse, its version is unknown, a field is at
-  fault, its `revision` is stale, its turn didn't come, the service couldn't be reached or gave no
-  usable reply, or the service replied with an error.
-- **Reloads.** A request takes the rules once, and it and its reply are translated by that set.
-  Only rules that loaded from the file without a mistake are put in force.
-- **Writes.** If the service's `ok` to a write arrives in time and can be used, the client gets
-  `ok`. Without that, even a write that was made gets `outcome_unknown`. Any other error means that
-  each try of the write was either rejected or never sent. A rejection, or an error in the read before
-  an update, only becomes `outcome_unknown` if an earlier try of the write went unanswered. An error
-  that has been read and parsed counts, even if the request didn't all go out.
-- **Turns.** A write's tries, and an update's reads, only begin once its wait for its key's
-  turn has succeeded, and before it gives that turn up. A `get` joins no key's queue. A request only
-  connects once its wait to connect has succeeded, and has one number in all its queues. The first
-  in a queue is the one with the lowest number. The rest is only tested.
-- **Retries.** Once the service has replied, the only thing that's tried again is an update
-  with no `revision`, after `conflict`. With no reply, a request is only sent again if none of it was
-  sent or the service hung up, and never when the time to retry for is 0. However many tries it takes,
-  it's counted once. But a write can still be made twice, as the warning above says.
-- **Counts.** A request that's answered adds one to its version, its user, and each declared
-  field that it sent, got back or was refused for, and to the refusals if the daemon answered
-  `refused` or `unknown_version`. No other count changes. A line that doesn't parse, or whose version
-  is neither served nor counted yet, adds one to the bad lines instead.
+`stet prove` proves the following, for any loaded rules and any replies from the service.
 
-The proofs stop here:
-- They begin at the parsed request and reply, and end at the call that writes each as JSON.
-- They don't say that every line gets an answer. A daemon that's full turns clients away, and the rest
-  of a batch is dropped if its client hangs up or doesn't read for 60 seconds. A panic, or running out
-  of memory, closes that connection with no reply, and may leave the request uncounted.
-- They take the service at its word: that it rejects a stale revision and a `create` of a key that
-  exists, never uses a key's revision twice, and stores what it's sent, and that a rejection means that
-  it changed nothing.
-- They're about one request at a time, so they don't say in what order writes take effect.
+- An update is written at the revision that was just read. It keeps that revision's hidden fields, and
+  what's stored for each value that's sent back as it reads.
+- What's written translates back to exactly what the client sent. With no `surplus`, a value is only cut
+  in two if there's just one way to do it.
+- The translation refuses a record if and only if a field is undeclared or has no translation. It names
+  such a field, and that record isn't written.
+- A request and its reply use the same rules, and only rules that loaded without a mistake are put in force.
+- `ok` means that the service accepted this very request. Any error but `outcome_unknown` means that every
+  try of a write was rejected or never sent.
+- A request is only sent again if it didn't go out or the service hung up, and never without
+  `--retry-for`. The one exception is an update with no `revision`, after a `conflict`.
+- A write is only sent after its wait for its key's turn has succeeded, and before it gives that turn up.
+- A request in a known version that's answered is counted once, under its version, its user and the
+  declared fields that it used.
 
-These are checked as the program runs: that a rules file is within the limits and its steps fit its
-fields, and that the service's reply is in the version that was asked for, with a record and a
-revision after a `get`.
+The proofs begin after a line has been parsed, and end before one is written. They're about one request
+at a time, and they trust the service to do what's listed above. They don't say that every line gets an
+answer: a panic closes that connection with no reply, and may leave its request uncounted.
 
-These are only tested:
-- That the loaded rules are the ones that the file declares, and so which fields a version can see,
-  and what its defaults, pairs, finer codes, separators, surpluses, retired values and rejections are.
-  Every version of a generated file is compared with a model that follows the steps one at a time.
-- That the cuts of a split into three parts or more add up to the rule above, including when stored
-  parts don't fit its `surplus`. The proofs take one cut at a time. Splits into two to four parts are
-  tried on every short string of two letters, with the surplus in each part and in none.
-- That a wait for a turn ends when it should, and how long an unanswered write keeps its turn.
-  Generated writes, stalls and silences are compared with a model that makes one write at a time.
-- That requests reach a busy service in order, which takes real sockets.
-- That an error is read whatever the service does with the rest of the request.
-- Reading and writing JSON, including an error's word, `field` and `message`, and refusing a null
-  `revision`.
-- That a conflict is retried at all, and 20 times at most, and the limits on time and size.
-- That a batch is passed on in order, with no line skipped, and that each line gets one reply.
-- Reading `--retry-for`, that every hang-up is recognized as one, how long a request pauses and goes on
-  trying, and that other clients are answered meanwhile.
-- That a file within the limits loads and serves requests, that its lists of codes and its long
-  texts aren't copied for each version, and that a file that's too large for the process's memory
-  limit fails only its reload.
-- That a reload happens, and that connections stay open through it.
-- The report's text and times, saving the counts, and counting a line that's too long or unfinished,
-  but not the dropped rest of a batch. The report is compared with what clients sent and got in
-  generated runs with reloads and restarts.
-- Shutting down, and the socket's permissions.
+The daemon checks as it runs that a rules file is within the limits and that its steps fit its fields. It
+also checks that an `ok` from the service is in the right version, with a record and a revision after a `get`.
 
-test/ runs the built program with the largest lines and batch, 500 clients at once, and updates that
-race with each other and with reloads, and then checks the report's counts. It also runs rules files
-at the limits and far past them, the largest batch across a restart of the service, 500 writes to one
-key at once, and twenty scripts with a busy service.
+The rest is only tested, by `stet test --scripts`.
+
+- The loaded rules are the ones that the file declares, which decides what each version can see. This is
+  compared with a model that follows the steps one at a time, and so are splits into three parts or more.
+- Writes to one key take effect in order, an unanswered one keeps its turn, and requests reach a busy
+  service in order.
+- JSON is read and written correctly, and a batch gets one reply for each line, in order.
+- Hang-ups are recognized, conflicts are tried again, and the limits on time and size hold.
+- Reloads happen and keep connections open, and a file at or past the limits doesn't stop the daemon.
+- The counts are saved, and the report shows them correctly.
+- A shutdown finishes its requests, and the socket has the permissions that `--allow` asks for.
+
+Most of these tests run on a simulated machine. The scripts in test/ run the built program on real
+sockets, with the largest lines, batches and rules files, and with 500 clients at once.

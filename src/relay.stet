@@ -271,6 +271,9 @@ fn Target.allow_for_doubt(self, why: Problem) -> Problem {
 // silent. turn.stet has the whole life of a turn.
 fn Target.wait_for_turn(self) -> turn.Place fails Problem {
   claim if fails { missed_its_turn() }
+  claim if succeeds {
+    any turn.Place.wait(place, _) returned true { place.goal == :write(@key) }
+  }
 
   place = turn.Place(:write(@key), @ticket)
   if not place.wait(turn_time_limit + @patience.limit) {

@@ -299,6 +299,9 @@ pub fn Version.undo_split(
   shared_separator: Frozen<Text> = Frozen.of(separator)
   var path = @take_route(into[innermost])
   for at in innermost + 1..into.size {
+    invariant path.is_sound() and every _, other in @routes { path.is_apart_from(other) }
+    invariant every name, _ in @defaults { not path.covers(name) }
+
     cut = Cut(shared_separator, separator_count: at - innermost, surplus: :first)
     path = :split(cut, path, @take_route(into[at]))
   }
@@ -306,6 +309,7 @@ pub fn Version.undo_split(
   side: Side? = if surplus is none { none } else { :rest }
   for at in reverse 0..innermost {
     invariant path.is_sound() and every _, other in @routes { path.is_apart_from(other) }
+    invariant every name, _ in @defaults { not path.covers(name) }
 
     cut = Cut(shared_separator, separator_count: last - at, surplus: side)
     path = :split(cut, @take_route(into[at]), path)
